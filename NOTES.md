@@ -1,0 +1,20 @@
+# Notes
+
+## Open questions
+SPEC.md is a short brief, so these were decided here. The owner may want them otherwise.
+
+- **Which are "the shopper's coupons"?** The ones that the session added to its cart, and not every coupon that the shopper has.
+- **Which combinations are permitted?** A coupon may have a minimum spend, a category, a group from which only one can be used, or be usable only alone. A combination is a set: its coupons apply in one fixed order, and other orders aren't searched.
+- **Does a held quote reserve its coupons?** No, it holds the price. Two carts can quote with one coupon, and the first to commit gets it.
+- **What if a return takes an order below a threshold, or breaks up a bundle?** Nothing is priced again. Each item refunds what the breakdown says was paid for it, and coupons aren't given back.
+- **Can a shopper return the goods and keep the gift for nothing?** No. A gift's price is a discount that's spread over the whole order, gift included, so a gift that's kept keeps its share of the charge.
+- **Who connects?** The shop's own backend, which is trusted to name the shopper, and the show's host. Moving the money and counting the stock are left to the shop.
+
+## Rules that must always hold
+1. No permitted combination of my coupons is cheaper than my quote.
+2. My items' prices add up exactly to what I'm charged, and each discount is spread only over the items that it covers.
+3. My refunds never exceed what I was charged, and no item is refunded twice.
+4. A single-use coupon is spent once, even when two carts hold it, and none is spent for nothing.
+5. I'm charged what I was quoted, at the offers that my cart pinned, and only once for an order.
+6. An order or a refund that was confirmed is never lost, and none is ever half saved.
+7. Only the host changes the offers or issues coupons.
