@@ -1,0 +1,60 @@
+// Parses a line into a request. README.md lists the commands.
+import ./coupons { Benefit, Percent, Terms, Uses }
+import ./rejection { reject }
+import ./units { Amount, Name }
+
+type LifetimeSeconds = Int where 1 <= it <= 10 * 366 * 24 * 60 * 60
+
+pub data Issue { shopper: Name, code: Name, terms: Terms, uses: Uses, lifetime: Duration? }
+
+pub type Request = issue(Issue)
+
+pub fn parse(line: [u8]) -> Request {
+  words = (line.utf8() else reject(:unknown)).words().list()
+  match words {
+    ["ISSUE", shopper, code, benefit, ..] => :issue(parse_issue(shopper, code, benefit, words[4..]))
+    [word, ..] if is_command(word) => reject(:syntax)
+    else => reject(:unknown)
+  }
+}
+
+fn is_command(word: Str) -> Bool { word is "ISSUE" }
+
+fn parse_issue(shopper: Str, code: Str, benefit: Str, options: [Str]) -> Issue {
+  var terms = Terms { benefit: parse_benefit(benefit) }
+  var uses: Uses = 1, lifetime: Duration? = none, seen = Set<Text>()
+  for option in options {
+    (key, value) = option.cut('=')
+    if not seen.add(key) { reject(:syntax) }
+    match (key, value) {
+      ("cap", some(cents)) => {
+        :percent_off(percent, _) = terms.benefit else reject(:syntax)
+        terms.benefit = :percent_off(percent, parse_amount(cents))
+      }
+      ("on", some(category)) => terms.category = parse_name(category)
+      ("min", some(cents)) => terms.min_spend = parse_amount(cents)
+      ("group", some(group)) => terms.group = parse_name(group)
+      ("solo", none) => terms.is_solo = true
+      ("uses", some(count)) => uses = Uses.of(parse_number(count)) else reject(:syntax)
+      ("for", some(seconds)) => lifetime = parse_lifetime(seconds)
+      else => reject(:syntax)
+    }
+  }
+
+  Issue { shopper: parse_name(shopper), code: parse_name(code), terms, uses, lifetime }
+}
+
+fn parse_benefit(word: Str) -> Benefit {
+  percent = word.strip_suffix("%") else return :amount_off(parse_amount(word))
+  :percent_off(Percent.of(parse_number(percent)) else reject(:syntax), none)
+}
+
+fn parse_lifetime(word: Str) -> Duration {
+  Duration.from_seconds(LifetimeSeconds.of(parse_number(word)) else reject(:syntax))
+}
+
+fn parse_number(word: Str) -> Int { word.parse_digits(10) else reject(:syntax) }
+
+fn parse_amount(word: Str) -> Amount { Amount.of(parse_number(word)) else reject(:syntax) }
+
+fn parse_name(word: Str) -> Name { Name.of(word) else reject(:syntax) }

@@ -1,0 +1,45 @@
+import ./rejection { Rejection }
+
+test "a coupon's options may come in any order" {
+  expect parse("ISSUE ann TEN 10% for=60 solo on=care uses=2 cap=300 group=shop min=900")
+    == :issue(Issue {
+      shopper: "ann",
+      code: "TEN",
+      terms: Terms {
+        benefit: :percent_off(10, 300),
+        category: "care",
+        min_spend: 900,
+        group: "shop",
+        is_solo: true,
+      },
+      uses: 2,
+      lifetime: 60s,
+    })
+}
+
+test "a malformed coupon is rejected" {
+  terms = each(
+    "",
+    "0%",
+    "101%",
+    "-5",
+    "1.50",
+    "10000000001",
+    "99999999999999999999",
+    "500 cap=100",
+    "500 min=1 min=2",
+    "500 solo=1",
+    "500 uses=0",
+    "500 uses=1001",
+    "500 for=0",
+    "500 on=",
+    "500 on=a/b",
+    "500 color=red",
+  )
+  expect parse("ISSUE ann TEN {terms}") fails Rejection { reason: :syntax, .. }
+}
+
+test "a line that isn't a command is told from a command that's malformed" {
+  expect parse(each("", "HELLO", "issue ann TEN 500")) fails Rejection { reason: :unknown, .. }
+  expect parse([0xff]) fails Rejection { reason: :unknown, .. }
+}

@@ -1,0 +1,47 @@
+// Handles one connection: it reads each line, runs it, and sends the reply.
+import error
+import net
+import server/listener
+import ./protocol
+import ./rejection { Rejection }
+import ./session
+
+const max_line_size = 4_096
+
+pub const options: listener.Options = listener.Options {
+  idle_timeout: 15m,
+  request_read_timeout: 30s,
+  shutdown_timeout: 4s,
+  files_per_connection: 0,
+}
+
+pub fn handle_connection(edit connection: listener.Connection) {
+  loop {
+    connection.mark_idle()  // A shutdown doesn't wait for a connection that is between requests.
+    line = connection.read_line(max_line_size)
+    reply = session.run(protocol.parse(line)) catch e {
+      match e {
+        Rejection(rejection) => {
+          // The client may be speaking another protocol, so its later lines mustn't run.
+          if rejection.reason is :unknown { return connection.send("{rejection.line()}\n") }
+          rejection.line()
+        }
+        error.Error(failure) => {
+          Log.line("can't save a change: {failure}")
+          if not failure.had_no_effect() { return connection.send("ERR unsure\n") }
+          "ERR unavailable"
+        }
+      }
+    }
+
+    connection.send("{reply}\n")
+  }
+}
+
+pub fn send_goodbye(socket: net.Conn, reason: listener.EndReason) {
+  match reason {
+    :full => _ = Net.write(socket, "ERR unavailable\n")
+    :too_long => _ = Net.write(socket, "ERR too_long\n")
+    :draining | :idle | :stopped(_) | :closed | :aborted => {}
+  }
+}
