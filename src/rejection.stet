@@ -2,6 +2,7 @@
 pub type Reason =
   | unknown  // There's no such command.
   | syntax   // An argument is missing, extra, malformed or out of range.
+  | denied   // The token is wrong, or its role may not send this command.
   | exists   // That name has been used already.
 
 // The subject is the product, coupon or other thing at fault, if there is one.

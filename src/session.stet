@@ -1,11 +1,14 @@
 // Runs a connection's requests. A write gets its reply only once it's on disk.
 import server/rules
+import ./access { Role }
 import ./coupons { Coupon }
 import ./protocol { Issue, Request }
+import ./rejection { reject }
 import ./state { database }
 
 // Returns the reply, without its last newline.
-pub fn run(request: Request) -> Text {
+pub fn run(role: Role, request: Request) -> Text {
+  if not role.may_send(request) { reject(:denied) }
   match request {
     :issue(details) => issue(details)
   }

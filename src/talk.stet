@@ -1,7 +1,10 @@
 // Handles one connection: it reads each line, runs it, and sends the reply.
 import error
 import net
+import server/auth_throttle
+import server/config
 import server/listener
+import ./access { Role }
 import ./protocol
 import ./rejection { Rejection }
 import ./session
@@ -9,17 +12,20 @@ import ./session
 const max_line_size = 4_096
 
 pub const options: listener.Options = listener.Options {
-  idle_timeout: 15m,
+  idle_timeout: 30s,  // until the client has signed in
   request_read_timeout: 30s,
   shutdown_timeout: 4s,
   files_per_connection: 0,
 }
 
-pub fn handle_connection(edit connection: listener.Connection) {
+pub fn handle_connection(edit connection: listener.Connection, tokens: config.Tokens) {
+  role = sign_in(edit connection, tokens) else return connection.send("ERR denied\n")
+  connection.send("OK {role.name}\n")
+  connection.idle_timeout = 15m
   loop {
     connection.mark_idle()  // A shutdown doesn't wait for a connection that is between requests.
     line = connection.read_line(max_line_size)
-    reply = session.run(protocol.parse(line)) catch e {
+    reply = session.run(role, protocol.parse(line)) catch e {
       match e {
         Rejection(rejection) => {
           // The client may be speaking another protocol, so its later lines mustn't run.
@@ -36,6 +42,15 @@ pub fn handle_connection(edit connection: listener.Connection) {
 
     connection.send("{reply}\n")
   }
+}
+
+// The first line has to be AUTH and a token.
+fn sign_in(edit connection: listener.Connection, tokens: config.Tokens) -> Role? {
+  connection.mark_idle()
+  line = connection.read_line(max_line_size)
+  token = try (try line.utf8()).strip_prefix("AUTH ")
+  :valid(name) = auth_throttle.verify_token_text(connection.socket, token, tokens) else return none
+  Role.from_name(name)
 }
 
 pub fn send_goodbye(socket: net.Conn, reason: listener.EndReason) {
