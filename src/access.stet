@@ -17,6 +17,7 @@ pub fn read_tokens() -> config.Tokens {
 
 pub fn Role.may_send(self, request: Request) -> Bool {
   match request {
-    :issue(_) => self is :host
+    :issue(_) | :begin_edit | :draft(_) | :publish => self is :host
+    :list_offers | :abort => true
   }
 }

@@ -1,5 +1,6 @@
 // Parses a line into a request. README.md lists the commands.
 import ./coupons { Benefit, Percent, Terms, Uses }
+import ./offers { BundleContents, Product, Promotion }
 import ./rejection { reject }
 import ./units { Amount, Name }
 
@@ -7,18 +8,48 @@ type LifetimeSeconds = Int where 1 <= it <= 10 * 366 * 24 * 60 * 60
 
 pub data Issue { shopper: Name, code: Name, terms: Terms, uses: Uses, lifetime: Duration? }
 
-pub type Request = issue(Issue)
+pub type DraftCommand =
+  | set_product(sku: Name, product: Product)
+  | delist(sku: Name)
+  | set_promotion(name: Name, promotion: Promotion)
+  | end_promotion(name: Name)
+
+pub type Request = issue(Issue) | list_offers | begin_edit | draft(DraftCommand) | publish | abort
 
 pub fn parse(line: [u8]) -> Request {
   words = (line.utf8() else reject(:unknown)).words().list()
   match words {
     ["ISSUE", shopper, code, benefit, ..] => :issue(parse_issue(shopper, code, benefit, words[4..]))
+    ["OFFERS"] => :list_offers
+    ["EDIT"] => :begin_edit
+    ["PRODUCT", sku, category, price] => {
+      product = Product { category: parse_name(category), price: parse_amount(price) }
+      :draft(:set_product(parse_name(sku), product))
+    }
+    ["DELIST", sku] => :draft(:delist(parse_name(sku)))
+    ["BUNDLE", name, price, ..] => {
+      skus = BundleContents.of(words[3..].map(sku => parse_name(sku))) else reject(:syntax)
+      set_promotion(name, :bundle(parse_amount(price), skus))
+    }
+    ["THRESHOLD", name, spend, off] =>
+      set_promotion(name, :threshold(parse_amount(spend), parse_amount(off)))
+    ["GIFT", name, spend, sku] => set_promotion(name, :gift(parse_amount(spend), parse_name(sku)))
+    ["END", name] => :draft(:end_promotion(parse_name(name)))
+    ["PUBLISH"] => :publish
+    ["ABORT"] => :abort
     [word, ..] if is_command(word) => reject(:syntax)
     else => reject(:unknown)
   }
 }
 
-fn is_command(word: Str) -> Bool { word is "ISSUE" }
+fn is_command(word: Str) -> Bool {
+  word is "ISSUE" | "OFFERS" | "EDIT" | "PRODUCT" | "DELIST" | "BUNDLE" | "THRESHOLD" | "GIFT"
+    | "END" | "PUBLISH" | "ABORT"
+}
+
+fn set_promotion(name: Str, promotion: Promotion) -> Request {
+  :draft(:set_promotion(parse_name(name), promotion))
+}
 
 fn parse_issue(shopper: Str, code: Str, benefit: Str, options: [Str]) -> Issue {
   var terms = Terms { benefit: parse_benefit(benefit) }

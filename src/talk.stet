@@ -7,7 +7,7 @@ import server/listener
 import ./access { Role }
 import ./protocol
 import ./rejection { Rejection }
-import ./session
+import ./session { Session }
 
 const max_line_size = 4_096
 
@@ -22,6 +22,8 @@ pub fn handle_connection(edit connection: listener.Connection, tokens: config.To
   role = sign_in(edit connection, tokens) else return connection.send("ERR denied\n")
   connection.send("OK {role.name}\n")
   connection.idle_timeout = 15m
+
+  var session = Session.idle
   loop {
     connection.mark_idle()  // A shutdown doesn't wait for a connection that is between requests.
     line = connection.read_line(max_line_size)
