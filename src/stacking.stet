@@ -1,0 +1,67 @@
+// Which coupons may be used together, and what they take off a bill.
+import ./bill { Bill, Discount }
+import ./coupons { Benefit, Terms }
+import ./units { Name }
+
+// A coupon that's in a cart, and hasn't expired or been used up.
+pub data Candidate { code: Name, terms: Terms }
+
+// Says of each item whether the coupon covers it.
+pub fn covered_by(terms: Terms, bill: Bill) -> List<Bool> {
+  claim result.size == bill.items.size
+  claim every i in 0..bill.items.size {
+    result[i] == (terms.category is none or terms.category == bill.items[i].category)
+  }
+
+  bill.items.map(item => terms.category is none or terms.category == item.category)
+}
+
+// What a coupon's goods lack of its minimum spend. The bill is the one before any coupon.
+pub fn shortfall(terms: Terms, bill: Bill) -> Size {
+  max(terms.min_spend - bill.cost_of(covered_by(terms, bill)), 0)
+}
+
+fn can_combine(a: Terms, b: Terms) -> Bool {
+  not a.is_solo and not b.is_solo and (a.group is none or a.group != b.group)
+}
+
+pub fn is_permitted(combination: [Candidate], bill: Bill) -> Bool {
+  combination.all(coupon => shortfall(coupon.terms, bill) == 0) and every j in 0..combination.size {
+    every i in 0..j { can_combine(combination[i].terms, combination[j].terms) }
+  }
+}
+
+// The order in which coupons apply, whatever order they were added in. Percentages go first, where
+// they're worth more, and a category's coupon goes before the whole cart's has lowered its goods.
+pub fn in_stacking_order(coupons: [Candidate]) -> List<Candidate> {
+  claim is_permutation(result, coupons)
+
+  coupons.sorted_by(coupon => {
+    (coupon.terms.benefit is :amount_off(_), coupon.terms.category is none, coupon.code[..])
+  })
+}
+
+fn cents_off(benefit: Benefit, cost: Size) -> Size {
+  // The shop never pays anyone to take its goods.
+  claim result <= cost
+
+  match benefit {
+    :amount_off(cents) => min(cents, cost)
+    :percent_off(percent, cap) => min(cost * percent / 100, cap else cost)
+  }
+}
+
+// Applies each coupon in turn, to what its goods still cost.
+pub fn with_coupons(before: Bill, combination: [Candidate]) -> Bill {
+  // A coupon never makes a cart dearer.
+  claim result.total <= before.total
+
+  var bill = before
+  for coupon in combination {
+    covered = covered_by(coupon.terms, bill)
+    cents = cents_off(coupon.terms.benefit, bill.cost_of(covered))
+    bill.deduct(Discount { source: :coupon, name: coupon.code, cents }, covered)
+  }
+
+  bill
+}
