@@ -1,0 +1,53 @@
+// Finds the cheapest combination of a cart's coupons, by pricing every one that's permitted.
+import ./bill { Bill }
+import ./stacking { Candidate, is_permitted, with_coupons }
+
+pub data Outcome { combination: List<Candidate>, total: Size }
+
+// Whether `picked` is `coupons` with any of them left out, including none or all.
+pub spec fn is_combination(picked: [Candidate], coupons: [Candidate]) -> Bool {
+  last_picked = picked.last() else return true
+  last = coupons.last() else return false
+  earlier = coupons[..coupons.size - 1]
+  is_combination(picked, earlier)
+    or (last_picked == last and is_combination(picked[..picked.size - 1], earlier))
+}
+
+fn combinations(coupons: [Candidate]) -> List<List<Candidate>> {
+  claim every picked: List<Candidate> { result.has(picked) == is_combination(picked, coupons) }
+
+  last = coupons.last() else return [[]]
+  without_last = combinations(coupons[..coupons.size - 1])
+  without_last + without_last.map(combination => combination + [last])
+}
+
+// Prices each permitted combination. The coupons are in the order in which they apply.
+pub fn compare(bill: Bill, coupons: [Candidate]) -> List<Outcome> {
+  claim every outcome in result {
+    is_combination(outcome.combination, coupons)
+      and is_permitted(outcome.combination, bill)
+      and outcome.total == with_coupons(bill, outcome.combination).total
+  }
+
+  claim every picked: List<Candidate> {
+    if is_combination(picked, coupons) and is_permitted(picked, bill) {
+      any outcome in result { outcome.combination == picked }
+    }
+  }
+
+  combinations(coupons)
+    .filter(combination => is_permitted(combination, bill))
+    .map(combination => Outcome { combination, total: with_coupons(bill, combination).total })
+}
+
+// At an equal price it takes fewer coupons, so that none is spent for nothing.
+pub fn cheapest(outcomes: [Outcome]) -> Outcome? {
+  claim (result is none) == outcomes.is_empty()
+  claim if result is some(best) {
+    outcomes.has(best) and every other in outcomes {
+      (best.total, best.combination.size) <= (other.total, other.combination.size)
+    }
+  }
+
+  outcomes.min_by(outcome => (outcome.total, outcome.combination.size))
+}
