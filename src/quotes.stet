@@ -1,0 +1,54 @@
+// Prices a cart from start to finish, and explains the coupons that it leaves out.
+import ./bill { Bill }
+import ./choosing { Outcome, is_combination }
+import ./offers { Offers }
+import ./promotions
+import ./stacking { Candidate, in_stacking_order, is_permitted, with_coupons }
+import ./units { Name }
+
+pub type SkipReason =
+  | no_goods          // The cart has nothing in its category.
+  | short(Size)       // Its goods are this far below its minimum spend.
+  | outdone(Outcome)  // This is the cheapest combination that has it, and is no better.
+
+pub data Skipped { code: Name, reason: SkipReason }
+
+// `compared` counts the permitted combinations, including the one with no coupons.
+pub data Quote { bill: Bill, used: List<Candidate>, skipped: List<Skipped>, compared: Size }
+
+pub fn quote(offers: Offers, goods: [Name], coupons: [Candidate]) -> Quote {
+  spec before = promotions.apply(offers, goods).bill
+
+  // The quote is the price of a permitted combination of the cart's coupons.
+  claim is_combination(result.used, in_stacking_order(coupons))
+  claim is_permitted(result.used, before)
+  claim result.bill.total == with_coupons(before, result.used).total
+
+  // **Cheapest.** No permitted combination is cheaper, or as cheap with fewer coupons.
+  claim every other: List<Candidate> {
+    if is_combination(other, in_stacking_order(coupons)) and is_permitted(other, before) {
+      (result.bill.total, result.used.size) <= (with_coupons(before, other).total, other.size)
+    }
+  }
+
+  // Adding coupons never makes a cart dearer.
+  claim result.bill.total <= before.total
+
+  promoted = promotions.apply(offers, goods)
+  outcomes = choosing.compare(promoted.bill, in_stacking_order(coupons))
+  best = choosing.cheapest(outcomes) else panic("using no coupons is always permitted")
+  var bill = with_coupons(promoted.bill, best.combination)
+  if promoted.gift is some(gift) { promotions.add_gift(edit bill, gift) }
+
+  skipped = coupons
+    .filter(coupon => not best.combination.has(coupon))
+    .map(coupon => Skipped { code: coupon.code, reason: explain(coupon, promoted.bill, outcomes) })
+  Quote { bill, used: best.combination, skipped, compared: outcomes.size }
+}
+
+fn explain(coupon: Candidate, before: Bill, outcomes: [Outcome]) -> SkipReason {
+  if not stacking.covered_by(coupon.terms, before).has(true) { return :no_goods }
+  with_it = outcomes.filter(outcome => outcome.combination.has(coupon))
+  best = choosing.cheapest(with_it) else return :short(stacking.shortfall(coupon.terms, before))
+  :outdone(best)
+}

@@ -1,0 +1,115 @@
+import ./coupons { Benefit, Percent, Terms }
+import ./offers { Product }
+
+test "each coupon that's left out has a reason" {
+  var offers = Offers()
+  offers.set_product("soap", Product { category: "care", price: 1_000 })
+  off = Terms { benefit: :amount_off(100) }
+  solo = Candidate { code: "SOLO", terms: Terms { benefit: :amount_off(150), is_solo: true } }
+  quoted = quote(
+    offers,
+    ["soap"],
+    [
+      Candidate { code: "B", terms: off },
+      Candidate { code: "HOME", terms: Terms { ..off, category: "home" } },
+      Candidate { code: "BIG", terms: Terms { ..off, min_spend: 1_250 } },
+      solo,
+      Candidate { code: "A", terms: off },
+    ],
+  )
+
+  expect quoted.bill.total == 800 and quoted.used.map(coupon => coupon.code) == ["A", "B"]
+  expect quoted.skipped == [
+    Skipped { code: "HOME", reason: :no_goods },
+    Skipped { code: "BIG", reason: :short(250) },
+    Skipped { code: "SOLO", reason: :outdone(Outcome { combination: [solo], total: 850 }) },
+  ]
+}
+
+// ## A plain model, written from README.md
+// It has one item in each category, so that it needs nothing of how a discount is spread among
+// the items of one.
+
+type Small = Int where 0 <= it <= 3_000
+type Category = care | home
+type Group = red | blue
+type Off = percent(Percent, Small?) | cents(Small)
+data Sample { off: Off, category: Category?, min_spend: Small, group: Group?, is_solo: Bool }
+type Samples = List<Sample> where it.size <= 6
+
+fn cost_for(sample: Sample, care: Int, home: Int) -> Int {
+  match sample.category {
+    none => care + home
+    some(:care) => care
+    some(:home) => home
+  }
+}
+
+fn model_permits(picked: [Sample], care: Int, home: Int) -> Bool {
+  picked.all(sample => cost_for(sample, care, home) >= sample.min_spend)
+    and (picked.size == 1 or picked.count(sample => sample.is_solo) == 0)
+    and Group.all.all(group => picked.count(sample => sample.group == group) <= 1)
+}
+
+fn model_total(picked: [Sample], care_price: Int, home_price: Int) -> Int {
+  var care = care_price, home = home_price
+  for (is_percent, has_category) in [(true, true), (true, false), (false, true), (false, false)] {
+    for sample in picked {
+      if (sample.off is :percent(_, _)) != is_percent { continue }
+      if (sample.category is not none) != has_category { continue }
+      cost = cost_for(sample, care, home)
+      cents = match sample.off {
+        :percent(percent, cap) => min(cost * percent / 100, cap else cost)
+        :cents(amount) => min(amount, cost)
+      }
+
+      if cents == 0 { continue }
+      from_care = if sample.category == :home { 0 } else { cents * care / cost }
+      care -= from_care
+      home -= cents - from_care
+    }
+  }
+
+  care + home
+}
+
+fn to_candidate(number: Int, sample: Sample) -> Candidate {
+  benefit: Benefit = match sample.off {
+    :percent(percent, cap) => :percent_off(percent, cap)
+    :cents(amount) => :amount_off(amount)
+  }
+
+  terms = Terms {
+    benefit,
+    category: sample.category.map(category => Name(category.name)),
+    min_spend: sample.min_spend,
+    group: sample.group.map(group => Name(group.name)),
+    is_solo: sample.is_solo,
+  }
+
+  Candidate { code: "C{number}", terms }
+}
+
+test "a quote is the model's cheapest combination" (care: Small, home: Small, samples: Samples) {
+  var permitted = List<(Int, Int)>()
+  for mask in 0..(1 << samples.size) {
+    var picked = List<Sample>()
+    for i, sample in samples {
+      if (mask >> i) & 1 == 1 { picked.push(sample) }
+    }
+
+    if model_permits(picked, care, home) {
+      permitted.push((model_total(picked, care, home), picked.size))
+    }
+  }
+
+  var offers = Offers()
+  offers.set_product("soap", Product { category: "care", price: care })
+  offers.set_product("towel", Product { category: "home", price: home })
+  coupons = List.filled_by(samples.size, i => to_candidate(i, samples[i]))
+  quoted = quote(offers, ["towel", "soap"], coupons.reversed())
+
+  expect permitted.min() == (quoted.bill.total, quoted.used.size)
+  expect quoted.compared == permitted.size
+  expect quoted.used.size + quoted.skipped.size == samples.size
+}
