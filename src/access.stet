@@ -18,6 +18,6 @@ pub fn read_tokens() -> config.Tokens {
 pub fn Role.may_send(self, request: Request) -> Bool {
   match request {
     :issue(_) | :begin_edit | :draft(_) | :publish => self is :host
-    :list_offers | :abort => true
+    :list_offers | :begin_cart(_, _) | :cart(_) | :quote | :abort => true
   }
 }

@@ -15,3 +15,10 @@ pub data Terms {
 }
 
 pub data Coupon { terms: Terms, uses: Uses = 1, expires: Moment? = none }
+
+// Why a coupon can't be used any more.
+pub type Lapse = expired
+
+pub fn Coupon.lapse(self, now: Moment) -> Lapse? {
+  if @expires is some(end) and now >= end { :expired } else { none }
+}

@@ -1,7 +1,7 @@
 // These tests run the real main on a simulated network, disk and clock.
 import tasks
 import server/scenarios {
-  power_loss, run_command, set_disk_fault, start, write_bytes, write_bytes_until,
+  power_loss, run_command, set_disk_fault, start, write_bytes, wait, write_bytes_until,
 }
 
 with scenarios
@@ -148,5 +148,119 @@ test "a write that the disk has no room for can be sent again" {
     expect send("host", "ISSUE ann TEN 10%") == "ERR unavailable"
     set_disk_fault(:ok)
     expect send("host", "ISSUE ann TEN 10%") == "OK"
+  })
+}
+
+// ## Carts
+
+// The server has the offers and coupons of README.md's example.
+fn with_show(scene: fn()) {
+  with_server(() => {
+    send_all("host", [
+      "EDIT",
+      "PRODUCT serum care 4000",
+      "PRODUCT cream care 2000",
+      "PRODUCT lamp home 5000",
+      "PRODUCT pouch extras 500",
+      "BUNDLE duo 5000 serum cream",
+      "THRESHOLD big 10000 1000",
+      "GIFT thanks 8000 pouch",
+      "PUBLISH",
+      "ISSUE ann CARE20 20% on=care",
+      "ISSUE ann FIVE 500 min=5000",
+      "ISSUE ann VIP 1200 solo",
+      "ISSUE ann HUGE 5000 min=20000",
+    ])
+    scene()
+  })
+}
+
+// Returns the last line of the reply to QUOTE.
+fn quoted_total(connection: Str) -> Text {
+  send(connection, "QUOTE").lines().last() else panic("there was no reply")
+}
+
+const sample_cart: List<Str> = [
+  "CART ann order-1", "ADD serum 1", "ADD cream 1", "ADD lamp 1", "APPLY VIP", "APPLY FIVE",
+  "APPLY CARE20", "APPLY HUGE",
+]
+
+const sample_breakdown = """
+  item 1 cream 2000 1058 1:333 2:166 3:300 4:74 5:69
+  item 2 lamp 5000 3962 2:500 4:277 5:261
+  item 3 serum 4000 2111 1:667 2:334 3:600 4:149 5:139
+  item 4 pouch 500 469 5:31
+  discount 1 bundle duo 1000
+  discount 2 threshold big 1000
+  discount 3 coupon CARE20 900
+  discount 4 coupon FIVE 500
+  discount 5 gift thanks 500
+  """
+
+test "a quote has the breakdown, and explains the winner" {
+  with_show(() => {
+    send_all("shop", sample_cart)
+    expect send("shop", "QUOTE") == """
+      {sample_breakdown}
+      skipped VIP outdone 7800 VIP
+      skipped HUGE short 11000
+      compared 5
+      OK 7600
+      """
+  })
+}
+
+test "a cart keeps the offers that it pinned, for ten minutes" {
+  with_show(() => {
+    send_all("shop", ["CART ann early", "ADD lamp 1"])
+    send_all("host", ["EDIT", "PRODUCT lamp home 6000", "PRODUCT rug home 900", "PUBLISH"])
+    expect send("host", "CART bo late") == "OK 2"
+    send_all("host", ["ADD lamp 1"])
+    expect quoted_total("host") == "OK 6000"
+
+    wait(9m + 50s)
+    expect send("shop", "ADD rug 1") == "ERR missing rug"
+    expect quoted_total("shop") == "OK 5000"
+    wait(10s)
+    expect send("shop", "QUOTE") == "ERR expired offers"
+  })
+}
+
+test "a cart takes only its shopper's coupons, and each of them once" {
+  with_show(() => {
+    send_all("shop", ["CART bo order-1"])
+    expect send("shop", "APPLY VIP") == "ERR missing VIP"
+    send_all("shop", ["ABORT", "CART ann order-1", "ADD lamp 1", "APPLY VIP"])
+    expect send("shop", "APPLY VIP") == "ERR exists VIP"
+    expect quoted_total("shop") == "OK 3800"
+
+    send_all("shop", ["UNAPPLY VIP"])
+    expect send("shop", "UNAPPLY VIP") == "ERR missing VIP"
+    expect quoted_total("shop") == "OK 5000"
+  })
+}
+
+test "a coupon that has expired is left out" {
+  with_show(() => {
+    send_all("host", ["ISSUE ann FLASH 50% for=30"])
+    send_all("shop", ["CART ann order-1", "ADD lamp 1", "APPLY FLASH"])
+    expect quoted_total("shop") == "OK 2500"
+    wait(30s)
+    expect send("shop", "QUOTE").ends_with("skipped FLASH expired\ncompared 1\nOK 5000")
+  })
+}
+
+test "a cart has from 1 to 500 items, and up to 8 coupons" {
+  with_show(() => {
+    send_all("shop", ["CART ann order-1", "ADD lamp 499", "ADD cream 1"])
+    expect send("shop", "ADD cream 1") == "ERR too_many"
+    send_all("shop", ["REMOVE lamp", "REMOVE cream"])
+    expect send("shop", "REMOVE lamp") == "ERR missing lamp"
+    expect send("shop", "QUOTE") == "ERR empty"
+
+    for i in 0..9 {
+      send_all("host", ["ISSUE ann C{i} 1"])
+      expect send("shop", "APPLY C{i}") == if i < 8 { "OK" } else { "ERR too_many" }
+    }
   })
 }

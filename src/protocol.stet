@@ -1,4 +1,5 @@
 // Parses a line into a request. README.md lists the commands.
+import ./carts { Quantity }
 import ./coupons { Benefit, Percent, Terms, Uses }
 import ./offers { BundleContents, Product, Promotion }
 import ./rejection { reject }
@@ -14,7 +15,22 @@ pub type DraftCommand =
   | set_promotion(name: Name, promotion: Promotion)
   | end_promotion(name: Name)
 
-pub type Request = issue(Issue) | list_offers | begin_edit | draft(DraftCommand) | publish | abort
+pub type CartCommand =
+  | add(sku: Name, quantity: Quantity)
+  | remove(sku: Name)
+  | apply(code: Name)
+  | unapply(code: Name)
+
+pub type Request =
+  | issue(Issue)
+  | list_offers
+  | begin_edit
+  | draft(DraftCommand)
+  | publish
+  | begin_cart(shopper: Name, order_id: Name)
+  | cart(CartCommand)
+  | quote
+  | abort
 
 pub fn parse(line: [u8]) -> Request {
   words = (line.utf8() else reject(:unknown)).words().list()
@@ -36,6 +52,13 @@ pub fn parse(line: [u8]) -> Request {
     ["GIFT", name, spend, sku] => set_promotion(name, :gift(parse_amount(spend), parse_name(sku)))
     ["END", name] => :draft(:end_promotion(parse_name(name)))
     ["PUBLISH"] => :publish
+    ["CART", shopper, order_id] => :begin_cart(parse_name(shopper), parse_name(order_id))
+    ["ADD", sku, quantity] =>
+      :cart(:add(parse_name(sku), Quantity.of(parse_number(quantity)) else reject(:syntax)))
+    ["REMOVE", sku] => :cart(:remove(parse_name(sku)))
+    ["APPLY", code] => :cart(:apply(parse_name(code)))
+    ["UNAPPLY", code] => :cart(:unapply(parse_name(code)))
+    ["QUOTE"] => :quote
     ["ABORT"] => :abort
     [word, ..] if is_command(word) => reject(:syntax)
     else => reject(:unknown)
@@ -44,7 +67,7 @@ pub fn parse(line: [u8]) -> Request {
 
 fn is_command(word: Str) -> Bool {
   word is "ISSUE" | "OFFERS" | "EDIT" | "PRODUCT" | "DELIST" | "BUNDLE" | "THRESHOLD" | "GIFT"
-    | "END" | "PUBLISH" | "ABORT"
+    | "END" | "PUBLISH" | "CART" | "ADD" | "REMOVE" | "APPLY" | "UNAPPLY" | "QUOTE" | "ABORT"
 }
 
 fn set_promotion(name: Str, promotion: Promotion) -> Request {

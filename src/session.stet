@@ -1,16 +1,21 @@
 // Runs a connection's requests. A write gets its reply only once it's on disk.
+import cores
 import server/rules
 import ./access { Role }
-import ./coupons { Coupon }
+import ./carts { Cart }
+import ./coupons { Coupon, Lapse }
 import ./offers { Offers }
-import ./protocol { DraftCommand, Issue, Request }
+import ./protocol { CartCommand, DraftCommand, Issue, Request }
+import ./quotes
 import ./rejection { reject }
 import ./replies
+import ./stacking { Candidate }
 import ./state { database }
+import ./units { Name }
 
 // What a connection has begun. Nothing of it is saved until it's finished, so a connection that
 // drops leaves nothing behind.
-pub type Session = idle | editing(draft: Offers)
+pub type Session = idle | editing(draft: Offers) | shopping(Cart)
 
 // Returns the reply, without its last newline.
 pub fn Session.run(edit self, role: Role, request: Request) -> Text {
@@ -25,6 +30,9 @@ pub fn Session.run(edit self, role: Role, request: Request) -> Text {
     }
     :draft(command) => @edit_draft(command)
     :publish => @publish()
+    :begin_cart(shopper, order_id) => @begin_cart(shopper, order_id)
+    :cart(command) => @edit_cart(command)
+    :quote => @quote()
     :abort => {
       self = :idle
       "OK"
@@ -66,4 +74,47 @@ fn Session.publish(edit self) -> Text {
   revision = database.change(rules.no_caller(), (state, _) => state.publish(draft))
   self = :idle
   "OK {revision}"
+}
+
+// ## Carts
+
+fn Session.begin_cart(edit self, shopper: Name, order_id: Name) -> Text {
+  offers = database.state().offers()
+  @begin(:shopping(Cart(shopper, order_id, offers, Clock.monotonic())))
+  "OK {offers.revision}"
+}
+
+fn Session.edit_cart(edit self, command: CartCommand) -> Text {
+  :shopping(cart) = edit self else reject(:no_session)
+  match command {
+    :add(sku, quantity) => cart.add(sku, quantity)
+    :remove(sku) => cart.remove(sku)
+    :apply(code) => {
+      _ = database.state().coupon(cart.shopper, code)  // This fails unless the shopper has it.
+      cart.apply(code)
+    }
+    :unapply(code) => cart.unapply(code)
+  }
+
+  "OK"
+}
+
+fn Session.quote(edit self) -> Text {
+  :shopping(cart) = edit self else reject(:no_session)
+  cart.check_can_quote(Clock.monotonic())
+
+  var usable = List<Candidate>(), lapsed = List<(Name, Lapse)>()
+  for code in cart.codes {
+    coupon = database.state().coupon(cart.shopper, code)
+    match coupon.lapse(Clock.now()) {
+      some(lapse) => lapsed.push((code, lapse))
+      none => usable.push(Candidate { code, terms: coupon.terms })
+    }
+  }
+
+  quote =
+    cores.compute(() => quotes.quote(cart.offers, cart.goods, usable)) else reject(:unavailable)
+  reply = replies.show_quote(quote, lapsed)
+  cart.hold(quote, Clock.monotonic())
+  reply
 }

@@ -41,3 +41,7 @@ pub fn State.issue(edit self, shopper: Name, code: Name, take coupon: Coupon) {
   if @coupons.has((shopper, code)) { reject(:exists, code) }
   @coupons.insert((shopper, code), coupon)
 }
+
+pub fn State.coupon(self, shopper: Name, code: Name) -> Coupon {
+  @coupons.get((shopper, code)) else reject(:missing, code)
+}
