@@ -18,6 +18,7 @@ pub fn read_tokens() -> config.Tokens {
 pub fn Role.may_send(self, request: Request) -> Bool {
   match request {
     :issue(_) | :begin_edit | :draft(_) | :publish => self is :host
-    :list_offers | :begin_cart(_, _) | :cart(_) | :quote | :abort => true
+    :list_offers | :begin_cart(_, _) | :cart(_) | :quote | :commit(_) | :abort => true
+    :show_coupon(_, _) | :show_order(_, _) => true
   }
 }

@@ -34,6 +34,8 @@ pub type Bill {
   claim @total == @items.sum(item => item.price) - @discounts.sum(discount => discount.cents)
   claim @total == @items.sum(item => item.paid)
 
+pub Bill is store.Row
+
 pub fn Bill.new() -> Bill { Bill {} }
 
 pub fn Bill.add_item(edit self, sku: Name, product: Product) {

@@ -1,5 +1,6 @@
 // A shopper's cart, which is priced at the offers that it pinned when it was begun.
 import ./offers { Offers }
+import ./orders { Order }
 import ./quotes { Quote }
 import ./rejection { reject }
 import ./units { Name }
@@ -60,4 +61,18 @@ pub fn Cart.check_can_quote(self, now: MonotonicTime) {
 
 pub fn Cart.hold(edit self, take quote: Quote, now: MonotonicTime) {
   @held = HeldQuote { quote, until: now + hold_time }
+}
+
+// Returns the order for the held quote, which has to be for the total that the shopper agreed to.
+pub fn Cart.to_order(self, total: Int, now: MonotonicTime) -> Order {
+  // The order is exactly what was quoted, and is only made while the quote is held.
+  claim succeeds == (@held is some(held) and now < held.until and held.quote.bill.total == total)
+  claim if succeeds {
+    @held?.quote.bill == result.bill and result.bill.total == total
+  }
+
+  held = @held else reject(:no_quote)
+  if now >= held.until { reject(:expired, "quote") }
+  if total != held.quote.bill.total { reject(:mismatch) }
+  Order(@offers.revision, held.quote.bill)
 }

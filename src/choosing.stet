@@ -16,9 +16,16 @@ pub spec fn is_combination(picked: [Candidate], coupons: [Candidate]) -> Bool {
 fn combinations(coupons: [Candidate]) -> List<List<Candidate>> {
   claim every picked: List<Candidate> { result.has(picked) == is_combination(picked, coupons) }
 
-  last = coupons.last() else return [[]]
-  without_last = combinations(coupons[..coupons.size - 1])
-  without_last + without_last.map(combination => combination + [last])
+  var all: List<List<Candidate>> = [[]]
+  for at, coupon in coupons {
+    invariant every picked: List<Candidate> {
+      all.has(picked) == is_combination(picked, coupons[..at])
+    }
+
+    all = all + all.map(combination => combination + [coupon])
+  }
+
+  all
 }
 
 // Prices each permitted combination. The coupons are in the order in which they apply.

@@ -14,11 +14,16 @@ pub data Terms {
   is_solo: Bool = false,   // It can't be combined with any other coupon.
 }
 
-pub data Coupon { terms: Terms, uses: Uses = 1, expires: Moment? = none }
+// `spent_on` has the ids of the shopper's orders that used it.
+pub data Coupon { terms: Terms, uses: Uses = 1, expires: Moment? = none, spent_on: List<Name> = [] }
+  where spent_on.size <= uses
+
+pub fn Coupon.uses_left(self) -> Size { @uses - @spent_on.size }
 
 // Why a coupon can't be used any more.
-pub type Lapse = expired
+pub type Lapse = spent | expired
 
 pub fn Coupon.lapse(self, now: Moment) -> Lapse? {
+  if @uses_left() == 0 { return :spent }
   if @expires is some(end) and now >= end { :expired } else { none }
 }

@@ -30,6 +30,9 @@ pub type Request =
   | begin_cart(shopper: Name, order_id: Name)
   | cart(CartCommand)
   | quote
+  | commit(total: Int)
+  | show_coupon(shopper: Name, code: Name)
+  | show_order(shopper: Name, order_id: Name)
   | abort
 
 pub fn parse(line: [u8]) -> Request {
@@ -59,6 +62,9 @@ pub fn parse(line: [u8]) -> Request {
     ["APPLY", code] => :cart(:apply(parse_name(code)))
     ["UNAPPLY", code] => :cart(:unapply(parse_name(code)))
     ["QUOTE"] => :quote
+    ["COMMIT", total] => :commit(parse_number(total))
+    ["COUPON", shopper, code] => :show_coupon(parse_name(shopper), parse_name(code))
+    ["ORDER", shopper, order_id] => :show_order(parse_name(shopper), parse_name(order_id))
     ["ABORT"] => :abort
     [word, ..] if is_command(word) => reject(:syntax)
     else => reject(:unknown)
@@ -67,7 +73,8 @@ pub fn parse(line: [u8]) -> Request {
 
 fn is_command(word: Str) -> Bool {
   word is "ISSUE" | "OFFERS" | "EDIT" | "PRODUCT" | "DELIST" | "BUNDLE" | "THRESHOLD" | "GIFT"
-    | "END" | "PUBLISH" | "CART" | "ADD" | "REMOVE" | "APPLY" | "UNAPPLY" | "QUOTE" | "ABORT"
+    | "END" | "PUBLISH" | "CART" | "ADD" | "REMOVE" | "APPLY" | "UNAPPLY" | "QUOTE" | "COMMIT"
+    | "COUPON" | "ORDER" | "ABORT"
 }
 
 fn set_promotion(name: Str, promotion: Promotion) -> Request {

@@ -12,6 +12,9 @@ pub type Reason =
   | stale        // Other offers have been published since the draft was begun.
   | empty        // The session has no items.
   | expired      // The pinned offers or the held quote have run out.
+  | no_quote     // The cart hasn't been quoted since it last changed.
+  | mismatch     // The total isn't the one that was quoted.
+  | spent        // Other orders have used up a coupon since the quote.
   | unavailable  // The server can't do it now, and has done nothing.
 
 // The subject is the product, coupon or other thing at fault, if there is one.

@@ -1,7 +1,8 @@
-// The replies of several lines. Only the last line of a reply begins with OK.
-import ./bill { Discount, Item }
-import ./coupons { Lapse }
+// Writes the replies that show something. Only the last line of a reply begins with OK.
+import ./bill { Bill }
+import ./coupons { Coupon, Lapse }
 import ./offers { Offers }
+import ./orders { Order }
 import ./quotes { Quote, SkipReason }
 import ./units { Name }
 
@@ -23,7 +24,7 @@ pub fn list_offers(offers: Offers) -> Text {
 }
 
 pub fn show_quote(quote: Quote, lapsed: [(Name, Lapse)]) -> Text {
-  var text = breakdown(quote.bill.items, quote.bill.discounts)
+  var text = breakdown(quote.bill)
   for (code, lapse) in lapsed { text.add("skipped {code} {lapse.name}\n") }
   for skipped in quote.skipped {
     text.add("skipped {skipped.code} {explain(skipped.reason)}\n")
@@ -32,16 +33,25 @@ pub fn show_quote(quote: Quote, lapsed: [(Name, Lapse)]) -> Text {
   text + "compared {quote.compared}\nOK {quote.bill.total}"
 }
 
+pub fn show_order(order: Order) -> Text {
+  breakdown(order.bill) + "offers {order.revision}\nOK {order.bill.total}"
+}
+
+pub fn show_coupon(coupon: Coupon, now: Moment) -> Text {
+  orders = coupon.spent_on.map(order_id => "order {order_id}\n").join("")
+  "{orders}OK {coupon.lapse(now)?.name else "usable"} {coupon.uses_left()}"
+}
+
 // Clients count items and discounts from 1.
-fn breakdown(items: [Item], discounts: [Discount]) -> Text {
+fn breakdown(bill: Bill) -> Text {
   var text = ""
-  for at, item in items {
+  for at, item in bill.items {
     text.add("item {at + 1} {item.sku} {item.price} {item.paid}")
     for share in item.shares { text.add(" {share.discount + 1}:{share.cents}") }
     text.add("\n")
   }
 
-  for at, discount in discounts {
+  for at, discount in bill.discounts {
     text.add("discount {at + 1} {discount.source.name} {discount.name} {discount.cents}\n")
   }
 

@@ -33,6 +33,10 @@ pub fn Session.run(edit self, role: Role, request: Request) -> Text {
     :begin_cart(shopper, order_id) => @begin_cart(shopper, order_id)
     :cart(command) => @edit_cart(command)
     :quote => @quote()
+    :commit(total) => @commit(total)
+    :show_coupon(shopper, code) =>
+      replies.show_coupon(database.state().coupon(shopper, code), Clock.now())
+    :show_order(shopper, order_id) => replies.show_order(database.state().order(shopper, order_id))
     :abort => {
       self = :idle
       "OK"
@@ -79,6 +83,7 @@ fn Session.publish(edit self) -> Text {
 // ## Carts
 
 fn Session.begin_cart(edit self, shopper: Name, order_id: Name) -> Text {
+  database.state().check_order_is_new(shopper, order_id)
   offers = database.state().offers()
   @begin(:shopping(Cart(shopper, order_id, offers, Clock.monotonic())))
   "OK {offers.revision}"
@@ -117,4 +122,15 @@ fn Session.quote(edit self) -> Text {
   reply = replies.show_quote(quote, lapsed)
   cart.hold(quote, Clock.monotonic())
   reply
+}
+
+fn Session.commit(edit self, total: Int) -> Text {
+  :shopping(cart) = self else reject(:no_session)
+  order = cart.to_order(total, Clock.monotonic())
+  database.change(rules.no_caller(), (state, _) => {
+    state.place_order(cart.shopper, cart.order_id, order)
+  })
+
+  self = :idle
+  "OK {order.bill.total}"
 }

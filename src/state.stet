@@ -3,6 +3,7 @@ import server/saved_state
 import server/store
 import ./coupons { Coupon }
 import ./offers { Offers }
+import ./orders { Order }
 import ./rejection { reject }
 import ./units { Name }
 
@@ -12,6 +13,7 @@ const current = "current"
 pub type State {
   published: store.Table<Text, Frozen<Offers>> = store.Table(),
   coupons: store.Table<(Name, Name), Coupon> = store.Table(),  // by shopper and code
+  orders: store.Table<(Name, Name), Order> = store.Table(),    // by shopper and order id
 }
 
 pub State is store.Tables
@@ -19,7 +21,43 @@ pub State is store.Tables
 pub const database = saved_state.Database<State>.new()
 
 pub State is saved_state.Stored {
-  fn rules(_before: State, _after: State, edit _tx: saved_state.Tx) {}
+  // These run after every change, and are proved for every command, including any that's added
+  // later. A Coupon can't list more orders than it has uses, so together they mean that a
+  // single-use coupon is on one order at most.
+  fn rules(before: State, after: State, edit tx: saved_state.Tx) {
+    stays_spent = after.coupons.all_changes(before.coupons, (_, was, now) => keeps_spent(was, now))
+    kept_stays_spent = tx.keeps_rule("a coupon never gets a use back", stays_spent)
+    proved require kept_stays_spent
+
+    pays_coupons = after.orders.all_changes(before.orders, (key, old_order, new_order) => {
+      old_order is not none or (new_order is some(order) and after.has_spent_coupons(key, order))
+    })
+
+    kept_pays_coupons = tx.keeps_rule("a new order spends each coupon on its bill", pays_coupons)
+    proved require kept_pays_coupons
+
+    bill_is_final = after.orders.all_changes(before.orders, (_, old_order, new_order) => {
+      was = old_order else return true
+      new_order is some(now) and now.bill == was.bill
+    })
+
+    kept_bill_is_final = tx.keeps_rule("an order's bill is never changed or removed", bill_is_final)
+    proved require kept_bill_is_final
+  }
+}
+
+fn keeps_spent(old_coupon: Coupon?, new_coupon: Coupon?) -> Bool {
+  was = old_coupon else return true
+  now = new_coupon else return false
+  now.uses == was.uses and was.spent_on.all(order_id => now.spent_on.has(order_id))
+}
+
+fn State.has_spent_coupons(self, key: (Name, Name), order: Order) -> Bool {
+  (shopper, order_id) = key
+  order.bill.discounts.all(discount => {
+    discount.source is not :coupon
+      or (@coupons.get((shopper, discount.name)) is some(coupon) and coupon.spent_on.has(order_id))
+  })
 }
 
 // ## Offers
@@ -44,4 +82,34 @@ pub fn State.issue(edit self, shopper: Name, code: Name, take coupon: Coupon) {
 
 pub fn State.coupon(self, shopper: Name, code: Name) -> Coupon {
   @coupons.get((shopper, code)) else reject(:missing, code)
+}
+
+fn State.spend(edit self, shopper: Name, code: Name, order_id: Name) {
+  var coupon = @coupon(shopper, code)
+  if coupon.uses_left() == 0 { reject(:spent, code) }
+  coupon.spent_on.push(order_id)
+  @coupons.put((shopper, code), coupon)
+}
+
+// ## Orders
+
+pub fn State.order(self, shopper: Name, order_id: Name) -> Order {
+  @orders.get((shopper, order_id)) else reject(:missing, order_id)
+}
+
+pub fn State.check_order_is_new(self, shopper: Name, order_id: Name) {
+  if @orders.has((shopper, order_id)) { reject(:exists, order_id) }
+}
+
+// If a coupon is used up, this fails partway, and the store discards the whole change. A coupon
+// that has expired since the quote is honored, because the quote was held.
+pub fn State.place_order(edit self, shopper: Name, order_id: Name, order: Order) {
+  @check_order_is_new(shopper, order_id)
+  for discount in order.bill.discounts {
+    invariant every key: (Name, Name) { keeps_spent((old @coupons).row(key), @coupons.row(key)) }
+
+    if discount.source is :coupon { @spend(shopper, discount.name, order_id) }
+  }
+
+  @orders.insert((shopper, order_id), order)
 }
