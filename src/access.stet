@@ -19,6 +19,7 @@ pub fn Role.may_send(self, request: Request) -> Bool {
   match request {
     :issue(_) | :begin_edit | :draft(_) | :publish => self is :host
     :list_offers | :begin_cart(_, _) | :cart(_) | :quote | :commit(_) | :abort => true
+    :begin_return(_) | :return_item(_) | :refund => true
     :show_coupon(_, _) | :show_order(_, _) => true
   }
 }

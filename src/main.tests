@@ -275,7 +275,7 @@ test "a commit records the quote's breakdown, and spends only the coupons that w
     expect send("shop", "COMMIT 7600") == "ERR no_session"
     expect send("shop", "CART ann order-1") == "ERR exists order-1"
 
-    expect send("shop", "ORDER ann order-1") == "{sample_breakdown}\noffers 1\nOK 7600"
+    expect send("shop", "ORDER ann order-1") == "{sample_breakdown}\noffers 1\nOK 7600 0"
     expect send("shop", "ORDER bo order-1") == "ERR missing order-1"
     expect send("shop", "COUPON ann FIVE") == "order order-1\nOK spent 0"
     expect send("shop", "COUPON ann VIP") == "OK usable 1"
@@ -359,5 +359,80 @@ test "whatever fails, an order and its coupons are saved together, and a confirm
       expect reply != "ERR unavailable" and order.starts_with(sample_breakdown)
       expect coupons.all(coupon => coupon == "order order-1\nOK spent 0")
     }
+  })
+}
+
+// ## Returns
+
+fn with_order(scene: fn()) {
+  with_show(() => {
+    send_all("shop", sample_cart + ["QUOTE", "COMMIT 7600"])
+    scene()
+  })
+}
+
+test "returns refund the recorded prices, and all of them come to the charge" {
+  with_order(() => {
+    send_all("host", ["EDIT", "END duo", "DELIST serum", "PRODUCT lamp home 1", "PUBLISH"])
+    send_all("shop", ["RETURN ann order-1 r1"])
+    expect send("shop", "ITEM 3") == "OK 2111"
+    expect send("shop", "ITEM 1") == "OK 3169"
+    expect send("shop", "REFUND") == "OK 3169"
+
+    power_loss()
+    start([])
+    sign_in("after")
+    expect send("after", "ORDER ann order-1")
+      == "{sample_breakdown}\nreturned 1 r1\nreturned 3 r1\noffers 1\nOK 7600 3169"
+    send_all("after", ["RETURN ann order-1 r2", "ITEM 2", "ITEM 4"])
+    expect send("after", "REFUND") == "OK 4431"
+    expect send("after", "ORDER ann order-1").ends_with("OK 7600 7600")
+    expect send("after", "COUPON ann FIVE").ends_with("OK spent 0")
+  })
+}
+
+test "a return takes only the order's items, and each of them once" {
+  with_order(() => {
+    expect send("shop", "RETURN bo order-1 r1") == "ERR missing order-1"
+    expect send("shop", "ITEM 1") == "ERR no_session"
+    send_all("shop", ["RETURN ann order-1 r1"])
+    expect send("shop", "REFUND") == "ERR empty"
+    expect send("shop", "ITEM 0") == "ERR syntax"
+    expect send("shop", "ITEM 5") == "ERR missing 5"
+    expect send("shop", "ITEM 1") == "OK 1058"
+    expect send("shop", "ITEM 1") == "ERR returned 1"
+    expect send("shop", "REFUND") == "OK 1058"
+
+    expect send("shop", "RETURN ann order-1 r1") == "ERR exists r1"
+    send_all("shop", ["RETURN ann order-1 r2"])
+    expect send("shop", "ITEM 1") == "ERR returned 1"
+  })
+}
+
+test "of two returns that share an item or an id, one is refunded and the other does nothing" {
+  with_order(() => {
+    (id, last_item, refusal) = each(("r2", 2, "ERR returned 2"), ("r1", 4, "ERR exists r1"))
+    send_all("shop", ["RETURN ann order-1 r1", "ITEM 1", "ITEM 2"])
+    send_all("host", ["RETURN ann order-1 {id}", "ITEM 3", "ITEM {last_item}"])
+    replies = simulate(only: [], () => tasks.map(["shop", "host"], name => send(name, "REFUND")))
+
+    [refused, accepted] = replies.sorted() else panic("there are two")
+    expect refused == refusal
+    expect send("shop", "ORDER ann order-1").ends_with("OK 7600 {accepted.trim_prefix("OK ")}")
+  })
+}
+
+test "whatever fails, a return that's sent again is refunded exactly once" {
+  with_order(() => {
+    send_all("shop", ["RETURN ann order-1 r1", "ITEM 1", "ITEM 3"])
+    reply = simulate(() => send("shop", "REFUND"))
+
+    sign_in("after")
+    if send("after", "RETURN ann order-1 r1") == "OK" {
+      expect reply != "OK 3169"
+      send_all("after", ["ITEM 1", "ITEM 3", "REFUND"])
+    }
+
+    expect send("after", "ORDER ann order-1").ends_with("OK 7600 3169")
   })
 }

@@ -1,9 +1,85 @@
-// A cart that was committed, with the breakdown that it was charged by.
+// A cart that was committed, with the breakdown that it was charged by and the items that have
+// been returned.
 import server/store
 import ./bill { Bill }
+import ./rejection { reject }
+import ./units { Name }
 
-pub type Order { pub readonly revision: Int, pub readonly bill: Bill }
+// The items that a shopper is sending back, by their positions on the order's bill.
+pub data Return { shopper: Name, order_id: Name, id: Name, positions: List<Size> = [] }
+
+pub type Order {
+  pub readonly revision: Int,
+  pub readonly bill: Bill,
+  pub readonly returned_in: List<Name?>,  // for each item, the id of the return that took it back
+}
+  claim @returned_in.size == @bill.items.size
 
 pub Order is store.Row
 
-pub fn Order.new(revision: Int, take bill: Bill) -> Order { Order { revision, bill } }
+pub fn Order.new(revision: Int, take bill: Bill) -> Order {
+  claim result.paid_for_returned() == 0
+
+  returned_in = List<Name?>.filled(bill.items.size, none)
+  Order { revision, bill, returned_in }
+}
+
+// What was paid for the items that have been returned, counting each of them once.
+spec fn Order.paid_for_returned(self) -> Int {
+  range_list(0, @bill.items.size)
+    .sum(i => if @returned_in[i] is none { 0 } else { @bill.items[i].paid })
+}
+
+// The sum of all of the order's refunds.
+pub fn Order.refunded(self) -> Size {
+  claim result == @paid_for_returned()
+
+  // **Refunds.** They never exceed the charge, and they equal it once everything is back.
+  claim result <= @bill.total
+  claim if not @returned_in.has(none) { result == @bill.total }
+
+  var cents: Size = 0
+  for at, item in @bill.items {
+    invariant cents <= @bill.items[..at].sum(earlier => earlier.paid)
+    invariant if not @returned_in.has(none) {
+      cents == @bill.items[..at].sum(earlier => earlier.paid)
+    }
+
+    if @returned_in[at] is not none { cents += item.paid }
+  }
+
+  cents
+}
+
+pub fn Order.check_return_is_new(self, return_id: Name) {
+  if @returned_in.has(return_id) { reject(:exists, return_id) }
+}
+
+// Takes back the items at these positions, and returns the refund. If this fails, discard the
+// order, since the earlier items have been taken back.
+pub fn Order.take_back(edit self, return_id: Name, positions: [Size]) -> Size {
+  // The refund is what the breakdown says was paid for the items, and counts toward `refunded`.
+  claim if succeeds {
+    (every at in positions { at < @bill.items.size })
+      and result == positions.sum(at => @bill.items[at].paid)
+      and @paid_for_returned() == (old self).paid_for_returned() + result
+  }
+
+  @check_return_is_new(return_id)
+  var cents: Size = 0
+  for at in positions { cents += @take_back_item(return_id, at) }
+  cents
+}
+
+fn Order.take_back_item(edit self, return_id: Name, at: Size) -> Size {
+  // Any item can be returned, and only once.
+  claim succeeds == (at < @bill.items.size and (old @returned_in)[at] is none)
+  claim if succeeds {
+    @paid_for_returned() == (old self).paid_for_returned() + result
+  }
+
+  if at >= @bill.items.size { reject(:missing, "{at + 1}") }
+  if @returned_in[at] is not none { reject(:returned, "{at + 1}") }
+  @returned_in[at] = return_id
+  @bill.items[at].paid
+}

@@ -2,6 +2,7 @@
 import ./carts { Quantity }
 import ./coupons { Benefit, Percent, Terms, Uses }
 import ./offers { BundleContents, Product, Promotion }
+import ./orders { Return }
 import ./rejection { reject }
 import ./units { Amount, Name }
 
@@ -31,6 +32,9 @@ pub type Request =
   | cart(CartCommand)
   | quote
   | commit(total: Int)
+  | begin_return(Return)
+  | return_item(position: Size)
+  | refund
   | show_coupon(shopper: Name, code: Name)
   | show_order(shopper: Name, order_id: Name)
   | abort
@@ -63,6 +67,13 @@ pub fn parse(line: [u8]) -> Request {
     ["UNAPPLY", code] => :cart(:unapply(parse_name(code)))
     ["QUOTE"] => :quote
     ["COMMIT", total] => :commit(parse_number(total))
+    ["RETURN", shopper, order_id, id] => :begin_return(Return {
+      shopper: parse_name(shopper),
+      order_id: parse_name(order_id),
+      id: parse_name(id),
+    })
+    ["ITEM", number] => :return_item(Size.of(parse_number(number) - 1) else reject(:syntax))
+    ["REFUND"] => :refund
     ["COUPON", shopper, code] => :show_coupon(parse_name(shopper), parse_name(code))
     ["ORDER", shopper, order_id] => :show_order(parse_name(shopper), parse_name(order_id))
     ["ABORT"] => :abort
@@ -74,7 +85,7 @@ pub fn parse(line: [u8]) -> Request {
 fn is_command(word: Str) -> Bool {
   word is "ISSUE" | "OFFERS" | "EDIT" | "PRODUCT" | "DELIST" | "BUNDLE" | "THRESHOLD" | "GIFT"
     | "END" | "PUBLISH" | "CART" | "ADD" | "REMOVE" | "APPLY" | "UNAPPLY" | "QUOTE" | "COMMIT"
-    | "COUPON" | "ORDER" | "ABORT"
+    | "RETURN" | "ITEM" | "REFUND" | "COUPON" | "ORDER" | "ABORT"
 }
 
 fn set_promotion(name: Str, promotion: Promotion) -> Request {

@@ -15,6 +15,7 @@ pub type Reason =
   | no_quote     // The cart hasn't been quoted since it last changed.
   | mismatch     // The total isn't the one that was quoted.
   | spent        // Other orders have used up a coupon since the quote.
+  | returned     // The item has been returned already.
   | unavailable  // The server can't do it now, and has done nothing.
 
 // The subject is the product, coupon or other thing at fault, if there is one.

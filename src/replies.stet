@@ -34,7 +34,12 @@ pub fn show_quote(quote: Quote, lapsed: [(Name, Lapse)]) -> Text {
 }
 
 pub fn show_order(order: Order) -> Text {
-  breakdown(order.bill) + "offers {order.revision}\nOK {order.bill.total}"
+  var text = breakdown(order.bill)
+  for at, returned_in in order.returned_in {
+    if returned_in is some(id) { text.add("returned {at + 1} {id}\n") }
+  }
+
+  text + "offers {order.revision}\nOK {order.bill.total} {order.refunded()}"
 }
 
 pub fn show_coupon(coupon: Coupon, now: Moment) -> Text {

@@ -5,6 +5,7 @@ import ./access { Role }
 import ./carts { Cart }
 import ./coupons { Coupon, Lapse }
 import ./offers { Offers }
+import ./orders { Return }
 import ./protocol { CartCommand, DraftCommand, Issue, Request }
 import ./quotes
 import ./rejection { reject }
@@ -15,7 +16,7 @@ import ./units { Name }
 
 // What a connection has begun. Nothing of it is saved until it's finished, so a connection that
 // drops leaves nothing behind.
-pub type Session = idle | editing(draft: Offers) | shopping(Cart)
+pub type Session = idle | editing(draft: Offers) | shopping(Cart) | returning(Return)
 
 // Returns the reply, without its last newline.
 pub fn Session.run(edit self, role: Role, request: Request) -> Text {
@@ -34,6 +35,9 @@ pub fn Session.run(edit self, role: Role, request: Request) -> Text {
     :cart(command) => @edit_cart(command)
     :quote => @quote()
     :commit(total) => @commit(total)
+    :begin_return(details) => @begin_return(details)
+    :return_item(position) => @return_item(position)
+    :refund => @refund()
     :show_coupon(shopper, code) =>
       replies.show_coupon(database.state().coupon(shopper, code), Clock.now())
     :show_order(shopper, order_id) => replies.show_order(database.state().order(shopper, order_id))
@@ -133,4 +137,29 @@ fn Session.commit(edit self, total: Int) -> Text {
 
   self = :idle
   "OK {order.bill.total}"
+}
+
+// ## Returns
+
+fn Session.begin_return(edit self, request: Return) -> Text {
+  database.state().order(request.shopper, request.order_id).check_return_is_new(request.id)
+  @begin(:returning(request))
+  "OK"
+}
+
+// Replies with what the refund would be, which it finds on a copy of the order.
+fn Session.return_item(edit self, position: Size) -> Text {
+  :returning(request) = edit self else reject(:no_session)
+  var order = database.state().order(request.shopper, request.order_id)
+  cents = order.take_back(request.id, request.positions + [position])
+  request.positions.push(position)
+  "OK {cents}"
+}
+
+fn Session.refund(edit self) -> Text {
+  :returning(request) = self else reject(:no_session)
+  if request.positions.is_empty() { reject(:empty) }
+  cents = database.change(rules.no_caller(), (state, _) => state.refund(request))
+  self = :idle
+  "OK {cents}"
 }

@@ -3,7 +3,7 @@ import server/saved_state
 import server/store
 import ./coupons { Coupon }
 import ./offers { Offers }
-import ./orders { Order }
+import ./orders { Order, Return }
 import ./rejection { reject }
 import ./units { Name }
 
@@ -43,6 +43,11 @@ pub State is saved_state.Stored {
 
     kept_bill_is_final = tx.keeps_rule("an order's bill is never changed or removed", bill_is_final)
     proved require kept_bill_is_final
+
+    stays_returned =
+      after.orders.all_changes(before.orders, (_, was, now) => keeps_returned(was, now))
+    kept_stays_returned = tx.keeps_rule("a returned item stays in its return", stays_returned)
+    proved require kept_stays_returned
   }
 }
 
@@ -50,6 +55,14 @@ fn keeps_spent(old_coupon: Coupon?, new_coupon: Coupon?) -> Bool {
   was = old_coupon else return true
   now = new_coupon else return false
   now.uses == was.uses and was.spent_on.all(order_id => now.spent_on.has(order_id))
+}
+
+fn keeps_returned(old_order: Order?, new_order: Order?) -> Bool {
+  was = old_order else return true
+  now = new_order else return false
+  now.returned_in.size == was.returned_in.size and every i in 0..was.returned_in.size {
+    was.returned_in[i] is none or now.returned_in[i] == was.returned_in[i]
+  }
 }
 
 fn State.has_spent_coupons(self, key: (Name, Name), order: Order) -> Bool {
@@ -112,4 +125,12 @@ pub fn State.place_order(edit self, shopper: Name, order_id: Name, order: Order)
   }
 
   @orders.insert((shopper, order_id), order)
+}
+
+// Returns the refund.
+pub fn State.refund(edit self, request: Return) -> Size {
+  var order = @order(request.shopper, request.order_id)
+  cents = order.take_back(request.id, request.positions)
+  @orders.put((request.shopper, request.order_id), order)
+  cents
 }

@@ -42,3 +42,16 @@ test "an order can't be replaced or removed" {
   expect not is_allowed(state => state.orders.put(("ann", "first"), Order(1, Bill())))
   expect not is_allowed(state => state.orders.remove(("ann", "first")))
 }
+
+test "a return can't be undone" {
+  var before = State {}
+  before.issue("ann", "A", unspent)
+  before.place_order("ann", "first", order_with("A"))
+  expect before.refund(Return { shopper: "ann", order_id: "first", id: "r1", positions: [0] })
+    == 200
+
+  var after = copy before, tx = saved_state.fake_tx("", Moment.epoch())
+  after.orders.put(("ann", "first"), order_with("A"))
+  saved_state.run_rules(before, after, edit tx)
+  expect tx.broken_rule is not none
+}
