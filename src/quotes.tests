@@ -1,5 +1,6 @@
 import ./coupons { Benefit, Percent, Terms }
 import ./offers { Product }
+import ./orders { Order }
 
 test "each coupon that's left out has a reason" {
   var offers = Offers()
@@ -112,4 +113,70 @@ test "a quote is the model's cheapest combination" (care: Small, home: Small, sa
   expect permitted.min() == (quoted.bill.total, quoted.used.size)
   expect quoted.compared == permitted.size
   expect quoted.used.size + quoted.skipped.size == samples.size
+}
+
+// ## Whole shows
+
+type Sku = soap | comb | towel
+type Contents = List<Sku> where 1 <= it.size <= 3
+type Deal = bundle(Small, Contents) | threshold(Small, Small) | gift(Small, Sku)
+type Deals = List<Deal> where it.size <= 6
+type Goods = List<Sku> where it.size <= 12
+
+fn to_offers(prices: [Small; 3], deals: [Deal]) -> Offers {
+  var offers = Offers()
+  for sku in Sku.all {
+    category = if sku is :towel { "home" } else { "care" }
+    offers.set_product(sku.name, Product { category, price: prices[Int(sku)] })
+  }
+
+  for at, deal in deals {
+    offers.set_promotion("deal-{at}", match deal {
+      :bundle(price, skus) => :bundle(price, skus.map(sku => Name(sku.name)))
+      :threshold(spend, off) => :threshold(spend, off)
+      :gift(spend, sku) => :gift(spend, sku.name)
+    })
+  }
+
+  offers
+}
+
+test "in any show, each discount goes wholly to its own goods, and the refunds come to the charge" (
+  prices: [Small; 3],
+  deals: Deals,
+  goods: Goods,
+  samples: Samples,
+) {
+  offers = to_offers(prices, deals)
+  skus = goods.map(sku => Name(sku.name))
+  coupons = List.filled_by(samples.size, i => to_candidate(i, samples[i]))
+  quoted = quote(offers, skus, coupons)
+  bill = quoted.bill
+  expect bill.total <= goods.sum(sku => Int(prices[Int(sku)]))
+  expect bill == quote(offers, skus.reversed(), coupons.reversed()).bill
+  expect bill.discounts.filter(it => it.source is :coupon).map(it => it.name)
+    == quoted.used.map(coupon => coupon.code)
+
+  var spread_cents = List.filled(bill.discounts.size, 0)
+  for at, item in bill.items {
+    expect item.shares.count(share => bill.discounts[share.discount].source is :bundle) <= 1
+    for share in item.shares {
+      spread_cents[share.discount] += share.cents
+      discount = bill.discounts[share.discount]
+      expect at < goods.size or discount.source is :gift
+      if offers.promotions.get(discount.name) is some(:bundle(_, contents)) {
+        expect contents.has(item.sku)
+      }
+
+      if coupons.first_where(coupon => coupon.code == discount.name) is some(coupon) {
+        expect (coupon.terms.category else item.category) == item.category
+      }
+    }
+  }
+
+  expect spread_cents == bill.discounts.map(discount => Int(discount.cents))
+
+  var order = Order(1, bill), refunds = 0
+  for at in reverse 0..bill.items.size { refunds += order.take_back("r{at}", [at]) }
+  expect refunds == bill.total and order.refunded() == bill.total
 }
