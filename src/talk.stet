@@ -16,6 +16,7 @@ pub const options: listener.Options = listener.Options {
   request_read_timeout: 30s,
   shutdown_timeout: 4s,
   files_per_connection: 0,
+  memory_per_connection: 256 << 10,  // The largest cart takes about this much while it's quoted.
 }
 
 pub fn handle_connection(edit connection: listener.Connection, tokens: config.Tokens) {
