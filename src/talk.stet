@@ -6,7 +6,7 @@ import server/config
 import server/listener
 import ./access { Role }
 import ./protocol
-import ./rejection { Rejection }
+import ./rejection { Rejection, reject }
 import ./session { Session }
 
 const max_line_size = 4_096
@@ -20,7 +20,10 @@ pub const options: listener.Options = listener.Options {
 }
 
 pub fn handle_connection(edit connection: listener.Connection, tokens: config.Tokens) {
-  role = sign_in(edit connection, tokens) else return connection.send("ERR denied\n")
+  role = sign_in(edit connection, tokens) catch Rejection(rejection) {
+    return connection.send("{rejection.line()}\n")
+  }
+
   connection.send("OK {role.name}\n")
   connection.idle_timeout = 15m
 
@@ -48,12 +51,15 @@ pub fn handle_connection(edit connection: listener.Connection, tokens: config.To
 }
 
 // The first line has to be AUTH and a token.
-fn sign_in(edit connection: listener.Connection, tokens: config.Tokens) -> Role? {
+fn sign_in(edit connection: listener.Connection, tokens: config.Tokens) -> Role {
   connection.mark_idle()
-  line = connection.read_line(max_line_size)
-  token = try (try line.utf8()).strip_prefix("AUTH ")
-  :valid(name) = auth_throttle.verify_token_text(connection.socket, token, tokens) else return none
-  Role.from_name(name)
+  line = connection.read_line(max_line_size).utf8() else reject(:denied)
+  token = line.strip_prefix("AUTH ") else reject(:denied)
+  match auth_throttle.verify_token_text(connection.socket, token, tokens) {
+    :valid(name) => Role.from_name(name) else panic("the names were checked at startup")
+    :invalid => reject(:denied)
+    :try_later => reject(:unavailable)
+  }
 }
 
 pub fn send_goodbye(socket: net.Conn, reason: listener.EndReason) {
