@@ -1,7 +1,7 @@
 // These tests run the real main on a simulated network, disk and clock.
 import tasks
 import server/scenarios {
-  power_loss, run_command, set_disk_fault, start, write_bytes, wait, write_bytes_until,
+  close, power_loss, run_command, set_disk_fault, start, write_bytes, wait, write_bytes_until,
 }
 
 with scenarios
@@ -60,6 +60,16 @@ test "a line that isn't a command closes the connection, and the lines after it 
     expect reply.bytes() == "ERR unknown\n" and reply.is_closed()
     expect send("shop", "x".repeat(5_000)) == "ERR too_long"
     expect send("host", "ISSUE ann TEN 10%") == "OK"
+  })
+}
+
+test "a session's commands are rejected outside it, and a dropped connection ends it" {
+  with_show(() => {
+    send_all("shop", sample_cart + ["QUOTE"])
+    close("shop")
+    sign_in("shop")
+    expect send("shop", each("ADD lamp 1", "QUOTE", "COMMIT 7600", "REFUND")) == "ERR no_session"
+    expect send("shop", "COUPON ann FIVE") == "OK usable 1"
   })
 }
 
@@ -236,6 +246,14 @@ test "a cart takes only its shopper's coupons, and each of them once" {
 
     send_all("shop", ["UNAPPLY VIP"])
     expect send("shop", "UNAPPLY VIP") == "ERR missing VIP"
+    expect quoted_total("shop") == "OK 5000"
+  })
+}
+
+test "a coupon for goods that aren't in the cart is left out" {
+  with_show(() => {
+    send_all("shop", ["CART ann order-1", "ADD lamp 1", "APPLY CARE20"])
+    expect send("shop", "QUOTE").contains("skipped CARE20 no_goods\n")
     expect quoted_total("shop") == "OK 5000"
   })
 }

@@ -26,3 +26,9 @@ test "offers that are full can still be changed" {
   expect offers.set_product("p0", soap) succeeds
   expect offers.set_promotion("t0", :threshold(1, 1)) succeeds
 }
+
+test "only what's there can be removed" {
+  var offers = Offers()
+  expect offers.delist("soap") fails Rejection { reason: :missing, subject: "soap" }
+  expect offers.end_promotion("deal") fails Rejection { reason: :missing, subject: "deal" }
+}

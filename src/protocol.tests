@@ -43,3 +43,17 @@ test "a line that isn't a command is told from a command that's malformed" {
   expect parse(each("", "HELLO", "issue ann TEN 500")) fails Rejection { reason: :unknown, .. }
   expect parse([0xff]) fails Rejection { reason: :unknown, .. }
 }
+
+test "counts are checked where they come in" {
+  line = each(
+    "ADD soap 0",
+    "ADD soap 501",
+    "ADD soap -1",
+    "BUNDLE set 100",
+    "BUNDLE set 100{" soap".repeat(21)}",
+    "COMMIT",
+    "COMMIT -1",
+    "CART ann {"x".repeat(65)}",
+  )
+  expect parse(line) fails Rejection { reason: :syntax, .. }
+}
