@@ -380,6 +380,23 @@ test "whatever fails, an order and its coupons are saved together, and a confirm
   })
 }
 
+// A client that's retrying takes "ERR exists" to mean that its order went through.
+test "whatever fails, a commit is only told that its order exists once that's safely saved" {
+  with_show(() => {
+    clients = ["shop", "host"]
+    for client in clients {
+      send_all(client, ["CART ann order-1", "ADD lamp 1", "QUOTE"])
+    }
+
+    replies = simulate(() => tasks.map(clients, client => send(client, "COMMIT 5000")))
+    expect replies.count(reply => reply == "OK 5000") <= 1
+
+    sign_in("after")
+    is_saved = send("after", "ORDER ann order-1").ends_with("OK 5000 0")
+    expect is_saved or not replies.any(reply => reply is "OK 5000" | "ERR exists order-1")
+  })
+}
+
 // ## Returns
 
 fn with_order(scene: fn()) {
