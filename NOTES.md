@@ -18,3 +18,17 @@ SPEC.md is a short brief, so these were decided here. The owner may want them ot
 5. I'm charged what I was quoted, at the offers that my cart pinned, and only once for an order.
 6. An order or a refund that was confirmed is never lost, and none is ever half saved.
 7. Only the host changes the offers or issues coupons.
+
+## Other rules
+- A held quote is honored even if one of its coupons expires, or its pin runs out, during the hold.
+- Once a cart's pin has run out it can't be quoted, and the shop has to begin a new cart.
+- A coupon code and an order id belong to one shopper, and can't be used again for that shopper. A return id belongs to one order.
+- A coupon that's spent or expired can still be added to a cart. The quote says why it was left out.
+- Ties between bundles, thresholds or gifts go to the name that sorts first. A bundle that saves nothing is ignored.
+- A threshold or a coupon that's worth more than its goods takes off only what they cost, and the rest is lost.
+- Bundles are chosen one at a time, so overlapping bundles may not be packed in the cheapest way.
+- A bill lists its items by SKU, with the gift last, whatever order they were added in.
+- A promotion replaces any other of the same name, and a product can't be delisted while a promotion names it.
+- A draft can't be published if other offers were published since its EDIT. The host has to abort it and begin again.
+- There's no deadline for a return.
+- A connection is closed after 15 minutes of silence, or 30 seconds if it hasn't signed in.

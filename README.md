@@ -1,3 +1,116 @@
 # Live sale cart pricing
 
-A TCP server that prices the carts of a live shopping show. SPEC.md has the brief, and NOTES.md the rules.
+A TCP server that prices the carts of a live shopping show. A cart pins the current offers, and gets a quote with the cheapest permitted mix of its coupons. Committing spends those coupons and records what each item cost, and returns are refunded from that record. The shop moves the money and counts the stock itself.
+
+## Running it
+
+    stet build
+    TOKENS=host:change-me-0123456789,shop:change-me-9876543210 tmp/main --listen 127.0.0.1:7700 --data data
+
+Use random tokens, and keep the port on a private network, since there's no TLS. Everything that's saved is also held in memory, at about 1 KB for a small order, and is never removed.
+
+Connect with any line client, such as `nc 127.0.0.1 7700`. The lines that you send are marked `>` here. Those before CART each get an `OK`, and so do ADD and APPLY.
+
+    > AUTH change-me-0123456789
+    > EDIT
+    > PRODUCT serum care 4000
+    > PRODUCT cream care 2000
+    > PRODUCT lamp home 5000
+    > PRODUCT pouch extras 500
+    > BUNDLE duo 5000 serum cream
+    > THRESHOLD big 10000 1000
+    > GIFT thanks 8000 pouch
+    > PUBLISH
+    > ISSUE ann CARE20 20% on=care
+    > ISSUE ann FIVE 500 min=5000
+    > ISSUE ann VIP 1200 solo
+    > ISSUE ann HUGE 5000 min=20000
+    > CART ann order-1
+    OK 1
+    > ADD serum 1
+    > ADD cream 1
+    > ADD lamp 1
+    > APPLY VIP
+    > APPLY FIVE
+    > APPLY CARE20
+    > APPLY HUGE
+    > QUOTE
+    item 1 cream 2000 1058 1:333 2:166 3:300 4:74 5:69
+    item 2 lamp 5000 3962 2:500 4:277 5:261
+    item 3 serum 4000 2111 1:667 2:334 3:600 4:149 5:139
+    item 4 pouch 500 469 5:31
+    discount 1 bundle duo 1000
+    discount 2 threshold big 1000
+    discount 3 coupon CARE20 900
+    discount 4 coupon FIVE 500
+    discount 5 gift thanks 500
+    skipped VIP outdone 7800 VIP
+    skipped HUGE short 11000
+    compared 5
+    OK 7600
+    > COMMIT 7600
+    OK 7600
+    > RETURN ann order-1 return-1
+    OK
+    > ITEM 3
+    OK 2111
+    > REFUND
+    OK 2111
+
+## How a cart is priced
+
+1. **Bundles** are made as often as they fit, starting with the one that saves most. An item is in one bundle at most.
+2. **One threshold** applies: of those that the goods reach after bundles, the one that takes off most.
+3. **Coupons.** A combination is permitted if each coupon's goods meet its minimum spend before any coupon, no two share a group, and a solo coupon is alone. Percentages apply before amounts, within those a category's coupons before the whole cart's, and then by code. Each applies to what its goods still cost, and a percentage is rounded down. Every permitted combination is priced and the cheapest wins, or at an equal price the one with fewest coupons.
+4. **One gift** is added: the one with the highest spend that the goods reach after bundles. Its list price is a discount on the whole cart, gift included.
+
+Each discount is spread over the items that it covers, in proportion to what they still cost.
+
+## The protocol
+
+A request is a line of words, of up to 4,096 bytes. A reply ends with a line that begins with `OK` or `ERR`, and may have other lines before it. Money is in whole cents, and a price or a coupon's amount is at most 10,000,000,000. A name has up to 64 letters, digits, `-`, `_` and `.`.
+
+The first line is `AUTH token`. A connection then has one session at a time, begun by EDIT, CART or RETURN. `ABORT` or a dropped connection ends it with nothing saved.
+
+| Only the host | |
+|-|-|
+| `EDIT` | Begins a draft of the current offers |
+| `PRODUCT sku category price`, `DELIST sku` | Sets or removes one of up to 10,000 products |
+| `BUNDLE name price sku…` | Sells up to 20 items together. A SKU may be repeated |
+| `THRESHOLD name spend off`, `GIFT name spend sku` | Rewards spending that much |
+| `END name` | Removes one of up to 200 bundles, thresholds and gifts |
+| `PUBLISH` | Makes the draft current. `OK revision` |
+| `ISSUE shopper code benefit option…` | Gives a coupon for `500` or `15%` off. The options are `on=category`, `min=cents`, `cap=cents` (for a percentage), `group=name`, `solo`, `uses=n` (1 by default, up to 1,000) and `for=seconds` |
+
+| The host or the shop | |
+|-|-|
+| `CART shopper order-id` | Begins a cart, and pins the offers for 10 minutes. `OK revision` |
+| `ADD sku quantity`, `REMOVE sku` | Adds goods, up to 500 items, or removes all of one SKU |
+| `APPLY code`, `UNAPPLY code` | Adds or removes one of up to 8 coupons |
+| `QUOTE` | The breakdown and the explanation. `OK total`, held for 60 seconds or until the cart changes |
+| `COMMIT total` | Places the order at the quoted total. `OK total` |
+| `RETURN shopper order-id return-id` | Begins a return |
+| `ITEM number` | Adds an item of the order's breakdown. `OK refund-so-far` |
+| `REFUND` | Records the return. `OK refund` |
+| `OFFERS` | The products and promotions. `OK revision` |
+| `COUPON shopper code` | An `order id` line for each use. `OK usable\|spent\|expired uses-left` |
+| `ORDER shopper order-id` | The breakdown, `returned item return-id` lines and `offers revision`. `OK charged refunded` |
+
+A breakdown has the lines `item number sku list-price paid discount:share…` and `discount number kind name cents`. A quote adds `compared n`, the number of permitted combinations, and `skipped code reason` for each coupon that it left out. The reason is `spent`, `expired`, `no_goods`, `short cents` (of its minimum spend), or `outdone total code…`, which is the cheapest combination that has that coupon.
+
+**Errors** are `ERR reason [subject]`, and src/rejection.stet explains the reasons. A rejected request changes nothing, and its session stays open. After `ERR spent code`, another cart got that coupon first, so ask for a new quote. The connection closes after a failed AUTH, `ERR unknown`, `ERR too_long` and `ERR unsure`.
+
+**Retries.** After `ERR unsure` or no reply, a write may have been saved. Run the session again with the same order id or return id. `ERR exists` means that the first try went through, and ORDER shows what it did.
+
+## What's proved
+
+- No permitted combination of a cart's usable coupons is cheaper than the quote, or as cheap with fewer coupons, and the quote is the price of one that's permitted. This takes the code's word for what's permitted and what a coupon takes off, which are tested against a plain model. Leaving out spent and expired coupons is only tested.
+- A bill's total is its list prices less its discounts, and its items add up to exactly that. No item costs less than nothing or more than its list price, and a gift doesn't change the total.
+- A discount's shares add up to it, each is within a cent of its exact proportion, and an item that it doesn't cover gets none. Finding a bundle's items is only tested.
+- A cart's held quote becomes an order only before the hold ends, with the same bill. No command changes or removes an order's bill.
+- Each coupon on an order is spent by that order, no coupon is spent on more orders than it has uses, and none gets a use back.
+- A refund is what the breakdown says was paid for its items, and no item is returned twice. An order's refunds never exceed its charge, and equal it once everything is back.
+
+The rules about saved orders and coupons are also checked on every write, and their proofs rely on the store's library.
+
+**Only tested:** which bundles, threshold and gift apply; pinning, and dropping a quote when its cart changes; the explanations; parsing and writing the protocol; sign-in and roles; and that confirmed writes survive races, crashes and a failing disk. test/run.py runs the largest sizes on the built server, where the largest quote takes about 30 ms.
