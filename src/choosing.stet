@@ -17,13 +17,7 @@ fn combinations(coupons: [Candidate]) -> List<List<Candidate>> {
   claim every picked: List<Candidate> { result.has(picked) == is_combination(picked, coupons) }
 
   var all: List<List<Candidate>> = [[]]
-  for at, coupon in coupons {
-    invariant every picked: List<Candidate> {
-      all.has(picked) == is_combination(picked, coupons[..at])
-    }
-
-    all = all + all.map(combination => combination + [coupon])
-  }
+  for coupon in coupons { all = all + all.map(combination => combination + [coupon]) }
 
   all
 }

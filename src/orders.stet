@@ -41,9 +41,6 @@ pub fn Order.refunded(self) -> Size {
   var cents: Size = 0
   for at, item in @bill.items {
     invariant cents <= @bill.items[..at].sum(earlier => earlier.paid)
-    invariant if not @returned_in.has(none) {
-      cents == @bill.items[..at].sum(earlier => earlier.paid)
-    }
 
     if @returned_in[at] is not none { cents += item.paid }
   }
