@@ -9,7 +9,7 @@ A TCP server that prices the carts of a live shopping show. A cart pins the curr
 
 Use random tokens, and keep the port on a private network, since there's no TLS. Everything that's saved is also held in memory, at about 1 KB for a small order, and is never removed.
 
-Connect with any line client, such as `nc 127.0.0.1 7700`. The lines that you send are marked `>` here. Those before CART each get an `OK`, and so do ADD and APPLY.
+Connect with any line client, such as `nc 127.0.0.1 7700`. The lines that you send are marked `>` here. Where no reply is shown, it begins with `OK`.
 
     > AUTH change-me-0123456789
     > EDIT

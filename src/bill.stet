@@ -68,6 +68,11 @@ pub fn Bill.deduct(edit self, discount: Discount, covered: [Bool]) {
   claim @items.size == old @items.size
   claim every i in 0..@items.size { covered[i] or @items[i] == (old @items)[i] }
 
+  // Each item's price falls by its own share.
+  spec due = spread(discount.cents, covered_costs(old @items, covered))
+
+  claim every i in 0..@items.size { @items[i].paid == (old @items)[i].paid - due[i] }
+
   shares = spread(discount.cents, covered_costs(@items, covered))
   for i, cents in shares {
     if cents > 0 {

@@ -25,7 +25,7 @@ pub fn Order.new(revision: Int, take bill: Bill) -> Order {
 }
 
 // What was paid for the items that have been returned, counting each of them once.
-spec fn Order.paid_for_returned(self) -> Int {
+pub spec fn Order.paid_for_returned(self) -> Int {
   range_list(0, @bill.items.size)
     .sum(i => if @returned_in[i] is none { 0 } else { @bill.items[i].paid })
 }

@@ -129,6 +129,13 @@ pub fn State.place_order(edit self, shopper: Name, order_id: Name, order: Order)
 
 // Returns the refund.
 pub fn State.refund(edit self, request: Return) -> Size {
+  // Every refund is counted in the saved order, whose refunds can't exceed its charge.
+  claim if succeeds {
+    (old @orders).row((request.shopper, request.order_id)) is some(was)
+      and @orders.row((request.shopper, request.order_id)) is some(now)
+      and now.paid_for_returned() == was.paid_for_returned() + result
+  }
+
   var order = @order(request.shopper, request.order_id)
   cents = order.take_back(request.id, request.positions)
   @orders.put((request.shopper, request.order_id), order)
