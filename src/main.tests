@@ -73,6 +73,42 @@ test "a session's commands are rejected outside it, and a dropped connection end
   })
 }
 
+// Listens without sending anything, so it doesn't end the connection's silence.
+fn is_closed_within(connection: Str, span: Duration) -> Bool {
+  reply = write_bytes(connection, "", span)
+  expect reply.bytes().is_empty()
+  reply.is_closed()
+}
+
+test "a connection that hasn't signed in is closed after 30 seconds of silence" {
+  with_server(() => {
+    expect write_bytes("stranger", each("", "AUTH shop-0123"), 1s).bytes().is_empty()
+    expect not is_closed_within("stranger", 28s)
+    expect is_closed_within("stranger", 2s)
+  })
+}
+
+test "a client can't put off signing in by sending a byte at a time" {
+  with_server(() => {
+    for byte in ["A", "U"] { expect not write_bytes("stranger", byte, 14s).is_closed() }
+    expect write_bytes("stranger", "T", 3s).is_closed()
+  })
+}
+
+test "a connection that has signed in is closed after 15 minutes of silence" {
+  with_server(() => {
+    wait(14m + 58s)
+    expect send("host", "EDIT") == "OK 0"
+    expect not is_closed_within("shop", 1s)
+    expect is_closed_within("shop", 2s)
+
+    // A request begins the 15 minutes again, and an open session doesn't extend them.
+    wait(14m + 55s)
+    expect not is_closed_within("host", 1s)
+    expect is_closed_within("host", 3s)
+  })
+}
+
 // ## Offers
 
 test "a draft is seen all at once when it's published, and is kept" {
