@@ -27,6 +27,8 @@ SPEC.md is a short brief, so these were decided here. The owner may want them ot
 - Ties between bundles, thresholds or gifts go to the name that sorts first. A bundle that saves nothing is ignored.
 - A threshold or a coupon that's worth more than its goods takes off only what they cost, and the rest is lost.
 - Bundles are chosen one at a time, so overlapping bundles may not be packed in the cheapest way.
+- A share's fraction of a cent is carried to the next item on the bill that the discount covers.
+- A bundle is made from the first items on the bill that aren't in another.
 - A bill lists its items by SKU, with the gift last, whatever order they were added in.
 - A promotion replaces any other of the same name, and a product can't be delisted while a promotion names it.
 - A draft can't be published if other offers were published since its EDIT. The host has to abort it and begin again.

@@ -1,4 +1,8 @@
+import random
+import ./model
 import ./offers { Promotion }
+import ./orders { Order }
+import ./replies
 
 // Soap costs 300, a comb 100 and a towel 1,000.
 fn promote(promotions: [(Name, Promotion)], goods: [Name]) -> Promoted {
@@ -46,6 +50,15 @@ test "only the best threshold applies, and it's judged after bundles" {
   expect promote(with_pair, ["soap", "soap"]).bill.total == 569
 }
 
+test "a lower threshold wins if it takes off more than a higher one" {
+  thresholds: List<(Name, Promotion)> = [
+    ("high", :threshold(900, 50)),
+    ("low", :threshold(300, 80)),
+  ]
+  expect promote(thresholds, ["towel"]).bill.discounts
+    == [Discount { source: :threshold, name: "low", cents: 80 }]
+}
+
 test "a threshold never takes off more than the goods cost" {
   expect paid(promote([("huge", :threshold(0, 5_000))], ["soap", "comb"]).bill) == "comb=0 soap=0"
 }
@@ -67,4 +80,36 @@ test "a gift takes a share of the charge" {
   var bill = goods
   add_gift(edit bill, gift else panic("the gift was reached"))
   expect paid(bill) == "soap=270 soap=270 soap=270 comb=90"
+}
+
+test "a tie goes to the name that sorts first, whichever was set first" {
+  (one, other): (Promotion, Promotion) = each(
+    (Promotion.bundle(350, ["soap", "comb"]), Promotion.bundle(250, ["soap"])),
+    (Promotion.threshold(100, 50), Promotion.threshold(400, 50)),
+    (Promotion.gift(400, "comb"), Promotion.gift(400, "towel")),
+  )
+  (name, other_name) = each(("a", "b"), ("b", "a"))
+  promotions: List<(Name, Promotion)> = [(name, one), (other_name, other)]
+  Promoted { bill: goods, gift } =
+    promote(each(promotions, promotions.reversed()), ["soap", "comb"])
+
+  var bill = goods
+  if gift is some(reached) { add_gift(edit bill, reached) }
+  expect bill.discounts.map(discount => discount.name) == ["a"]
+}
+
+test "the bundles, the threshold and the gift are the model's" (seed: u64) {
+  var rng = random.new(seed)
+  for _ in 0..20 {
+    show = model.draw_show(edit rng)
+    goods = model.draw_goods(edit rng)
+    var expected = model.before_coupons(show, goods)
+    expected.add_gift(show, goods)
+
+    promoted = apply(show.offers(), goods)
+    var bill = promoted.bill
+    if promoted.gift is some(gift) { add_gift(edit bill, gift) }
+    expect replies.show_order(Order(1, bill))
+      == "{expected.breakdown()}offers 1\nOK {expected.total()} 0"
+  }
 }
