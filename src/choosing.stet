@@ -6,6 +6,10 @@ pub data Outcome { combination: List<Candidate>, total: Size }
 
 // Whether `picked` is `coupons` with any of them left out, including none or all.
 pub spec fn is_combination(picked: [Candidate], coupons: [Candidate]) -> Bool {
+  claim if result {
+    every coupon in picked { coupons.has(coupon) }
+  }
+
   last_picked = picked.last() else return true
   last = coupons.last() else return false
   earlier = coupons[..coupons.size - 1]

@@ -18,12 +18,22 @@ pub data Terms {
 pub data Coupon { terms: Terms, uses: Uses = 1, expires: Moment? = none, spent_on: List<Name> = [] }
   where spent_on.size <= uses
 
+// A coupon that's in a cart, as it was stored when the cart was quoted.
+pub data Presented { code: Name, coupon: Coupon }
+
 pub fn Coupon.uses_left(self) -> Size { @uses - @spent_on.size }
 
 // Why a coupon can't be used any more.
 pub type Lapse = spent | expired
 
+pub spec fn Coupon.is_usable(self, now: Moment) -> Bool {
+  @spent_on.size < @uses and if @expires is some(end) { now < end }
+}
+
 pub fn Coupon.lapse(self, now: Moment) -> Lapse? {
+  claim (result is none) == @is_usable(now)
+  claim (result == :spent) == (@spent_on.size == @uses)
+
   if @uses_left() == 0 { return :spent }
   if @expires is some(end) and now >= end { :expired } else { none }
 }

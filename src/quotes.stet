@@ -1,9 +1,10 @@
 // Prices a cart from start to finish, and explains the coupons that it leaves out.
 import ./bill { Bill }
 import ./choosing { Outcome, is_combination }
+import ./coupons { Lapse, Presented }
 import ./offers { Offers }
 import ./promotions
-import ./stacking { Candidate, in_stacking_order, is_permitted, with_coupons }
+import ./stacking { Candidate, candidates, in_stacking_order, is_permitted, with_coupons }
 import ./units { Name }
 
 pub type SkipReason =
@@ -14,20 +15,34 @@ pub type SkipReason =
 pub data Skipped { code: Name, reason: SkipReason }
 
 // `compared` counts the permitted combinations, including the one with no coupons.
-pub data Quote { bill: Bill, used: List<Candidate>, skipped: List<Skipped>, compared: Size }
+pub data Quote {
+  bill: Bill,
+  used: List<Candidate>,
+  lapsed: List<(Name, Lapse)>,
+  skipped: List<Skipped>,
+  compared: Size,
+}
 
-pub fn quote(offers: Offers, goods: [Name], coupons: [Candidate]) -> Quote {
+pub fn quote(offers: Offers, goods: [Name], coupons: [Presented], now: Moment) -> Quote {
   spec before = promotions.apply(offers, goods).bill
+  spec in_order = in_stacking_order(candidates(coupons, now))
 
-  // The quote is the price of a permitted combination of the cart's coupons.
-  claim is_combination(result.used, in_stacking_order(coupons))
+  // The quote is the price of a permitted combination of the cart's usable coupons.
+  claim is_combination(result.used, in_order)
   claim is_permitted(result.used, before)
   claim result.bill.total == with_coupons(before, result.used).total
 
   // **Cheapest.** No permitted combination is cheaper, or as cheap with fewer coupons.
   claim every other: List<Candidate> {
-    if is_combination(other, in_stacking_order(coupons)) and is_permitted(other, before) {
+    if is_combination(other, in_order) and is_permitted(other, before) {
       (result.bill.total, result.used.size) <= (with_coupons(before, other).total, other.size)
+    }
+  }
+
+  // A coupon that's spent or expired is never used, and none is used on other terms than its own.
+  claim every used in result.used {
+    any it in coupons {
+      it.code == used.code and it.coupon.terms == used.terms and it.coupon.is_usable(now)
     }
   }
 
@@ -35,15 +50,17 @@ pub fn quote(offers: Offers, goods: [Name], coupons: [Candidate]) -> Quote {
   claim result.bill.total <= before.total
 
   promoted = promotions.apply(offers, goods)
-  outcomes = choosing.compare(promoted.bill, in_stacking_order(coupons))
+  usable = candidates(coupons, now)
+  outcomes = choosing.compare(promoted.bill, in_stacking_order(usable))
   best = choosing.cheapest(outcomes) else panic("using no coupons is always permitted")
   var bill = with_coupons(promoted.bill, best.combination)
   if promoted.gift is some(gift) { promotions.add_gift(edit bill, gift) }
 
-  skipped = coupons
+  lapsed = coupons.filter_map(it => (it.code, try it.coupon.lapse(now)))
+  skipped = usable
     .filter(coupon => not best.combination.has(coupon))
     .map(coupon => Skipped { code: coupon.code, reason: explain(coupon, promoted.bill, outcomes) })
-  Quote { bill, used: best.combination, skipped, compared: outcomes.size }
+  Quote { bill, used: best.combination, lapsed, skipped, compared: outcomes.size }
 }
 
 fn explain(coupon: Candidate, before: Bill, outcomes: [Outcome]) -> SkipReason {

@@ -1,13 +1,38 @@
-import ./coupons { Benefit, Percent, Terms }
+import ./coupons { Benefit, Coupon, Percent, Terms }
 import ./offers { Product }
 import ./orders { Order }
+
+// Quotes a cart whose coupons are all unspent, and never expire.
+fn quote_usable(offers: Offers, goods: [Name], coupons: [Candidate]) -> Quote {
+  presented = coupons.map(it => Presented { code: it.code, coupon: Coupon { terms: it.terms } })
+  quote(offers, goods, presented, Moment.epoch())
+}
+
+test "a coupon is left out once its last use is spent, and from the moment that it expires" {
+  var offers = Offers()
+  offers.set_product("soap", Product { category: "care", price: 1_000 })
+  now = Moment.epoch() + 1h
+  twice = Coupon { terms: Terms { benefit: :amount_off(100) }, uses: 2, spent_on: ["first"] }
+  coupons = [
+    Presented { code: "ONE-LEFT", coupon: twice },
+    Presented { code: "SPENT", coupon: Coupon { ..twice, spent_on: ["first", "second"] } },
+    Presented { code: "NEARLY", coupon: Coupon { ..twice, expires: now + 1ms } },
+    Presented { code: "ENDED", coupon: Coupon { ..twice, expires: now } },
+    Presented { code: "BOTH", coupon: Coupon { ..twice, uses: 1, expires: now } },
+  ]
+  quoted = quote(offers, ["soap"], coupons, now)
+
+  expect quoted.bill.discounts.map(discount => discount.name) == ["NEARLY", "ONE-LEFT"]
+  expect quoted.lapsed == [("SPENT", :spent), ("ENDED", :expired), ("BOTH", :spent)]
+  expect quoted.skipped == []
+}
 
 test "each coupon that's left out has a reason" {
   var offers = Offers()
   offers.set_product("soap", Product { category: "care", price: 1_000 })
   off = Terms { benefit: :amount_off(100) }
   solo = Candidate { code: "SOLO", terms: Terms { benefit: :amount_off(150), is_solo: true } }
-  quoted = quote(
+  quoted = quote_usable(
     offers,
     ["soap"],
     [
@@ -108,7 +133,7 @@ test "a quote is the model's cheapest combination" (care: Small, home: Small, sa
   offers.set_product("soap", Product { category: "care", price: care })
   offers.set_product("towel", Product { category: "home", price: home })
   coupons = List.filled_by(samples.size, i => to_candidate(i, samples[i]))
-  quoted = quote(offers, ["towel", "soap"], coupons.reversed())
+  quoted = quote_usable(offers, ["towel", "soap"], coupons.reversed())
 
   expect permitted.min() == (quoted.bill.total, quoted.used.size)
   expect quoted.compared == permitted.size
@@ -150,10 +175,10 @@ test "in any show, each discount goes wholly to its own goods, and the refunds c
   offers = to_offers(prices, deals)
   skus = goods.map(sku => Name(sku.name))
   coupons = List.filled_by(samples.size, i => to_candidate(i, samples[i]))
-  quoted = quote(offers, skus, coupons)
+  quoted = quote_usable(offers, skus, coupons)
   bill = quoted.bill
   expect bill.total <= goods.sum(sku => Int(prices[Int(sku)]))
-  expect bill == quote(offers, skus.reversed(), coupons.reversed()).bill
+  expect bill == quote_usable(offers, skus.reversed(), coupons.reversed()).bill
   expect bill.discounts.filter(it => it.source is :coupon).map(it => it.name)
     == quoted.used.map(coupon => coupon.code)
 

@@ -1,10 +1,9 @@
 // Writes the replies that show something. Only the last line of a reply begins with OK.
 import ./bill { Bill }
-import ./coupons { Coupon, Lapse }
+import ./coupons { Coupon }
 import ./offers { Offers }
 import ./orders { Order }
 import ./quotes { Quote, SkipReason }
-import ./units { Name }
 
 pub fn list_offers(offers: Offers) -> Text {
   var text = ""
@@ -23,9 +22,9 @@ pub fn list_offers(offers: Offers) -> Text {
   text + "OK {offers.revision}"
 }
 
-pub fn show_quote(quote: Quote, lapsed: [(Name, Lapse)]) -> Text {
+pub fn show_quote(quote: Quote) -> Text {
   var text = breakdown(quote.bill)
-  for (code, lapse) in lapsed { text.add("skipped {code} {lapse.name}\n") }
+  for (code, lapse) in quote.lapsed { text.add("skipped {code} {lapse.name}\n") }
   for skipped in quote.skipped {
     text.add("skipped {skipped.code} {explain(skipped.reason)}\n")
   }

@@ -3,14 +3,13 @@ import cores
 import server/rules
 import ./access { Role }
 import ./carts { Cart }
-import ./coupons { Coupon, Lapse }
+import ./coupons { Coupon }
 import ./offers { Offers }
 import ./orders { Return }
 import ./protocol { CartCommand, DraftCommand, Issue, Request }
 import ./quotes
 import ./rejection { reject }
 import ./replies
-import ./stacking { Candidate }
 import ./state { database }
 import ./units { Name }
 
@@ -112,18 +111,11 @@ fn Session.quote(edit self) -> Text {
   :shopping(cart) = edit self else reject(:no_session)
   cart.check_can_quote(Clock.monotonic())
 
-  var usable = List<Candidate>(), lapsed = List<(Name, Lapse)>()
-  for code in cart.codes {
-    coupon = database.state().coupon(cart.shopper, code)
-    match coupon.lapse(Clock.now()) {
-      some(lapse) => lapsed.push((code, lapse))
-      none => usable.push(Candidate { code, terms: coupon.terms })
-    }
-  }
-
-  quote =
-    cores.compute(() => quotes.quote(cart.offers, cart.goods, usable)) else reject(:unavailable)
-  reply = replies.show_quote(quote, lapsed)
+  coupons = database.state().present(cart.shopper, cart.codes)
+  now = Clock.now()
+  quote = cores.compute(() => quotes.quote(cart.offers, cart.goods, coupons, now))
+    else reject(:unavailable)
+  reply = replies.show_quote(quote)
   cart.hold(quote, Clock.monotonic())
   reply
 }

@@ -1,10 +1,20 @@
 // Which coupons may be used together, and what they take off a bill.
 import ./bill { Bill, Discount }
-import ./coupons { Benefit, Terms }
+import ./coupons { Benefit, Presented, Terms }
 import ./units { Name }
 
 // A coupon that's in a cart, and hasn't expired or been used up.
 pub data Candidate { code: Name, terms: Terms }
+
+pub fn candidates(coupons: [Presented], now: Moment) -> List<Candidate> {
+  claim result == coupons
+    .filter(it => it.coupon.is_usable(now))
+    .map(it => Candidate { code: it.code, terms: it.coupon.terms })
+
+  coupons
+    .filter(it => it.coupon.lapse(now) is none)
+    .map(it => Candidate { code: it.code, terms: it.coupon.terms })
+}
 
 // Says of each item whether the coupon covers it.
 pub fn covered_by(terms: Terms, bill: Bill) -> List<Bool> {

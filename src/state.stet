@@ -1,7 +1,7 @@
 // The stored data, and the rules that every change to it has to follow.
 import server/saved_state
 import server/store
-import ./coupons { Coupon }
+import ./coupons { Coupon, Presented }
 import ./offers { Offers }
 import ./orders { Order, Return }
 import ./rejection { reject }
@@ -95,6 +95,18 @@ pub fn State.issue(edit self, shopper: Name, code: Name, take coupon: Coupon) {
 
 pub fn State.coupon(self, shopper: Name, code: Name) -> Coupon {
   @coupons.get((shopper, code)) else reject(:missing, code)
+}
+
+pub fn State.present(self, shopper: Name, codes: [Name]) -> List<Presented> {
+  // They're this shopper's coupons, as they're stored.
+  claim succeeds == every code in codes { @coupons.row((shopper, code)) is not none }
+  claim if succeeds {
+    result.size == codes.size and every i in 0..codes.size {
+      result[i].code == codes[i] and @coupons.row((shopper, codes[i])) == result[i].coupon
+    }
+  }
+
+  codes.map(code => Presented { code, coupon: @coupon(shopper, code) })
 }
 
 fn State.spend(edit self, shopper: Name, code: Name, order_id: Name) {
