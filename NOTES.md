@@ -25,6 +25,8 @@ SPEC.md is a short brief, so these were decided here. The owner may want them ot
 - A coupon code and an order id belong to one shopper, and can't be used again for that shopper. A return id belongs to one order.
 - A coupon that's spent or expired can still be added to a cart. The quote says why it was left out.
 - Ties between bundles, thresholds or gifts go to the name that sorts first. A bundle that saves nothing is ignored.
+- Between combinations with the same price and number of coupons, the one that does without the coupon that would apply last wins.
+- A quote lists its spent and expired coupons before the others that it left out, each in the order they were added. One that's both is called spent.
 - A threshold or a coupon that's worth more than its goods takes off only what they cost, and the rest is lost.
 - Bundles are chosen one at a time, so overlapping bundles may not be packed in the cheapest way.
 - A share's fraction of a cent is carried to the next item on the bill that the discount covers.

@@ -1,6 +1,7 @@
 // A slow, plain model of how a cart is priced, written from README.md and NOTES.md. It shares the
 // code's types but calls none of its functions, so that one slip can't be in both.
 import random
+import ./coupons { Benefit, Coupon, Presented, Terms }
 import ./offers { Offers, Product, Promotion }
 import ./units { Name }
 
@@ -130,6 +131,104 @@ pub fn Receipt.add_gift(edit self, show: Show, goods: [Name]) {
   @take_off("gift {name}", show.products[sku].price, @everything())
 }
 
+// ## Coupons
+
+data Option { codes: List<Name>, receipt: Receipt }
+
+fn Receipt.goods_for(self, terms: Terms) -> List<Int> {
+  category = terms.category else return @everything()
+  @everything().filter(at => @lines[at].product.category == category)
+}
+
+fn stacking_order(coupons: [Presented]) -> List<Presented> {
+  var ordered = List<Presented>()
+  for (is_percent, has_category) in [(true, true), (true, false), (false, true), (false, false)] {
+    for it in coupons.sorted_by(it => it.code[..]) {
+      if (it.coupon.terms.benefit is :percent_off(_, _)) != is_percent { continue }
+      if (it.coupon.terms.category is not none) == has_category { ordered.push(it) }
+    }
+  }
+
+  ordered
+}
+
+fn permits(before: Receipt, picked: [Terms]) -> Bool {
+  groups = picked.filter_map(terms => terms.group)
+  picked.all(terms => before.cost(before.goods_for(terms)) >= terms.min_spend)
+    and (picked.size == 1 or not picked.any(terms => terms.is_solo))
+    and Set.of(groups).size == groups.size
+}
+
+fn Receipt.use_coupon(edit self, code: Name, terms: Terms) {
+  goods = @goods_for(terms)
+  cost = @cost(goods)
+  limits: List<Int> = match terms.benefit {
+    :amount_off(cents) => [cost, cents]
+    :percent_off(percent, none) => [cost * percent / 100]
+    :percent_off(percent, some(cap)) => [cost * percent / 100, cap]
+  }
+
+  @take_off("coupon {code}", limits.sorted()[0], goods)
+}
+
+// Every permitted combination, with the best first.
+fn ranked_options(before: Receipt, usable: [Presented]) -> List<Option> {
+  ordered = stacking_order(usable)
+  var options = List<Option>()
+  for mask in 0..(1 << ordered.size) {
+    var picked = List<Presented>()
+    for i, it in ordered {
+      if (mask >> i) & 1 == 1 { picked.push(it) }
+    }
+
+    if not permits(before, picked.map(it => it.coupon.terms)) { continue }
+    var receipt = copy before
+    for it in picked { receipt.use_coupon(it.code, it.coupon.terms) }
+    options.push(Option { codes: picked.map(it => it.code), receipt })
+  }
+
+  options.sorted_by(option => (option.receipt.total(), option.codes.size))
+}
+
+fn reason(it: Presented, before: Receipt, options: [Option]) -> Text {
+  goods = before.goods_for(it.coupon.terms)
+  if goods.is_empty() { return "no_goods" }
+  missing = it.coupon.terms.min_spend - before.cost(goods)
+  if missing > 0 { return "short {missing}" }
+  option = options.first_where(option => option.codes.has(it.code)) else panic("it can go alone")
+  "outdone {option.receipt.total()} {option.codes.join(" ")}"
+}
+
+// `codes` are the coupons that won, and `reply` is the whole reply to QUOTE.
+pub data Priced { receipt: Receipt, codes: List<Name>, reply: Text }
+
+pub fn price(show: Show, goods: [Name], coupons: [Presented], now: Moment) -> Priced {
+  var usable = List<Presented>(), skipped = ""
+  for it in coupons {
+    if it.coupon.spent_on.size == it.coupon.uses {
+      skipped.add("skipped {it.code} spent\n")
+    } else if it.coupon.expires is some(end) and end <= now {
+      skipped.add("skipped {it.code} expired\n")
+    } else {
+      usable.push(it)
+    }
+  }
+
+  before = before_coupons(show, goods)
+  options = ranked_options(before, usable)
+  codes = options[0].codes
+  for it in usable {
+    if not codes.has(it.code) {
+      skipped.add("skipped {it.code} {reason(it, before, options)}\n")
+    }
+  }
+
+  var receipt = copy options[0].receipt
+  receipt.add_gift(show, goods)
+  reply = "{receipt.breakdown()}{skipped}compared {options.size}\nOK {receipt.total()}"
+  Priced { receipt, codes, reply }
+}
+
 // ## Drawing shows
 // The amounts are mostly round, so that ties and exact minimums are common.
 
@@ -173,6 +272,33 @@ pub fn draw_show(edit rng: random.Rng) -> Show {
   }
 
   show
+}
+
+pub fn draw_terms(edit rng: random.Rng) -> Terms {
+  percent = pick(edit rng, [1, 10, 15, 50, 50, 99, 100])
+  benefit: Benefit = match rng.below(4) {
+    0 => :percent_off(percent, none)
+    1 => :percent_off(percent, draw_cents(edit rng, 3))
+    else => :amount_off(draw_cents(edit rng, 3))
+  }
+
+  var terms = Terms { benefit, is_solo: rng.below(8) == 0 }
+  if rng.below(2) == 0 { terms.category = pick(edit rng, categories) }
+  if rng.below(3) == 0 { terms.min_spend = draw_cents(edit rng, 10) }
+  if rng.below(3) == 0 { terms.group = pick(edit rng, categories) }
+  terms
+}
+
+// A few of them are spent, or expire at about `now`.
+pub fn draw_coupons(edit rng: random.Rng, count: Size, now: Moment) -> List<Presented> {
+  var codes = List.filled_by(count, i => Name("C{i + 7}"))
+  rng.shuffle(edit codes)
+  codes.map(code => {
+    var coupon = Coupon { terms: draw_terms(edit rng), uses: 1 + rng.below(2) }
+    if rng.below(8) == 0 { coupon.spent_on.push("earlier") }
+    if rng.below(8) == 0 { coupon.expires = now + 1ms * (rng.below(3) - 1) }
+    Presented { code, coupon }
+  })
 }
 
 // The same show, for the real code.

@@ -1,6 +1,10 @@
+import random
+import ./carts { max_coupons }
 import ./coupons { Benefit, Coupon, Percent, Terms }
+import ./model
 import ./offers { Product }
 import ./orders { Order }
+import ./replies
 
 // Quotes a cart whose coupons are all unspent, and never expire.
 fn quote_usable(offers: Offers, goods: [Name], coupons: [Candidate]) -> Quote {
@@ -50,6 +54,33 @@ test "each coupon that's left out has a reason" {
     Skipped { code: "BIG", reason: :short(250) },
     Skipped { code: "SOLO", reason: :outdone(Outcome { combination: [solo], total: 850 }) },
   ]
+}
+
+// ## The whole reply, against src/model.tests
+
+fn checked_reply(edit rng: random.Rng, coupon_count: Size) -> Text {
+  now = Moment.epoch() + 1h
+  show = model.draw_show(edit rng)
+  goods = model.draw_goods(edit rng)
+  coupons = model.draw_coupons(edit rng, coupon_count, now)
+  reply = replies.show_quote(quote(show.offers(), goods, coupons, now))
+  expect reply == model.price(show, goods, coupons, now).reply
+  reply
+}
+
+test "a quote's breakdown and reasons are the model's, with any number of coupons" (seed: u64) {
+  var rng = random.new(seed)
+  for count in 0..=max_coupons { _ = checked_reply(edit rng, count) }
+}
+
+test "the drawn carts reach every kind of discount and every reason" {
+  var rng = random.new(1)
+  seen = List.filled_by(100, _ => checked_reply(edit rng, max_coupons))
+  for word in [
+    "bundle", "threshold", "coupon", "gift", "spent", "expired", "no_goods", "short", "outdone",
+  ] {
+    expect seen.count(reply => reply.contains(" {word}")) >= 10
+  }
 }
 
 // ## A plain model, written from README.md
