@@ -25,6 +25,11 @@ pub type Item {
 
 pub Item is store.Row
 
+// The item's share of the discount at this position.
+pub spec fn Item.share_of(self, discount: Int) -> Int {
+  @shares.sum(share => if share.discount == discount { share.cents } else { 0 })
+}
+
 pub type Bill {
   pub readonly items: List<Item> = [],
   pub readonly discounts: List<Discount> = [],
@@ -33,6 +38,15 @@ pub type Bill {
   // The total is the list prices less the discounts, and the items add up to exactly that.
   claim @total == @items.sum(item => item.price) - @discounts.sum(discount => discount.cents)
   claim @total == @items.sum(item => item.paid)
+
+  // Each share is of one of the bill's discounts, and a discount's shares add up to it.
+  claim every item in @items {
+    every share in item.shares { share.discount < @discounts.size }
+  }
+  // allow(slow-guard): a bill has at most 501 items and 210 discounts.
+  claim every n in 0..@discounts.size {
+    @items.sum(item => item.share_of(n)) == @discounts[n].cents
+  }
 
 pub Bill is store.Row
 
@@ -60,6 +74,7 @@ fn covered_costs(items: [Item], covered: [Bool]) -> List<Amount> {
 pub fn Bill.cost_of(self, covered: [Bool]) -> Size { covered_costs(@items, covered).sum() }
 
 // Takes a discount off the covered items, in proportion to what each of them still costs.
+// allow(slow-guard): it goes through the items anyway.
 pub fn Bill.deduct(edit self, discount: Discount, covered: [Bool]) {
   require covered.size == @items.size and discount.cents <= @cost_of(covered)
   claim @total == old @total - discount.cents and @discounts == old @discounts + [discount]
@@ -73,19 +88,68 @@ pub fn Bill.deduct(edit self, discount: Discount, covered: [Bool]) {
 
   claim every i in 0..@items.size { @items[i].paid == (old @items)[i].paid - due[i] }
 
-  shares = spread(discount.cents, covered_costs(@items, covered))
-  for i, cents in shares {
-    if cents > 0 {
-      @items[i].take_off(Share { discount: @discounts.size, cents })
-    }
+  // That share is recorded under the discount's number, and no earlier share changes.
+  claim every i in 0..@items.size {
+    @items[i].has_taken((old @items)[i], old @discounts.size, due[i])
   }
+
+  shares = spread(discount.cents, covered_costs(@items, covered))
+  record_shares(edit @items, @discounts.size, shares)
 
   @total -= discount.cents
   @discounts.push(discount)
 }
 
+// Whether this is the earlier item, with `cents` taken off by the discount at this position.
+pub spec fn Item.has_taken(self, earlier: Item, discount: Size, cents: Amount) -> Bool {
+  @sku == earlier.sku
+    and @category == earlier.category
+    and @price == earlier.price
+    and @shares
+      == if cents > 0 { earlier.shares + [Share { discount, cents }] } else { earlier.shares }
+}
+
+fn record_shares(edit items: List<Item>, discount: Size, shares: [Amount]) {
+  proved require shares.size == items.size
+    and every i in 0..items.size { shares[i] <= items[i].paid }
+  claim items.size == old items.size
+  claim every i in 0..items.size {
+    items[i].has_taken((old items)[i], discount, shares[i])
+      and items[i].paid == (old items)[i].paid - shares[i]
+  }
+
+  claim items.sum(item => item.price) == (old items).sum(item => item.price)
+  claim items.sum(item => item.paid) == (old items).sum(item => item.paid) - shares.sum()
+  claim every n in 0..discount {
+    items.sum(item => item.share_of(n)) == (old items).sum(item => item.share_of(n))
+  }
+
+  claim items.sum(item => item.share_of(discount))
+    == (old items).sum(item => item.share_of(discount)) + shares.sum()
+
+  for i, cents in shares {
+    invariant every j in 0..i {
+      items[j].has_taken((old items)[j], discount, shares[j])
+        and items[j].paid == (old items)[j].paid - shares[j]
+    }
+
+    invariant every j in i..items.size { items[j] == (old items)[j] }
+    invariant every n in 0..discount {
+      items.sum(item => item.share_of(n)) == (old items).sum(item => item.share_of(n))
+    }
+
+    invariant items.sum(item => item.share_of(discount))
+      == (old items).sum(item => item.share_of(discount)) + shares[..i].sum()
+
+    if cents > 0 { items[i].take_off(Share { discount, cents }) }
+  }
+}
+
 fn Item.take_off(edit self, share: Share) {
   require share.cents <= @paid
+  claim every n: Int {
+    @share_of(n) == (old self).share_of(n) + if n == share.discount { share.cents } else { 0 }
+  }
 
   @paid -= share.cents
   @shares.push(share)
