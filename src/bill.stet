@@ -52,6 +52,11 @@ pub Bill is store.Row
 
 pub fn Bill.new() -> Bill { Bill {} }
 
+// The codes that committing this bill spends.
+pub spec fn Bill.coupon_codes(self) -> [Name] {
+  @discounts.filter(discount => discount.source is :coupon).map(discount => discount.name)
+}
+
 pub fn Bill.add_item(edit self, sku: Name, product: Product) {
   claim @total == old @total + product.price
 

@@ -17,6 +17,18 @@ pub spec fn is_combination(picked: [Candidate], coupons: [Candidate]) -> Bool {
     or (last_picked == last and is_combination(picked[..picked.size - 1], earlier))
 }
 
+pub proof fn fewer_are_a_combination(picked: [Candidate], at: Int, coupons: [Candidate]) {
+  require 0 <= at < picked.size and is_combination(picked, coupons)
+  claim is_combination(picked.without(at), coupons)
+
+  earlier = coupons[..coupons.size - 1]
+  if is_combination(picked, earlier) {
+    fewer_are_a_combination(picked, at, earlier)
+  } else if at < picked.size - 1 {
+    fewer_are_a_combination(picked[..picked.size - 1], at, earlier)
+  }
+}
+
 fn combinations(coupons: [Candidate]) -> List<List<Candidate>> {
   claim every picked: List<Candidate> { result.has(picked) == is_combination(picked, coupons) }
 

@@ -13,6 +13,8 @@ data Threshold { name: Name, off: Amount }
 
 // `goods` has a SKU for each unit, and all of them have to be listed in the offers.
 pub fn apply(offers: Offers, goods: [Name]) -> Promoted {
+  claim result.bill.coupon_codes().is_empty()
+
   var bill = Bill()
   for sku in goods.sorted() { bill.add_item(sku, listed(offers, sku)) }
 
@@ -31,8 +33,8 @@ pub fn apply(offers: Offers, goods: [Name]) -> Promoted {
 // A gift is added at its list price, which is then taken off the whole bill. So a shopper who
 // returns the goods and keeps the gift pays its share.
 pub fn add_gift(edit bill: Bill, gift: Gift) {
-  // A gift costs nothing.
-  claim bill.total == old bill.total
+  // A gift costs nothing, and spends no coupon.
+  claim bill.total == old bill.total and bill.coupon_codes() == (old bill).coupon_codes()
 
   bill.add_item(gift.sku, gift.product)
   discount = Discount { source: :gift, name: gift.name, cents: gift.product.price }
@@ -59,6 +61,8 @@ fn bundles_by_saving(offers: Offers) -> List<Bundle> {
 
 // Makes as many of the bundle as it can from the items that are still free of any bundle.
 fn apply_bundle(edit bill: Bill, edit is_free: List<Bool>, bundle: Bundle) {
+  claim bill.coupon_codes() == (old bill).coupon_codes()
+
   var covered = List.filled(is_free.size, false), count = 0
   while find_bundle(bill, is_free, bundle.skus) is some(positions) {
     for at in positions { (is_free[at], covered[at]) = (false, true) }

@@ -39,11 +39,20 @@ pub fn quote(offers: Offers, goods: [Name], coupons: [Presented], now: Moment) -
     }
   }
 
+  // The coupons on the bill, which a commit spends, are the winning ones.
+  claim result.bill.coupon_codes() == result.used.map(coupon => coupon.code)
+
+  // None is spent for nothing: the cart would cost more without any one of them.
+  claim every at in 0..result.used.size {
+    result.bill.total < with_coupons(before, result.used.without(at)).total
+  } by {
+    choosing.fewer_are_a_combination(result.used, at, in_order)
+    stacking.fewer_keep_terms(result.used, at, before)
+  }
+
   // A coupon that's spent or expired is never used, and none is used on other terms than its own.
-  claim every used in result.used {
-    any it in coupons {
-      it.code == used.code and it.coupon.terms == used.terms and it.coupon.is_usable(now)
-    }
+  claim every used in result.used { stacking.is_usable_in(used, coupons, now) } by {
+    prove in_order.has(used)
   }
 
   // Adding coupons never makes a cart dearer.
