@@ -30,6 +30,15 @@ pub spec fn Item.share_of(self, discount: Int) -> Int {
   @shares.sum(share => if share.discount == discount { share.cents } else { 0 })
 }
 
+// What the item still cost when the discount at this position came to be taken off.
+pub spec fn Item.cost_before(self, discount: Int) -> Int {
+  @price - @shares.sum(share => if share.discount < discount { share.cents } else { 0 })
+}
+
+pub spec fn Item.is_same_product(self, other: Item) -> Bool {
+  @sku == other.sku and @category == other.category and @price == other.price
+}
+
 pub type Bill {
   pub readonly items: List<Item> = [],
   pub readonly discounts: List<Discount> = [],
@@ -57,8 +66,26 @@ pub spec fn Bill.coupon_codes(self) -> [Name] {
   @discounts.filter(discount => discount.source is :coupon).map(discount => discount.name)
 }
 
+// Whether this is the earlier bill with any number of items and discounts added after its own.
+pub spec fn Bill.extends(self, earlier: Bill) -> Bool {
+  earlier.discounts.size <= @discounts.size
+    and earlier.items.size <= @items.size
+    and (every n in 0..earlier.discounts.size { @discounts[n] == earlier.discounts[n] })
+    and (every i in 0..earlier.items.size { @items[i].is_same_product(earlier.items[i]) })
+    and every n in 0..earlier.discounts.size {
+      every i in 0..@items.size {
+        if i < earlier.items.size {
+          @items[i].share_of(n) == earlier.items[i].share_of(n)
+            and @items[i].cost_before(n) == earlier.items[i].cost_before(n)
+        } else {
+          @items[i].share_of(n) == 0
+        }
+      }
+    }
+}
+
 pub fn Bill.add_item(edit self, sku: Name, product: Product) {
-  claim @total == old @total + product.price
+  claim @total == old @total + product.price and @extends(old self)
 
   @items.push(Item { sku, category: product.category, price: product.price, paid: product.price })
   @total += product.price
@@ -95,8 +122,11 @@ pub fn Bill.deduct(edit self, discount: Discount, covered: [Bool]) {
 
   // That share is recorded under the discount's number, and no earlier share changes.
   claim every i in 0..@items.size {
-    @items[i].has_taken((old @items)[i], old @discounts.size, due[i])
+    @items[i].share_of(old @discounts.size) == due[i]
+      and @items[i].cost_before(old @discounts.size) == (old @items)[i].paid
   }
+
+  claim @extends(old self)
 
   shares = spread(discount.cents, covered_costs(@items, covered))
   record_shares(edit @items, @discounts.size, shares)
@@ -106,10 +136,8 @@ pub fn Bill.deduct(edit self, discount: Discount, covered: [Bool]) {
 }
 
 // Whether this is the earlier item, with `cents` taken off by the discount at this position.
-pub spec fn Item.has_taken(self, earlier: Item, discount: Size, cents: Amount) -> Bool {
-  @sku == earlier.sku
-    and @category == earlier.category
-    and @price == earlier.price
+spec fn Item.has_taken(self, earlier: Item, discount: Size, cents: Amount) -> Bool {
+  @is_same_product(earlier)
     and @shares
       == if cents > 0 { earlier.shares + [Share { discount, cents }] } else { earlier.shares }
 }

@@ -13,10 +13,14 @@ data Threshold { name: Name, off: Amount }
 
 // `goods` has a SKU for each unit, and all of them have to be listed in the offers.
 pub fn apply(offers: Offers, goods: [Name]) -> Promoted {
-  claim result.bill.coupon_codes().is_empty()
+  claim result.bill.items.size == goods.size and result.bill.coupon_codes().is_empty()
 
   var bill = Bill()
-  for sku in goods.sorted() { bill.add_item(sku, listed(offers, sku)) }
+  for at, sku in goods.sorted() {
+    invariant bill.items.size == at and bill.discounts.is_empty()
+
+    bill.add_item(sku, listed(offers, sku))
+  }
 
   var is_free = List.filled(goods.size, true)
   for bundle in bundles_by_saving(offers) { apply_bundle(edit bill, edit is_free, bundle) }
@@ -35,6 +39,7 @@ pub fn apply(offers: Offers, goods: [Name]) -> Promoted {
 pub fn add_gift(edit bill: Bill, gift: Gift) {
   // A gift costs nothing, and spends no coupon.
   claim bill.total == old bill.total and bill.coupon_codes() == (old bill).coupon_codes()
+  claim bill.extends(old bill)
 
   bill.add_item(gift.sku, gift.product)
   discount = Discount { source: :gift, name: gift.name, cents: gift.product.price }
@@ -61,6 +66,7 @@ fn bundles_by_saving(offers: Offers) -> List<Bundle> {
 
 // Makes as many of the bundle as it can from the items that are still free of any bundle.
 fn apply_bundle(edit bill: Bill, edit is_free: List<Bool>, bundle: Bundle) {
+  claim bill.items.size == old bill.items.size
   claim bill.coupon_codes() == (old bill).coupon_codes()
 
   var covered = List.filled(is_free.size, false), count = 0

@@ -42,6 +42,19 @@ pub fn quote(offers: Offers, goods: [Name], coupons: [Presented], now: Moment) -
   // The coupons on the bill, which a commit spends, are the winning ones.
   claim result.bill.coupon_codes() == result.used.map(coupon => coupon.code)
 
+  // Each takes off what its terms say of what its goods still cost, and only from those goods.
+  claim every i in 0..result.used.size {
+    stacking.is_taken_off(result.used[i], result.bill, goods.size, before.discounts.size + i)
+  } by {
+    stacking.stays_taken_off(
+      result.used[i],
+      with_coupons(before, result.used),
+      result.bill,
+      goods.size,
+      before.discounts.size + i,
+    )
+  }
+
   // None is spent for nothing: the cart would cost more without any one of them.
   claim every at in 0..result.used.size {
     result.bill.total < with_coupons(before, result.used.without(at)).total

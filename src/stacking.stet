@@ -77,17 +77,42 @@ pub fn is_permitted(combination: [Candidate], bill: Bill) -> Bool {
   }
 }
 
+spec fn stage(terms: Terms) -> Int {
+  match (terms.benefit, terms.category) {
+    (:percent_off(_, _), some(_)) => 1
+    (:percent_off(_, _), none) => 2
+    (:amount_off(_), some(_)) => 3
+    (:amount_off(_), none) => 4
+  }
+}
+
 // The order in which coupons apply, whatever order they were added in. Percentages go first, where
 // they're worth more, and a category's coupon goes before the whole cart's has lowered its goods.
 pub fn in_stacking_order(coupons: [Candidate]) -> List<Candidate> {
   claim is_permutation(result, coupons)
+  claim every j in 0..result.size {
+    every i in 0..j {
+      (stage(result[i].terms), result[i].code) <= (stage(result[j].terms), result[j].code)
+    }
+  }
 
   coupons.sorted_by(coupon => {
     (coupon.terms.benefit is :amount_off(_), coupon.terms.category is none, coupon.code[..])
   })
 }
 
+// An amount takes off as much as the goods cost at most. A percentage is rounded down, and capped.
+spec fn is_worth(benefit: Benefit, cost: Int, cents: Int) -> Bool {
+  match benefit {
+    :amount_off(amount) => cents == if amount <= cost { amount } else { cost }
+    :percent_off(percent, some(cap)) if 100 * cap <= percent * cost => cents == cap
+    :percent_off(percent, _) => 100 * cents <= percent * cost < 100 * (cents + 1)
+  }
+}
+
 fn cents_off(benefit: Benefit, cost: Size) -> Size {
+  claim is_worth(benefit, cost, result)
+
   // The shop never pays anyone to take its goods.
   claim result <= cost
 
@@ -97,6 +122,52 @@ fn cents_off(benefit: Benefit, cost: Size) -> Size {
   }
 }
 
+// What the coupon's goods still cost when discount `n` was taken off. The goods are the bill's
+// first `count` items, which leaves out a gift.
+spec fn cost_before(terms: Terms, bill: Bill, count: Int, n: Int) -> Int {
+  require 0 <= count <= bill.items.size
+
+  range_list(0, count)
+    .sum(i => if covers(terms, bill.items[i]) { bill.items[i].cost_before(n) } else { 0 })
+}
+
+// Whether discount `n` is this coupon, is what its terms give, and went to its own goods alone.
+pub spec fn is_taken_off(coupon: Candidate, bill: Bill, count: Int, n: Int) -> Bool {
+  opaque
+  0 <= n < bill.discounts.size
+    and 0 <= count <= bill.items.size
+    and bill.discounts[n].source is :coupon
+    and bill.discounts[n].name == coupon.code
+    and is_worth(
+      coupon.terms.benefit,
+      cost_before(coupon.terms, bill, count, n),
+      bill.discounts[n].cents,
+    )
+    and every i in 0..bill.items.size {
+      (i < count and covers(coupon.terms, bill.items[i])) or bill.items[i].share_of(n) == 0
+    }
+}
+
+pub proof fn stays_taken_off(coupon: Candidate, earlier: Bill, later: Bill, count: Int, n: Int) {
+  require is_taken_off(coupon, earlier, count, n) and later.extends(earlier)
+  claim is_taken_off(coupon, later, count, n)
+
+  prove cost_before(coupon.terms, later, count, n) == cost_before(coupon.terms, earlier, count, n)
+}
+
+fn use_coupon(edit bill: Bill, coupon: Candidate) {
+  claim is_taken_off(coupon, bill, bill.items.size, old bill.discounts.size)
+  claim bill.extends(old bill) and bill.items.size == old bill.items.size
+  claim bill.discounts.size == old bill.discounts.size + 1 and bill.total <= old bill.total
+  claim bill.coupon_codes() == (old bill).coupon_codes() + [coupon.code]
+
+  covered = covered_by(coupon.terms, bill)
+  cost = bill.cost_of(covered)
+  cents = cents_off(coupon.terms.benefit, cost)
+  bill.deduct(Discount { source: :coupon, name: coupon.code, cents }, covered)
+  prove cost_before(coupon.terms, bill, bill.items.size, old bill.discounts.size) == cost
+}
+
 // Applies each coupon in turn, to what its goods still cost.
 pub fn with_coupons(before: Bill, combination: [Candidate]) -> Bill {
   // A coupon never makes a cart dearer.
@@ -104,13 +175,25 @@ pub fn with_coupons(before: Bill, combination: [Candidate]) -> Bill {
 
   claim result.coupon_codes() == before.coupon_codes() + combination.map(coupon => coupon.code)
 
+  // Each one takes off what its terms say, and nothing else is added or changed.
+  spec count = before.items.size
+  spec first = before.discounts.size
+  claim every i in 0..combination.size { is_taken_off(combination[i], result, count, first + i) }
+  claim result.extends(before) and result.items.size == count
+  claim result.discounts.size == first + combination.size
+
   var bill = before
   for at, coupon in combination {
     invariant bill.coupon_codes() == before.coupon_codes() + combination[..at].map(it => it.code)
+    invariant bill.extends(before) and bill.items.size == count
+    invariant bill.discounts.size == first + at
+    invariant every i in 0..at { is_taken_off(combination[i], bill, count, first + i) }
 
-    covered = covered_by(coupon.terms, bill)
-    cents = cents_off(coupon.terms.benefit, bill.cost_of(covered))
-    bill.deduct(Discount { source: :coupon, name: coupon.code, cents }, covered)
+    spec earlier = bill
+    use_coupon(edit bill, coupon)
+    prove every i in 0..at { is_taken_off(combination[i], bill, count, first + i) } by {
+      stays_taken_off(combination[i], earlier, bill, count, first + i)
+    }
   }
 
   bill
