@@ -1,5 +1,5 @@
 // Applies the show's own promotions to a cart's goods. None of them depends on the coupons.
-import ./bill { Bill, Discount }
+import ./bill { Bill, Discount, Item }
 import ./offers { BundleContents, Offers, Product }
 import ./units { Amount, Name }
 
@@ -11,19 +11,39 @@ pub data Promoted { bill: Bill, gift: Gift? }
 data Bundle { name: Name, skus: BundleContents, saving: Size }
 data Threshold { name: Name, off: Amount }
 
+// Whether the bill begins with these goods, by SKU, at these offers' categories and list prices.
+pub spec fn lists_goods(bill: Bill, offers: Offers, goods: [Name]) -> Bool {
+  goods.size <= bill.items.size and every i in 0..goods.size {
+    bill.items[i].sku == goods.sorted()[i] and is_as_listed(bill.items[i], offers)
+  }
+}
+
+spec fn is_as_listed(item: Item, offers: Offers) -> Bool {
+  offers.products.get(item.sku) == Product { category: item.category, price: item.price }
+}
+
 // `goods` has a SKU for each unit, and all of them have to be listed in the offers.
 pub fn apply(offers: Offers, goods: [Name]) -> Promoted {
   claim result.bill.items.size == goods.size and result.bill.coupon_codes().is_empty()
+  claim lists_goods(result.bill, offers, goods)
 
   var bill = Bill()
   for at, sku in goods.sorted() {
     invariant bill.items.size == at and bill.discounts.is_empty()
+    invariant every i in 0..at {
+      bill.items[i].sku == goods.sorted()[i] and is_as_listed(bill.items[i], offers)
+    }
 
     bill.add_item(sku, listed(offers, sku))
   }
 
   var is_free = List.filled(goods.size, true)
-  for bundle in bundles_by_saving(offers) { apply_bundle(edit bill, edit is_free, bundle) }
+  for bundle in bundles_by_saving(offers) {
+    invariant bill.items.size == goods.size and is_free.size == goods.size
+    invariant lists_goods(bill, offers, goods) and bill.coupon_codes().is_empty()
+
+    apply_bundle(edit bill, edit is_free, bundle)
+  }
 
   spend = bill.total
   if best_threshold(offers, spend) is some(threshold) and min(threshold.off, spend) > 0 {
@@ -39,7 +59,7 @@ pub fn apply(offers: Offers, goods: [Name]) -> Promoted {
 pub fn add_gift(edit bill: Bill, gift: Gift) {
   // A gift costs nothing, and spends no coupon.
   claim bill.total == old bill.total and bill.coupon_codes() == (old bill).coupon_codes()
-  claim bill.extends(old bill)
+  claim bill.extends(old bill) and bill.items.size == old bill.items.size + 1
 
   bill.add_item(gift.sku, gift.product)
   discount = Discount { source: :gift, name: gift.name, cents: gift.product.price }
@@ -66,11 +86,29 @@ fn bundles_by_saving(offers: Offers) -> List<Bundle> {
 
 // Makes as many of the bundle as it can from the items that are still free of any bundle.
 fn apply_bundle(edit bill: Bill, edit is_free: List<Bool>, bundle: Bundle) {
-  claim bill.items.size == old bill.items.size
+  proved require is_free.size == bill.items.size
+  claim bill.extends(old bill)
+    and bill.items.size == old bill.items.size
+    and is_free.size == old is_free.size
   claim bill.coupon_codes() == (old bill).coupon_codes()
+
+  // An item gets a share only if the bundle names it and it's in no other, and it's then taken.
+  claim every i in 0..is_free.size {
+    (bill.items[i] == (old bill).items[i] and is_free[i] == (old is_free)[i])
+      or (bundle.skus.has(bill.items[i].sku) and (old is_free)[i] and not is_free[i])
+  }
 
   var covered = List.filled(is_free.size, false), count = 0
   while find_bundle(bill, is_free, bundle.skus) is some(positions) {
+    invariant covered.size == bill.items.size and is_free.size == bill.items.size
+    invariant every i in 0..is_free.size {
+      if covered[i] {
+        count > 0 and bundle.skus.has(bill.items[i].sku) and (old is_free)[i] and not is_free[i]
+      } else {
+        is_free[i] == (old is_free)[i]
+      }
+    }
+
     for at in positions { (is_free[at], covered[at]) = (false, true) }
     count += 1
   }
@@ -82,6 +120,12 @@ fn apply_bundle(edit bill: Bill, edit is_free: List<Bool>, bundle: Bundle) {
 
 // Returns the positions of the first free items that make up one bundle.
 fn find_bundle(bill: Bill, is_free: [Bool], skus: [Name]) -> List<Size>? {
+  claim if result is some(found) {
+    found.size == skus.size and every at in found {
+      at < bill.items.size and at < is_free.size and is_free[at] and skus.has(bill.items[at].sku)
+    }
+  }
+
   var wanted = copy skus, positions = List<Size>()
   for at, item in bill.items {
     if is_free[at] and wanted.find(item.sku) is some(found) {
@@ -95,6 +139,19 @@ fn find_bundle(bill: Bill, is_free: [Bool], skus: [Name]) -> List<Size>? {
 }
 
 fn best_threshold(offers: Offers, spend: Size) -> Threshold? {
+  claim if result is some(best) {
+    offers.promotions.get(best.name) is some(:threshold(needed, off))
+      and needed <= spend
+      and off == best.off
+  }
+
+  // No other that's reached takes off more, or as much with an earlier name.
+  claim every name, promotion in offers.promotions {
+    if promotion is :threshold(needed, off) and needed <= spend {
+      result is some(best) and (off < best.off or (off == best.off and best.name <= name))
+    }
+  }
+
   reached = offers.promotions.filter_map((name, promotion) => match promotion {
     :threshold(needed, off) if needed <= spend => Threshold { name, off }
     else => none
@@ -104,6 +161,19 @@ fn best_threshold(offers: Offers, spend: Size) -> Threshold? {
 }
 
 fn best_gift(offers: Offers, spend: Size) -> Gift? {
+  claim if result is some(best) {
+    offers.promotions.get(best.name) == :gift(best.spend, best.sku)
+      and best.spend <= spend
+      and offers.products.get(best.sku) == best.product
+  }
+
+  // No other that's reached has a higher spend, or as high with an earlier name.
+  claim every name, promotion in offers.promotions {
+    if promotion is :gift(needed, _) and needed <= spend {
+      result is some(best) and (needed < best.spend or (needed == best.spend and best.name <= name))
+    }
+  }
+
   reached = offers.promotions.filter_map((name, promotion) => match promotion {
     :gift(needed, sku) if needed <= spend => Gift {
       name,

@@ -27,6 +27,10 @@ pub fn quote(offers: Offers, goods: [Name], coupons: [Presented], now: Moment) -
   spec before = promotions.apply(offers, goods).bill
   spec in_order = in_stacking_order(candidates(coupons, now))
 
+  // The bill has the cart's goods at these offers' prices, and at most a gift besides.
+  claim promotions.lists_goods(result.bill, offers, goods)
+    and result.bill.items.size <= goods.size + 1
+
   // The quote is the price of a permitted combination of the cart's usable coupons.
   claim is_combination(result.used, in_order)
   claim is_permitted(result.used, before)
