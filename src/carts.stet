@@ -1,6 +1,8 @@
 // A shopper's cart, which is priced at the offers that it pinned when it was begun.
+import ./coupons { Presented }
 import ./offers { Offers }
 import ./orders { Order }
+import ./promotions
 import ./quotes { Quote }
 import ./rejection { reject }
 import ./units { Name }
@@ -12,9 +14,11 @@ pub const hold_time = 60s
 
 pub type Quantity = Int where 1 <= it <= max_items
 
-data HeldQuote { quote: Quote, until: MonotonicTime }
+// What a quote depends on besides the cart: its coupons as they were stored, and the time.
+pub data Basis { coupons: List<Presented>, now: Moment }
 
-// Any change to the goods or the coupons drops the quote.
+data HeldQuote { quote: Quote, until: MonotonicTime, basis: ProofOnly<Basis> }
+
 pub type Cart {
   pub readonly shopper: Name,
   pub readonly order_id: Name,
@@ -24,8 +28,32 @@ pub type Cart {
   pub readonly codes: List<Name> = [],
   held: HeldQuote? = none,
 }
+  // The held quote is for the cart as it is now, so any change to the cart has to drop it.
+  claim if @held is some(held) { is_quote_of(held.quote, @offers, @goods, @codes, held.basis) }
+
+  // The pin never moves, and nor does whose order it is.
+  claim every method {
+    identical(@offers, old @offers)
+      and @pinned_until == old @pinned_until
+      and @shopper == old @shopper
+      and @order_id == old @order_id
+  }
+
+pub spec fn is_quote_of(
+  quote: Quote,
+  offers: Offers,
+  goods: [Name],
+  codes: [Name],
+  basis: Basis,
+) -> Bool {
+  basis.coupons.map(it => it.code) == codes
+    and quotes.quote(offers, goods, basis.coupons, basis.now) returns _
+    and quotes.quote(offers, goods, basis.coupons, basis.now) == quote
+}
 
 pub fn Cart.new(shopper: Name, order_id: Name, offers: Frozen<Offers>, now: MonotonicTime) -> Cart {
+  claim identical(result.offers, offers) and result.held is none
+
   Cart { shopper, order_id, offers, pinned_until: now + pin_time }
 }
 
@@ -59,8 +87,11 @@ pub fn Cart.check_can_quote(self, now: MonotonicTime) {
   if @goods.is_empty() { reject(:empty) }
 }
 
-pub fn Cart.hold(edit self, take quote: Quote, now: MonotonicTime) {
-  @held = HeldQuote { quote, until: now + hold_time }
+pub fn Cart.hold(edit self, take quote: Quote, basis: ProofOnly<Basis>, now: MonotonicTime) {
+  proved require is_quote_of(quote, @offers, @goods, @codes, basis)
+  claim @held is some(held) and held.quote == quote and held.until == now + 60s
+
+  @held = HeldQuote { quote, until: now + hold_time, basis }
 }
 
 // Returns the order for the held quote, which has to be for the total that the shopper agreed to.
@@ -69,6 +100,21 @@ pub fn Cart.to_order(self, total: Int, now: MonotonicTime) -> Order {
   claim succeeds == (@held is some(held) and now < held.until and held.quote.bill.total == total)
   claim if succeeds {
     @held?.quote.bill == result.bill and result.bill.total == total
+  }
+
+  // That quote is for the cart's present goods and coupons, at the offers that it pinned.
+  claim if succeeds {
+    @held is some(held)
+      and held.basis.coupons.map(it => it.code) == @codes
+      and result.bill == quotes.quote(@offers, @goods, held.basis.coupons, held.basis.now).bill
+      and result.revision == @offers.revision
+  }
+
+  // Nobody is charged for goods that they removed, or spends a coupon that they took out.
+  claim if succeeds {
+    promotions.lists_goods(result.bill, @offers, @goods)
+      and result.bill.items.size <= @goods.size + 1
+      and every code in result.bill.coupon_codes() { @codes.has(code) }
   }
 
   held = @held else reject(:no_quote)

@@ -349,6 +349,24 @@ test "a commit needs a quote of the cart as it is, and that quote's total" {
   })
 }
 
+test "an order has the prices and the revision that its cart pinned" {
+  with_show(() => {
+    send_all("shop", ["CART ann order-1"])
+    send_all("host", ["EDIT", "PRODUCT lamp home 1", "THRESHOLD new 0 1", "PUBLISH"])
+    send_all("shop", ["ADD lamp 1", "QUOTE", "COMMIT 5000"])
+    expect send("shop", "ORDER ann order-1") == "item 1 lamp 5000 5000\noffers 1\nOK 5000 0"
+  })
+}
+
+test "a change to a cart that's rejected leaves its quote held" {
+  with_show(() => {
+    send_all("shop", sample_cart + ["QUOTE"])
+    change = each("ADD rug 1", "ADD lamp 500", "REMOVE pouch", "APPLY VIP", "UNAPPLY MORE")
+    expect send("shop", change).starts_with("ERR")
+    expect send("shop", "COMMIT 7600") == "OK 7600"
+  })
+}
+
 test "a quote is held for a minute, even if its coupon and its pin run out meanwhile" {
   with_show(() => {
     send_all("host", ["ISSUE ann FLASH 50% for=600"])

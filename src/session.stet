@@ -2,7 +2,7 @@
 import cores
 import server/rules
 import ./access { Role }
-import ./carts { Cart }
+import ./carts { Basis, Cart }
 import ./coupons { Coupon }
 import ./offers { Offers }
 import ./orders { Return }
@@ -10,7 +10,7 @@ import ./protocol { CartCommand, DraftCommand, Issue, Request }
 import ./quotes
 import ./rejection { reject }
 import ./replies
-import ./state { database }
+import ./state { State, database }
 import ./units { Name }
 
 // What a connection has begun. Nothing of it is saved until it's finished, so a connection that
@@ -108,6 +108,14 @@ fn Session.edit_cart(edit self, command: CartCommand) -> Text {
 }
 
 fn Session.quote(edit self) -> Text {
+  // The quote that's held is the one that was shown, and it's made with this shopper's coupons.
+  claim before Cart.hold(cart, held, basis, _) {
+    (any replies.show_quote(shown) returned _ { shown == held })
+      and any State.present(_, shopper, _) returned coupons {
+        shopper == cart.shopper and coupons == basis.coupons
+      }
+  }
+
   :shopping(cart) = edit self else reject(:no_session)
   cart.check_can_quote(Clock.monotonic())
 
@@ -116,11 +124,23 @@ fn Session.quote(edit self) -> Text {
   quote = cores.compute(() => quotes.quote(cart.offers, cart.goods, coupons, now))
     else reject(:unavailable)
   reply = replies.show_quote(quote)
-  cart.hold(quote, Clock.monotonic())
+  cart.hold(quote, proof_only(Basis { coupons, now }), Clock.monotonic())
   reply
 }
 
 fn Session.commit(edit self, total: Int) -> Text {
+  // What's saved is the cart's own order, at the agreed total, and it's confirmed only once saved.
+  claim before State.place_order(_, shopper, order_id, order) {
+    old self is :shopping(cart)
+      and shopper == cart.shopper
+      and order_id == cart.order_id
+      and any Cart.to_order(quoted, agreed, _) returned made {
+        identical(quoted, cart) and agreed == total and made == order
+      }
+  }
+
+  claim if succeeds { State.place_order returned _ and result == "OK {total}" }
+
   :shopping(cart) = self else reject(:no_session)
   order = cart.to_order(total, Clock.monotonic())
   database.change(rules.no_caller(), (state, _) => {

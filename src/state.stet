@@ -101,9 +101,8 @@ pub fn State.present(self, shopper: Name, codes: [Name]) -> List<Presented> {
   // They're this shopper's coupons, as they're stored.
   claim succeeds == every code in codes { @coupons.row((shopper, code)) is not none }
   claim if succeeds {
-    result.size == codes.size and every i in 0..codes.size {
-      result[i].code == codes[i] and @coupons.row((shopper, codes[i])) == result[i].coupon
-    }
+    result.map(it => it.code) == codes
+      and every it in result { @coupons.row((shopper, it.code)) == it.coupon }
   }
 
   codes.map(code => Presented { code, coupon: @coupon(shopper, code) })
