@@ -66,6 +66,10 @@ pub spec fn Bill.coupon_codes(self) -> [Name] {
   @discounts.filter(discount => discount.source is :coupon).map(discount => discount.name)
 }
 
+pub fn Bill.has_coupon(self, code: Name) -> Bool {
+  @discounts.any(discount => discount.source is :coupon and discount.name == code)
+}
+
 // Whether this is the earlier bill with any number of items and discounts added after its own.
 pub spec fn Bill.extends(self, earlier: Bill) -> Bool {
   earlier.discounts.size <= @discounts.size

@@ -29,6 +29,25 @@ pub State is saved_state.Stored {
     kept_stays_spent = tx.keeps_rule("a coupon never gets a use back", stays_spent)
     proved require kept_stays_spent
 
+    terms_are_final =
+      after.coupons.all_changes(before.coupons, (_, was, now) => keeps_terms(was, now))
+    kept_terms_are_final =
+      tx.keeps_rule("a coupon's terms and expiry never change", terms_are_final)
+    proved require kept_terms_are_final
+
+    spent_on_orders = after.coupons.all_changes(before.coupons, (key, was, now) => {
+      (shopper, code) = key
+      new_uses(was, now).all(order_id => {
+        not before.orders.has((shopper, order_id))
+          and after.orders.get((shopper, order_id)) is some(order)
+          and order.bill.has_coupon(code)
+      })
+    })
+
+    kept_spent_on_orders =
+      tx.keeps_rule("a coupon is spent only by a new order whose bill has it", spent_on_orders)
+    proved require kept_spent_on_orders
+
     pays_coupons = after.orders.all_changes(before.orders, (key, old_order, new_order) => {
       old_order is not none or (new_order is some(order) and after.has_spent_coupons(key, order))
     })
@@ -38,23 +57,45 @@ pub State is saved_state.Stored {
 
     bill_is_final = after.orders.all_changes(before.orders, (_, old_order, new_order) => {
       was = old_order else return true
-      new_order is some(now) and now.bill == was.bill
+      new_order is some(now) and now.bill == was.bill and now.revision == was.revision
     })
 
-    kept_bill_is_final = tx.keeps_rule("an order's bill is never changed or removed", bill_is_final)
+    kept_bill_is_final = tx.keeps_rule("an order keeps its bill and its revision", bill_is_final)
     proved require kept_bill_is_final
 
     stays_returned =
       after.orders.all_changes(before.orders, (_, was, now) => keeps_returned(was, now))
     kept_stays_returned = tx.keeps_rule("a returned item stays in its return", stays_returned)
     proved require kept_stays_returned
+
+    // So the revision on an order names the offers that it was priced at.
+    revision_rises = after.published.all_changes(before.published, (_, was, now) => {
+      now is some(offers) and offers.revision == (was?.revision else 0) + 1
+    })
+
+    kept_revision_rises = tx.keeps_rule("new offers get the next revision", revision_rises)
+    proved require kept_revision_rises
   }
 }
 
 fn keeps_spent(old_coupon: Coupon?, new_coupon: Coupon?) -> Bool {
   was = old_coupon else return true
   now = new_coupon else return false
-  now.uses == was.uses and was.spent_on.all(order_id => now.spent_on.has(order_id))
+  now.uses == was.uses
+    and now.spent_on.size >= was.spent_on.size
+    and every i in 0..was.spent_on.size { now.spent_on[i] == was.spent_on[i] }
+}
+
+fn keeps_terms(old_coupon: Coupon?, new_coupon: Coupon?) -> Bool {
+  was = old_coupon else return true
+  new_coupon is some(now) and now.terms == was.terms and now.expires == was.expires
+}
+
+// The ids of the orders that a change has added to a coupon's uses.
+fn new_uses(old_coupon: Coupon?, new_coupon: Coupon?) -> List<Name> {
+  now = new_coupon else return []
+  earlier = old_coupon?.spent_on.size else 0
+  copy now.spent_on[min(earlier, now.spent_on.size)..]
 }
 
 fn keeps_returned(old_order: Order?, new_order: Order?) -> Bool {
@@ -130,7 +171,16 @@ pub fn State.check_order_is_new(self, shopper: Name, order_id: Name) {
 pub fn State.place_order(edit self, shopper: Name, order_id: Name, order: Order) {
   @check_order_is_new(shopper, order_id)
   for discount in order.bill.discounts {
-    invariant every key: (Name, Name) { keeps_spent((old @coupons).row(key), @coupons.row(key)) }
+    invariant every key: (Name, Name) {
+      keeps_spent((old @coupons).row(key), @coupons.row(key))
+        and keeps_terms((old @coupons).row(key), @coupons.row(key))
+    }
+
+    invariant every key: (Name, Name) {
+      every id in new_uses((old @coupons).row(key), @coupons.row(key)) {
+        id == order_id and key.0 == shopper and order.bill.has_coupon(key.1)
+      }
+    }
 
     if discount.source is :coupon { @spend(shopper, discount.name, order_id) }
   }

@@ -12,17 +12,23 @@ fn order_with(code: Name) -> Order {
   Order(1, bill)
 }
 
-// Returns whether the rules allow this edit, once Ann has spent coupon A on the order "first", and
-// still has B.
-fn is_allowed(make_edit: fn(edit State) fails rejection.Rejection) -> Bool {
+// Returns the first rule that this edit breaks, once Ann has spent coupon A on the order "first",
+// and still has B and C. Bo has a B too.
+fn broken_rule(make_edit: fn(edit State) fails rejection.Rejection) -> Text? {
   var before = State {}
-  for code in ["A", "B"] { before.issue("ann", code, unspent) }
+  _ = before.publish(Offers())
+  for code in ["A", "B", "C"] { before.issue("ann", code, unspent) }
+  before.issue("bo", "B", unspent)
   before.place_order("ann", "first", order_with("A"))
 
   var after = copy before, tx = saved_state.fake_tx("", Moment.epoch())
   make_edit(edit after)
   saved_state.run_rules(before, after, edit tx)
-  tx.broken_rule is none
+  tx.broken_rule.map(rule => "{rule}")
+}
+
+fn is_allowed(make_edit: fn(edit State) fails rejection.Rejection) -> Bool {
+  broken_rule(make_edit) is none
 }
 
 test "an order can't have a coupon that it didn't spend" {
@@ -38,7 +44,47 @@ test "a coupon can't be made usable again" {
   })
 }
 
+test "a coupon's terms and expiry can't be rewritten" {
+  rewritten = each(
+    Coupon { ..unspent, terms: Terms { benefit: :amount_off(101) } },
+    Coupon { ..unspent, terms: Terms { ..unspent.terms, is_solo: true } },
+    Coupon { ..unspent, expires: Moment.epoch() },
+  )
+  expect is_allowed(state => state.issue("ann", "NEW", rewritten))
+  expect broken_rule(state => state.coupons.put(("ann", "B"), rewritten))
+    == "a coupon's terms and expiry never change"
+}
+
+test "a coupon can't be spent for nothing" {
+  (shopper, code, order_id) = each(
+    ("ann", "C", "nowhere"),
+    ("ann", "C", "first"),
+    ("ann", "C", "second"),
+    ("bo", "B", "second"),
+    ("ann", "NEW", "second"),
+  )
+  rule = broken_rule(state => {
+    state.place_order("ann", "second", order_with("B"))
+    state.coupons.put((shopper, code), Coupon { ..unspent, spent_on: [order_id] })
+  })
+
+  expect rule == "a coupon is spent only by a new order whose bill has it"
+}
+
+test "offers can't change under the same revision, or be removed" {
+  expect is_allowed(state => { _ = state.publish(state.offers().value) })
+
+  var offers = Offers()
+  offers.set_product("soap", Product { category: "care", price: 1 })
+  offers.revision = each(0, 1, 3)
+  rule = "new offers get the next revision"
+  expect broken_rule(state => state.published.put(current, Frozen.of(offers))) == rule
+  expect broken_rule(state => state.published.remove(current)) == rule
+}
+
 test "an order can't be replaced or removed" {
+  expect broken_rule(state => state.orders.put(("ann", "first"), Order(2, order_with("A").bill)))
+    == "an order keeps its bill and its revision"
   expect not is_allowed(state => state.orders.put(("ann", "first"), Order(1, Bill())))
   expect not is_allowed(state => state.orders.remove(("ann", "first")))
 }
