@@ -28,6 +28,8 @@ pub type Cart {
   pub readonly codes: List<Name> = [],
   held: HeldQuote? = none,
 }
+  claim every code in @codes { @codes.count_of(code) == 1 }
+
   // The held quote is for the cart as it is now, so any change to the cart has to drop it.
   claim if @held is some(held) { is_quote_of(held.quote, @offers, @goods, @codes, held.basis) }
 
@@ -115,6 +117,10 @@ pub fn Cart.to_order(self, total: Int, now: MonotonicTime) -> Order {
     promotions.lists_goods(result.bill, @offers, @goods)
       and result.bill.items.size <= @goods.size + 1
       and every code in result.bill.coupon_codes() { @codes.has(code) }
+  }
+
+  claim if succeeds {
+    every code: Name { result.bill.coupon_codes().count_of(code) <= 1 }
   }
 
   held = @held else reject(:no_quote)

@@ -1,6 +1,7 @@
 // Finds the cheapest combination of a cart's coupons, by pricing every one that's permitted.
 import ./bill { Bill }
 import ./stacking { Candidate, is_permitted, with_coupons }
+import ./units { Name }
 
 pub data Outcome { combination: List<Candidate>, total: Size }
 
@@ -26,6 +27,19 @@ pub proof fn fewer_are_a_combination(picked: [Candidate], at: Int, coupons: [Can
     fewer_are_a_combination(picked, at, earlier)
   } else if at < picked.size - 1 {
     fewer_are_a_combination(picked[..picked.size - 1], at, earlier)
+  }
+}
+
+pub proof fn none_is_repeated(picked: [Candidate], coupons: [Candidate], code: Name) {
+  require is_combination(picked, coupons)
+  claim picked.count(it => it.code == code) <= coupons.count(it => it.code == code)
+
+  if picked.is_empty() { return }
+  earlier = coupons[..coupons.size - 1]
+  if is_combination(picked, earlier) {
+    none_is_repeated(picked, earlier, code)
+  } else {
+    none_is_repeated(picked[..picked.size - 1], earlier, code)
   }
 }
 

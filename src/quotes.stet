@@ -46,6 +46,18 @@ pub fn quote(offers: Offers, goods: [Name], coupons: [Presented], now: Moment) -
   // The coupons on the bill, which a commit spends, are the winning ones.
   claim result.bill.coupon_codes() == result.used.map(coupon => coupon.code)
 
+  // A coupon that's in the cart once is on the bill once at most, however many uses it has.
+  claim every code: Name {
+    result.bill.coupon_codes().count_of(code) <= coupons.map(it => it.code).count_of(code)
+  } by {
+    choosing.none_is_repeated(result.used, in_order, code)
+    prove result.bill.coupon_codes().count_of(code) == result.used.count(it => it.code == code)
+    prove in_order.count(it => it.code == code)
+      == candidates(coupons, now).count(it => it.code == code)
+    prove candidates(coupons, now).count(it => it.code == code)
+      <= coupons.count(it => it.code == code)
+  }
+
   // Each takes off what its terms say of what its goods still cost, and only from those goods.
   claim every i in 0..result.used.size {
     stacking.is_taken_off(result.used[i], result.bill, goods.size, before.discounts.size + i)

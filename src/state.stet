@@ -48,6 +48,13 @@ pub State is saved_state.Stored {
       tx.keeps_rule("a coupon is spent only by a new order whose bill has it", spent_on_orders)
     proved require kept_spent_on_orders
 
+    spent_once = after.coupons.all_changes(before.coupons, (_, was, now) => {
+      order_ids = new_uses(was, now)
+      order_ids.all(id => order_ids.count(other => other == id) == 1)
+    })
+
+    tx.guard_rule("an order takes only one of a coupon's uses", spent_once)
+
     pays_coupons = after.orders.all_changes(before.orders, (key, old_order, new_order) => {
       old_order is not none or (new_order is some(order) and after.has_spent_coupons(key, order))
     })

@@ -71,6 +71,17 @@ test "a coupon can't be spent for nothing" {
   expect rule == "a coupon is spent only by a new order whose bill has it"
 }
 
+test "an order can't take two of a coupon's uses" {
+  var bill = order_with("TWICE").bill
+  bill.deduct(Discount { source: :coupon, name: "TWICE", cents: 100 }, [true])
+  rule = broken_rule(state => {
+    state.issue("ann", "TWICE", Coupon { ..unspent, uses: 2 })
+    state.place_order("ann", "second", Order(1, bill))
+  })
+
+  expect rule == "an order takes only one of a coupon's uses"
+}
+
 test "offers can't change under the same revision, or be removed" {
   expect is_allowed(state => { _ = state.publish(state.offers().value) })
 
