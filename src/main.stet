@@ -9,8 +9,17 @@ import server/config
 import server/listener
 import server/saved_state
 import ./access
-import ./state { database }
+import ./session { Session }
+import ./state { State, database }
 import ./talk
+
+// Only a connection that has signed in as the host issues coupons or publishes offers.
+claim before State.issue(_, _, _, _) inside talk.handle_connection { talk.sign_in returned :host }
+claim before State.publish(_, _) inside talk.handle_connection { talk.sign_in returned :host }
+
+// These are the only ways to an order or a refund, so their claims cover them all.
+claim never uses State.place_order except [Session.commit]
+claim never uses State.refund except [Session.refund]
 
 data Options is cli.Cli {
   listen: net.Address,  // where clients connect

@@ -47,6 +47,13 @@ test "nothing runs without a token" {
   })
 }
 
+test "a first line that isn't text is denied" {
+  with_server(() => {
+    reply = write_bytes("stranger", concat(["AUTH ", [0xff], "\nOFFERS\n"]), 1s)
+    expect reply.bytes() == "ERR denied\n" and reply.is_closed()
+  })
+}
+
 test "a token for a role that doesn't exist stops the server from starting" {
   scenarios.run(main, autostart: false, settings: ["TOKENS=admin:0123456789abcdef"], () => {
     expect run_command("--listen 127.0.0.1:8090").exit_code == 2

@@ -1,6 +1,7 @@
 // Runs a connection's requests. A write gets its reply only once it's on disk.
 import cores
 import server/rules
+import server/saved_state
 import ./access { Role }
 import ./carts { Basis, Cart }
 import ./coupons { Coupon }
@@ -140,6 +141,7 @@ fn Session.commit(edit self, total: Int) -> Text {
   }
 
   claim if succeeds { State.place_order returned _ and result == "OK {total}" }
+  claim if succeeds { saved_state.Database.change returned _ }
 
   :shopping(cart) = self else reject(:no_session)
   order = cart.to_order(total, Clock.monotonic())
@@ -169,6 +171,14 @@ fn Session.return_item(edit self, position: Size) -> Text {
 }
 
 fn Session.refund(edit self) -> Text {
+  // The refund is for this session's items, and its amount is confirmed only once saved.
+  claim before State.refund(_, saved) { old self is :returning(request) and saved == request }
+  claim if succeeds {
+    any State.refund(_, _) returned cents { result == "OK {cents}" }
+  }
+
+  claim if succeeds { saved_state.Database.change returned _ }
+
   :returning(request) = self else reject(:no_session)
   if request.positions.is_empty() { reject(:empty) }
   cents = database.change(rules.no_caller(), (state, _) => state.refund(request))
