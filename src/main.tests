@@ -1,8 +1,11 @@
 // These tests run the real main on a simulated network, disk and clock.
+import random
 import tasks
 import server/scenarios {
   close, power_loss, run_command, set_disk_fault, start, write_bytes, wait, write_bytes_until,
 }
+import ./model
+import ./shop_model { Exchange, Shop }
 
 with scenarios
 
@@ -531,4 +534,63 @@ test "whatever fails, a return that's sent again is refunded exactly once" {
 
     expect send("after", "ORDER ann order-1").ends_with("OK 7600 3169")
   })
+}
+
+// ## The whole shop, against src/shop_model.tests
+
+// Returns each request's command, followed by the last line of its reply.
+//
+// The model's clock moves only by the waits, which are multiples of 40 s. The requests take less
+// than 20 s in all, so the two clocks agree on what has run out.
+fn run_drawn_show(seed: u64) -> List<Text> {
+  clients: List<Text> = ["a", "b", "c"]
+  var rng = random.new(seed), shop = Shop {}, endings = List<Text>()
+  with_server(() => {
+    for client in clients { sign_in(client) }
+    send_all("host", (shop.publish(edit rng) + shop.issue_coupons(edit rng)).map(it => it[..]))
+    while endings.size < 120 {
+      match rng.below(60) {
+        0 | 1 => send_all("host", shop.publish(edit rng).map(it => it[..]))
+        2 | 3 => endings += check_replies(shop.send_back(edit rng))
+        4 | 5 => endings += check_replies(shop.rush())
+        6..=8 if shop.now < Moment.epoch() + 10m => {
+          span = model.pick(edit rng, [40s, 80s, 280s])
+          wait(span)
+          shop.now += span
+        }
+        else => endings += check_replies([shop.shop(model.pick(edit rng, clients), edit rng)])
+      }
+    }
+
+    power_loss()
+    start([])
+    sign_in("after")
+    for it in shop.audit() { expect send("after", it.request) == it.reply }
+  })
+
+  endings
+}
+
+fn check_replies(exchanges: [Exchange]) -> List<Text> {
+  for it in exchanges { expect send(it.connection, it.request) == it.reply }
+  exchanges.map(it => "{it.request.cut(' ').0} {it.reply.cut_last('\n').1 else it.reply}")
+}
+
+test "carts that overlap get the model's replies, and leave its orders and coupons" (seed: u64) {
+  _ = run_drawn_show(seed)
+}
+
+test "the drawn shows reach each way for a commit or a return to end" {
+  endings = List.filled_by(20, seed => run_drawn_show(u64(seed))).flat_map(it => it)
+  wanted = [
+    "COMMIT OK",
+    "COMMIT ERR spent",
+    "COMMIT ERR exists",
+    "COMMIT ERR no_quote",
+    "COMMIT ERR expired",
+    "QUOTE ERR expired",
+    "REFUND OK",
+    "ITEM ERR returned",
+  ]
+  expect wanted.filter(ending => endings.count(it => it.starts_with(ending)) < 3) == []
 }

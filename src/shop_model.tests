@@ -1,0 +1,228 @@
+// A plain model of the whole shop, on top of src/model.tests. It draws requests for several
+// connections at once, and says what README.md has the server reply to each.
+import random
+import ./coupons { Coupon, Presented, Terms }
+import ./model { Priced, Receipt, Show, pick }
+import ./units { Name }
+
+const shoppers: List<Name> = ["ann", "ann", "ann", "bo"]
+const codes: List<Name> = ["A", "B", "C"]
+
+pub data Exchange { connection: Text, request: Text, reply: Text }
+
+data Held { priced: Priced, until: Moment }
+
+data Basket {
+  shopper: Name,
+  id: Name,
+  show: Show,
+  revision: Int,
+  until: Moment,
+  goods: List<Name> = [],
+  codes: List<Name> = [],
+  held: Held? = none,
+}
+
+// `returned` has the id of each returned item's return.
+data Sale { receipt: Receipt, revision: Int, returned: Map<Int, Text> = Map() }
+
+pub data Shop {
+  now: Moment = Moment.epoch(),
+  show: Show = Show { products: Map(), promotions: [] },
+  revision: Int = 0,
+  coupons: Map<(Name, Name), Coupon> = Map(),
+  sales: Map<(Name, Name), Sale> = Map(),
+  baskets: Map<Text, Basket> = Map(),  // by connection
+}
+
+// ## The host
+// These return requests that all have to be accepted.
+
+pub fn Shop.publish(edit self, edit rng: random.Rng) -> List<Text> {
+  var requests: List<Text> = ["EDIT"]
+  for (name, _) in @show.promotions { requests.push("END {name}") }
+  @show = model.draw_show(edit rng)
+  @revision += 1
+  for sku, it in @show.products { requests.push("PRODUCT {sku} {it.category} {it.price}") }
+  for (name, promotion) in @show.promotions {
+    requests.push(match promotion {
+      :bundle(price, skus) => "BUNDLE {name} {price} {skus.join(" ")}"
+      :threshold(spend, off) => "THRESHOLD {name} {spend} {off}"
+      :gift(spend, sku) => "GIFT {name} {spend} {sku}"
+    })
+  }
+
+  requests + ["PUBLISH"]
+}
+
+pub fn Shop.issue_coupons(edit self, edit rng: random.Rng) -> List<Text> {
+  var requests = List<Text>()
+  for shopper in Set.of(shoppers) {
+    for code in codes {
+      terms = model.draw_terms(edit rng)
+      (uses, seconds) = (pick(edit rng, [1, 1, 2]), pick(edit rng, [120, 9_000, 9_000]))
+      @coupons[(shopper, code)] = Coupon { terms, uses, expires: @now + 1s * seconds }
+      requests.push("ISSUE {shopper} {code} {spell(terms)} uses={uses} for={seconds}")
+    }
+  }
+
+  requests
+}
+
+fn spell(terms: Terms) -> Text {
+  var text: Text = match terms.benefit {
+    :amount_off(cents) => "{cents}"
+    :percent_off(percent, none) => "{percent}%"
+    :percent_off(percent, some(cap)) => "{percent}% cap={cap}"
+  }
+
+  if terms.category is some(category) { text.add(" on={category}") }
+  if terms.group is some(group) { text.add(" group={group}") }
+  if terms.is_solo { text.add(" solo") }
+  "{text} min={terms.min_spend}"
+}
+
+// ## Carts
+
+// One request in a client's cart, after beginning a cart if it has none.
+pub fn Shop.shop(edit self, client: Text, edit rng: random.Rng) -> Exchange {
+  (request, reply) = match @baskets.get(client) {
+    none => @begin(client, pick(edit rng, shoppers), "order-{rng.below(12)}")
+    some(_) if rng.below(40) == 0 => {
+      @baskets.swap_remove(client)
+      ("ABORT", "OK")
+    }
+    some(basket) if basket.held is not none and rng.below(3) == 0 => @commit(client)
+    some(_) => match rng.below(12) {
+      0 => @commit(client)
+      1..=3 => ("QUOTE", @quote(client))
+      else => @baskets[client].change(edit rng)
+    }
+  }
+
+  Exchange { connection: client, request, reply }
+}
+
+// Every cart is quoted before any is committed, so they compete for coupons and order ids.
+pub fn Shop.rush(edit self) -> List<Exchange> {
+  var exchanges = List<Exchange>()
+  clients = @baskets.keys()
+  for connection in clients {
+    exchanges.push(Exchange { connection, request: "QUOTE", reply: @quote(connection) })
+  }
+
+  for connection in clients {
+    (request, reply) = @commit(connection)
+    exchanges.push(Exchange { connection, request, reply })
+  }
+
+  exchanges
+}
+
+fn Shop.begin(edit self, client: Text, shopper: Name, id: Name) -> (Text, Text) {
+  request = "CART {shopper} {id}"
+  if @sales.has((shopper, id)) { return (request, "ERR exists {id}") }
+  @baskets[client] = Basket { shopper, id, show: @show, revision: @revision, until: @now + 10m }
+  (request, "OK {@revision}")
+}
+
+fn Basket.change(edit self, edit rng: random.Rng) -> (Text, Text) {
+  @held = none
+  code = pick(edit rng, codes)
+  if not @codes.has(code) and not @goods.is_empty() {
+    @codes.push(code)
+    return ("APPLY {code}", "OK")
+  }
+
+  if @codes.has(code) and rng.below(4) == 0 {
+    @codes.retain(other => other != code)
+    return ("UNAPPLY {code}", "OK")
+  }
+
+  sku = pick(edit rng, @show.products.keys())
+  if @goods.has(sku) and rng.below(2) == 0 {
+    @goods.retain(other => other != sku)
+    return ("REMOVE {sku}", "OK")
+  }
+
+  quantity = 1 + rng.below(3)
+  @goods.grow_by(quantity, sku)
+  ("ADD {sku} {quantity}", "OK")
+}
+
+fn Shop.quote(edit self, client: Text) -> Text {
+  edit basket = @baskets[client]
+  if @now >= basket.until { return "ERR expired offers" }
+  if basket.goods.is_empty() { return "ERR empty" }
+  coupons = basket.codes.map(code => Presented { code, coupon: @coupons[(basket.shopper, code)] })
+  priced = model.price(basket.show, basket.goods, coupons, @now)
+  basket.held = Held { priced, until: @now + 60s }
+  priced.reply
+}
+
+fn Shop.commit(edit self, client: Text) -> (Text, Text) {
+  Basket { shopper, id, revision, held, .. } = copy @baskets[client]
+  Held { priced, until } = held else return ("COMMIT 0", "ERR no_quote")
+  request = "COMMIT {priced.receipt.total()}"
+  if @now >= until { return (request, "ERR expired quote") }
+  if @sales.has((shopper, id)) { return (request, "ERR exists {id}") }
+  for code in priced.codes {
+    coupon = @coupons[(shopper, code)]
+    if coupon.spent_on.size == coupon.uses { return (request, "ERR spent {code}") }
+  }
+
+  for code in priced.codes { @coupons[(shopper, code)].spent_on.push(id) }
+  @sales[(shopper, id)] = Sale { receipt: priced.receipt, revision }
+  @baskets.swap_remove(client)
+  (request, "OK {priced.receipt.total()}")
+}
+
+// ## Returns and records
+// These use the host's connection, which has no cart.
+
+fn ask(request: Str, reply: Str) -> Exchange { Exchange { connection: "host", request, reply } }
+
+pub fn Shop.send_back(edit self, edit rng: random.Rng) -> List<Exchange> {
+  if @sales.is_empty() { return [] }
+  (shopper, order_id) = pick(edit rng, @sales.keys())
+  edit sale = @sales[(shopper, order_id)]
+  id = "r{sale.returned.size}"
+  var exchanges: List<Exchange> = [ask("RETURN {shopper} {order_id} {id}", "OK")], cents = 0
+  for _ in 0..2 {
+    at = rng.below(sale.receipt.lines.size)
+    if sale.returned.has(at) {
+      exchanges.push(ask("ITEM {at + 1}", "ERR returned {at + 1}"))
+    } else {
+      sale.returned[at] = id
+      cents += sale.receipt.lines[at].paid
+      exchanges.push(ask("ITEM {at + 1}", "OK {cents}"))
+    }
+  }
+
+  has_items = sale.returned.values().has(id)
+  exchanges
+    + [ask("REFUND", if has_items { "OK {cents}" } else { "ERR empty" }), ask("ABORT", "OK")]
+}
+
+// Asks for every order and coupon.
+pub fn Shop.audit(self) -> List<Exchange> {
+  @sales.map(((shopper, id), sale) => ask("ORDER {shopper} {id}", sale.record()))
+    + @coupons.map(((shopper, code), it) => ask("COUPON {shopper} {code}", @coupon_record(it)))
+}
+
+fn Sale.record(self) -> Text {
+  var text = @receipt.breakdown(), refunded = 0
+  for at in @returned.keys().sorted() {
+    text.add("returned {at + 1} {@returned[at]}\n")
+    refunded += @receipt.lines[at].paid
+  }
+
+  "{text}offers {@revision}\nOK {@receipt.total()} {refunded}"
+}
+
+fn Shop.coupon_record(self, coupon: Coupon) -> Text {
+  left = coupon.uses - coupon.spent_on.size
+  has_expired = coupon.expires is some(end) and end <= @now
+  status = if left == 0 { "spent" } else if has_expired { "expired" } else { "usable" }
+  coupon.spent_on.map(id => "order {id}\n").join("") + "OK {status} {left}"
+}
