@@ -171,9 +171,6 @@ fn record_shares(edit items: List<Item>, discount: Size, shares: [Amount]) {
     }
 
     invariant every j in i..items.size { items[j] == (old items)[j] }
-    invariant every n in 0..discount {
-      items.sum(item => item.share_of(n)) == (old items).sum(item => item.share_of(n))
-    }
 
     invariant items.sum(item => item.share_of(discount))
       == (old items).sum(item => item.share_of(discount)) + shares[..i].sum()

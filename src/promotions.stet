@@ -29,7 +29,6 @@ pub fn apply(offers: Offers, goods: [Name]) -> Promoted {
 
   var bill = Bill()
   for at, sku in goods.sorted() {
-    invariant bill.items.size == at and bill.discounts.is_empty()
     invariant every i in 0..at {
       bill.items[i].sku == goods.sorted()[i] and is_as_listed(bill.items[i], offers)
     }
@@ -38,12 +37,7 @@ pub fn apply(offers: Offers, goods: [Name]) -> Promoted {
   }
 
   var is_free = List.filled(goods.size, true)
-  for bundle in bundles_by_saving(offers) {
-    invariant bill.items.size == goods.size and is_free.size == goods.size
-    invariant lists_goods(bill, offers, goods) and bill.coupon_codes().is_empty()
-
-    apply_bundle(edit bill, edit is_free, bundle)
-  }
+  for bundle in bundles_by_saving(offers) { apply_bundle(edit bill, edit is_free, bundle) }
 
   spend = bill.total
   if best_threshold(offers, spend) is some(threshold) and min(threshold.off, spend) > 0 {
@@ -100,7 +94,6 @@ fn apply_bundle(edit bill: Bill, edit is_free: List<Bool>, bundle: Bundle) {
 
   var covered = List.filled(is_free.size, false), count = 0
   while find_bundle(bill, is_free, bundle.skus) is some(positions) {
-    invariant covered.size == bill.items.size and is_free.size == bill.items.size
     invariant every i in 0..is_free.size {
       if covered[i] {
         count > 0 and bundle.skus.has(bill.items[i].sku) and (old is_free)[i] and not is_free[i]

@@ -184,9 +184,9 @@ pub fn with_coupons(before: Bill, combination: [Candidate]) -> Bill {
 
   var bill = before
   for at, coupon in combination {
-    invariant bill.coupon_codes() == before.coupon_codes() + combination[..at].map(it => it.code)
-    invariant bill.extends(before) and bill.items.size == count
     invariant bill.discounts.size == first + at
+
+    // A later coupon adds shares of its own, and leaves those of the earlier ones as they were.
     invariant every i in 0..at { is_taken_off(combination[i], bill, count, first + i) }
 
     spec earlier = bill
