@@ -18,6 +18,7 @@ SPEC.md is a short brief, so these were decided here. The owner may want them ot
 5. I'm charged what I was quoted, at the offers that my cart pinned, and only once for an order.
 6. An order or a refund that was confirmed is never lost, and none is ever half saved.
 7. Only the host changes the offers or issues coupons.
+8. My coupon's terms and expiry never change once it's issued, and an order takes one of its uses at most.
 
 ## Other rules
 - A held quote is honored even if one of its coupons expires, or its pin runs out, during the hold.

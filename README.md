@@ -104,13 +104,37 @@ A breakdown has the lines `item number sku list-price paid discount:share…` an
 
 ## What's proved
 
-- No permitted combination of a cart's usable coupons is cheaper than the quote, or as cheap with fewer coupons, and the quote is the price of one that's permitted. This takes the code's word for what's permitted and what a coupon takes off, which are tested against a plain model. Leaving out spent and expired coupons is only tested.
-- A bill's total is its list prices less its discounts, and its items add up to exactly that. No item costs less than nothing or more than its list price, and a gift doesn't change the total.
-- A discount's shares add up to it, each is within a cent of its exact proportion, and an item that it doesn't cover gets none. Finding a bundle's items is only tested.
-- A cart's held quote becomes an order only before the hold ends, with the same bill. No command changes or removes an order's bill.
-- Each coupon on an order is spent by that order, no coupon is spent on more orders than it has uses, and none gets a use back.
+**Quotes**
+- No permitted combination of a cart's usable coupons is cheaper than the quote, or as cheap with fewer coupons, and the quote is the price of one that's permitted. What's permitted, and the order in which coupons apply, are as step 3 above says.
+- The coupons on the bill are just the winning ones, and the cart would cost more without any one of them. None was spent or expired when the cart was quoted.
+- Each coupon takes off what its terms give on what its goods still cost, and takes it only from those goods.
+- A bill has the cart's goods at the offers' list prices, and at most one item besides, which doesn't change the total.
+- For a given spend, the threshold that's picked is the reached one that takes off most, and the gift is the one with the highest spend, with ties going by name. A bundle's discount goes only to items that the bundle names and that aren't marked as being in another.
+
+**Bills**
+- A bill's total is its list prices less its discounts, and its items add up to exactly that. No item costs less than nothing or more than its list price.
+- The shares recorded under a discount's number add up to that discount. Each is within a cent of its exact proportion, and an item that the discount doesn't cover gets none.
+
+**Orders**
+- An order is its cart's held quote, at the total that was sent with COMMIT, and is made only within the 60 seconds of the hold. That quote is the one that the reply to QUOTE was written from. It's for the goods and the shopper's coupons that are in the cart now, at the offers that the cart pinned, and the order has their revision.
+- No command changes or removes an order's bill or revision, and offers never change without getting the next revision.
+- Each coupon on an order is on it once, and is spent by that order. A coupon is spent only by a new order of its shopper's whose bill has it.
+- No coupon is spent on more orders than it has uses or gets a use back, and its terms and expiry never change.
 - A refund is what the breakdown says was paid for its items, and no item is returned twice. An order's refunds never exceed its charge, and equal it once everything is back.
+- COMMIT and REFUND reply `OK`, with the amount that was recorded, only after the store has accepted the change.
 
-The rules about saved orders and coupons are also checked on every write, and their proofs rely on the store's library.
+**Roles**
+- Only a connection that signed in as the host reaches the code that issues a coupon or publishes offers.
 
-**Only tested:** which bundles, threshold and gift apply; pinning, and dropping a quote when its cart changes; the explanations; parsing and writing the protocol; sign-in and roles; and that confirmed writes survive races, crashes and a failing disk. test/run.py runs the largest sizes on the built server, where the largest quote takes about 30 ms.
+**Where the proofs stop.** They're about calls that return, so they don't rule out a panic, which would end that connection. They take the store's library at its word, and they don't show that a valid request gets through to the store and back.
+
+**Checked at run time:** the rules about saved offers, orders and coupons in src/state.stet are checked on every write, as well as proved. One of them is only checked: that an order takes no more than one of a coupon's uses. A saved bill's sums are checked when it's read from the disk.
+
+**Only tested**
+- Which bundles are made and what they save, that the threshold and the gift are judged on the spend after bundles and then put on the bill, and a quote's explanations. src/model.tests is a plain model of pricing, and whole replies are compared with it, with promotions, ties and up to 8 coupons.
+- That a cart pins the current offers and for how long, what ADD and the other changes put in it, that the right time is used for each expiry, and that valid requests are accepted. src/shop_model.tests is a model of the shop, which the server is compared with over drawn shows with overlapping carts.
+- Parsing and writing the protocol, which role a token has, and closing a silent connection.
+- That confirmed writes survive races, crashes and a failing disk.
+- The largest sizes, which test/run.py runs on the built server. The largest quote takes 30 to 50 ms.
+
+**Not tested:** the `ERR unavailable` that a client gets when the server is full or overloaded, or after many wrong tokens from a public address.
