@@ -100,7 +100,7 @@ A breakdown has the lines `item number sku list-price paid discount:share…` an
 
 **Errors** are `ERR reason [subject]`, and src/rejection.stet explains the reasons. A rejected request changes nothing, and its session stays open. After `ERR spent code`, another cart got that coupon first, so ask for a new quote. The connection closes after a failed AUTH, `ERR unknown`, `ERR too_long` and `ERR unsure`.
 
-**Retries.** After `ERR unsure` or no reply, a write may have been saved. Run the session again with the same order id or return id. `ERR exists` means that the first try went through, and ORDER shows what it did.
+**Retries.** After `ERR unsure` or no reply, a write may have been saved, or may still be on its way to the disk, where ORDER doesn't show it yet. Run the session again with the same order id or return id. `ERR exists` means that the first try went through, and ORDER shows what it did.
 
 ## What's proved
 

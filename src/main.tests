@@ -426,11 +426,34 @@ test "an order that's committed twice at once is charged once" {
   })
 }
 
+// A write whose reply was lost may still be on its way to the disk, and could then be saved between
+// two of a test's reads. One that was answered has to be settled already.
+fn wait_if_unanswered(reply: Str) {
+  if reply.is_empty() { wait(10s) }
+}
+
+test "a commit that's still being saved when its connection drops isn't charged again by a retry" {
+  with_show(() => {
+    send_all("shop", sample_cart + ["QUOTE"])
+    set_disk_fault(:slow(2s))
+    expect write_bytes("shop", "COMMIT 7600\n", 200ms).bytes().is_empty()
+    close("shop")
+
+    expect send("host", "ORDER ann order-1") == "ERR missing order-1"
+    expect send("host", "COUPON ann FIVE") == "OK usable 1"
+    send_all("host", sample_cart + ["QUOTE"])
+    expect send("host", "COMMIT 7600") == "ERR exists order-1"
+    expect send("host", "ORDER ann order-1").ends_with("OK 7600 0")
+    expect send("host", "COUPON ann FIVE") == "order order-1\nOK spent 0"
+  })
+}
+
 // This runs many times, with a crash, a power loss or a bad disk at each write in turn.
 test "whatever fails, an order and its coupons are saved together, and a confirmed one is kept" {
   with_show(() => {
     send_all("shop", sample_cart + ["QUOTE"])
     reply = simulate(() => send("shop", "COMMIT 7600"))
+    wait_if_unanswered(reply)
 
     sign_in("after")
     order = send("after", "ORDER ann order-1")
@@ -525,6 +548,7 @@ test "whatever fails, a return that's sent again is refunded exactly once" {
   with_order(() => {
     send_all("shop", ["RETURN ann order-1 r1", "ITEM 1", "ITEM 3"])
     reply = simulate(() => send("shop", "REFUND"))
+    wait_if_unanswered(reply)
 
     sign_in("after")
     if send("after", "RETURN ann order-1 r1") == "OK" {
