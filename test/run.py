@@ -1,5 +1,5 @@
 #!/usr/bin/env python3
-"""Runs the built server on real sockets: the largest sizes, many clients at once, and a kill.
+"""Runs the built server on real sockets: the largest sizes, many clients, a kill and little memory.
 
 The test runner starts this in an empty folder, with PROGRAM and PORT set.
 """
@@ -14,10 +14,10 @@ TOKEN = "0123456789abcdef0123456789abcdef"
 MAX_AMOUNT = 10_000_000_000
 
 
-def start_server():
+def start_server(**settings):
     server = subprocess.Popen(
         [os.environ["PROGRAM"], "--listen", f"127.0.0.1:{PORT}", "--data", "data"],
-        env={**os.environ, "TOKENS": f"host:{TOKEN}"},
+        env={**os.environ, "TOKENS": f"host:{TOKEN}", **settings},
         stdout=subprocess.PIPE,
     )
     assert server.stdout.readline().startswith(b"listening on"), "the server didn't start"
@@ -30,9 +30,15 @@ class Client:
         self.ok(f"AUTH {TOKEN}")
 
     def ask(self, request):
-        """Returns the reply's lines, each split into words."""
+        self.send(request)
+        return self.read_reply()
+
+    def send(self, request):
         self.stream.write(request + "\n")
         self.stream.flush()
+
+    def read_reply(self):
+        """Returns the reply's lines, each split into words."""
         lines = [self.stream.readline().split()]
         while lines[-1][0] not in ("OK", "ERR"):
             lines.append(self.stream.readline().split())
@@ -103,6 +109,22 @@ def race_for_one_coupon(host):
     return f"race-{replies.index(['OK', total])}"
 
 
+def ask_together(clients, request):
+    """Every client sends the request before any of them reads, and all get the same reply."""
+    for client in clients:
+        client.send(request)
+    first = clients[0].read_reply()
+    assert first[-1][0] == "OK", (request, first[-1])
+    for client in clients[1:]:
+        assert client.read_reply() == first, request
+    return first
+
+
+def list_offers_together():
+    clients = [Client() for _ in range(40)]
+    assert len(ask_together(clients, "OFFERS")) == 10_201
+
+
 server = start_server()
 try:
     host = Client()
@@ -119,5 +141,8 @@ try:
 
     server.terminate()
     assert server.wait(20) == 0, "the server didn't stop cleanly"
+
+    server = start_server(STET_MEMORY="64M")
+    list_offers_together()
 finally:
     server.kill()
