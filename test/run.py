@@ -25,9 +25,10 @@ def start_server(**settings):
 
 
 class Client:
-    def __init__(self):
+    def __init__(self, signs_in=True):
         self.stream = socket.create_connection(("127.0.0.1", PORT), timeout=60).makefile("rw")
-        self.ok(f"AUTH {TOKEN}")
+        if signs_in:
+            self.ok(f"AUTH {TOKEN}")
 
     def ask(self, request):
         self.send(request)
@@ -120,9 +121,41 @@ def ask_together(clients, request):
     return first
 
 
-def list_offers_together():
-    clients = [Client() for _ in range(40)]
+def fill_server():
+    """Returns as many clients as the server lets in."""
+    clients = []
+    for _ in range(200):
+        client = Client(signs_in=False)
+        reply = client.ask(f"AUTH {TOKEN}")
+        if reply != [["OK", "host"]]:
+            assert reply == [["ERR", "unavailable"]] and client.stream.read() == ""
+            return clients
+        clients.append(client)
+    raise AssertionError("the server never got full")
+
+
+def crowd_with_largest_carts():
+    """Whoever is let in can have the largest cart and the largest replies, at the same time."""
+    clients = fill_server()
+    assert len(clients) >= 60, len(clients)
     assert len(ask_together(clients, "OFFERS")) == 10_201
+
+    for i in range(8):
+        clients[0].ok(f"ISSUE cy {long_name(i)} {i + 1}% on={long_name('goods')} uses=1000")
+    for number, client in enumerate(clients):
+        client.ok(f"CART cy crowd-{number}")
+        for i in range(500):
+            client.ok(f"ADD {long_name(i)} 1")
+        for i in range(8):
+            client.ok(f"APPLY {long_name(i)}")
+
+    # The second quote is made while the first is held.
+    quote = ask_together(clients, "QUOTE")
+    assert ask_together(clients, "QUOTE") == quote and ["compared", "256"] in quote
+    assert len(ask_together(clients, "OFFERS")) == 10_201
+    assert len(ask_together(clients, "ORDER ann largest")) > 1_002
+    total = ask_together(clients, "QUOTE")[-1][1]
+    assert ask_together(clients, f"COMMIT {total}") == [["OK", total]]
 
 
 server = start_server()
@@ -143,6 +176,6 @@ try:
     assert server.wait(20) == 0, "the server didn't stop cleanly"
 
     server = start_server(STET_MEMORY="64M")
-    list_offers_together()
+    crowd_with_largest_carts()
 finally:
     server.kill()
