@@ -151,6 +151,21 @@ test "a draft is seen all at once when it's published, and is kept" {
   })
 }
 
+test "a long list of offers is of one revision, even if another is published while it's sent" {
+  with_server(() => {
+    skus = List.filled_by(2_000, i => i.zero_pad(64))
+    send_all("host", (["EDIT"] + skus.map(sku => "PRODUCT {sku} care 1")).map(it => it[..]))
+    send_all("host", ["PUBLISH", "EDIT", "DELIST {skus[0]}", "PRODUCT {skus[1_998]} care 2"])
+
+    // The shop doesn't read yet, so the server has to wait partway through the list.
+    expect write_bytes("shop", "OFFERS\n", 0s).bytes().is_empty()
+    wait(1s)
+    expect send("host", "PUBLISH") == "OK 2"
+    expect write_bytes("shop", "", 10s).bytes()
+      == skus.map(sku => "product {sku} care 1\n").join("") + "OK 1\n"
+  })
+}
+
 test "only the host edits the offers, and only in a session" {
   with_server(() => {
     request = each("PRODUCT soap care 1", "END ten", "PUBLISH")

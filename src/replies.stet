@@ -5,21 +5,41 @@ import ./offers { Offers }
 import ./orders { Order }
 import ./quotes { Quote, SkipReason }
 
-pub fn list_offers(offers: Offers) -> Text {
-  var text = ""
+// A text lacks its last newline. The offers can come to megabytes, and many clients ask for them at
+// once, so they're shared and only written out as they're sent.
+pub type Reply = text(Text) | offers(Frozen<Offers>)
+
+const piece_size = 32 << 10
+
+pub fn Reply.send<E>(self, send_piece: fn(Str) fails E) {
+  match self {
+    :text(text) => send_piece("{text}\n")
+    :offers(offers) => {
+      var piece = ""
+      list_offers(offers, line => {
+        if piece.size >= piece_size { send_piece(replace(edit piece, "")) }
+        piece.add("{line}\n")
+      })
+
+      send_piece(piece)
+    }
+  }
+}
+
+fn list_offers<E>(offers: Offers, add_line: fn(Str) fails E) {
   for sku, product in offers.products {
-    text.add("product {sku} {product.category} {product.price}\n")
+    add_line("product {sku} {product.category} {product.price}")
   }
 
   for name, promotion in offers.promotions {
-    text.add(match promotion {
-      :bundle(price, skus) => "bundle {name} {price} {skus.join(" ")}\n"
-      :threshold(spend, off) => "threshold {name} {spend} {off}\n"
-      :gift(spend, sku) => "gift {name} {spend} {sku}\n"
+    add_line(match promotion {
+      :bundle(price, skus) => "bundle {name} {price} {skus.join(" ")}"
+      :threshold(spend, off) => "threshold {name} {spend} {off}"
+      :gift(spend, sku) => "gift {name} {spend} {sku}"
     })
   }
 
-  text + "OK {offers.revision}"
+  add_line("OK {offers.revision}")
 }
 
 pub fn show_quote(quote: Quote) -> Text {

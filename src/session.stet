@@ -10,7 +10,7 @@ import ./orders { Return }
 import ./protocol { CartCommand, DraftCommand, Issue, Request }
 import ./quotes
 import ./rejection { reject }
-import ./replies
+import ./replies { Reply }
 import ./state { State, database }
 import ./units { Name }
 
@@ -18,12 +18,11 @@ import ./units { Name }
 // drops leaves nothing behind.
 pub type Session = idle | editing(draft: Offers) | shopping(Cart) | returning(Return)
 
-// Returns the reply, without its last newline.
-pub fn Session.run(edit self, role: Role, request: Request) -> Text {
+pub fn Session.run(edit self, role: Role, request: Request) -> Reply {
   if not role.may_send(request) { reject(:denied) }
-  match request {
+  text: Text = match request {
     :issue(details) => issue(details)
-    :list_offers => replies.list_offers(database.state().offers())
+    :list_offers => return :offers(database.state().offers())
     :begin_edit => {
       offers = database.state().offers()
       @begin(:editing(offers.value))
@@ -46,6 +45,8 @@ pub fn Session.run(edit self, role: Role, request: Request) -> Text {
       "OK"
     }
   }
+
+  :text(text)
 }
 
 fn Session.begin(edit self, take next: Session) {

@@ -36,17 +36,17 @@ pub fn handle_connection(edit connection: listener.Connection, tokens: config.To
         Rejection(rejection) => {
           // The client may be speaking another protocol, so its later lines mustn't run.
           if rejection.reason is :unknown { return connection.send("{rejection.line()}\n") }
-          rejection.line()
+          :text(rejection.line())
         }
         error.Error(failure) => {
           Log.line("can't save a change: {failure}")
           if not failure.had_no_effect() { return connection.send("ERR unsure\n") }
-          "ERR unavailable"
+          :text("ERR unavailable")
         }
       }
     }
 
-    connection.send("{reply}\n")
+    reply.send(piece => connection.send(piece))
   }
 }
 
