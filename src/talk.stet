@@ -7,16 +7,18 @@ import server/listener
 import ./access { Role }
 import ./protocol
 import ./rejection { Rejection, reject }
+import ./replies { Reply }
 import ./session { Session }
 
 const max_line_size = 4_096
+const memory_to_quote = 1_536 << 10  // The largest cart takes nearly this much while it's priced.
 
 pub const options: listener.Options = listener.Options {
   idle_timeout: 30s,  // until the client has signed in
   request_read_timeout: 30s,
   shutdown_timeout: 4s,
   files_per_connection: 0,
-  memory_per_connection: 256 << 10,  // The largest cart takes about this much while it's quoted.
+  memory_per_connection: 512 << 10,  // for the largest cart, its held quote and a reply
 }
 
 pub fn handle_connection(edit connection: listener.Connection, tokens: config.Tokens) {
@@ -31,8 +33,9 @@ pub fn handle_connection(edit connection: listener.Connection, tokens: config.To
   loop {
     connection.mark_idle()  // A shutdown doesn't wait for a connection that is between requests.
     line = connection.read_line(max_line_size)
-    reply = session.run(role, protocol.parse(line)) catch e {
+    reply = answer(edit connection, edit session, role, line) catch e {
       match e {
+        listener.EndReason(reason) => fail reason
         Rejection(rejection) => {
           // The client may be speaking another protocol, so its later lines mustn't run.
           if rejection.reason is :unknown { return connection.send("{rejection.line()}\n") }
@@ -48,6 +51,20 @@ pub fn handle_connection(edit connection: listener.Connection, tokens: config.To
 
     reply.send(piece => connection.send(piece))
   }
+}
+
+fn answer(
+  edit connection: listener.Connection,
+  edit session: Session,
+  role: Role,
+  line: [u8],
+) -> Reply {
+  request = protocol.parse(line)
+  if request is :quote {
+    connection.reserve_memory(memory_to_quote) catch :full { reject(:unavailable) }
+  }
+
+  session.run(role, request)
 }
 
 // The first line has to be AUTH and a token.
