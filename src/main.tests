@@ -463,6 +463,24 @@ test "a commit that's still being saved when its connection drops isn't charged 
   })
 }
 
+test "a saved order is confirmed without waiting for the requests that were sent behind it" {
+  with_show(() => {
+    send_all("host", sample_cart + ["QUOTE"])
+    set_disk_fault(:slow(1s))
+    coupons = List.filled_by(30, i => "ISSUE bo C{i} 100\n").join("")
+    expect write_bytes("host", "COMMIT 7600\n{coupons}", 10s).bytes().starts_with("OK 7600\n")
+  })
+}
+
+test "a quote arrives while it's still held, however slow the requests behind it are" {
+  with_show(() => {
+    send_all("host", sample_cart)
+    set_disk_fault(:slow(1s))
+    coupons = List.filled_by(70, i => "ISSUE bo C{i} 100\n").join("")
+    expect write_bytes("host", "QUOTE\n{coupons}", 60s).bytes().contains("\nOK 7600\n")
+  })
+}
+
 // This runs many times, with a crash, a power loss or a bad disk at each write in turn.
 test "whatever fails, an order and its coupons are saved together, and a confirmed one is kept" {
   with_show(() => {
