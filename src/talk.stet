@@ -31,6 +31,7 @@ pub fn handle_connection(edit connection: listener.Connection, tokens: config.To
 
   var session = Session.idle
   loop {
+    connection.flush()      // The last reply mustn't wait for a request that has already arrived.
     connection.mark_idle()  // A shutdown doesn't wait for a connection that is between requests.
     line = connection.read_line(max_line_size)
     reply = answer(edit connection, edit session, role, line) catch e {
