@@ -48,6 +48,19 @@ pub fn Order.refunded(self) -> Size {
   cents
 }
 
+// Whether this is the earlier order, with just these items newly taken back by a new return.
+pub spec fn Order.adds_return(self, earlier: Order, return_id: Name, positions: [Size]) -> Bool {
+  not earlier.returned_in.has(return_id)
+    and @returned_in.size == earlier.returned_in.size
+    and every at in 0..@returned_in.size {
+      if positions.has(at) {
+        earlier.returned_in[at] is none and @returned_in[at] == return_id
+      } else {
+        @returned_in[at] == earlier.returned_in[at]
+      }
+    }
+}
+
 pub fn Order.check_return_is_new(self, return_id: Name) {
   if @returned_in.has(return_id) { reject(:exists, return_id) }
 }
@@ -62,9 +75,16 @@ pub fn Order.take_back(edit self, return_id: Name, positions: [Size]) -> Size {
       and @paid_for_returned() == (old self).paid_for_returned() + result
   }
 
+  claim if succeeds { @adds_return(old self, return_id, positions) }
+
   @check_return_is_new(return_id)
   var cents: Size = 0
-  for at in positions { cents += @take_back_item(return_id, at) }
+  for count, at in positions {
+    invariant @adds_return(old self, return_id, positions[..count])
+
+    cents += @take_back_item(return_id, at)
+  }
+
   cents
 }
 

@@ -118,6 +118,13 @@ fn Session.quote(edit self) -> Text {
       }
   }
 
+  // Every quote that's shown is held, so an earlier one can't be committed in its place.
+  claim if succeeds {
+    any Cart.hold(_, held, _, _) returned _ {
+      any replies.show_quote(shown) returned reply { shown == held and result == reply }
+    }
+  }
+
   :shopping(cart) = edit self else reject(:no_session)
   cart.check_can_quote(Clock.monotonic())
 

@@ -176,6 +176,11 @@ pub fn State.check_order_is_new(self, shopper: Name, order_id: Name) {
 // If a coupon is used up, this fails partway, and the store discards the whole change. A coupon
 // that has expired since the quote is honored, because the quote was held.
 pub fn State.place_order(edit self, shopper: Name, order_id: Name, order: Order) {
+  // The order is saved as it was given, under an id that had none.
+  claim if succeeds {
+    (old @orders).row((shopper, order_id)) is none and @orders.row((shopper, order_id)) == order
+  }
+
   @check_order_is_new(shopper, order_id)
   for discount in order.bill.discounts {
     invariant every key: (Name, Name) {
@@ -202,6 +207,15 @@ pub fn State.refund(edit self, request: Return) -> Size {
     (old @orders).row((request.shopper, request.order_id)) is some(was)
       and @orders.row((request.shopper, request.order_id)) is some(now)
       and now.paid_for_returned() == was.paid_for_returned() + result
+  }
+
+  // It's for just the items that were asked for, and they're saved under the return's id.
+  claim if succeeds {
+    (old @orders).row((request.shopper, request.order_id)) is some(was)
+      and @orders.row((request.shopper, request.order_id)) is some(now)
+      and now.adds_return(was, request.id, request.positions)
+      and (every at in request.positions { at < now.bill.items.size })
+      and result == request.positions.sum(at => now.bill.items[at].paid)
   }
 
   var order = @order(request.shopper, request.order_id)
