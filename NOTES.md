@@ -4,10 +4,17 @@
 SPEC.md is a short brief, so these were decided here. The owner may want them otherwise.
 
 - **Which are "the shopper's coupons"?** The ones that the session added to its cart, and not every coupon that the shopper has.
-- **Which combinations are permitted?** A coupon may have a minimum spend, a category, a group from which only one can be used, or be usable only alone. A combination is a set: its coupons apply in one fixed order, and other orders aren't searched.
+- **Which combinations are permitted?** A coupon may have a minimum spend, a category, a group from which only one can be used, or be usable only alone.
+- **Should the server also search for the cheapest order of the coupons?** It doesn't: a combination is a set, which applies in one fixed order. With a capped percentage, the codes can then decide the price. On 10,000, `B 50%` with `A 50% cap=2000` costs 4,000, and with the same coupon named `C` it costs 3,000. Trying every order of 8 coupons would price up to 109,601 bills where there are now 256. Putting capped percentages after the others would mend this example, but not every one.
+- **May a promotion make a cart dearer?** It can. Bundles and a threshold always apply, and may take the goods below a coupon's minimum spend, as a bundle may below a threshold or a gift. Goods of 10,000 with `3000 min=10000` cost 7,000, but 9,900 once the host adds a threshold of 100 off. Minimums could be judged on list prices instead.
+- **Should overlapping bundles be packed in the cheapest way?** They're chosen one at a time. A bundle of b and c that saves 3,000 shuts out one of a and b and one of c and d, which save 2,000 each.
 - **Does a held quote reserve its coupons?** No, it holds the price. Two carts can quote with one coupon, and the first to commit gets it.
 - **What if a return takes an order below a threshold, or breaks up a bundle?** Nothing is priced again. Each item refunds what the breakdown says was paid for it, and coupons aren't given back.
 - **Can a shopper return the goods and keep the gift for nothing?** No. A gift's price is a discount that's spread over the whole order, gift included, so a gift that's kept keeps its share of the charge.
+- **Does returning just the gift refund money?** Yes, its share of the charge. Someone who pays 10,000 and returns a gift that's listed at 5,000 gets 3,333, and keeps the goods. Instead, the gift could refund nothing and have to come back with the goods.
+- **How long are orders kept?** Forever, in memory. When it's full, COMMIT gets `ERR unavailable` until the server has more. A deadline for returns would let old orders go, or they could be kept on disk.
+- **Should an abandoned cart be ended for the shop?** It stays open, even after its pin has run out, for as long as its connection sends anything, and keeps its offers in memory. At the largest catalog that's 2.3 MB for each revision, so carts on 100 revisions fill 256 MB and stop every COMMIT.
+- **Should a short token stop the server from starting?** One under 16 bytes only logs a warning, and a client on a private network can try 10,000 guesses a second.
 - **Who connects?** The shop's own backend, which is trusted to name the shopper, and the show's host. Moving the money and counting the stock are left to the shop.
 
 ## Rules that must always hold
@@ -25,15 +32,15 @@ SPEC.md is a short brief, so these were decided here. The owner may want them ot
 - Once a cart's pin has run out it can't be quoted, and the shop has to begin a new cart.
 - A coupon code and an order id belong to one shopper, and can't be used again for that shopper. A return id belongs to one order.
 - A coupon that's spent or expired can still be added to a cart. The quote says why it was left out.
-- Ties between bundles, thresholds or gifts go to the name that sorts first. A bundle that saves nothing is ignored.
+- Ties between bundles, thresholds or gifts go to the name that sorts first. Thresholds are compared by their full amounts, even if the goods cost less. A bundle that saves nothing is ignored.
 - Between combinations with the same price and number of coupons, the one that does without the coupon that would apply last wins.
 - A quote lists its spent and expired coupons before the others that it left out, each in the order they were added. One that's both is called spent.
 - A threshold or a coupon that's worth more than its goods takes off only what they cost, and the rest is lost.
-- Bundles are chosen one at a time, so overlapping bundles may not be packed in the cheapest way.
 - A share's fraction of a cent is carried to the next item on the bill that the discount covers.
 - A bundle is made from the first items on the bill that aren't in another.
 - A bill lists its items by SKU, with the gift last, whatever order they were added in.
 - A promotion replaces any other of the same name, and a product can't be delisted while a promotion names it.
 - A draft can't be published if other offers were published since its EDIT. The host has to abort it and begin again.
+- OFFERS shows the current offers, even in a cart that pinned earlier ones.
 - There's no deadline for a return.
 - A connection is closed after 15 minutes of silence, or 30 seconds if it hasn't signed in.

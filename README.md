@@ -7,7 +7,7 @@ A TCP server that prices the carts of a live shopping show. A cart pins the curr
     stet build
     TOKENS=host:change-me-0123456789,shop:change-me-9876543210 tmp/main --listen 127.0.0.1:7700 --data data
 
-Use random tokens, and keep the port on a private network, since there's no TLS. Everything that's saved is also held in memory, at about 1 KB for a small order, and is never removed.
+Use tokens of at least 16 random bytes, and keep the port on a private network, since there's no TLS. Everything that's saved is also held in memory, at about 1 KB for a small order, and is never removed. The server lets in 1,024 connections for each GB of its memory limit, which is `STET_MEMORY` or else the machine's. A draft is a copy of the offers and a cart keeps the ones that it pinned, so ABORT a session that's been abandoned.
 
 Connect with any line client, such as `nc 127.0.0.1 7700`. The lines that you send are marked `>` here. Where no reply is shown, it begins with `OK`.
 
@@ -68,7 +68,7 @@ Each discount is spread over the items that it covers, in proportion to what the
 
 ## The protocol
 
-A request is a line of words, of up to 4,096 bytes. A reply ends with a line that begins with `OK` or `ERR`, and may have other lines before it. Money is in whole cents, and a price or a coupon's amount is at most 10,000,000,000. A name has up to 64 letters, digits, `-`, `_` and `.`.
+A request is a line of words, of up to 4,096 bytes. A reply ends with a line that begins with `OK` or `ERR`, and may have other lines before it. Requests may be sent together, and each is answered before the next is run. Money is in whole cents, and a price or a coupon's amount is at most 10,000,000,000. A name has up to 64 letters, digits, `-`, `_` and `.`.
 
 The first line is `AUTH token`. A connection then has one session at a time, begun by EDIT, CART or RETURN. `ABORT` or a dropped connection ends it with nothing saved.
 
@@ -80,7 +80,7 @@ The first line is `AUTH token`. A connection then has one session at a time, beg
 | `THRESHOLD name spend off`, `GIFT name spend sku` | Rewards spending that much |
 | `END name` | Removes one of up to 200 bundles, thresholds and gifts |
 | `PUBLISH` | Makes the draft current. `OK revision` |
-| `ISSUE shopper code benefit option…` | Gives a coupon for `500` or `15%` off. The options are `on=category`, `min=cents`, `cap=cents` (for a percentage), `group=name`, `solo`, `uses=n` (1 by default, up to 1,000) and `for=seconds` |
+| `ISSUE shopper code benefit option…` | Gives a coupon for `500` or `15%` off. The options are `on=category`, `min=cents`, `cap=cents` (for a percentage), `group=name`, `solo`, `uses=n` (1 by default, up to 1,000) and `for=seconds` (up to 10 years) |
 
 | The host or the shop | |
 |-|-|
@@ -98,7 +98,7 @@ The first line is `AUTH token`. A connection then has one session at a time, beg
 
 A breakdown has the lines `item number sku list-price paid discount:share…` and `discount number kind name cents`. A quote adds `compared n`, the number of permitted combinations, and `skipped code reason` for each coupon that it left out. The reason is `spent`, `expired`, `no_goods`, `short cents` (of its minimum spend), or `outdone total code…`, which is the cheapest combination that has that coupon.
 
-**Errors** are `ERR reason [subject]`, and src/rejection.stet explains the reasons. A rejected request changes nothing, and its session stays open. After `ERR spent code`, another cart got that coupon first, so ask for a new quote. The connection closes after a failed AUTH, `ERR unknown`, `ERR too_long` and `ERR unsure`.
+**Errors** are `ERR reason [subject]`, and src/rejection.stet explains the reasons. A rejected request changes nothing, and its session stays open. After `ERR spent code`, another cart got that coupon first, so ask for a new quote. The connection closes after a failed AUTH (which is `ERR unavailable` if the server is full), `ERR unknown`, `ERR too_long` and `ERR unsure`.
 
 **Retries.** After `ERR unsure` or no reply, a write may have been saved, or may still be on its way to the disk, where ORDER doesn't show it yet. Run the session again with the same order id or return id. `ERR exists` means that the first try went through, and ORDER shows what it did.
 
@@ -109,18 +109,18 @@ A breakdown has the lines `item number sku list-price paid discount:share…` an
 - The coupons on the bill are just the winning ones, and the cart would cost more without any one of them. None was spent or expired when the cart was quoted.
 - Each coupon takes off what its terms give on what its goods still cost, and takes it only from those goods.
 - A bill has the cart's goods at the offers' list prices, and at most one item besides, which doesn't change the total.
-- For a given spend, the threshold that's picked is the reached one that takes off most, and the gift is the one with the highest spend, with ties going by name. A bundle's discount goes only to items that the bundle names and that aren't marked as being in another.
+- For a given spend, the threshold that's picked is the reached one with the largest amount off, and the gift is the one with the highest spend, with ties going by name. A bundle's discount goes only to items that the bundle names and that aren't marked as being in another.
 
 **Bills**
 - A bill's total is its list prices less its discounts, and its items add up to exactly that. No item costs less than nothing or more than its list price.
 - The shares recorded under a discount's number add up to that discount. Each is within a cent of its exact proportion, and an item that the discount doesn't cover gets none.
 
 **Orders**
-- An order is its cart's held quote, at the total that was sent with COMMIT, and is made only within the 60 seconds of the hold. That quote is the one that the reply to QUOTE was written from. It's for the goods and the shopper's coupons that are in the cart now, at the offers that the cart pinned, and the order has their revision.
+- An order is its cart's held quote, at the total that was sent with COMMIT, and is made only within the 60 seconds of the hold. Each quote that's shown is held, in place of any earlier one. It's for the goods and the shopper's coupons that are in the cart now, at the offers that the cart pinned, and the order has their revision. It's saved just so, under an id that had no order.
 - No command changes or removes an order's bill or revision, and offers never change without getting the next revision.
 - Each coupon on an order is on it once, and is spent by that order. A coupon is spent only by a new order of its shopper's whose bill has it.
 - No coupon is spent on more orders than it has uses or gets a use back, and its terms and expiry never change.
-- A refund is what the breakdown says was paid for its items, and no item is returned twice. An order's refunds never exceed its charge, and equal it once everything is back.
+- A refund is what the breakdown says was paid for its items. Just those items are saved as returned, under an id that the order hadn't used, and no item is returned twice. An order's refunds never exceed its charge, and equal it once everything is back.
 - COMMIT and REFUND reply `OK`, with the amount that was recorded, only after the store has accepted the change.
 
 **Roles**
@@ -132,9 +132,10 @@ A breakdown has the lines `item number sku list-price paid discount:share…` an
 
 **Only tested**
 - Which bundles are made and what they save, that the threshold and the gift are judged on the spend after bundles and then put on the bill, and a quote's explanations. src/model.tests is a plain model of pricing, and whole replies are compared with it, with promotions, ties and up to 8 coupons.
-- That a cart pins the current offers and for how long, what ADD and the other changes put in it, that the right time is used for each expiry, and that valid requests are accepted. src/shop_model.tests is a model of the shop, which the server is compared with over drawn shows with overlapping carts.
-- Parsing and writing the protocol, which role a token has, and closing a silent connection.
+- That a cart pins the current offers and for how long, what ADD and the other changes put in it, what ITEM puts in a return, that the right time is used for each expiry, and that valid requests are accepted. src/shop_model.tests is a model of the shop, which the server is compared with over drawn shows with overlapping carts.
+- Parsing and writing the protocol, which role a token has, closing a silent connection, and that a reply doesn't wait for later requests.
 - That confirmed writes survive races, crashes and a failing disk.
 - The largest sizes, which test/run.py runs on the built server. The largest quote takes 30 to 50 ms.
+- That a full server turns the next client away, and can answer all of the others at once when each has the largest cart. That's tested with little saved data, and with no drafts.
 
-**Not tested:** the `ERR unavailable` that a client gets when the server is full or overloaded, or after many wrong tokens from a public address.
+**Not tested:** the `ERR unavailable` that a client gets when memory runs out, or after many wrong tokens from a public address.
