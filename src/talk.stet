@@ -11,7 +11,9 @@ import ./replies { Reply }
 import ./session { Session }
 
 const max_line_size = 4_096
-const memory_to_quote = 1_536 << 10  // The largest cart takes nearly this much while it's priced.
+
+// Enough to price the largest cart, or to save its order.
+const working_memory = 1_536 << 10
 
 pub const options: listener.Options = listener.Options {
   idle_timeout: 30s,  // until the client has signed in
@@ -61,8 +63,8 @@ fn answer(
   line: [u8],
 ) -> Reply {
   request = protocol.parse(line)
-  if request is :quote {
-    connection.reserve_memory(memory_to_quote) catch :full { reject(:unavailable) }
+  if request is :quote | :commit(_) {
+    connection.reserve_memory(working_memory) catch :full { reject(:unavailable) }
   }
 
   session.run(role, request)

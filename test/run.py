@@ -157,6 +157,11 @@ def crowd_with_largest_carts():
     total = ask_together(clients, "QUOTE")[-1][1]
     assert ask_together(clients, f"COMMIT {total}") == [["OK", total]]
 
+    for number, client in enumerate(clients):
+        client.ok(f"RETURN cy crowd-{number} first")
+    refund = ask_together(clients, "ITEM 1")
+    assert ask_together(clients, "REFUND") == refund
+
 
 server = start_server()
 try:
