@@ -593,6 +593,119 @@ test "whatever fails, a return that's sent again is refunded exactly once" {
   })
 }
 
+// ## Gifts
+
+// The server has four products, and just these promotions.
+fn with_promotions(promotions: [Str], scene: fn()) {
+  with_server(() => {
+    send_all("host", [
+      "EDIT",
+      "PRODUCT lamp home 10000",
+      "PRODUCT serum care 4000",
+      "PRODUCT cream care 2000",
+      "PRODUCT pouch extras 5000",
+    ])
+    send_all("host", promotions + ["PUBLISH"])
+    scene()
+  })
+}
+
+const pouch_gift = "GIFT thanks 10000 pouch"
+
+test "a gift refunds nothing, and the goods then refund the whole charge" {
+  with_promotions([pouch_gift], () => {
+    send_all("shop", ["CART ann order-1", "ADD lamp 1", "QUOTE", "COMMIT 10000"])
+    send_all("shop", ["RETURN ann order-1 r1", "ITEM 2"])
+    expect send("shop", "REFUND") == "OK 0"
+    send_all("shop", ["RETURN ann order-1 r2", "ITEM 1"])
+    expect send("shop", "REFUND") == "OK 10000"
+  })
+}
+
+test "a gift has to come back once the kept goods are below the spend that it was given for" {
+  with_promotions(["BUNDLE duo 5000 serum cream", "THRESHOLD t 10000 1500", pouch_gift], () => {
+    send_all("shop", ["CART ann order-1", "ADD cream 1", "ADD lamp 1", "ADD serum 1"])
+    expect send("shop", "QUOTE").starts_with("""
+      item 1 cream 2000 1501 1:333 2:166
+      item 2 lamp 10000 9000 2:1000
+      item 3 serum 4000 2999 1:667 2:334
+      item 4 pouch 5000 0 3:5000
+      """)
+    expect send("shop", "COMMIT 13500") == "OK 13500"
+
+    // The lamp counts as exactly 10000, whatever the threshold took off it.
+    send_all("shop", ["RETURN ann order-1 r1", "ITEM 1", "ITEM 3"])
+    expect send("shop", "REFUND") == "OK 4500"
+
+    send_all("host", ["EDIT", each("END thanks", "GIFT thanks 0 pouch"), "PUBLISH"])
+    power_loss()
+    start([])
+    sign_in("after")
+    send_all("after", ["RETURN ann order-1 r2"])
+    expect send("after", "ITEM 2") == "OK 9000"
+    expect send("after", "REFUND") == "ERR gift 4"
+    expect send("after", "ITEM 4") == "OK 9000"
+    expect send("after", "REFUND") == "OK 9000"
+    expect send("after", "ORDER ann order-1").ends_with("OK 13500 13500")
+  })
+}
+
+test "kept goods count toward a gift at their list prices less their bundle shares" {
+  (spend, reply) = each((3_333, "OK 1667"), (3_334, "ERR gift 3"))
+  with_promotions(["BUNDLE duo 5000 serum cream", "GIFT thanks {spend} pouch"], () => {
+    send_all("shop", ["CART ann order-1", "ADD cream 1", "ADD serum 1", "QUOTE", "COMMIT 5000"])
+    send_all("shop", ["RETURN ann order-1 r1", "ITEM 1"])
+    expect send("shop", "REFUND") == reply
+  })
+}
+
+// Either return would leave enough for the gift, but the two together wouldn't.
+fn with_two_open_returns(scene: fn()) {
+  with_promotions([pouch_gift], () => {
+    send_all("shop", ["CART ann order-1", "ADD cream 1", "ADD serum 3", "QUOTE", "COMMIT 14000"])
+    send_all("shop", ["RETURN ann order-1 r1", "ITEM 1"])
+    send_all("host", ["RETURN ann order-1 r2", "ITEM 2"])
+    scene()
+  })
+}
+
+test "a return is judged on the goods that are kept when it's refunded" {
+  with_two_open_returns(() => {
+    expect send("shop", "REFUND") == "OK 2000"
+    expect send("host", "REFUND") == "ERR gift 5"
+    expect send("shop", "ORDER ann order-1").ends_with("OK 14000 2000")
+  })
+}
+
+test "two returns that are refunded at once can't leave a gift without its goods" {
+  with_two_open_returns(() => {
+    replies = simulate(only: [], () => tasks.map(["shop", "host"], name => send(name, "REFUND")))
+    expect replies is ["OK 2000", "ERR gift 5"] | ["ERR gift 5", "OK 4000"]
+  })
+}
+
+// A server wrote these files when a gift still took a share of the charge. Don't make them again.
+const old_data: [(Str, [u8])] = embed "../test/old_data/"
+
+test "an order that was saved with a share on its gift keeps its breakdown and its refunds" {
+  scenarios.run(main, autostart: false, settings: [tokens], () => {
+    for (name, contents) in old_data { scenarios.write_file("data/{name}", contents) }
+    start(["--listen", "127.0.0.1:8090"])
+    sign_in("shop")
+    expect send("shop", "ORDER ann old") == """
+      item 1 lamp 10000 6667 1:3333
+      item 2 pouch 5000 3333 1:1667
+      discount 1 gift thanks 5000
+      offers 1
+      OK 10000 0
+      """
+
+    (item, reply) = each((1, "OK 6667"), (2, "OK 3333"))
+    send_all("shop", ["RETURN ann old r1", "ITEM {item}"])
+    expect send("shop", "REFUND") == reply
+  })
+}
+
 // ## The whole shop, against src/shop_model.tests
 
 // Returns each request's command, followed by the last line of its reply.
