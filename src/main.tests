@@ -760,6 +760,7 @@ test "the drawn shows reach each way for a commit or a return to end" {
     "COMMIT ERR expired",
     "QUOTE ERR expired",
     "REFUND OK",
+    "REFUND ERR gift",
     "ITEM ERR returned",
   ]
   expect wanted.filter(ending => endings.count(it => it.starts_with(ending)) < 3) == []

@@ -8,8 +8,11 @@ import ./units { Name }
 // The promotions are in the order in which the host set them.
 pub data Show { products: Map<Name, Product>, promotions: List<(Name, Promotion)> }
 
-pub data Line { sku: Name, product: Product, paid: Int, shares: Text = "" }
-pub data Receipt { lines: List<Line> = [], discounts: List<Text> = [] }
+// `counts_as` is what the line cost after bundles, or 0 for a gift.
+pub data Line { sku: Name, product: Product, paid: Int, shares: Text = "", counts_as: Int = 0 }
+
+// `gift_spend` is set if the last line is a gift.
+pub data Receipt { lines: List<Line> = [], discounts: List<Text> = [], gift_spend: Int? = none }
 
 // ## Receipts
 
@@ -106,6 +109,7 @@ fn with_bundles(show: Show, goods: [Name]) -> Receipt {
 
 pub fn before_coupons(show: Show, goods: [Name]) -> Receipt {
   var receipt = with_bundles(show, goods)
+  for edit line in receipt.lines { line.counts_as = line.paid }
   spend = receipt.total()
   threshold = best(show, (_, promotion) => match promotion {
     :threshold(needed, off) if spend >= needed => Int(off)
@@ -126,9 +130,10 @@ pub fn Receipt.add_gift(edit self, show: Show, goods: [Name]) {
     else => none
   })
 
-  some((name, :gift(_, sku))) = gift else return
+  some((name, :gift(needed, sku))) = gift else return
   @add(show, sku)
-  @take_off("gift {name}", show.products[sku].price, @everything())
+  @take_off("gift {name}", show.products[sku].price, [goods.size])
+  @gift_spend = needed
 }
 
 // ## Coupons

@@ -31,6 +31,9 @@ pub fn quote(offers: Offers, goods: [Name], coupons: [Presented], now: Moment) -
   claim promotions.lists_goods(result.bill, offers, goods)
     and result.bill.items.size <= goods.size + 1
 
+  // Nothing but the cart's own goods is paid for, so nothing else can refund money.
+  claim every i in goods.size..result.bill.items.size { result.bill.items[i].paid == 0 }
+
   // The quote is the price of a permitted combination of the cart's usable coupons.
   claim is_combination(result.used, in_order)
   claim is_permitted(result.used, before)

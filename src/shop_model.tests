@@ -185,7 +185,7 @@ fn ask(request: Str, reply: Str) -> Exchange { Exchange { connection: "host", re
 pub fn Shop.send_back(edit self, edit rng: random.Rng) -> List<Exchange> {
   if @sales.is_empty() { return [] }
   (shopper, order_id) = pick(edit rng, @sales.keys())
-  edit sale = @sales[(shopper, order_id)]
+  var sale = copy @sales[(shopper, order_id)]
   id = "r{sale.returned.size}"
   var exchanges: List<Exchange> = [ask("RETURN {shopper} {order_id} {id}", "OK")], cents = 0
   for _ in 0..2 {
@@ -199,9 +199,25 @@ pub fn Shop.send_back(edit self, edit rng: random.Rng) -> List<Exchange> {
     }
   }
 
-  has_items = sale.returned.values().has(id)
-  exchanges
-    + [ask("REFUND", if has_items { "OK {cents}" } else { "ERR empty" }), ask("ABORT", "OK")]
+  var reply = "OK {cents}"
+  if not sale.returned.values().has(id) {
+    reply = "ERR empty"
+  } else if sale.owes_gift() {
+    reply = "ERR gift {sale.receipt.lines.size}"
+  } else {
+    @sales[(shopper, order_id)] = sale
+  }
+
+  exchanges + [ask("REFUND", reply), ask("ABORT", "OK")]
+}
+
+fn Sale.owes_gift(self) -> Bool {
+  var lacking = @receipt.gift_spend else return false
+  for at, line in @receipt.lines {
+    if not @returned.has(at) { lacking -= line.counts_as }
+  }
+
+  lacking > 0 and not @returned.has(@receipt.lines.size - 1)
 }
 
 // Asks for every order and coupon.
