@@ -10,8 +10,6 @@ SPEC.md is a short brief, so these were decided here. The owner may want them ot
 - **Should overlapping bundles be packed in the cheapest way?** They're chosen one at a time. A bundle of b and c that saves 3,000 shuts out one of a and b and one of c and d, which save 2,000 each.
 - **Does a held quote reserve its coupons?** No, it holds the price. Two carts can quote with one coupon, and the first to commit gets it.
 - **What if a return takes an order below a threshold, or breaks up a bundle?** Nothing is priced again. Each item refunds what the breakdown says was paid for it, and coupons aren't given back.
-- **Can a shopper return the goods and keep the gift for nothing?** No. A gift's price is a discount that's spread over the whole order, gift included, so a gift that's kept keeps its share of the charge.
-- **Does returning just the gift refund money?** Yes, its share of the charge. Someone who pays 10,000 and returns a gift that's listed at 5,000 gets 3,333, and keeps the goods. Instead, the gift could refund nothing and have to come back with the goods.
 - **How long are orders kept?** Forever, in memory. When it's full, COMMIT gets `ERR unavailable` until the server has more. A deadline for returns would let old orders go, or they could be kept on disk.
 - **Should an abandoned cart be ended for the shop?** It stays open, even after its pin has run out, for as long as its connection sends anything, and keeps its offers in memory. At the largest catalog that's 2.3 MB for each revision, so carts on 100 revisions fill 256 MB and stop every COMMIT.
 - **Should a short token stop the server from starting?** One under 16 bytes only logs a warning, and a client on a private network can try 10,000 guesses a second.
@@ -26,6 +24,7 @@ SPEC.md is a short brief, so these were decided here. The owner may want them ot
 6. An order or a refund that was confirmed is never lost, and none is ever half saved.
 7. Only the host changes the offers or issues coupons.
 8. My coupon's terms and expiry never change once it's issued, and an order takes one of its uses at most.
+9. A new order's gift never refunds money, and I keep it only while the goods that I keep reach its spend.
 
 ## Other rules
 - A held quote is honored even if one of its coupons expires, or its pin runs out, during the hold.
@@ -42,5 +41,6 @@ SPEC.md is a short brief, so these were decided here. The owner may want them ot
 - A promotion replaces any other of the same name, and a product can't be delisted while a promotion names it.
 - A draft can't be published if other offers were published since its EDIT. The host has to abort it and begin again.
 - OFFERS shows the current offers, even in a cart that pinned earlier ones.
+- ITEM is never refused for a gift. REFUND gives `ERR exists` or `ERR returned` ahead of `ERR gift`.
 - There's no deadline for a return.
 - A connection is closed after 15 minutes of silence, or 30 seconds if it hasn't signed in.

@@ -35,10 +35,10 @@ Connect with any line client, such as `nc 127.0.0.1 7700`. The lines that you se
     > APPLY CARE20
     > APPLY HUGE
     > QUOTE
-    item 1 cream 2000 1058 1:333 2:166 3:300 4:74 5:69
-    item 2 lamp 5000 3962 2:500 4:277 5:261
-    item 3 serum 4000 2111 1:667 2:334 3:600 4:149 5:139
-    item 4 pouch 500 469 5:31
+    item 1 cream 2000 1127 1:333 2:166 3:300 4:74
+    item 2 lamp 5000 4223 2:500 4:277
+    item 3 serum 4000 2250 1:667 2:334 3:600 4:149
+    item 4 pouch 500 0 5:500
     discount 1 bundle duo 1000
     discount 2 threshold big 1000
     discount 3 coupon CARE20 900
@@ -53,18 +53,24 @@ Connect with any line client, such as `nc 127.0.0.1 7700`. The lines that you se
     > RETURN ann order-1 return-1
     OK
     > ITEM 3
-    OK 2111
+    OK 2250
     > REFUND
-    OK 2111
+    ERR gift 4
+    > ITEM 4
+    OK 2250
+    > REFUND
+    OK 2250
 
 ## How a cart is priced
 
 1. **Bundles** are made as often as they fit, starting with the one that saves most. An item is in one bundle at most.
 2. **One threshold** applies: of those that the goods reach after bundles, the one that takes off most.
 3. **Coupons.** A combination is permitted if each coupon's goods meet its minimum spend before any coupon, no two share a group, and a solo coupon is alone. Percentages apply before amounts, within those a category's coupons before the whole cart's, and then by code. Each applies to what its goods still cost, and a percentage is rounded down. Every permitted combination is priced and the cheapest wins, or at an equal price the one with fewest coupons.
-4. **One gift** is added: the one with the highest spend that the goods reach after bundles. Its list price is a discount on the whole cart, gift included.
+4. **One gift** is added: the one with the highest spend that the goods reach after bundles. Its discount covers only the gift, so it costs nothing and refunds nothing.
 
 Each discount is spread over the items that it covers, in proportion to what they still cost.
+
+**Returns.** Each item refunds what the breakdown says was paid for it. A gift has to come back, in the same return or an earlier one, if the goods that are still kept would be below its spend. Those count at their list prices less their recorded bundle shares, and the spend is the one that the order was placed under. An order that was saved when gifts still took a share of the charge keeps its breakdown, and its gift is returned like any other item.
 
 ## The protocol
 
@@ -91,7 +97,7 @@ The first line is `AUTH token`. A connection then has one session at a time, beg
 | `COMMIT total` | Places the order at the quoted total. `OK total` |
 | `RETURN shopper order-id return-id` | Begins a return |
 | `ITEM number` | Adds an item of the order's breakdown. `OK refund-so-far` |
-| `REFUND` | Records the return. `OK refund` |
+| `REFUND` | Records the return. `OK refund`, or `ERR gift number` if the gift has to come back too |
 | `OFFERS` | The products and promotions. `OK revision` |
 | `COUPON shopper code` | An `order id` line for each use. `OK usable\|spent\|expired uses-left` |
 | `ORDER shopper order-id` | The breakdown, `returned item return-id` lines and `offers revision`. `OK charged refunded` |

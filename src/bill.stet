@@ -9,6 +9,9 @@ pub type Source = bundle | threshold | coupon | gift
 // The name is a promotion's name or a coupon's code.
 pub data Discount { source: Source, name: Name, cents: Size }
 
+// The name is the promotion's.
+pub data Gift { name: Name, spend: Amount, sku: Name, product: Product }
+
 // `discount` is a position in the bill's discounts.
 pub data Share { discount: Size, cents: Amount }
 
@@ -43,6 +46,10 @@ pub type Bill {
   pub readonly items: List<Item> = [],
   pub readonly discounts: List<Discount> = [],
   pub readonly total: Size = 0,
+
+  // If this is set, the last item is a gift for spending that much. An older order may have a gift
+  // without it, which took a share of the charge and is returned like any other item.
+  pub readonly gift_spend: Amount? = none,
 }
   // The total is the list prices less the discounts, and the items add up to exactly that.
   claim @total == @items.sum(item => item.price) - @discounts.sum(discount => discount.cents)
@@ -57,6 +64,9 @@ pub type Bill {
     @items.sum(item => item.share_of(n)) == @discounts[n].cents
   }
 
+  // A gift costs nothing.
+  claim if @gift_spend is not none { @items.last() is some(gift) and gift.paid == 0 }
+
 pub Bill is store.Row
 
 pub fn Bill.new() -> Bill { Bill {} }
@@ -68,6 +78,15 @@ pub spec fn Bill.coupon_codes(self) -> [Name] {
 
 pub fn Bill.has_coupon(self, code: Name) -> Bool {
   @discounts.any(discount => discount.source is :coupon and discount.name == code)
+}
+
+// The item's list price, less its shares of bundles and of nothing else.
+pub fn Bill.after_bundles(self, at: Size) -> Int {
+  require at < @items.size
+
+  @items[at].price - @items[at].shares.sum(share => {
+    if @discounts[share.discount].source is :bundle { Int(share.cents) } else { 0 }
+  })
 }
 
 // Whether this is the earlier bill with any number of items and discounts added after its own.
@@ -89,10 +108,23 @@ pub spec fn Bill.extends(self, earlier: Bill) -> Bool {
 }
 
 pub fn Bill.add_item(edit self, sku: Name, product: Product) {
+  require @gift_spend is none
   claim @total == old @total + product.price and @extends(old self)
 
   @items.push(Item { sku, category: product.category, price: product.price, paid: product.price })
   @total += product.price
+}
+
+// Adds a gift at its list price, which a discount then takes off the gift alone.
+pub fn Bill.add_gift(edit self, gift: Gift) {
+  // A gift changes no price, and spends no coupon.
+  claim @total == old @total and @coupon_codes() == (old self).coupon_codes()
+  claim @extends(old self) and @items.size == old @items.size + 1 and @gift_spend == gift.spend
+
+  covered = List.filled(@items.size, false) + [true]
+  @add_item(gift.sku, gift.product)
+  @deduct(Discount { source: :gift, name: gift.name, cents: gift.product.price }, covered)
+  @gift_spend = gift.spend
 }
 
 // `covered` says of each item whether a discount covers it. Those that aren't covered count as 0.

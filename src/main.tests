@@ -257,10 +257,10 @@ const sample_cart: List<Str> = [
 ]
 
 const sample_breakdown = """
-  item 1 cream 2000 1058 1:333 2:166 3:300 4:74 5:69
-  item 2 lamp 5000 3962 2:500 4:277 5:261
-  item 3 serum 4000 2111 1:667 2:334 3:600 4:149 5:139
-  item 4 pouch 500 469 5:31
+  item 1 cream 2000 1127 1:333 2:166 3:300 4:74
+  item 2 lamp 5000 4223 2:500 4:277
+  item 3 serum 4000 2250 1:667 2:334 3:600 4:149
+  item 4 pouch 500 0 5:500
   discount 1 bundle duo 1000
   discount 2 threshold big 1000
   discount 3 coupon CARE20 900
@@ -530,17 +530,18 @@ test "returns refund the recorded prices, and all of them come to the charge" {
   with_order(() => {
     send_all("host", ["EDIT", "END duo", "DELIST serum", "PRODUCT lamp home 1", "PUBLISH"])
     send_all("shop", ["RETURN ann order-1 r1"])
-    expect send("shop", "ITEM 3") == "OK 2111"
-    expect send("shop", "ITEM 1") == "OK 3169"
-    expect send("shop", "REFUND") == "OK 3169"
+    expect send("shop", "ITEM 3") == "OK 2250"
+    expect send("shop", "ITEM 1") == "OK 3377"
+    expect send("shop", "ITEM 4") == "OK 3377"
+    expect send("shop", "REFUND") == "OK 3377"
 
     power_loss()
     start([])
     sign_in("after")
     expect send("after", "ORDER ann order-1")
-      == "{sample_breakdown}\nreturned 1 r1\nreturned 3 r1\noffers 1\nOK 7600 3169"
-    send_all("after", ["RETURN ann order-1 r2", "ITEM 2", "ITEM 4"])
-    expect send("after", "REFUND") == "OK 4431"
+      == "{sample_breakdown}\nreturned 1 r1\nreturned 3 r1\nreturned 4 r1\noffers 1\nOK 7600 3377"
+    send_all("after", ["RETURN ann order-1 r2", "ITEM 2"])
+    expect send("after", "REFUND") == "OK 4223"
     expect send("after", "ORDER ann order-1").ends_with("OK 7600 7600")
     expect send("after", "COUPON ann FIVE").ends_with("OK spent 0")
   })
@@ -554,9 +555,9 @@ test "a return takes only the order's items, and each of them once" {
     expect send("shop", "REFUND") == "ERR empty"
     expect send("shop", "ITEM 0") == "ERR syntax"
     expect send("shop", "ITEM 5") == "ERR missing 5"
-    expect send("shop", "ITEM 1") == "OK 1058"
+    expect send("shop", "ITEM 1") == "OK 1127"
     expect send("shop", "ITEM 1") == "ERR returned 1"
-    expect send("shop", "REFUND") == "OK 1058"
+    expect send("shop", "REFUND") == "OK 1127"
 
     expect send("shop", "RETURN ann order-1 r1") == "ERR exists r1"
     send_all("shop", ["RETURN ann order-1 r2"])
@@ -566,9 +567,12 @@ test "a return takes only the order's items, and each of them once" {
 
 test "of two returns that share an item or an id, one is refunded and the other does nothing" {
   with_order(() => {
-    (id, last_item, refusal) = each(("r2", 2, "ERR returned 2"), ("r1", 4, "ERR exists r1"))
+    (id, shares_item, refusal) =
+      each(("r2", true, "ERR returned 2"), ("r1", false, "ERR exists r1"))
+    send_all("shop", ["RETURN ann order-1 gift", "ITEM 4", "REFUND"])
     send_all("shop", ["RETURN ann order-1 r1", "ITEM 1", "ITEM 2"])
-    send_all("host", ["RETURN ann order-1 {id}", "ITEM 3", "ITEM {last_item}"])
+    send_all("host", ["RETURN ann order-1 {id}", "ITEM 3"])
+    if shares_item { send_all("host", ["ITEM 2"]) }
     replies = simulate(only: [], () => tasks.map(["shop", "host"], name => send(name, "REFUND")))
 
     [refused, accepted] = replies.sorted() else panic("there are two")
@@ -579,17 +583,17 @@ test "of two returns that share an item or an id, one is refunded and the other 
 
 test "whatever fails, a return that's sent again is refunded exactly once" {
   with_order(() => {
-    send_all("shop", ["RETURN ann order-1 r1", "ITEM 1", "ITEM 3"])
+    send_all("shop", ["RETURN ann order-1 r1", "ITEM 1", "ITEM 3", "ITEM 4"])
     reply = simulate(() => send("shop", "REFUND"))
     wait_if_unanswered(reply)
 
     sign_in("after")
     if send("after", "RETURN ann order-1 r1") == "OK" {
-      expect reply != "OK 3169"
-      send_all("after", ["ITEM 1", "ITEM 3", "REFUND"])
+      expect reply != "OK 3377"
+      send_all("after", ["ITEM 1", "ITEM 3", "ITEM 4", "REFUND"])
     }
 
-    expect send("after", "ORDER ann order-1").ends_with("OK 7600 3169")
+    expect send("after", "ORDER ann order-1").ends_with("OK 7600 3377")
   })
 }
 

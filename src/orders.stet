@@ -61,6 +61,30 @@ pub spec fn Order.adds_return(self, earlier: Order, return_id: Name, positions: 
     }
 }
 
+// Whether any gift has come back, or else the goods that are kept reach its spend.
+pub spec fn Order.keeps_gift_terms(self) -> Bool {
+  if @bill.gift_spend is some(spend) and @returned_in[@bill.items.size - 1] is none {
+    spend <= range_list(0, @bill.items.size - 1)
+      .sum(i => if @returned_in[i] is none { @bill.after_bundles(i) } else { 0 })
+  }
+}
+
+// The position of a gift that's kept with too few goods for its spend.
+pub fn Order.unearned_gift(self) -> Size? {
+  claim (result is none) == @keeps_gift_terms()
+  claim if result is some(at) { at == @bill.items.size - 1 }
+
+  spend = @bill.gift_spend else return none
+  gift = @bill.items.size - 1
+  if @returned_in[gift] is not none { return none }
+  var kept = 0
+  for at in 0..gift {
+    if @returned_in[at] is none { kept += @bill.after_bundles(at) }
+  }
+
+  if kept < spend { gift } else { none }
+}
+
 pub fn Order.check_return_is_new(self, return_id: Name) {
   if @returned_in.has(return_id) { reject(:exists, return_id) }
 }

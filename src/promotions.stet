@@ -1,9 +1,7 @@
 // Applies the show's own promotions to a cart's goods. None of them depends on the coupons.
-import ./bill { Bill, Discount, Item }
+import ./bill { Bill, Discount, Gift, Item }
 import ./offers { BundleContents, Offers, Product }
 import ./units { Amount, Name }
-
-pub data Gift { name: Name, spend: Amount, sku: Name, product: Product }
 
 // The gift isn't on the bill yet, so that no coupon covers it.
 pub data Promoted { bill: Bill, gift: Gift? }
@@ -25,7 +23,7 @@ spec fn is_as_listed(item: Item, offers: Offers) -> Bool {
 // `goods` has a SKU for each unit, and all of them have to be listed in the offers.
 pub fn apply(offers: Offers, goods: [Name]) -> Promoted {
   claim result.bill.items.size == goods.size and result.bill.coupon_codes().is_empty()
-  claim lists_goods(result.bill, offers, goods)
+  claim lists_goods(result.bill, offers, goods) and result.bill.gift_spend is none
 
   var bill = Bill()
   for at, sku in goods.sorted() {
@@ -46,18 +44,6 @@ pub fn apply(offers: Offers, goods: [Name]) -> Promoted {
   }
 
   Promoted { bill, gift: best_gift(offers, spend) }
-}
-
-// A gift is added at its list price, which is then taken off the whole bill. So a shopper who
-// returns the goods and keeps the gift pays its share.
-pub fn add_gift(edit bill: Bill, gift: Gift) {
-  // A gift costs nothing, and spends no coupon.
-  claim bill.total == old bill.total and bill.coupon_codes() == (old bill).coupon_codes()
-  claim bill.extends(old bill) and bill.items.size == old bill.items.size + 1
-
-  bill.add_item(gift.sku, gift.product)
-  discount = Discount { source: :gift, name: gift.name, cents: gift.product.price }
-  bill.deduct(discount, everything(bill))
 }
 
 fn everything(bill: Bill) -> List<Bool> { List.filled(bill.items.size, true) }

@@ -74,12 +74,12 @@ test "the gift is the highest one reached, even if a threshold then lowers the t
   expect promote(promotions, ["towel"]).gift?.name == "big"
 }
 
-test "a gift takes a share of the charge" {
+test "a gift's discount covers only the gift" {
   Promoted { bill: goods, gift } =
     promote([("bonus", :gift(900, "comb"))], ["soap", "soap", "soap"])
   var bill = goods
-  add_gift(edit bill, gift else panic("the gift was reached"))
-  expect paid(bill) == "soap=270 soap=270 soap=270 comb=90"
+  bill.add_gift(gift else panic("the gift was reached"))
+  expect paid(bill) == "soap=300 soap=300 soap=300 comb=0"
 }
 
 test "a tie goes to the name that sorts first, whichever was set first" {
@@ -94,7 +94,7 @@ test "a tie goes to the name that sorts first, whichever was set first" {
     promote(each(promotions, promotions.reversed()), ["soap", "comb"])
 
   var bill = goods
-  if gift is some(reached) { add_gift(edit bill, reached) }
+  if gift is some(reached) { bill.add_gift(reached) }
   expect bill.discounts.map(discount => discount.name) == ["a"]
 }
 
@@ -108,7 +108,7 @@ test "the bundles, the threshold and the gift are the model's" (seed: u64) {
 
     promoted = apply(show.offers(), goods)
     var bill = promoted.bill
-    if promoted.gift is some(gift) { add_gift(edit bill, gift) }
+    if promoted.gift is some(gift) { bill.add_gift(gift) }
     expect replies.show_order(Order(1, bill))
       == "{expected.breakdown()}offers 1\nOK {expected.total()} 0"
   }

@@ -34,6 +34,10 @@ pub fn quote(offers: Offers, goods: [Name], coupons: [Presented], now: Moment) -
   // Nothing but the cart's own goods is paid for, so nothing else can refund money.
   claim every i in goods.size..result.bill.items.size { result.bill.items[i].paid == 0 }
 
+  // A gift is recorded with the spend that these offers ask for it, and nothing else has a spend.
+  claim result.bill.gift_spend == promotions.apply(offers, goods).gift?.spend
+  claim (result.bill.gift_spend is none) == (result.bill.items.size == goods.size)
+
   // The quote is the price of a permitted combination of the cart's usable coupons.
   claim is_combination(result.used, in_order)
   claim is_permitted(result.used, before)
@@ -95,7 +99,7 @@ pub fn quote(offers: Offers, goods: [Name], coupons: [Presented], now: Moment) -
   outcomes = choosing.compare(promoted.bill, in_stacking_order(usable))
   best = choosing.cheapest(outcomes) else panic("using no coupons is always permitted")
   var bill = with_coupons(promoted.bill, best.combination)
-  if promoted.gift is some(gift) { promotions.add_gift(edit bill, gift) }
+  if promoted.gift is some(gift) { bill.add_gift(gift) }
 
   lapsed = coupons.filter_map(it => (it.code, try it.coupon.lapse(now)))
   skipped = usable

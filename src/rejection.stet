@@ -16,6 +16,7 @@ pub type Reason =
   | mismatch     // The total isn't the one that was quoted.
   | spent        // Other orders have used up a coupon since the quote.
   | returned     // The item has been returned already.
+  | gift         // The goods that are kept would be below the gift's spend, so it has to come too.
   | unavailable  // The server can't do it now, and has done nothing.
 
 // The subject is the product, coupon or other thing at fault, if there is one.

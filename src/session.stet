@@ -169,7 +169,8 @@ fn Session.begin_return(edit self, request: Return) -> Text {
   "OK"
 }
 
-// Replies with what the refund would be, which it finds on a copy of the order.
+// Replies with what the refund would be, which it finds on a copy of the order. Only REFUND asks
+// for a gift back, since that may be the next item.
 fn Session.return_item(edit self, position: Size) -> Text {
   :returning(request) = edit self else reject(:no_session)
   var order = database.state().order(request.shopper, request.order_id)

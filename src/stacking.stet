@@ -180,7 +180,7 @@ pub fn with_coupons(before: Bill, combination: [Candidate]) -> Bill {
   spec first = before.discounts.size
   claim every i in 0..combination.size { is_taken_off(combination[i], result, count, first + i) }
   claim result.extends(before) and result.items.size == count
-  claim result.discounts.size == first + combination.size
+  claim result.discounts.size == first + combination.size and result.gift_spend == before.gift_spend
 
   var bill = before
   for at, coupon in combination {

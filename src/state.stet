@@ -75,6 +75,14 @@ pub State is saved_state.Stored {
     kept_stays_returned = tx.keeps_rule("a returned item stays in its return", stays_returned)
     proved require kept_stays_returned
 
+    gift_is_earned = after.orders.all_changes(before.orders, (_, was, now) => {
+      was is none or now?.unearned_gift() is none
+    })
+
+    kept_gift_is_earned =
+      tx.keeps_rule("a return leaves a gift only with goods that reach its spend", gift_is_earned)
+    proved require kept_gift_is_earned
+
     // So the revision on an order names the offers that it was priced at.
     revision_rises = after.published.all_changes(before.published, (_, was, now) => {
       now is some(offers) and offers.revision == (was?.revision else 0) + 1
@@ -220,6 +228,7 @@ pub fn State.refund(edit self, request: Return) -> Size {
 
   var order = @order(request.shopper, request.order_id)
   cents = order.take_back(request.id, request.positions)
+  if order.unearned_gift() is some(at) { reject(:gift, "{at + 1}") }
   @orders.put((request.shopper, request.order_id), order)
   cents
 }

@@ -1,5 +1,5 @@
 // These tests break each rule in `State.rules` on purpose, which the commands never do.
-import ./bill { Bill, Discount }
+import ./bill { Bill, Discount, Gift }
 import ./coupons { Terms }
 import ./offers { Product }
 
@@ -111,4 +111,19 @@ test "a return can't be undone" {
   after.orders.put(("ann", "first"), order_with("A"))
   saved_state.run_rules(before, after, edit tx)
   expect tx.broken_rule is not none
+}
+
+test "no change can take back the goods and leave their gift" {
+  var bill = Bill(), before = State {}
+  product = Product { category: "care", price: 300 }
+  bill.add_item("soap", product)
+  bill.add_gift(Gift { name: "bonus", spend: 300, sku: "comb", product })
+  before.place_order("ann", "first", Order(1, bill))
+
+  var order = Order(1, bill), after = copy before, tx = saved_state.fake_tx("", Moment.epoch())
+  expect order.take_back("r1", [0]) == 300
+  after.orders.put(("ann", "first"), order)
+  saved_state.run_rules(before, after, edit tx)
+  expect tx.broken_rule.map(rule => "{rule}")
+    == "a return leaves a gift only with goods that reach its spend"
 }
