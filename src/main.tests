@@ -344,6 +344,72 @@ test "a cart has from 1 to 500 items, and up to 8 coupons" {
   })
 }
 
+// ## Coupons and promotions together
+
+// The server has four products, and just these promotions.
+fn with_promotions(promotions: [Str], scene: fn()) {
+  with_server(() => {
+    send_all("host", [
+      "EDIT",
+      "PRODUCT lamp home 10000",
+      "PRODUCT serum care 4000",
+      "PRODUCT cream care 2000",
+      "PRODUCT pouch extras 5000",
+    ])
+    send_all("host", promotions + ["PUBLISH"])
+    scene()
+  })
+}
+
+// Quotes one of each SKU, with coupons that are written as they are for ISSUE.
+fn quote_with(skus: [Str], coupons: [Str]) -> Text {
+  send_all("shop", ["CART ann order-1"])
+  for sku in skus { send_all("shop", ["ADD {sku} 1"]) }
+  for coupon in coupons {
+    send_all("host", ["ISSUE ann {coupon}"])
+    send_all("shop", ["APPLY {coupon.cut(' ').0}"])
+  }
+
+  send("shop", "QUOTE")
+}
+
+test "a capped percentage applies after an uncapped one, whatever its code is" {
+  with_promotions([], () => {
+    code = each("A", "C")
+    expect quote_with(["lamp"], ["{code} 50% cap=2000", "B 50%"]).ends_with("""
+      discount 1 coupon B 5000
+      discount 2 coupon {code} 2000
+      compared 4
+      OK 3000
+      """)
+  })
+}
+
+test "of capped percentages, a category's applies first, and then the larger cap" {
+  with_promotions([], () => {
+    coupons = ["P 50% cap=1000 on=care", "Q 10% cap=500", "R 30% cap=3000", "S 20%"]
+    expect quote_with(["lamp", "serum"], coupons).ends_with("""
+      discount 1 coupon S 2800
+      discount 2 coupon P 1000
+      discount 3 coupon R 3000
+      discount 4 coupon Q 500
+      compared 16
+      OK 6700
+      """)
+  })
+}
+
+test "of two amounts that would each pay for the cart, the smaller is spent" {
+  with_promotions([], () => {
+    expect quote_with(["cream"], ["BIG 9000 group=g", "SMALL 2000 group=g"]).ends_with("""
+      discount 1 coupon SMALL 2000
+      skipped BIG outdone 0 BIG
+      compared 3
+      OK 0
+      """)
+  })
+}
+
 // ## Committing
 
 test "a commit records the quote's breakdown, and spends only the coupons that won" {
@@ -598,21 +664,6 @@ test "whatever fails, a return that's sent again is refunded exactly once" {
 }
 
 // ## Gifts
-
-// The server has four products, and just these promotions.
-fn with_promotions(promotions: [Str], scene: fn()) {
-  with_server(() => {
-    send_all("host", [
-      "EDIT",
-      "PRODUCT lamp home 10000",
-      "PRODUCT serum care 4000",
-      "PRODUCT cream care 2000",
-      "PRODUCT pouch extras 5000",
-    ])
-    send_all("host", promotions + ["PUBLISH"])
-    scene()
-  })
-}
 
 const pouch_gift = "GIFT thanks 10000 pouch"
 
