@@ -83,6 +83,31 @@ test "the drawn carts reach every kind of discount and every reason" {
   }
 }
 
+// ## Harms, whatever the rules are
+
+test "renaming a cart's coupons never changes its total" (seed: u64) {
+  var rng = random.new(seed)
+  for count in 2..=max_coupons {
+    offers = model.draw_show(edit rng).offers()
+    goods = model.draw_goods(edit rng)
+
+    // Some have the same benefit on other terms, so that only their codes are left to order them.
+    var terms = List.filled_by(count, _ => model.draw_terms(edit rng))
+    for i in 1..count {
+      if rng.below(3) == 0 { terms[i].benefit = terms[i - 1].benefit }
+    }
+
+    var codes = List.filled_by(count, i => Name("C{i}")), totals = Set<Int>()
+    for _ in 0..4 {
+      rng.shuffle(edit codes)
+      coupons = List.filled_by(count, i => Candidate { code: codes[i], terms: terms[i] })
+      totals.add(quote_usable(offers, goods, coupons).bill.total)
+    }
+
+    expect totals.size == 1
+  }
+}
+
 // ## A plain model, written from README.md
 // It has one item in each category, so that it needs nothing of how a discount is spread among
 // the items of one.
