@@ -5,7 +5,6 @@ SPEC.md is a short brief, so these were decided here. The owner may want them ot
 
 - **Which are "the shopper's coupons"?** The ones that the session added to its cart, and not every coupon that the shopper has.
 - **Which combinations are permitted?** A coupon may have a minimum spend, a category, a group from which only one can be used, or be usable only alone.
-- **Should the server also search for the cheapest order of the coupons?** It doesn't: a combination is a set, which applies in one fixed order. With a capped percentage, the codes can then decide the price. On 10,000, `B 50%` with `A 50% cap=2000` costs 4,000, and with the same coupon named `C` it costs 3,000. Trying every order of 8 coupons would price up to 109,601 bills where there are now 256. Putting capped percentages after the others would mend this example, but not every one.
 - **May a promotion make a cart dearer?** It can. Bundles and a threshold always apply, and may take the goods below a coupon's minimum spend, as a bundle may below a threshold or a gift. Goods of 10,000 with `3000 min=10000` cost 7,000, but 9,900 once the host adds a threshold of 100 off. Minimums could be judged on list prices instead.
 - **Should overlapping bundles be packed in the cheapest way?** They're chosen one at a time. A bundle of b and c that saves 3,000 shuts out one of a and b and one of c and d, which save 2,000 each.
 - **Does a held quote reserve its coupons?** No, it holds the price. Two carts can quote with one coupon, and the first to commit gets it.
@@ -25,6 +24,7 @@ SPEC.md is a short brief, so these were decided here. The owner may want them ot
 7. Only the host changes the offers or issues coupons.
 8. My coupon's terms and expiry never change once it's issued, and an order takes one of its uses at most.
 9. A new order's gift never refunds money, and I keep it only while the goods that I keep reach its spend.
+10. Renaming my coupons never changes my total.
 
 ## Other rules
 - A held quote is honored even if one of its coupons expires, or its pin runs out, during the hold.

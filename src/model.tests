@@ -145,16 +145,18 @@ fn Receipt.goods_for(self, terms: Terms) -> List<Int> {
   @everything().filter(at => @lines[at].product.category == category)
 }
 
-fn stacking_order(coupons: [Presented]) -> List<Presented> {
-  var ordered = List<Presented>()
-  for (is_percent, has_category) in [(true, true), (true, false), (false, true), (false, false)] {
-    for it in coupons.sorted_by(it => it.code[..]) {
-      if (it.coupon.terms.benefit is :percent_off(_, _)) != is_percent { continue }
-      if (it.coupon.terms.category is not none) == has_category { ordered.push(it) }
-    }
+// The lower value goes first, and each of these only breaks the ties of those before it.
+fn precedence(terms: Terms) -> List<Int> {
+  scope = if terms.category is none { 1 } else { 0 }
+  match terms.benefit {
+    :percent_off(percent, none) => [0, scope, percent]
+    :percent_off(percent, some(cap)) => [1, scope, -cap, percent]
+    :amount_off(cents) => [2, scope, cents]
   }
+}
 
-  ordered
+fn stacking_order(coupons: [Presented]) -> List<Presented> {
+  coupons.sorted_by(it => it.code[..]).sorted_by(it => precedence(it.coupon.terms))
 }
 
 fn permits(before: Receipt, picked: [Terms]) -> Bool {

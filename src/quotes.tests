@@ -133,23 +133,32 @@ fn model_permits(picked: [Sample], care: Int, home: Int) -> Bool {
     and Group.all.all(group => picked.count(sample => sample.group == group) <= 1)
 }
 
+// Each sort is stable, so the last one counts most.
+fn model_order(picked: [Sample]) -> List<Sample> {
+  picked
+    .sorted_by(sample => match sample.off {
+      :percent(percent, _) => Int(percent)
+      :cents(amount) => Int(amount)
+    })
+    .sorted_by(sample => if sample.off is :percent(_, some(cap)) { -cap } else { 0 })
+    .sorted_by(sample => sample.category is none)
+    .sorted_by(sample => sample.off is :percent(_, some(_)))
+    .sorted_by(sample => sample.off is :cents(_))
+}
+
 fn model_total(picked: [Sample], care_price: Int, home_price: Int) -> Int {
   var care = care_price, home = home_price
-  for (is_percent, has_category) in [(true, true), (true, false), (false, true), (false, false)] {
-    for sample in picked {
-      if (sample.off is :percent(_, _)) != is_percent { continue }
-      if (sample.category is not none) != has_category { continue }
-      cost = cost_for(sample, care, home)
-      cents = match sample.off {
-        :percent(percent, cap) => min(cost * percent / 100, cap else cost)
-        :cents(amount) => min(amount, cost)
-      }
-
-      if cents == 0 { continue }
-      from_care = if sample.category == :home { 0 } else { cents * care / cost }
-      care -= from_care
-      home -= cents - from_care
+  for sample in model_order(picked) {
+    cost = cost_for(sample, care, home)
+    cents = match sample.off {
+      :percent(percent, cap) => min(cost * percent / 100, cap else cost)
+      :cents(amount) => min(amount, cost)
     }
+
+    if cents == 0 { continue }
+    from_care = if sample.category == :home { 0 } else { cents * care / cost }
+    care -= from_care
+    home -= cents - from_care
   }
 
   care + home

@@ -1,7 +1,7 @@
 // Which coupons may be used together, and what they take off a bill.
 import ./bill { Bill, Discount, Item }
 import ./coupons { Benefit, Presented, Terms }
-import ./units { Name }
+import ./units { Amount, Name }
 
 // A coupon that's in a cart, and hasn't expired or been used up.
 pub data Candidate { code: Name, terms: Terms }
@@ -77,12 +77,13 @@ pub fn is_permitted(combination: [Candidate], bill: Bill) -> Bool {
   }
 }
 
-spec fn stage(terms: Terms) -> Int {
-  match (terms.benefit, terms.category) {
-    (:percent_off(_, _), some(_)) => 1
-    (:percent_off(_, _), none) => 2
-    (:amount_off(_), some(_)) => 3
-    (:amount_off(_), none) => 4
+// A coupon's stage, whether it's for the whole cart, its cap from the largest down, and its size.
+spec fn rank(terms: Terms) -> (Int, Int, Int, Int) {
+  scope = if terms.category is not none { 1 } else { 2 }
+  match terms.benefit {
+    :percent_off(percent, none) => (1, scope, 0, percent)
+    :percent_off(percent, some(cap)) => (2, scope, -cap, percent)
+    :amount_off(cents) => (3, scope, 0, cents)
   }
 }
 
@@ -92,12 +93,26 @@ pub fn in_stacking_order(coupons: [Candidate]) -> List<Candidate> {
   claim is_permutation(result, coupons)
   claim every j in 0..result.size {
     every i in 0..j {
-      (stage(result[i].terms), result[i].code) <= (stage(result[j].terms), result[j].code)
+      (rank(result[i].terms), result[i].code) <= (rank(result[j].terms), result[j].code)
     }
   }
 
+  // The code has to come last. It then only orders coupons with the same benefit, on the same goods
+  // or on separate ones, so it can't change the total.
   coupons.sorted_by(coupon => {
-    (coupon.terms.benefit is :amount_off(_), coupon.terms.category is none, coupon.code[..])
+    (is_amount, cap, size): (Bool, Amount?, Int) = match coupon.terms.benefit {
+      :percent_off(percent, cap) => (false, cap, percent)
+      :amount_off(cents) => (true, none, cents)
+    }
+
+    (
+      is_amount,
+      cap is not none,
+      coupon.terms.category is none,
+      -(cap else 0),
+      size,
+      coupon.code[..],
+    )
   })
 }
 
