@@ -410,6 +410,20 @@ test "of two amounts that would each pay for the cart, the smaller is spent" {
   })
 }
 
+test "a coupon's minimum is judged before the threshold" {
+  with_promotions(["THRESHOLD t 10000 100"], () => {
+    expect quote_with(["lamp"], ["M 3000 min=10000"])
+      .starts_with("item 1 lamp 10000 6900 1:100 2:3000\n")
+  })
+}
+
+test "a coupon is short of what its goods cost after bundles and before the threshold" {
+  with_promotions(["THRESHOLD t 10000 100", "BUNDLE duo 5000 serum cream"], () => {
+    expect quote_with(["cream", "lamp", "serum"], ["N 500 on=care min=6000"])
+      .ends_with("skipped N short 1000\ncompared 1\nOK 14900")
+  })
+}
+
 // ## Committing
 
 test "a commit records the quote's breakdown, and spends only the coupons that won" {
