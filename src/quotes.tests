@@ -108,6 +108,25 @@ test "renaming a cart's coupons never changes its total" (seed: u64) {
   }
 }
 
+// How many combinations are permitted, and how far each coupon is below its minimum.
+fn minimums(quoted: Quote) -> (Size, List<Skipped>) {
+  (quoted.compared, quoted.skipped.filter(it => it.reason is :short(_)))
+}
+
+test "a threshold never puts a coupon below its minimum, or further below it" (seed: u64) {
+  var rng = random.new(seed)
+  for count in 1..=max_coupons {
+    var show = model.draw_show(edit rng)
+    goods = model.draw_goods(edit rng)
+    coupons = model.draw_coupons(edit rng, count, Moment.epoch())
+    show.promotions.push(("always", :threshold(0, model.draw_cents(edit rng, 10))))
+    quoted = quote(show.offers(), goods, coupons, Moment.epoch())
+
+    show.promotions.retain(((_, promotion)) => promotion is not :threshold(_, _))
+    expect minimums(quoted) == minimums(quote(show.offers(), goods, coupons, Moment.epoch()))
+  }
+}
+
 // ## A plain model, written from README.md
 // It has one item in each category, so that it needs nothing of how a discount is spread among
 // the items of one.

@@ -37,8 +37,10 @@ pub fn covered_by(terms: Terms, bill: Bill) -> List<Bool> {
   bill.items.map(item => terms.category is none or terms.category == item.category)
 }
 
+// What counts toward a coupon's minimum spend.
 spec fn cost_of_goods(terms: Terms, bill: Bill) -> Int {
-  bill.items.sum(item => if covers(terms, item) { item.paid } else { 0 })
+  range_list(0, bill.items.size)
+    .sum(i => if covers(terms, bill.items[i]) { bill.after_bundles(i) } else { 0 })
 }
 
 // What a coupon's goods lack of its minimum spend. The bill is the one before any coupon.
