@@ -5,7 +5,6 @@ SPEC.md is a short brief, so these were decided here. The owner may want them ot
 
 - **Which are "the shopper's coupons"?** The ones that the session added to its cart, and not every coupon that the shopper has.
 - **Which combinations are permitted?** A coupon may have a minimum spend, a category, a group from which only one can be used, or be usable only alone.
-- **May a promotion make a cart dearer?** It can. Bundles and a threshold always apply, and may take the goods below a coupon's minimum spend, as a bundle may below a threshold or a gift. Goods of 10,000 with `3000 min=10000` cost 7,000, but 9,900 once the host adds a threshold of 100 off. Minimums could be judged on list prices instead.
 - **Should overlapping bundles be packed in the cheapest way?** They're chosen one at a time. A bundle of b and c that saves 3,000 shuts out one of a and b and one of c and d, which save 2,000 each.
 - **Does a held quote reserve its coupons?** No, it holds the price. Two carts can quote with one coupon, and the first to commit gets it.
 - **What if a return takes an order below a threshold, or breaks up a bundle?** Nothing is priced again. Each item refunds what the breakdown says was paid for it, and coupons aren't given back.
@@ -25,6 +24,7 @@ SPEC.md is a short brief, so these were decided here. The owner may want them ot
 8. My coupon's terms and expiry never change once it's issued, and an order takes one of its uses at most.
 9. A new order's gift never refunds money, and I keep it only while the goods that I keep reach its spend.
 10. Renaming my coupons never changes my total.
+11. A threshold never puts my coupon below its minimum.
 
 ## Other rules
 - A held quote is honored even if one of its coupons expires, or its pin runs out, during the hold.

@@ -45,7 +45,7 @@ Connect with any line client, such as `nc 127.0.0.1 7700`. The lines that you se
     discount 4 coupon FIVE 500
     discount 5 gift thanks 500
     skipped VIP outdone 7800 VIP
-    skipped HUGE short 11000
+    skipped HUGE short 10000
     compared 5
     OK 7600
     > COMMIT 7600
@@ -65,7 +65,7 @@ Connect with any line client, such as `nc 127.0.0.1 7700`. The lines that you se
 
 1. **Bundles** are made as often as they fit, starting with the one that saves most. An item is in one bundle at most.
 2. **One threshold** applies: of those that the goods reach after bundles, the one that takes off most.
-3. **Coupons.** A combination is permitted if each coupon's goods meet its minimum spend before any coupon, no two share a group, and a solo coupon is alone. They apply in three stages: uncapped percentages, capped percentages, and then amounts. Within a stage, a category's coupons go before the whole cart's, then the larger cap goes first, then the smaller percentage or amount, and only then does the code decide. Each applies to what its goods still cost, and a percentage is rounded down. Every permitted combination is priced and the cheapest wins, or at an equal price the one with fewest coupons. No other order is tried, and another order can sometimes be cheaper.
+3. **Coupons.** A combination is permitted if each coupon's goods meet its minimum spend after bundles and before the threshold, no two share a group, and a solo coupon is alone. They apply in three stages: uncapped percentages, capped percentages, and then amounts. Within a stage, a category's coupons go before the whole cart's, then the larger cap goes first, then the smaller percentage or amount, and only then does the code decide. Each applies to what its goods still cost, and a percentage is rounded down. Every permitted combination is priced and the cheapest wins, or at an equal price the one with fewest coupons. No other order is tried, and another order can sometimes be cheaper.
 4. **One gift** is added: the one with the highest spend that the goods reach after bundles. Its discount covers only the gift, so it costs nothing and refunds nothing.
 
 Each discount is spread over the items that it covers, in proportion to what they still cost.

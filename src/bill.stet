@@ -164,6 +164,12 @@ pub fn Bill.deduct(edit self, discount: Discount, covered: [Bool]) {
 
   claim @extends(old self)
 
+  // Only a bundle lowers what an item counts for toward a coupon's minimum or a gift's spend.
+  claim every i in 0..@items.size {
+    @after_bundles(i)
+      == (old self).after_bundles(i) - if discount.source is :bundle { due[i] } else { 0 }
+  }
+
   shares = spread(discount.cents, covered_costs(@items, covered))
   record_shares(edit @items, @discounts.size, shares)
 

@@ -9,7 +9,7 @@ pub type Benefit = percent_off(percent: Percent, cap: Amount?) | amount_off(Amou
 pub data Terms {
   benefit: Benefit,
   category: Name? = none,  // It covers only these goods, or else all of them.
-  min_spend: Amount = 0,   // What those goods have to cost before any coupon.
+  min_spend: Amount = 0,   // What those goods have to cost after bundles.
   group: Name? = none,     // Two coupons of one group can't be combined.
   is_solo: Bool = false,   // It can't be combined with any other coupon.
 }

@@ -274,7 +274,7 @@ test "a quote has the breakdown, and explains the winner" {
     expect send("shop", "QUOTE") == """
       {sample_breakdown}
       skipped VIP outdone 7800 VIP
-      skipped HUGE short 11000
+      skipped HUGE short 10000
       compared 5
       OK 7600
       """

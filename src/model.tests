@@ -145,6 +145,10 @@ fn Receipt.goods_for(self, terms: Terms) -> List<Int> {
   @everything().filter(at => @lines[at].product.category == category)
 }
 
+fn Receipt.spend_for(self, terms: Terms) -> Int {
+  @goods_for(terms).sum(at => @lines[at].counts_as)
+}
+
 // The lower value goes first, and each of these only breaks the ties of those before it.
 fn precedence(terms: Terms) -> List<Int> {
   scope = if terms.category is none { 1 } else { 0 }
@@ -161,7 +165,7 @@ fn stacking_order(coupons: [Presented]) -> List<Presented> {
 
 fn permits(before: Receipt, picked: [Terms]) -> Bool {
   groups = picked.filter_map(terms => terms.group)
-  picked.all(terms => before.cost(before.goods_for(terms)) >= terms.min_spend)
+  picked.all(terms => before.spend_for(terms) >= terms.min_spend)
     and (picked.size == 1 or not picked.any(terms => terms.is_solo))
     and Set.of(groups).size == groups.size
 }
@@ -198,9 +202,8 @@ fn ranked_options(before: Receipt, usable: [Presented]) -> List<Option> {
 }
 
 fn reason(it: Presented, before: Receipt, options: [Option]) -> Text {
-  goods = before.goods_for(it.coupon.terms)
-  if goods.is_empty() { return "no_goods" }
-  missing = it.coupon.terms.min_spend - before.cost(goods)
+  if before.goods_for(it.coupon.terms).is_empty() { return "no_goods" }
+  missing = it.coupon.terms.min_spend - before.spend_for(it.coupon.terms)
   if missing > 0 { return "short {missing}" }
   option = options.first_where(option => option.codes.has(it.code)) else panic("it can go alone")
   "outdone {option.receipt.total()} {option.codes.join(" ")}"

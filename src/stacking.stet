@@ -43,11 +43,16 @@ spec fn cost_of_goods(terms: Terms, bill: Bill) -> Int {
     .sum(i => if covers(terms, bill.items[i]) { bill.after_bundles(i) } else { 0 })
 }
 
-// What a coupon's goods lack of its minimum spend. The bill is the one before any coupon.
+// What a coupon's goods lack of its minimum spend, after bundles and before any other discount.
 pub fn shortfall(terms: Terms, bill: Bill) -> Size {
   claim result == max(terms.min_spend - cost_of_goods(terms, bill), 0)
 
-  max(terms.min_spend - bill.cost_of(covered_by(terms, bill)), 0)
+  var spend = 0
+  for at, is_covered in covered_by(terms, bill) {
+    if is_covered { spend += bill.after_bundles(at) }
+  }
+
+  max(terms.min_spend - spend, 0)
 }
 
 fn can_combine(a: Terms, b: Terms) -> Bool {
