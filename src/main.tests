@@ -63,6 +63,17 @@ test "a token for a role that doesn't exist stops the server from starting" {
   })
 }
 
+test "a token under 16 bytes stops the server from starting, and isn't shown" {
+  short = each("~", "fifteen-bytes-1")
+  setting = "TOKENS=host:host-0123456789abcdef,shop:{short}"
+  scenarios.run(main, autostart: false, settings: [setting], () => {
+    process = scenarios.start_command("--listen 127.0.0.1:8090")
+    expect process.wait_for_exit(10s) == 2
+    expect process.stderr().contains("16 bytes")
+    expect not (process.stdout() + process.stderr()).contains(short)
+  })
+}
+
 test "a line that isn't a command closes the connection, and the lines after it aren't run" {
   with_server(() => {
     sign_in("confused", "host")
