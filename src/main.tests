@@ -1,4 +1,5 @@
 // These tests run the real main on a simulated network, disk and clock.
+import json
 import random
 import tasks
 import server/scenarios {
@@ -71,6 +72,33 @@ test "a token under 16 bytes stops the server from starting, and isn't shown" {
     expect process.wait_for_exit(10s) == 2
     expect process.stderr().contains("16 bytes")
     expect not (process.stdout() + process.stderr()).contains(short)
+  })
+}
+
+// Each form that TOKENS can take, with the token before or after a long one.
+fn token_settings(token: Str) -> List<Text> {
+  long = "long-0123456789abcdef"
+  escaped = token.chars.map(c => "\\u{Int(c).hex(4)}").join("")
+  [
+    "host:{token}",
+    "host:{token},shop:{long}",
+    "host:{long},shop:{token}",
+    "host:{long},host:{token}",
+    json.object().put(token, "host").put(long, "shop").finish(),
+    " \{ \"{long}\": \"host\", \"{escaped}\": \"shop\" } ",
+  ]
+}
+
+test "however TOKENS is written, the server starts just if every token has 16 bytes" {
+  token = each("a", ":", "é") + "a".repeat(each(0, 13, 14, 15))
+  setting = token_settings(token)[each(0..6)]
+  scenarios.run(main, autostart: false, settings: ["TOKENS={setting}"], () => {
+    if token.size < 16 {
+      expect scenarios.start_command("--listen 127.0.0.1:8090").wait_for_exit(10s) == 2
+    } else {
+      start(["--listen", "127.0.0.1:8090"])
+      expect send("client", "AUTH {token}") is "OK host" | "OK shop"
+    }
   })
 }
 
