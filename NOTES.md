@@ -10,7 +10,6 @@ SPEC.md is a short brief, so these were decided here. The owner may want them ot
 - **What if a return takes an order below a threshold, or breaks up a bundle?** Nothing is priced again. Each item refunds what the breakdown says was paid for it, and coupons aren't given back.
 - **How long are orders kept?** Forever, in memory. When it's full, COMMIT gets `ERR unavailable` until the server has more. A deadline for returns would let old orders go, or they could be kept on disk.
 - **Should an abandoned cart be ended for the shop?** It stays open, even after its pin has run out, for as long as its connection sends anything, and keeps its offers in memory. At the largest catalog that's 2.3 MB for each revision, so carts on 100 revisions fill 256 MB and stop every COMMIT.
-- **Should a short token stop the server from starting?** One under 16 bytes only logs a warning, and a client on a private network can try 10,000 guesses a second.
 - **Who connects?** The shop's own backend, which is trusted to name the shopper, and the show's host. Moving the money and counting the stock are left to the shop.
 
 ## Rules that must always hold
