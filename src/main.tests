@@ -1,4 +1,5 @@
 // These tests run the real main on a simulated network, disk and clock.
+import fake_net
 import json
 import random
 import tasks
@@ -47,6 +48,29 @@ test "nothing runs without a token" {
     first_line = each("ISSUE ann TEN 10%", "AUTH wrong-0123456789abcdef", "AUTH ", "AUTH host")
     reply = write_bytes("stranger", "{first_line}\nISSUE ann TEN 10%\n", 1s)
     expect reply.bytes() == "ERR denied\n" and reply.is_closed()
+    expect send("host", "ISSUE ann TEN 10%") == "OK"
+  })
+}
+
+// Connects from a public address, and returns all that the server sends before it hangs up.
+fn send_from_outside(lines: Str) -> Text {
+  fake_net.at("8.8.8.8")
+  :ok(socket) = Net.connect("127.0.0.1", 8090) else panic("the server is listening")
+  expect Net.write(socket, lines) is :sent
+  var received = List<u8>()
+  loop {
+    outcome = tasks.limit_waits(1s, () => Net.read(socket, edit received, 4_096))
+    if outcome is :closed { return received.utf8_lossy() }
+    expect outcome is :ok(_)
+  }
+}
+
+test "a wrong token from a public address that's out of tries is turned away" {
+  with_server(() => {
+    replies = List.filled_by(40, i => send_from_outside("AUTH wrong-{i}\n"))
+    expect replies[0] == "ERR denied\n" and replies[39] == "ERR unavailable\n"
+
+    expect send_from_outside("AUTH wrong\nISSUE ann TEN 10%\n") == "ERR unavailable\n"
     expect send("host", "ISSUE ann TEN 10%") == "OK"
   })
 }

@@ -72,6 +72,11 @@ fn answer(
 
 // The first line has to be AUTH and a token.
 fn sign_in(edit connection: listener.Connection, tokens: config.Tokens) -> Role {
+  // Only a right token signs in, and it gets the role that it was given to.
+  claim if succeeds {
+    any auth_throttle.verify_token_text(_, _, _) returned :valid(name) { result.name == name }
+  }
+
   connection.mark_idle()
   line = connection.read_line(max_line_size).utf8() else reject(:denied)
   token = line.strip_prefix("AUTH ") else reject(:denied)
