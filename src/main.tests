@@ -67,11 +67,14 @@ fn send_from_outside(lines: Str) -> Text {
 
 test "a wrong token from a public address that's out of tries is turned away" {
   with_server(() => {
-    replies = List.filled_by(40, i => send_from_outside("AUTH wrong-{i}\n"))
-    expect replies[0] == "ERR denied\n" and replies[39] == "ERR unavailable\n"
-
-    expect send_from_outside("AUTH wrong\nISSUE ann TEN 10%\n") == "ERR unavailable\n"
+    guess = each("wrong", "fifteen-bytes-1", "sixteen-bytes-12", "wrong-0123456789abcdef")
+    replies = List.filled_by(30, _ => send_from_outside("AUTH {guess}\n"))
+    expect replies.all(reply => reply == "ERR denied\n")
+    expect send_from_outside("AUTH {guess}\nISSUE ann TEN 10%\n") == "ERR unavailable\n"
     expect send("host", "ISSUE ann TEN 10%") == "OK"
+
+    // Someone else's guesses don't lock out a client at the same address.
+    expect send_from_outside("AUTH shop-0123456789abcdef\nBYE\n") == "OK shop\nERR unknown\n"
   })
 }
 
