@@ -42,4 +42,5 @@ SPEC.md is a short brief, so these were decided here. The owner may want them ot
 - OFFERS shows the current offers, even in a cart that pinned earlier ones.
 - ITEM is never refused for a gift. REFUND gives `ERR exists` or `ERR returned` ahead of `ERR gift`.
 - There's no deadline for a return.
+- A public address gets 30 wrong tokens of any length, and then one more every 2 seconds. A right token always signs in.
 - A connection is closed after 15 minutes of silence, or 30 seconds if it hasn't signed in.

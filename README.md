@@ -104,7 +104,7 @@ The first line is `AUTH token`. A connection then has one session at a time, beg
 
 A breakdown has the lines `item number sku list-price paid discount:share…` and `discount number kind name cents`. A quote adds `compared n`, the number of permitted combinations, and `skipped code reason` for each coupon that it left out. The reason is `spent`, `expired`, `no_goods`, `short cents` (of its minimum spend), or `outdone total code…`, which is the cheapest combination that has that coupon.
 
-**Errors** are `ERR reason [subject]`, and src/rejection.stet explains the reasons. A rejected request changes nothing, and its session stays open. After `ERR spent code`, another cart got that coupon first, so ask for a new quote. The connection closes after a failed AUTH (which is `ERR unavailable` if the server is full), `ERR unknown`, `ERR too_long` and `ERR unsure`.
+**Errors** are `ERR reason [subject]`, and src/rejection.stet explains the reasons. A rejected request changes nothing, and its session stays open. After `ERR spent code`, another cart got that coupon first, so ask for a new quote. The connection closes after a failed AUTH (which is `ERR unavailable` if the server is full, or for a wrong token from a public address that's out of tries), `ERR unknown`, `ERR too_long` and `ERR unsure`.
 
 **Retries.** After `ERR unsure` or no reply, a write may have been saved, or may still be on its way to the disk, where ORDER doesn't show it yet. Run the session again with the same order id or return id. `ERR exists` means that the first try went through, and ORDER shows what it did.
 

@@ -82,9 +82,16 @@ fn sign_in(edit connection: listener.Connection, tokens: config.Tokens) -> Role 
   token = line.strip_prefix("AUTH ") else reject(:denied)
   match auth_throttle.verify_token_text(connection.socket, token, tokens) {
     :valid(name) => Role.from_name(name) else panic("the names were checked at startup")
+    // The library doesn't count a long token as a try, so that a right one is never locked out.
+    :invalid if token.size >= 16 and not spend_try(connection.socket) => reject(:unavailable)
     :invalid => reject(:denied)
     :try_later => reject(:unavailable)
   }
+}
+
+// Counts a wrong try against the client's address. Returns false if it had none left.
+fn spend_try(socket: net.Conn) -> Bool {
+  auth_throttle.attempt<Role>(auth_throttle.from_conn(socket), () => none) is :invalid
 }
 
 pub fn send_goodbye(socket: net.Conn, reason: listener.EndReason) {
