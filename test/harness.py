@@ -1,0 +1,69 @@
+"""What the scripts in this folder share. It has no #! line, so it isn't run as a test."""
+import os
+import socket
+import subprocess
+import time
+
+PORT = int(os.environ["PORT"])
+TOKEN = "0123456789abcdef0123456789abcdef"
+MAX_AMOUNT = 10_000_000_000
+
+
+def start_server(**settings):
+    server = subprocess.Popen(
+        [os.environ["PROGRAM"], "--listen", f"127.0.0.1:{PORT}", "--data", "data"],
+        env={**os.environ, "TOKENS": f"host:{TOKEN}", **settings},
+        stdout=subprocess.PIPE,
+    )
+    assert server.stdout.readline().startswith(b"listening on"), "the server didn't start"
+    return server
+
+
+class Client:
+    def __init__(self, signs_in=True):
+        self.stream = socket.create_connection(("127.0.0.1", PORT), timeout=60).makefile("rw")
+        if signs_in:
+            self.ok(f"AUTH {TOKEN}")
+
+    def ask(self, request):
+        self.send(request)
+        return self.read_reply()
+
+    def send(self, request):
+        self.stream.write(request + "\n")
+        self.stream.flush()
+
+    def read_reply(self):
+        """Returns the reply's lines, each split into words."""
+        lines = [self.stream.readline().split()]
+        while lines[-1][0] not in ("OK", "ERR"):
+            lines.append(self.stream.readline().split())
+        return lines
+
+    def ok(self, request):
+        lines = self.ask(request)
+        assert lines[-1][0] == "OK", (request, lines[-1])
+        return lines
+
+    def timed(self, request):
+        began = time.monotonic()
+        lines = self.ok(request)
+        print(f"{request.split()[0]}: {(time.monotonic() - began) * 1000:.0f} ms")
+        return lines
+
+
+def long_name(word):
+    return str(word).rjust(64, "x")
+
+
+def publish_largest_offers(host):
+    host.ok("EDIT")
+    for i in range(10_000):
+        host.ok(f"PRODUCT {long_name(i)} {long_name('goods')} {MAX_AMOUNT - i}")
+    for i in range(198):
+        skus = " ".join(long_name(i * 2 + j) for j in range(20))
+        host.ok(f"BUNDLE {long_name(i)} {MAX_AMOUNT} {skus}")
+    host.ok("THRESHOLD spend 1 12345")
+    host.ok(f"GIFT bonus 1 {long_name(9_999)}")
+    host.timed("PUBLISH")
+    assert len(host.timed("OFFERS")) == 10_201
