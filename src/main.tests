@@ -2,6 +2,7 @@
 import fake_net
 import json
 import random
+import runtime
 import tasks
 import server/scenarios {
   close, power_loss, run_command, set_disk_fault, start, write_bytes, wait, write_bytes_until,
@@ -243,6 +244,32 @@ test "only the host edits the offers, and only in a session" {
     expect send("host", "ABORT") == "OK"
     expect send("host", request) == "ERR no_session"
     expect send("host", "OFFERS") == "OK 0"
+  })
+}
+
+test "a draft's request that there's no memory for is refused, and leaves the draft as it was" {
+  with_server(() => {
+    send_all("host", ["EDIT", "PRODUCT soap care 300", "PRODUCT comb care 100"])
+    send_all("host", ["THRESHOLD ten 1000 100", "PUBLISH", "EDIT"])
+    price = each(300, 400)
+    if price != 300 { send_all("host", ["PRODUCT soap care {price}"]) }
+
+    runtime.simulate_memory_shortage(true)
+    request = each(
+      "PRODUCT rug home 900",
+      "DELIST comb",
+      "BUNDLE pair 500 soap soap",
+      "THRESHOLD ten 1000 200",
+      "GIFT bonus 2000 comb",
+      "END ten",
+      "PUBLISH",
+    )
+    expect send("host", request) == "ERR unavailable"
+
+    runtime.simulate_memory_shortage(false)
+    expect send("host", "PUBLISH") == "OK 2"
+    expect send("shop", "OFFERS")
+      == "product soap care {price}\nproduct comb care 100\nthreshold ten 1000 100\nOK 2"
   })
 }
 

@@ -67,3 +67,14 @@ def publish_largest_offers(host):
     host.ok(f"GIFT bonus 1 {long_name(9_999)}")
     host.timed("PUBLISH")
     assert len(host.timed("OFFERS")) == 10_201
+
+
+def ask_together(clients, request):
+    """Every client sends the request before any of them reads, and all get the same reply."""
+    for client in clients:
+        client.send(request)
+    first = clients[0].read_reply()
+    assert first[-1][0] == "OK", (request, first[-1])
+    for client in clients[1:]:
+        assert client.read_reply() == first, request
+    return first

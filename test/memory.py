@@ -3,9 +3,10 @@
 
 A connection that's reset or closed fails the test, in `read_reply`.
 """
+import random
 import shutil
 
-from harness import Client, long_name, publish_largest_offers, start_server
+from harness import Client, ask_together, long_name, publish_largest_offers, start_server
 
 UNAVAILABLE = ["ERR", "unavailable"]
 
@@ -49,4 +50,53 @@ def open_more_drafts_than_fit(host):
     assert host.ok("PUBLISH") == [["OK", "3"]]
 
 
+def try_together(clients, request):
+    """Every client sends the request before any reads. Returns the last line of each reply."""
+    for client in clients:
+        client.send(request)
+    return [client.read_reply()[-1] for client in clients]
+
+
+def grow_drafts_from_nothing(host):
+    """Each draft is small when it's begun, and they only outgrow the memory later."""
+    growing = [Client() for _ in range(30)]
+    assert all(is_accepted(reply) for reply in try_together(growing, "EDIT"))
+    for i in range(10_000):
+        replies = try_together(growing, f"PRODUCT {long_name(i)} {long_name('goods')} 1")
+        growing = [client for client, reply in zip(growing, replies) if is_accepted(reply)]
+    assert len(growing) < 30
+
+
+def shop_among_drafts(host):
+    """Whatever the hosts send, it's run or refused, and shoppers can still buy the largest carts."""
+    publish_largest_offers(host)
+    cohosts = [Client() for _ in range(20)]
+    shoppers = [Client() for _ in range(40)]
+    rng = random.Random(1)
+
+    def edit_at_random():
+        for _ in range(10):
+            name = long_name(rng.randrange(1_000, 9_000))
+            ending = rng.choice(["PUBLISH", "ABORT", f"DELIST {name}", "END spend"])
+            try_together(rng.sample(cohosts, 10), ending)
+            for request in ("EDIT", f"PRODUCT {name} care 1", f"BUNDLE {long_name(0)} 1 {name}"):
+                try_together(cohosts, request)
+
+    for i in range(8):
+        host.ok(f"ISSUE cy {long_name(i)} {i + 1}% uses=1000")
+    for number, shopper in enumerate(shoppers):
+        shopper.ok(f"CART cy order-{number}")
+    edit_at_random()
+    for i in range(500):
+        ask_together(shoppers, f"ADD {long_name(i)} 1")
+    for i in range(8):
+        ask_together(shoppers, f"APPLY {long_name(i)}")
+
+    total = ask_together(shoppers, "QUOTE")[-1][1]
+    assert ask_together(shoppers, f"COMMIT {total}") == [["OK", total]]
+    edit_at_random()
+
+
 run(open_more_drafts_than_fit, "256M")
+run(grow_drafts_from_nothing, "64M")
+run(shop_among_drafts, "64M")

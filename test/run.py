@@ -5,7 +5,7 @@ The test runner starts this in an empty folder, with PROGRAM and PORT set.
 """
 from concurrent.futures import ThreadPoolExecutor
 
-from harness import TOKEN, Client, long_name, publish_largest_offers, start_server
+from harness import TOKEN, Client, ask_together, long_name, publish_largest_offers, start_server
 
 
 def buy_and_return_largest_cart(client):
@@ -42,17 +42,6 @@ def race_for_one_coupon(host):
         replies = list(pool.map(lambda client: client.ask(f"COMMIT {total}")[-1], clients))
     assert replies.count(["ERR", "spent", "ONCE"]) == 199, replies
     return f"race-{replies.index(['OK', total])}"
-
-
-def ask_together(clients, request):
-    """Every client sends the request before any of them reads, and all get the same reply."""
-    for client in clients:
-        client.send(request)
-    first = clients[0].read_reply()
-    assert first[-1][0] == "OK", (request, first[-1])
-    for client in clients[1:]:
-        assert client.read_reply() == first, request
-    return first
 
 
 def fill_server():
