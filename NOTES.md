@@ -39,6 +39,7 @@ SPEC.md is a short brief, so these were decided here. The owner may want them ot
 - A bill lists its items by SKU, with the gift last, whatever order they were added in.
 - A promotion replaces any other of the same name, and a product can't be delisted while a promotion names it.
 - A draft can't be published if other offers were published since its EDIT. The host has to abort it and begin again.
+- EDIT takes no memory, and isn't refused for want of it. A draft is changed only while there's memory to publish it, and to publish each other draft that's been changed, so with 256 MB about 16 drafts of the largest catalog fit. A refusal comes at once, where QUOTE and COMMIT wait for memory first.
 - OFFERS shows the current offers, even in a cart that pinned earlier ones.
 - ITEM is never refused for a gift. REFUND gives `ERR exists` or `ERR returned` ahead of `ERR gift`.
 - There's no deadline for a return.

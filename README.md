@@ -7,7 +7,7 @@ A TCP server that prices the carts of a live shopping show. A cart pins the curr
     stet build
     TOKENS=host:change-me-0123456789,shop:change-me-9876543210 tmp/main --listen 127.0.0.1:7700 --data data
 
-Use random tokens. One under 16 bytes stops the server from starting, with exit code 2. Keep the port on a private network, since there's no TLS. Everything that's saved is also held in memory, at about 1 KB for a small order, and is never removed. The server lets in 1,024 connections for each GB of its memory limit, which is `STET_MEMORY` or else the machine's. A draft is a copy of the offers and a cart keeps the ones that it pinned, so ABORT a session that's been abandoned.
+Use random tokens. One under 16 bytes stops the server from starting, with exit code 2. Keep the port on a private network, since there's no TLS. Everything that's saved is also held in memory, at about 1 KB for a small order, and is never removed. The server lets in 1,024 connections for each GB of its memory limit, which is `STET_MEMORY` or else the machine's. A draft copies the offers at its first change, which is 2.5 MB at the largest catalog, and publishing that takes 12 MB more. A request to change or publish a draft that there's no memory for gets `ERR unavailable`, and the draft stays as it was. A cart keeps the offers that it pinned, so ABORT a session that's been abandoned.
 
 Connect with any line client, such as `nc 127.0.0.1 7700`. The lines that you send are marked `>` here. Where no reply is shown, it begins with `OK`.
 

@@ -5,7 +5,7 @@ import server/saved_state
 import ./access { Role }
 import ./carts { Basis, Cart }
 import ./coupons { Coupon }
-import ./offers { Offers }
+import ./drafts { Draft }
 import ./orders { Return }
 import ./protocol { CartCommand, DraftCommand, Issue, Request }
 import ./quotes
@@ -16,7 +16,7 @@ import ./units { Name }
 
 // What a connection has begun. Nothing of it is saved until it's finished, so a connection that
 // drops leaves nothing behind.
-pub type Session = idle | editing(draft: Offers) | shopping(Cart) | returning(Return)
+pub type Session = idle | editing(Draft) | shopping(Cart) | returning(Return)
 
 pub fn Session.run(edit self, role: Role, request: Request) -> Reply {
   if not role.may_send(request) { reject(:denied) }
@@ -25,7 +25,7 @@ pub fn Session.run(edit self, role: Role, request: Request) -> Reply {
     :list_offers => return :offers(database.state().offers())
     :begin_edit => {
       offers = database.state().offers()
-      @begin(:editing(offers.value))
+      @begin(:editing(:unchanged(offers)))
       "OK {offers.revision}"
     }
     :draft(command) => @edit_draft(command)
@@ -68,19 +68,14 @@ fn issue(details: Issue) -> Text {
 
 fn Session.edit_draft(edit self, command: DraftCommand) -> Text {
   :editing(draft) = edit self else reject(:no_session)
-  match command {
-    :set_product(sku, product) => draft.set_product(sku, product)
-    :delist(sku) => draft.delist(sku)
-    :set_promotion(name, promotion) => draft.set_promotion(name, promotion)
-    :end_promotion(name) => draft.end_promotion(name)
-  }
-
+  draft.change(command)
   "OK"
 }
 
 fn Session.publish(edit self) -> Text {
   :editing(draft) = self else reject(:no_session)
-  revision = database.change(rules.no_caller(), (state, _) => state.publish(draft))
+  offers = draft.to_publish()
+  revision = database.change(rules.no_caller(), (state, _) => state.publish(offers))
   self = :idle
   "OK {revision}"
 }
