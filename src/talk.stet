@@ -62,6 +62,9 @@ fn answer(
   role: Role,
   line: [u8],
 ) -> Reply {
+  // A request that's refused, for want of memory or for any other reason, keeps its session.
+  claim if fails { identical(session, old session) }
+
   request = protocol.parse(line)
   if request is :quote | :commit(_) {
     connection.reserve_memory(working_memory) catch :full { reject(:unavailable) }

@@ -21,7 +21,8 @@ def start_server(**settings):
 
 class Client:
     def __init__(self, signs_in=True):
-        self.stream = socket.create_connection(("127.0.0.1", PORT), timeout=60).makefile("rw")
+        self.socket = socket.create_connection(("127.0.0.1", PORT), timeout=60)
+        self.stream = self.socket.makefile("rw")
         if signs_in:
             self.ok(f"AUTH {TOKEN}")
 
