@@ -1,16 +1,7 @@
 # Notes
 
 ## Open questions
-SPEC.md is a short brief, so these were decided here. The owner may want them otherwise.
-
-- **Which are "the shopper's coupons"?** The ones that the session added to its cart, and not every coupon that the shopper has.
-- **Which combinations are permitted?** A coupon may have a minimum spend, a category, a group from which only one can be used, or be usable only alone.
-- **Should overlapping bundles be packed in the cheapest way?** They're chosen one at a time. A bundle of b and c that saves 3,000 shuts out one of a and b and one of c and d, which save 2,000 each.
-- **Does a held quote reserve its coupons?** No, it holds the price. Two carts can quote with one coupon, and the first to commit gets it.
-- **What if a return takes an order below a threshold, or breaks up a bundle?** Nothing is priced again. Each item refunds what the breakdown says was paid for it, and coupons aren't given back.
-- **How long are orders kept?** Forever, in memory. When it's full, COMMIT gets `ERR unavailable` until the server has more. A deadline for returns would let old orders go, or they could be kept on disk.
-- **Should an abandoned cart be ended for the shop?** It stays open, even after its pin has run out, for as long as its connection sends anything, and keeps its offers in memory. At the largest catalog that's 2.3 MB for each revision, so carts on 100 revisions fill 256 MB and stop every COMMIT.
-- **Who connects?** The shop's own backend, which is trusted to name the shopper, and the show's host. Moving the money and counting the stock are left to the shop.
+None.
 
 ## Rules that must always hold
 1. No permitted combination of my coupons is cheaper than my quote.
@@ -26,6 +17,14 @@ SPEC.md is a short brief, so these were decided here. The owner may want them ot
 11. A threshold never puts my coupon below its minimum.
 
 ## Other rules
+- The shop's own backend connects, and is trusted to name the shopper.
+- A quote compares only the coupons that were added to the cart, and not every coupon that the shopper has.
+- A held quote holds the price, and doesn't reserve its coupons. Two carts can quote with one coupon, and the first to commit gets it.
+- A bundle always applies, and its price is what counts toward every minimum: a coupon's, a threshold's and a gift's.
+- Bundles are chosen one at a time, and aren't packed in the cheapest way.
+- A return reprices nothing, even if it breaks up a bundle or takes the order below a threshold, and it gives no coupon back.
+- Orders are kept forever, in memory.
+- It's the shop's job to abort an abandoned cart. One stays open, even after its pin has run out, for as long as its connection sends anything.
 - A held quote is honored even if one of its coupons expires, or its pin runs out, during the hold.
 - Once a cart's pin has run out it can't be quoted, and the shop has to begin a new cart.
 - A coupon code and an order id belong to one shopper, and can't be used again for that shopper. A return id belongs to one order.

@@ -7,7 +7,7 @@ A TCP server that prices the carts of a live shopping show. A cart pins the curr
     stet build
     TOKENS=host:change-me-0123456789,shop:change-me-9876543210 tmp/main --listen 127.0.0.1:7700 --data data
 
-Use random tokens. One under 16 bytes stops the server from starting, with exit code 2. Keep the port on a private network, since there's no TLS. Everything that's saved is also held in memory, at about 1 KB for a small order, and is never removed. The server lets in 1,024 connections for each GB of its memory limit, which is `STET_MEMORY` or else the machine's. A draft copies the offers at its first change, which is 2.5 MB at the largest catalog, and publishing that takes 12 MB more. A request to change or publish a draft that there's no memory for gets `ERR unavailable`, and the draft stays as it was. A cart keeps the offers that it pinned, so ABORT a session that's been abandoned.
+Use random tokens. One under 16 bytes stops the server from starting, with exit code 2. Keep the port on a private network, since there's no TLS. The server lets in 1,024 connections for each GB of its memory limit, which is `STET_MEMORY` or else the machine's.
 
 Connect with any line client, such as `nc 127.0.0.1 7700`. The lines that you send are marked `>` here. Where no reply is shown, it begins with `OK`.
 
@@ -65,12 +65,22 @@ Connect with any line client, such as `nc 127.0.0.1 7700`. The lines that you se
 
 1. **Bundles** are made as often as they fit, starting with the one that saves most. An item is in one bundle at most.
 2. **One threshold** applies: of those that the goods reach after bundles, the one that takes off most.
-3. **Coupons.** A combination is permitted if each coupon's goods meet its minimum spend after bundles and before the threshold, no two share a group, and a solo coupon is alone. They apply in three stages: uncapped percentages, capped percentages, and then amounts. Within a stage, a category's coupons go before the whole cart's, then the larger cap goes first, then the smaller percentage or amount, and only then does the code decide. Each applies to what its goods still cost, and a percentage is rounded down. Every permitted combination is priced and the cheapest wins, or at an equal price the one with fewest coupons. No other order is tried, and another order can sometimes be cheaper.
+3. **Coupons.** A combination is permitted if each coupon's goods meet its minimum spend after bundles and before the threshold, no two share a group, and a solo coupon is alone. They apply in three stages: uncapped percentages, capped percentages, and then amounts. Within a stage, a category's coupons go before the whole cart's, then the larger cap goes first, then the smaller percentage or amount, and only then does the code decide. Each applies to what its goods still cost, and a percentage is rounded down. Every permitted combination is priced and the cheapest wins, or at an equal price the one with fewest coupons.
 4. **One gift** is added: the one with the highest spend that the goods reach after bundles. Its discount covers only the gift, so it costs nothing and refunds nothing.
 
 Each discount is spread over the items that it covers, in proportion to what they still cost.
 
 **Returns.** Each item refunds what the breakdown says was paid for it. A gift has to come back, in the same return or an earlier one, if the goods that are still kept would be below its spend. Those count at their list prices less their recorded bundle shares, and the spend is the one that the order was placed under. An order that was saved when gifts still took a share of the charge keeps its breakdown, and its gift is returned like any other item.
+
+## Limits
+
+- **Only the one order of coupons is tried,** and another order can sometimes be cheaper. On 10,000, `90% cap=3000` and `20% cap=2000` cost 5,600, and would cost 5,000 the other way round.
+- **A bundle's price counts toward every minimum.** So a bundle can take a cart below a coupon's minimum, a threshold or a gift, and make it dearer.
+- **Bundles are chosen one at a time.** A bundle of b and c that saves 3,000 shuts out one of a and b and one of c and d, which save 2,000 each.
+- **A return reprices nothing.** The goods that are kept keep their shares of a bundle, a threshold or a coupon that they wouldn't get alone, and no coupon is given back.
+- **Orders are kept forever,** and in memory, at about 1 KB for a small one. When that's full, COMMIT gets `ERR unavailable` until the server has more.
+- **It's the shop's job to ABORT an abandoned cart.** A cart keeps the offers that it pinned in memory, which is up to 2.5 MB for each revision.
+- **Drafts need memory too.** A draft copies the offers at its first change, and publishing the largest catalog takes 12 MB more, so give that a limit of 64 MB at least. A change or a PUBLISH that there's no memory for gets `ERR unavailable`, and the draft stays as it was.
 
 ## The protocol
 
@@ -112,9 +122,10 @@ A breakdown has the lines `item number sku list-price paid discount:share…` an
 
 **Quotes**
 - No permitted combination of a cart's usable coupons is cheaper than the quote, or as cheap with fewer coupons, and the quote is the price of one that's permitted. What's permitted, and the order in which coupons apply, are as step 3 above says.
+- A coupon's minimum is judged on its goods' list prices less their bundle shares, and taking off any other discount, such as a threshold, leaves that as it was.
 - The coupons on the bill are just the winning ones, and the cart would cost more without any one of them. None was spent or expired when the cart was quoted.
 - Each coupon takes off what its terms give on what its goods still cost, and takes it only from those goods.
-- A bill has the cart's goods at the offers' list prices, and at most one item besides, which doesn't change the total.
+- A bill has the cart's goods at the offers' list prices, and at most one item besides. That's the gift, which costs nothing, and is recorded with the spend that the cart's offers ask for it.
 - For a given spend, the threshold that's picked is the reached one with the largest amount off, and the gift is the one with the highest spend, with ties going by name. A bundle's discount goes only to items that the bundle names and that aren't marked as being in another.
 
 **Bills**
@@ -127,9 +138,12 @@ A breakdown has the lines `item number sku list-price paid discount:share…` an
 - Each coupon on an order is on it once, and is spent by that order. A coupon is spent only by a new order of its shopper's whose bill has it.
 - No coupon is spent on more orders than it has uses or gets a use back, and its terms and expiry never change.
 - A refund is what the breakdown says was paid for its items. Just those items are saved as returned, under an id that the order hadn't used, and no item is returned twice. An order's refunds never exceed its charge, and equal it once everything is back.
+- A gift that's recorded with a spend refunds nothing. No return leaves it with the shopper unless the goods that are kept reach that spend, at their list prices less their bundle shares.
 - COMMIT and REFUND reply `OK`, with the amount that was recorded, only after the store has accepted the change.
 
-**Roles**
+**Connections**
+- A connection signs in only if the library's check of a token says that it's right, and gets the role that the check names.
+- A request that's refused, for want of memory or for any other reason, leaves its cart, draft or return as it was. That the connection then goes on with it is only tested.
 - Only a connection that signed in as the host reaches the code that issues a coupon or publishes offers.
 
 **Where the proofs stop.** They're about calls that return, so they don't rule out a panic, which would end that connection. They take the store's library at its word, and they don't show that a valid request gets through to the store and back.
@@ -138,10 +152,12 @@ A breakdown has the lines `item number sku list-price paid discount:share…` an
 
 **Only tested**
 - Which bundles are made and what they save, that the threshold and the gift are judged on the spend after bundles and then put on the bill, and a quote's explanations. src/model.tests is a plain model of pricing, and whole replies are compared with it, with promotions, ties and up to 8 coupons.
-- That a cart pins the current offers and for how long, what ADD and the other changes put in it, what ITEM puts in a return, that the right time is used for each expiry, and that valid requests are accepted. src/shop_model.tests is a model of the shop, which the server is compared with over drawn shows with overlapping carts.
-- Parsing and writing the protocol, which role a token has, closing a silent connection, and that a reply doesn't wait for later requests.
+- That renaming a cart's coupons never changes its total, on drawn carts. That orders which were saved before gifts cost nothing still open and refund as they did, on the files in test/old_data.
+- That a cart pins the current offers and for how long, what ADD and the other changes put in it, what ITEM puts in a return, that the right time is used for each expiry, and that valid requests are accepted, including a return that may keep its gift. src/shop_model.tests is a model of the shop, which the server is compared with over drawn shows with overlapping carts.
+- Parsing and writing the protocol, which role a token has, refusing to start with a short token, turning away an address that's out of tries, closing a silent connection, and that a reply doesn't wait for later requests.
 - That confirmed writes survive races, crashes and a failing disk.
 - The largest sizes, which test/run.py runs on the built server. The largest quote takes 30 to 50 ms.
-- That a full server turns the next client away, and can answer all of the others at once when each has the largest cart. That's tested with little saved data, and with no drafts.
+- That a full server turns the next client away, and can answer all of the others at once when each has the largest cart. That's tested with little saved data.
+- That a request gets `ERR unavailable` when memory is short, and that drafts get no connection reset, which test/memory.py runs on the built server. A draft's memory is an estimate from the largest catalog.
 
-**Not tested:** the `ERR unavailable` that a client gets when memory runs out, or after many wrong tokens from a public address.
+**Not ruled out:** once saved data and carts fill about two thirds of the memory, the store may have no room to compact a large catalog, and can then reset a connection in its COMMIT. Retry as after `ERR unsure`.
