@@ -119,7 +119,8 @@ pub fn Bill.add_item(edit self, sku: Name, product: Product) {
 pub fn Bill.add_gift(edit self, gift: Gift) {
   // A gift changes no price, and spends no coupon.
   claim @total == old @total and @coupon_codes() == (old self).coupon_codes()
-  claim @extends(old self) and @items.size == old @items.size + 1 and @gift_spend == gift.spend
+  claim @extends(old self) and @items.size == old @items.size + 1
+  claim @items.last()?.sku == gift.sku and @gift_spend == gift.spend
 
   covered = List.filled(@items.size, false) + [true]
   @add_item(gift.sku, gift.product)

@@ -24,6 +24,9 @@ spec fn is_as_listed(item: Item, offers: Offers) -> Bool {
 pub fn apply(offers: Offers, goods: [Name]) -> Promoted {
   claim result.bill.items.size == goods.size and result.bill.coupon_codes().is_empty()
   claim lists_goods(result.bill, offers, goods) and result.bill.gift_spend is none
+  claim if result.gift is some(gift) {
+    offers.promotions.get(gift.name) == :gift(gift.spend, gift.sku)
+  }
 
   var bill = Bill()
   for at, sku in goods.sorted() {

@@ -35,7 +35,9 @@ pub fn quote(offers: Offers, goods: [Name], coupons: [Presented], now: Moment) -
   claim every i in goods.size..result.bill.items.size { result.bill.items[i].paid == 0 }
 
   // A gift is recorded with the spend that these offers ask for it, and nothing else has a spend.
-  claim result.bill.gift_spend == promotions.apply(offers, goods).gift?.spend
+  spec earned = promotions.apply(offers, goods).gift
+  claim result.bill.gift_spend == earned?.spend
+  claim if earned is not none { result.bill.items.last()?.sku == earned?.sku }
   claim (result.bill.gift_spend is none) == (result.bill.items.size == goods.size)
 
   // The quote is the price of a permitted combination of the cart's usable coupons.
