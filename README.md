@@ -76,6 +76,7 @@ Each discount is spread over the items that it covers, in proportion to what the
 
 - **Only the one order of coupons is tried,** and another order can sometimes be cheaper. On 10,000, `90% cap=3000` and `20% cap=2000` cost 5,600, and would cost 5,000 the other way round.
 - **A bundle's price counts toward every minimum.** So a bundle can take a cart below a coupon's minimum, a threshold or a gift, and make it dearer.
+- **Rounding can outweigh a threshold of a few cents.** It shifts the fractions of a cent in later shares, so a cart with coupons has been seen to cost a cent more with one.
 - **Bundles are chosen one at a time.** A bundle of b and c that saves 3,000 shuts out one of a and b and one of c and d, which save 2,000 each.
 - **A return reprices nothing.** The goods that are kept keep their shares of a bundle, a threshold or a coupon that they wouldn't get alone, and no coupon is given back.
 - **Orders are kept forever,** and in memory, at about 1 KB for a small one. When that's full, COMMIT gets `ERR unavailable` until the server has more.
