@@ -10,28 +10,35 @@ None.
 4. A single-use coupon is spent once, even when two carts hold it, and none is spent for nothing.
 5. I'm charged what I was quoted, at the offers that my cart pinned, and only once for an order.
 6. An order or a refund that was confirmed is never lost, and none is ever half saved.
-7. Only the host changes the offers or issues coupons.
+7. Only the host changes the offers, issues coupons, or announces or withdraws show codes.
 8. My coupon's terms and expiry never change once it's issued, and an order takes one of its uses at most.
 9. A new order's gift never refunds money, and I keep it only while the goods that I keep reach its spend.
 10. Renaming my coupons never changes my total.
 11. A threshold never puts my coupon below its minimum.
+12. A show code is never on more orders than its limit, or on more of one shopper's orders than its uses, even in a rush or after a crash.
+13. While my quote is held, no other cart can take its place.
+14. A code means one thing: a show code is never also a coupon that was issued, and is never announced again.
+15. A show code's terms, expiry and limit never change, it never gets a place back from an order, and a withdrawal is for good.
 
 ## Other rules
 - The shop's own backend connects, and is trusted to name the shopper.
 - A quote compares only the coupons that were added to the cart, and not every coupon that the shopper has.
-- A held quote holds the price, and doesn't reserve its coupons. Two carts can quote with one coupon, and the first to commit gets it.
+- A held quote holds the price, and doesn't reserve the shopper's own coupons. Two carts can quote with one coupon, and the first to commit gets it.
+- A held quote keeps a place and one of the shopper's uses of each show code on its bill, and of no other. They're freed when the hold runs out, the cart changes or is aborted, the connection drops or the server restarts, and never by a rejected request.
+- Each new quote begins the 60 seconds again, so a cart can keep a place for as long as its pin lets it be quoted.
+- A place that comes free goes to the next cart that's quoted. There's no waiting line.
 - A bundle always applies, and its price is what counts toward every minimum: a coupon's, a threshold's and a gift's.
 - Bundles are chosen one at a time, and aren't packed in the cheapest way.
-- A return reprices nothing, even if it breaks up a bundle or takes the order below a threshold, and it gives no coupon back.
+- A return reprices nothing, even if it breaks up a bundle or takes the order below a threshold, and it gives back no coupon, and no place or use of a show code.
 - Orders are kept forever, in memory.
 - It's the shop's job to abort an abandoned cart. One stays open, even after its pin has run out, for as long as its connection sends anything.
-- A held quote is honored even if one of its coupons expires, or its pin runs out, during the hold.
+- A held quote is honored even if one of its coupons expires or is withdrawn, or its pin runs out, during the hold.
 - Once a cart's pin has run out it can't be quoted, and the shop has to begin a new cart.
-- A coupon code and an order id belong to one shopper, and can't be used again for that shopper. A return id belongs to one order.
-- A coupon that's spent or expired can still be added to a cart. The quote says why it was left out.
+- An issued coupon's code and an order id belong to one shopper, and can't be used again for that shopper. A return id belongs to one order.
+- A coupon that's spent or expired, or a show code that isn't available, can still be added to a cart. The quote says why it was left out.
 - Ties between bundles, thresholds or gifts go to the name that sorts first. Thresholds are compared by their full amounts, even if the goods cost less. A bundle that saves nothing is ignored.
 - Between combinations with the same price and number of coupons, the one that does without the coupon that would apply last wins.
-- A quote lists its spent and expired coupons before the others that it left out, each in the order they were added. One that's both is called spent.
+- A quote lists the coupons and show codes that aren't available before the others that it left out, each in the order they were added. The reason is the first that's true of `spent`, `withdrawn`, `expired`, `sold_out` and `held`, even if the cart has no goods for that code.
 - A threshold or a coupon that's worth more than its goods takes off only what they cost, and the rest is lost.
 - A share's fraction of a cent is carried to the next item on the bill that the discount covers.
 - A bundle is made from the first items on the bill that aren't in another.
