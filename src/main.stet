@@ -13,8 +13,10 @@ import ./session { Session }
 import ./state { State, database }
 import ./talk
 
-// Only a connection that has signed in as the host issues coupons or publishes offers.
+// Only a connection that has signed in as the host changes the coupons, show codes or offers.
 claim before State.issue(_, _, _, _) inside talk.handle_connection { talk.sign_in returned :host }
+claim before State.announce(_, _, _) inside talk.handle_connection { talk.sign_in returned :host }
+claim before State.withdraw(_, _) inside talk.handle_connection { talk.sign_in returned :host }
 claim before State.publish(_, _) inside talk.handle_connection { talk.sign_in returned :host }
 
 // These are the only ways to an order or a refund, so their claims cover them all.

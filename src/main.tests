@@ -868,6 +868,81 @@ test "an order that was saved with a share on its gift keeps its breakdown and i
   })
 }
 
+// ## Show codes
+
+fn restart() {
+  power_loss()
+  start([])
+  for name in ["host", "shop"] {
+    close(name)
+    sign_in(name, name)
+  }
+}
+
+test "only the host announces or withdraws a code, and the shop can watch it" {
+  with_server(() => {
+    expect send("shop", "ANNOUNCE LIVE 500 limit=5") == "ERR denied"
+    expect send("host", "ANNOUNCE LIVE 500 limit=5") == "OK"
+    expect send("shop", "WITHDRAW LIVE") == "ERR denied"
+    expect send("shop", "CODE LIVE") == "OK usable 0 0 5"
+  })
+}
+
+test "a code is announced, watched and withdrawn in any session, and changes no revision" {
+  with_order(() => {
+    send_all("host", [each("EDIT", "CART ann order-2", "RETURN ann order-1 r1")])
+    expect send("host", "ANNOUNCE LIVE 500 for=30 limit=5") == "OK"
+    expect send("host", "CODE LIVE") == "OK usable 0 0 5"
+    wait(30s)
+    expect send("host", "CODE LIVE") == "OK expired 0 0 5"
+    expect send("host", "WITHDRAW LIVE") == "OK"
+    expect send("host", "EDIT") == "ERR in_session"
+
+    restart()
+    expect send("host", "CODE LIVE") == "OK withdrawn 0 0 5"
+    expect send("host", "EDIT") == "OK 1"
+  })
+}
+
+test "a code can be withdrawn when memory is short" {
+  with_server(() => {
+    send_all("host", ["ANNOUNCE OOPS 90% limit=5"])
+    runtime.simulate_memory_shortage(true)
+    expect send("host", "WITHDRAW OOPS") == "OK"
+    expect send("host", "CODE OOPS") == "OK withdrawn 0 0 5"
+  })
+}
+
+test "of an ISSUE and two ANNOUNCEs of one code at once, only one succeeds" {
+  with_server(() => {
+    requests = ["ISSUE ann X 500", "ANNOUNCE X 500 limit=1", "ANNOUNCE X 700 limit=2"]
+    for i in 0..3 { sign_in("host-{i}", "host") }
+    replies = simulate(only: [], () => tasks.map_index(3, i => send("host-{i}", requests[i])))
+    expect replies.sorted() == ["ERR exists X", "ERR exists X", "OK"]
+  })
+}
+
+// A server wrote these files before there were show codes. Don't make them again.
+const old_coupons: [(Str, [u8])] = embed "../test/old_coupons/"
+
+test "a code means one thing, even if it was issued before there were show codes" {
+  scenarios.run(main, autostart: false, settings: [tokens], () => {
+    for (name, contents) in old_coupons { scenarios.write_file("data/{name}", contents) }
+    start(["--listen", "127.0.0.1:8090"])
+    sign_in("host", "host")
+    expect send("host", "COUPON bob USED") == "order o1\nOK spent 0"
+    expect send("host", "ANNOUNCE USED 500 limit=5") == "ERR exists USED"
+    expect send("host", "ANNOUNCE VIP 500 limit=5") == "ERR exists VIP"
+    expect send("host", "WITHDRAW VIP") == "ERR missing VIP"
+    expect send("host", "CODE VIP") == "ERR missing VIP"
+    expect send("host", "ISSUE bob VIP 700") == "OK"
+
+    expect send("host", "ANNOUNCE LIVE 500 limit=1000000") == "OK"
+    expect send("host", "ISSUE bob LIVE 500") == "ERR exists LIVE"
+    expect send("host", "ANNOUNCE LIVE 500 limit=1") == "ERR exists LIVE"
+  })
+}
+
 // ## The whole shop, against src/shop_model.tests
 
 // Returns each request's command, followed by the last line of its reply.

@@ -1,6 +1,6 @@
 // Parses a line into a request. README.md lists the commands.
 import ./carts { Quantity }
-import ./coupons { Benefit, Percent, Terms, Uses }
+import ./coupons { Benefit, Limit, Percent, Terms, Uses }
 import ./offers { BundleContents, Product, Promotion }
 import ./orders { Return }
 import ./rejection { reject }
@@ -9,6 +9,7 @@ import ./units { Amount, Name }
 type LifetimeSeconds = Int where 1 <= it <= 10 * 366 * 24 * 60 * 60
 
 pub data Issue { shopper: Name, code: Name, terms: Terms, uses: Uses, lifetime: Duration? }
+pub data Announce { code: Name, terms: Terms, uses: Uses, lifetime: Duration?, limit: Limit }
 
 pub type DraftCommand =
   | set_product(sku: Name, product: Product)
@@ -24,6 +25,8 @@ pub type CartCommand =
 
 pub type Request =
   | issue(Issue)
+  | announce(Announce)
+  | withdraw(code: Name)
   | list_offers
   | begin_edit
   | draft(DraftCommand)
@@ -36,6 +39,7 @@ pub type Request =
   | return_item(position: Size)
   | refund
   | show_coupon(shopper: Name, code: Name)
+  | show_code(code: Name)
   | show_order(shopper: Name, order_id: Name)
   | abort
 
@@ -43,6 +47,8 @@ pub fn parse(line: [u8]) -> Request {
   words = (line.utf8() else reject(:unknown)).words().list()
   match words {
     ["ISSUE", shopper, code, benefit, ..] => :issue(parse_issue(shopper, code, benefit, words[4..]))
+    ["ANNOUNCE", code, benefit, ..] => :announce(parse_announce(code, benefit, words[3..]))
+    ["WITHDRAW", code] => :withdraw(parse_name(code))
     ["OFFERS"] => :list_offers
     ["EDIT"] => :begin_edit
     ["PRODUCT", sku, category, price] => {
@@ -75,6 +81,7 @@ pub fn parse(line: [u8]) -> Request {
     ["ITEM", number] => :return_item(Size.of(parse_number(number) - 1) else reject(:syntax))
     ["REFUND"] => :refund
     ["COUPON", shopper, code] => :show_coupon(parse_name(shopper), parse_name(code))
+    ["CODE", code] => :show_code(parse_name(code))
     ["ORDER", shopper, order_id] => :show_order(parse_name(shopper), parse_name(order_id))
     ["ABORT"] => :abort
     [word, ..] if is_command(word) => reject(:syntax)
@@ -85,7 +92,7 @@ pub fn parse(line: [u8]) -> Request {
 fn is_command(word: Str) -> Bool {
   word is "ISSUE" | "OFFERS" | "EDIT" | "PRODUCT" | "DELIST" | "BUNDLE" | "THRESHOLD" | "GIFT"
     | "END" | "PUBLISH" | "CART" | "ADD" | "REMOVE" | "APPLY" | "UNAPPLY" | "QUOTE" | "COMMIT"
-    | "RETURN" | "ITEM" | "REFUND" | "COUPON" | "ORDER" | "ABORT"
+    | "RETURN" | "ITEM" | "REFUND" | "COUPON" | "ORDER" | "ABORT" | "ANNOUNCE" | "WITHDRAW" | "CODE"
 }
 
 fn set_promotion(name: Str, promotion: Promotion) -> Request {
@@ -93,6 +100,20 @@ fn set_promotion(name: Str, promotion: Promotion) -> Request {
 }
 
 fn parse_issue(shopper: Str, code: Str, benefit: Str, options: [Str]) -> Issue {
+  (terms, uses, lifetime) = parse_coupon(benefit, options)
+  Issue { shopper: parse_name(shopper), code: parse_name(code), terms, uses, lifetime }
+}
+
+fn parse_announce(code: Str, benefit: Str, options: [Str]) -> Announce {
+  [count] = options.filter_map(option => option.strip_prefix("limit=")) else reject(:syntax)
+  limit = Limit.of(parse_number(count)) else reject(:syntax)
+  others = options.filter(option => not option.starts_with("limit="))
+  (terms, uses, lifetime) = parse_coupon(benefit, others)
+  Announce { code: parse_name(code), terms, uses, lifetime, limit }
+}
+
+// Returns the terms, the number of uses and the lifetime.
+fn parse_coupon(benefit: Str, options: [Str]) -> (Terms, Uses, Duration?) {
   var terms = Terms { benefit: parse_benefit(benefit) }
   var uses: Uses = 1, lifetime: Duration? = none, seen = Set<Text>()
   for option in options {
@@ -113,7 +134,7 @@ fn parse_issue(shopper: Str, code: Str, benefit: Str, options: [Str]) -> Issue {
     }
   }
 
-  Issue { shopper: parse_name(shopper), code: parse_name(code), terms, uses, lifetime }
+  (terms, uses, lifetime)
 }
 
 fn parse_benefit(word: Str) -> Benefit {

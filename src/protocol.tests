@@ -37,6 +37,31 @@ test "a malformed coupon is rejected" {
     "500 color=red",
   )
   expect parse("ISSUE ann TEN {terms}") fails Rejection { reason: :syntax, .. }
+  expect parse("ANNOUNCE TEN {terms} limit=5") fails Rejection { reason: :syntax, .. }
+}
+
+test "a show code's limit may come anywhere among a coupon's options" {
+  options = each("limit=7 uses=2 cap=300 for=60", "cap=300 limit=7 for=60 uses=2")
+  terms = Terms { benefit: :percent_off(10, 300) }
+  expect parse("ANNOUNCE TEN 10% {options}")
+    == :announce(Announce { code: "TEN", terms, uses: 2, lifetime: 60s, limit: 7 })
+}
+
+test "a show code needs one limit, from 1 to 1,000,000, and a coupon takes none" {
+  line = each(
+    "ANNOUNCE X 500",
+    "ANNOUNCE X 500 limit=0",
+    "ANNOUNCE X 500 limit=1000001",
+    "ANNOUNCE X 500 limit=5 limit=5",
+    "ANNOUNCE X 500 limit=5 limit",
+    "ANNOUNCE X 500 limit=",
+    "ANNOUNCE X limit=5 500",
+    "ANNOUNCE",
+    "WITHDRAW",
+    "CODE X Y",
+    "ISSUE bob X 500 limit=5",
+  )
+  expect parse(line) fails Rejection { reason: :syntax, .. }
 }
 
 test "a line that isn't a command is told from a command that's malformed" {

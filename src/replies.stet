@@ -1,6 +1,6 @@
 // Writes the replies that show something. Only the last line of a reply begins with OK.
 import ./bill { Bill }
-import ./coupons { Coupon }
+import ./coupons { Coupon, ShowCode }
 import ./offers { Offers }
 import ./orders { Order }
 import ./quotes { Quote, SkipReason }
@@ -64,6 +64,10 @@ pub fn show_order(order: Order) -> Text {
 pub fn show_coupon(coupon: Coupon, now: Moment) -> Text {
   orders = coupon.spent_on.map(order_id => "order {order_id}\n").join("")
   "{orders}OK {coupon.lapse(now)?.name else "usable"} {coupon.uses_left()}"
+}
+
+pub fn show_code(show: ShowCode, now: Moment) -> Text {
+  "OK {show.lapse(now)?.name else "usable"} {show.ordered} 0 {show.limit - show.ordered}"
 }
 
 // Clients count items and discounts from 1.

@@ -4,10 +4,10 @@ import server/rules
 import server/saved_state
 import ./access { Role }
 import ./carts { Basis, Cart }
-import ./coupons { Coupon }
+import ./coupons { Coupon, ShowCode }
 import ./drafts { Draft }
 import ./orders { Return }
-import ./protocol { CartCommand, DraftCommand, Issue, Request }
+import ./protocol { Announce, CartCommand, DraftCommand, Issue, Request }
 import ./quotes
 import ./rejection { reject }
 import ./replies { Reply }
@@ -22,6 +22,8 @@ pub fn Session.run(edit self, role: Role, request: Request) -> Reply {
   if not role.may_send(request) { reject(:denied) }
   text: Text = match request {
     :issue(details) => issue(details)
+    :announce(details) => announce(details)
+    :withdraw(code) => withdraw(code)
     :list_offers => return :offers(database.state().offers())
     :begin_edit => {
       offers = database.state().offers()
@@ -39,6 +41,7 @@ pub fn Session.run(edit self, role: Role, request: Request) -> Reply {
     :refund => @refund()
     :show_coupon(shopper, code) =>
       replies.show_coupon(database.state().coupon(shopper, code), Clock.now())
+    :show_code(code) => replies.show_code(database.state().show_code(code), Clock.now())
     :show_order(shopper, order_id) => replies.show_order(database.state().order(shopper, order_id))
     :abort => {
       self = :idle
@@ -61,6 +64,25 @@ fn issue(details: Issue) -> Text {
   expires = lifetime.map(span => Clock.now() + span)
   database.change(rules.no_caller(), (state, _) => {
     state.issue(shopper, code, Coupon { terms, uses, expires })
+  })
+
+  "OK"
+}
+
+fn announce(details: Announce) -> Text {
+  Announce { code, terms, uses, lifetime, limit } = details
+  expires = lifetime.map(span => Clock.now() + span)
+  database.change(rules.no_caller(), (state, _) => {
+    state.announce(code, ShowCode { terms, uses, expires, limit })
+  })
+
+  "OK"
+}
+
+fn withdraw(code: Name) -> Text {
+  database.change(rules.no_caller(), (state, tx) => {
+    tx.allow_when_full()  // The host has to be able to stop a mistake.
+    state.withdraw(code)
   })
 
   "OK"

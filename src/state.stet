@@ -1,7 +1,7 @@
 // The stored data, and the rules that every change to it has to follow.
 import server/saved_state
 import server/store
-import ./coupons { Coupon, Presented }
+import ./coupons { Coupon, Presented, ShowCode }
 import ./offers { Offers }
 import ./orders { Order, Return }
 import ./rejection { reject }
@@ -10,10 +10,19 @@ import ./units { Name }
 // The offers are a table's one row, since every change would copy and save a plain field.
 const current = "current"
 
+data CouponIndexes { code: store.Index<Name> }
+
+CouponIndexes is store.Indexes<(Name, Name), Coupon> {
+  fn add_keys(edit self, key: (Name, Name), _coupon: Coupon) { @code.add(key.1) }
+}
+
 pub type State {
   published: store.Table<Text, Frozen<Offers>> = store.Table(),
-  coupons: store.Table<(Name, Name), Coupon> = store.Table(),  // by shopper and code
-  orders: store.Table<(Name, Name), Order> = store.Table(),    // by shopper and order id
+  orders: store.Table<(Name, Name), Order> = store.Table(),  // by shopper and order id
+  show_codes: store.Table<Name, ShowCode> = store.Table(),
+
+  // By shopper and code.
+  coupons: store.Table<(Name, Name), Coupon, store.InMemory, CouponIndexes> = store.Table(),
 }
 
 pub State is store.Tables
@@ -62,6 +71,19 @@ pub State is saved_state.Stored {
     kept_pays_coupons = tx.keeps_rule("a new order spends each coupon on its bill", pays_coupons)
     proved require kept_pays_coupons
 
+    code_is_final =
+      after.show_codes.all_changes(before.show_codes, (_, was, now) => keeps_show_code(was, now))
+    kept_code_is_final =
+      tx.keeps_rule("a show code keeps its terms, its orders and its withdrawal", code_is_final)
+    proved require kept_code_is_final
+
+    code_is_new = after.show_codes.all_changes(before.show_codes, (code, was, _) => {
+      was is not none or not after.has_coupon_with(code)
+    })
+
+    kept_code_is_new = tx.keeps_rule("a new show code is nobody's coupon", code_is_new)
+    proved require kept_code_is_new
+
     bill_is_final = after.orders.all_changes(before.orders, (_, old_order, new_order) => {
       was = old_order else return true
       new_order is some(now) and now.bill == was.bill and now.revision == was.revision
@@ -106,6 +128,14 @@ fn keeps_terms(old_coupon: Coupon?, new_coupon: Coupon?) -> Bool {
   new_coupon is some(now) and now.terms == was.terms and now.expires == was.expires
 }
 
+fn keeps_show_code(old_show: ShowCode?, new_show: ShowCode?) -> Bool {
+  was = old_show else return true
+  now = new_show else return false
+  (now.terms, now.uses, now.expires, now.limit) == (was.terms, was.uses, was.expires, was.limit)
+    and now.ordered >= was.ordered
+    and (now.is_withdrawn or not was.is_withdrawn)
+}
+
 // The ids of the orders that a change has added to a coupon's uses.
 fn new_uses(old_coupon: Coupon?, new_coupon: Coupon?) -> List<Name> {
   now = new_coupon else return []
@@ -145,7 +175,7 @@ pub fn State.publish(edit self, take draft: Offers) -> Int {
 // ## Coupons
 
 pub fn State.issue(edit self, shopper: Name, code: Name, take coupon: Coupon) {
-  if @coupons.has((shopper, code)) { reject(:exists, code) }
+  if @coupons.has((shopper, code)) or @show_codes.has(code) { reject(:exists, code) }
   @coupons.insert((shopper, code), coupon)
 }
 
@@ -169,6 +199,23 @@ fn State.spend(edit self, shopper: Name, code: Name, order_id: Name) {
   if coupon.uses_left() == 0 { reject(:spent, code) }
   coupon.spent_on.push(order_id)
   @coupons.put((shopper, code), coupon)
+}
+
+// ## Show codes
+
+fn State.has_coupon_with(self, code: Name) -> Bool { @coupons.count_by(it => it.code, code) > 0 }
+
+pub fn State.announce(edit self, code: Name, take show: ShowCode) {
+  if @show_codes.has(code) or @has_coupon_with(code) { reject(:exists, code) }
+  @show_codes.insert(code, show)
+}
+
+pub fn State.show_code(self, code: Name) -> ShowCode {
+  @show_codes.get(code) else reject(:missing, code)
+}
+
+pub fn State.withdraw(edit self, code: Name) {
+  @show_codes.put(code, ShowCode { ..@show_code(code), is_withdrawn: true })
 }
 
 // ## Orders

@@ -5,6 +5,8 @@ import ./offers { Product }
 
 const unspent = Coupon { terms: Terms { benefit: :amount_off(100) } }
 
+const live = ShowCode { terms: unspent.terms, limit: 2 }
+
 fn order_with(code: Name) -> Order {
   var bill = Bill()
   bill.add_item("soap", Product { category: "care", price: 300 })
@@ -13,12 +15,14 @@ fn order_with(code: Name) -> Order {
 }
 
 // Returns the first rule that this edit breaks, once Ann has spent coupon A on the order "first",
-// and still has B and C. Bo has a B too.
+// and still has B and C. Bo has a B too. LIVE is a show code, and OOPS was one.
 fn broken_rule(make_edit: fn(edit State) fails rejection.Rejection) -> Text? {
   var before = State {}
   _ = before.publish(Offers())
   for code in ["A", "B", "C"] { before.issue("ann", code, unspent) }
   before.issue("bo", "B", unspent)
+  for code in ["LIVE", "OOPS"] { before.announce(code, live) }
+  before.withdraw("OOPS")
   before.place_order("ann", "first", order_with("A"))
 
   var after = copy before, tx = saved_state.fake_tx("", Moment.epoch())
@@ -80,6 +84,25 @@ test "an order can't take two of a coupon's uses" {
   })
 
   expect rule == "an order takes only one of a coupon's uses"
+}
+
+test "a show code can't be rewritten, removed or brought back" {
+  rewritten = each(
+    ShowCode { ..live, terms: Terms { benefit: :amount_off(101) } },
+    ShowCode { ..live, uses: 2 },
+    ShowCode { ..live, expires: Moment.epoch() },
+    ShowCode { ..live, limit: 3 },
+  )
+  rule = "a show code keeps its terms, its orders and its withdrawal"
+  expect is_allowed(state => state.announce("NEW", rewritten))
+  expect broken_rule(state => state.show_codes.put("LIVE", rewritten)) == rule
+  expect broken_rule(state => state.show_codes.remove("LIVE")) == rule
+  expect broken_rule(state => state.show_codes.put("OOPS", live)) == rule
+}
+
+test "a coupon's code can't become a show code" {
+  expect broken_rule(state => state.show_codes.put(each("A", "B"), live))
+    == "a new show code is nobody's coupon"
 }
 
 test "offers can't change under the same revision, or be removed" {
