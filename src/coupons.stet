@@ -29,28 +29,50 @@ pub data ShowCode {
   is_withdrawn: Bool = false,
 } where ordered <= limit
 
-// A coupon that's in a cart, as it was stored when the cart was quoted.
-pub data Presented { code: Name, coupon: Coupon }
+// What's left of a show code.
+pub data Supply { is_withdrawn: Bool, places_left: Size }
+
+// A coupon that's in a cart, as it was stored when the cart was quoted. Only a show code has a
+// supply.
+pub data Presented { code: Name, coupon: Coupon, supply: Supply? = none }
 
 pub fn Coupon.uses_left(self) -> Size { @uses - @spent_on.size }
 
-// Why a coupon can't be used any more.
+// What each shopper has of the code until their first order with it.
+pub fn ShowCode.coupon(self) -> Coupon { Coupon { terms: @terms, uses: @uses, expires: @expires } }
+
+pub fn ShowCode.supply(self) -> Supply {
+  Supply { is_withdrawn: @is_withdrawn, places_left: @limit - @ordered }
+}
+
+// Why a coupon can't be used. If several are true, the first is given.
 pub type Lapse = spent | withdrawn | expired | sold_out
 
-pub spec fn Coupon.is_usable(self, now: Moment) -> Bool {
-  @spent_on.size < @uses and if @expires is some(end) { now < end }
+spec fn Presented.has_lapse(self, lapse: Lapse, now: Moment) -> Bool {
+  match lapse {
+    :spent => @coupon.spent_on.size == @coupon.uses
+    :withdrawn => @supply is some(supply) and supply.is_withdrawn
+    :expired => @coupon.expires is some(end) and end <= now
+    :sold_out => @supply is some(supply) and supply.places_left == 0
+  }
 }
 
-pub fn Coupon.lapse(self, now: Moment) -> Lapse? {
+pub spec fn Presented.is_usable(self, now: Moment) -> Bool {
+  @coupon.spent_on.size < @coupon.uses
+    and (if @coupon.expires is some(end) { now < end })
+    and if @supply is some(supply) { not supply.is_withdrawn and supply.places_left > 0 }
+}
+
+pub fn Presented.lapse(self, now: Moment) -> Lapse? {
   claim (result is none) == @is_usable(now)
-  claim (result == :spent) == (@spent_on.size == @uses)
+  claim every lapse: Lapse {
+    if @has_lapse(lapse, now) { result is some(given) and Int(given) <= Int(lapse) }
+  }
 
-  if @uses_left() == 0 { return :spent }
-  if @expires is some(end) and now >= end { :expired } else { none }
-}
+  claim if result is some(given) { @has_lapse(given, now) }
 
-pub fn ShowCode.lapse(self, now: Moment) -> Lapse? {
-  if @is_withdrawn { return :withdrawn }
-  if @expires is some(end) and now >= end { return :expired }
-  if @ordered == @limit { :sold_out } else { none }
+  if @coupon.uses_left() == 0 { return :spent }
+  if @supply?.is_withdrawn == true { return :withdrawn }
+  if @coupon.expires is some(end) and now >= end { return :expired }
+  if @supply?.places_left == 0 { :sold_out } else { none }
 }

@@ -922,6 +922,60 @@ test "of an ISSUE and two ANNOUNCEs of one code at once, only one succeeds" {
   })
 }
 
+// Begins a cart on a connection of its own, which is named after the order.
+fn open_cart(shopper: Str, order_id: Str, sku: Str, codes: [Str]) {
+  sign_in(order_id)
+  requests = ["CART {shopper} {order_id}", "ADD {sku} 1"] + codes.map(code => "APPLY {code}")
+  send_all(order_id, requests.map(it => it[..]))
+}
+
+fn lamp_without(code: Str, reason: Str) -> Text {
+  "item 1 lamp 10000 10000\nskipped {code} {reason}\ncompared 1\nOK 10000"
+}
+
+test "any shopper can use a show code until it's sold out, and a return gives nothing back" {
+  with_promotions([], () => {
+    open_cart("ann", "o1", "lamp", [])
+    send_all("host", ["ANNOUNCE LIVE 20% limit=2"])
+    send_all("o1", ["APPLY LIVE"])
+    expect send("o1", "QUOTE")
+      == "item 1 lamp 10000 8000 1:2000\ndiscount 1 coupon LIVE 2000\ncompared 2\nOK 8000"
+    expect send("o1", "COMMIT 8000") == "OK 8000"
+    expect send("shop", "CODE LIVE") == "OK usable 1 0 1"
+
+    open_cart("bob", "o2", "lamp", ["LIVE"])
+    send_all("o2", ["QUOTE", "COMMIT 8000"])
+    send_all("shop", ["RETURN ann o1 r1", "ITEM 1"])
+    expect send("shop", "REFUND") == "OK 8000"
+
+    restart()
+    expect send("shop", "CODE LIVE") == "OK sold_out 2 0 0"
+    open_cart("ann", "o3", "lamp", ["LIVE"])
+    expect send("o3", "QUOTE") == lamp_without("LIVE", "spent")
+    open_cart("cat", "o4", "lamp", ["LIVE"])
+    expect send("o4", "QUOTE") == lamp_without("LIVE", "sold_out")
+    expect send("shop", "COUPON ann LIVE") == "order o1\nOK spent 0"
+    expect send("shop", "COUPON cat LIVE") == "OK sold_out 1"
+  })
+}
+
+test "a show code that isn't available gets the first reason that's true" {
+  with_promotions([], () => {
+    send_all("host", ["ANNOUNCE X 500 limit=1 for=30"])
+    open_cart("ann", "o1", "lamp", ["X"])
+    send_all("o1", ["QUOTE", "COMMIT 9500", "CART ann again", "ADD lamp 1", "APPLY X"])
+    open_cart("bob", "o2", "lamp", ["X"])
+    for reason in ["sold_out", "expired", "withdrawn"] {
+      if reason == "expired" { wait(30s) }
+      if reason == "withdrawn" { send_all("host", ["WITHDRAW X"]) }
+      expect send("o1", "QUOTE") == lamp_without("X", "spent")
+      expect send("o2", "QUOTE") == lamp_without("X", reason)
+      expect send("shop", "COUPON bob X") == "OK {reason} 1"
+      expect send("shop", "CODE X") == "OK {reason} 1 0 0"
+    }
+  })
+}
+
 // A server wrote these files before there were show codes. Don't make them again.
 const old_coupons: [(Str, [u8])] = embed "../test/old_coupons/"
 

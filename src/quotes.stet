@@ -88,7 +88,7 @@ pub fn quote(offers: Offers, goods: [Name], coupons: [Presented], now: Moment) -
     stacking.fewer_keep_terms(result.used, at, before)
   }
 
-  // A coupon that's spent or expired is never used, and none is used on other terms than its own.
+  // A coupon that isn't available is never used, and none is used on other terms than its own.
   claim every used in result.used { stacking.is_usable_in(used, coupons, now) } by {
     prove in_order.has(used)
   }
@@ -103,7 +103,7 @@ pub fn quote(offers: Offers, goods: [Name], coupons: [Presented], now: Moment) -
   var bill = with_coupons(promoted.bill, best.combination)
   if promoted.gift is some(gift) { bill.add_gift(gift) }
 
-  lapsed = coupons.filter_map(it => (it.code, try it.coupon.lapse(now)))
+  lapsed = coupons.filter_map(it => (it.code, try it.lapse(now)))
   skipped = usable
     .filter(coupon => not best.combination.has(coupon))
     .map(coupon => Skipped { code: coupon.code, reason: explain(coupon, promoted.bill, outcomes) })

@@ -1,9 +1,10 @@
 // Writes the replies that show something. Only the last line of a reply begins with OK.
 import ./bill { Bill }
-import ./coupons { Coupon, ShowCode }
+import ./coupons { Presented, ShowCode }
 import ./offers { Offers }
 import ./orders { Order }
 import ./quotes { Quote, SkipReason }
+import ./units { Name }
 
 // A text lacks its last newline. The offers can come to megabytes, and many clients ask for them at
 // once, so they're shared and only written out as they're sent.
@@ -61,14 +62,18 @@ pub fn show_order(order: Order) -> Text {
   text + "offers {order.revision}\nOK {order.bill.total} {order.refunded()}"
 }
 
-pub fn show_coupon(coupon: Coupon, now: Moment) -> Text {
-  orders = coupon.spent_on.map(order_id => "order {order_id}\n").join("")
-  "{orders}OK {coupon.lapse(now)?.name else "usable"} {coupon.uses_left()}"
+pub fn show_coupon(it: Presented, now: Moment) -> Text {
+  orders = it.coupon.spent_on.map(order_id => "order {order_id}\n").join("")
+  "{orders}OK {state_of(it, now)} {it.coupon.uses_left()}"
 }
 
-pub fn show_code(show: ShowCode, now: Moment) -> Text {
-  "OK {show.lapse(now)?.name else "usable"} {show.ordered} 0 {show.limit - show.ordered}"
+// A code's state is what it is to a shopper who hasn't used it.
+pub fn show_code(code: Name, show: ShowCode, now: Moment) -> Text {
+  unused = Presented { code, coupon: show.coupon(), supply: show.supply() }
+  "OK {state_of(unused, now)} {show.ordered} 0 {show.limit - show.ordered}"
 }
+
+fn state_of(it: Presented, now: Moment) -> Text { it.lapse(now)?.name else "usable" }
 
 // Clients count items and discounts from 1.
 fn breakdown(bill: Bill) -> Text {

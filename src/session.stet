@@ -40,8 +40,8 @@ pub fn Session.run(edit self, role: Role, request: Request) -> Reply {
     :return_item(position) => @return_item(position)
     :refund => @refund()
     :show_coupon(shopper, code) =>
-      replies.show_coupon(database.state().coupon(shopper, code), Clock.now())
-    :show_code(code) => replies.show_code(database.state().show_code(code), Clock.now())
+      replies.show_coupon(database.state().present_one(shopper, code), Clock.now())
+    :show_code(code) => replies.show_code(code, database.state().show_code(code), Clock.now())
     :show_order(shopper, order_id) => replies.show_order(database.state().order(shopper, order_id))
     :abort => {
       self = :idle

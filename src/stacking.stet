@@ -3,23 +3,23 @@ import ./bill { Bill, Discount, Item }
 import ./coupons { Benefit, Presented, Terms }
 import ./units { Amount, Name }
 
-// A coupon that's in a cart, and hasn't expired or been used up.
+// A coupon that's in a cart, and is available to it.
 pub data Candidate { code: Name, terms: Terms }
 
 pub spec fn is_usable_in(candidate: Candidate, coupons: [Presented], now: Moment) -> Bool {
   any it in coupons {
-    it.code == candidate.code and it.coupon.terms == candidate.terms and it.coupon.is_usable(now)
+    it.code == candidate.code and it.coupon.terms == candidate.terms and it.is_usable(now)
   }
 }
 
 pub fn candidates(coupons: [Presented], now: Moment) -> List<Candidate> {
   claim result == coupons
-    .filter(it => it.coupon.is_usable(now))
+    .filter(it => it.is_usable(now))
     .map(it => Candidate { code: it.code, terms: it.coupon.terms })
   claim every candidate in result { is_usable_in(candidate, coupons, now) }
 
   coupons
-    .filter(it => it.coupon.lapse(now) is none)
+    .filter(it => it.lapse(now) is none)
     .map(it => Candidate { code: it.code, terms: it.coupon.terms })
 }
 

@@ -21,7 +21,7 @@ pub type State {
   orders: store.Table<(Name, Name), Order> = store.Table(),  // by shopper and order id
   show_codes: store.Table<Name, ShowCode> = store.Table(),
 
-  // By shopper and code.
+  // By shopper and code. A shopper's first order with a show code adds a row for that too.
   coupons: store.Table<(Name, Name), Coupon, store.InMemory, CouponIndexes> = store.Table(),
 }
 
@@ -84,6 +84,28 @@ pub State is saved_state.Stored {
     kept_code_is_new = tx.keeps_rule("a new show code is nobody's coupon", code_is_new)
     proved require kept_code_is_new
 
+    // So a shopper has no more orders with a show code than its uses.
+    same_for_all = after.coupons.all_changes(before.coupons, (key, was, now) => {
+      show = after.show_codes.get(key.1) else return true
+      was is not none or (now is some(coupon) and is_use_of(coupon, show))
+    })
+
+    kept_same_for_all =
+      tx.keeps_rule("a shopper gets a show code only by using it, on its terms", same_for_all)
+    proved require kept_same_for_all
+
+    // A ShowCode can't count more orders than its limit, so it's never on more than that.
+    counts_orders = after.show_codes.all_changes(
+      before.show_codes,
+      (code, _, _) => counts_new_orders(before, after, code),
+    )
+      and after.orders.all_changes(before.orders, (_, was, now) => {
+        order = now else return true
+        was is not none or order.bill.discounts.all(it => counts_new_orders(before, after, it.name))
+      })
+
+    tx.guard_rule("a show code counts each order that it's on", counts_orders)
+
     bill_is_final = after.orders.all_changes(before.orders, (_, old_order, new_order) => {
       was = old_order else return true
       new_order is some(now) and now.bill == was.bill and now.revision == was.revision
@@ -136,6 +158,22 @@ fn keeps_show_code(old_show: ShowCode?, new_show: ShowCode?) -> Bool {
     and (now.is_withdrawn or not was.is_withdrawn)
 }
 
+fn is_use_of(coupon: Coupon, show: ShowCode) -> Bool {
+  (coupon.terms, coupon.uses, coupon.expires) == (show.terms, show.uses, show.expires)
+    and not coupon.spent_on.is_empty()
+}
+
+fn counts_new_orders(before: State, after: State, code: Name) -> Bool {
+  show = after.show_codes.get(code) else return true
+  added = after.orders.total_change(before.orders, order => if order.bill.has_coupon(code) {
+    1
+  } else {
+    0
+  })
+
+  i128(show.ordered) == i128(before.show_codes.get(code)?.ordered else 0) + added
+}
+
 // The ids of the orders that a change has added to a coupon's uses.
 fn new_uses(old_coupon: Coupon?, new_coupon: Coupon?) -> List<Name> {
   now = new_coupon else return []
@@ -180,23 +218,44 @@ pub fn State.issue(edit self, shopper: Name, code: Name, take coupon: Coupon) {
 }
 
 pub fn State.coupon(self, shopper: Name, code: Name) -> Coupon {
-  @coupons.get((shopper, code)) else reject(:missing, code)
+  @coupons.get((shopper, code)) else @show_code(code).coupon()
+}
+
+pub fn State.present_one(self, shopper: Name, code: Name) -> Presented {
+  supply = @show_codes.get(code).map(show => show.supply())
+  Presented { code, coupon: @coupon(shopper, code), supply }
 }
 
 pub fn State.present(self, shopper: Name, codes: [Name]) -> List<Presented> {
-  // They're this shopper's coupons, as they're stored.
-  claim succeeds == every code in codes { @coupons.row((shopper, code)) is not none }
-  claim if succeeds {
-    result.map(it => it.code) == codes
-      and every it in result { @coupons.row((shopper, it.code)) == it.coupon }
+  // They're this shopper's coupons and the show codes, as they're stored.
+  claim succeeds == every code in codes {
+    @coupons.row((shopper, code)) is not none or @show_codes.row(code) is not none
   }
 
-  codes.map(code => Presented { code, coupon: @coupon(shopper, code) })
+  claim if succeeds {
+    result.map(it => it.code) == codes and every it in result { @is_stored(shopper, it) }
+  }
+
+  codes.map(code => @present_one(shopper, code))
+}
+
+spec fn State.is_stored(self, shopper: Name, it: Presented) -> Bool {
+  own = @coupons.row((shopper, it.code))
+  show = @show_codes.row(it.code) else return own == it.coupon and it.supply is none
+  it.coupon == (own else Coupon { terms: show.terms, uses: show.uses, expires: show.expires })
+    and it.supply is some(supply)
+    and supply.is_withdrawn == show.is_withdrawn
+    and supply.places_left == show.limit - show.ordered
 }
 
 fn State.spend(edit self, shopper: Name, code: Name, order_id: Name) {
   var coupon = @coupon(shopper, code)
   if coupon.uses_left() == 0 { reject(:spent, code) }
+  if @show_codes.get(code) is some(show) {
+    if show.ordered == show.limit { reject(:spent, code) }
+    @show_codes.put(code, ShowCode { ..show, ordered: show.ordered + 1 })
+  }
+
   coupon.spent_on.push(order_id)
   @coupons.put((shopper, code), coupon)
 }
@@ -229,7 +288,7 @@ pub fn State.check_order_is_new(self, shopper: Name, order_id: Name) {
 }
 
 // If a coupon is used up, this fails partway, and the store discards the whole change. A coupon
-// that has expired since the quote is honored, because the quote was held.
+// that has expired or been withdrawn since the quote is honored, because the quote was held.
 pub fn State.place_order(edit self, shopper: Name, order_id: Name, order: Order) {
   // The order is saved as it was given, under an id that had none.
   claim if succeeds {

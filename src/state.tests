@@ -105,6 +105,25 @@ test "a coupon's code can't become a show code" {
     == "a new show code is nobody's coupon"
 }
 
+test "an order can't have a show code without taking a place, or take one without it" {
+  rule = "a show code counts each order that it's on"
+  expect is_allowed(state => state.place_order("ann", "second", order_with("LIVE")))
+  expect broken_rule(state => state.show_codes.put("LIVE", ShowCode { ..live, ordered: 1 })) == rule
+  expect rule == broken_rule(state => {
+    for shopper in ["ann", "bo"] { state.place_order(shopper, "second", order_with("LIVE")) }
+    state.show_codes.put("LIVE", ShowCode { ..live, ordered: each(0, 1) })
+  })
+}
+
+test "a shopper can't be given a show code, or more uses of it" {
+  rule = "a shopper gets a show code only by using it, on its terms"
+  expect broken_rule(state => state.coupons.put(("ann", "LIVE"), unspent)) == rule
+  expect rule == broken_rule(state => {
+    state.place_order("ann", "second", order_with("LIVE"))
+    state.coupons.put(("ann", "LIVE"), Coupon { ..unspent, uses: 2, spent_on: ["second"] })
+  })
+}
+
 test "offers can't change under the same revision, or be removed" {
   expect is_allowed(state => { _ = state.publish(state.offers().value) })
 
