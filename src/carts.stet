@@ -84,6 +84,9 @@ pub fn Cart.unapply(edit self, code: Name) {
   @held = none
 }
 
+// A quote counts until the cart changes, even if its hold has run out.
+pub fn Cart.has_quote(self) -> Bool { @held is not none }
+
 pub fn Cart.check_can_quote(self, now: MonotonicTime) {
   if now >= @pinned_until { reject(:expired, "offers") }
   if @goods.is_empty() { reject(:empty) }

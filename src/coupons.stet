@@ -29,8 +29,11 @@ pub data ShowCode {
   is_withdrawn: Bool = false,
 } where ordered <= limit
 
-// What's left of a show code.
-pub data Supply { is_withdrawn: Bool, places_left: Size }
+// How many of a show code's places carts keep, and how many of those carts are one shopper's.
+pub data Kept { places: Size = 0, uses: Size = 0 }
+
+// What orders have left of a show code, and what other carts keep of that.
+pub data Supply { is_withdrawn: Bool, places_left: Size, kept: Kept }
 
 // A coupon that's in a cart, as it was stored when the cart was quoted. Only a show code has a
 // supply.
@@ -41,12 +44,17 @@ pub fn Coupon.uses_left(self) -> Size { @uses - @spent_on.size }
 // What each shopper has of the code until their first order with it.
 pub fn ShowCode.coupon(self) -> Coupon { Coupon { terms: @terms, uses: @uses, expires: @expires } }
 
-pub fn ShowCode.supply(self) -> Supply {
-  Supply { is_withdrawn: @is_withdrawn, places_left: @limit - @ordered }
+pub fn ShowCode.supply(self, kept: Kept) -> Supply {
+  Supply { is_withdrawn: @is_withdrawn, places_left: @limit - @ordered, kept }
+}
+
+// Whether other carts leave a place, and one of the uses that this shopper has left.
+pub fn Supply.has_room_for(self, coupon: Coupon) -> Bool {
+  @kept.places < @places_left and @kept.uses < coupon.uses_left()
 }
 
 // Why a coupon can't be used. If several are true, the first is given.
-pub type Lapse = spent | withdrawn | expired | sold_out
+pub type Lapse = spent | withdrawn | expired | sold_out | held
 
 spec fn Presented.has_lapse(self, lapse: Lapse, now: Moment) -> Bool {
   match lapse {
@@ -54,13 +62,20 @@ spec fn Presented.has_lapse(self, lapse: Lapse, now: Moment) -> Bool {
     :withdrawn => @supply is some(supply) and supply.is_withdrawn
     :expired => @coupon.expires is some(end) and end <= now
     :sold_out => @supply is some(supply) and supply.places_left == 0
+    :held => @supply is some(supply)
+      and (supply.kept.places >= supply.places_left
+        or @coupon.spent_on.size + supply.kept.uses >= @coupon.uses)
   }
 }
 
 pub spec fn Presented.is_usable(self, now: Moment) -> Bool {
   @coupon.spent_on.size < @coupon.uses
     and (if @coupon.expires is some(end) { now < end })
-    and if @supply is some(supply) { not supply.is_withdrawn and supply.places_left > 0 }
+    and if @supply is some(supply) {
+      not supply.is_withdrawn
+        and supply.kept.places < supply.places_left
+        and @coupon.spent_on.size + supply.kept.uses < @coupon.uses
+    }
 }
 
 pub fn Presented.lapse(self, now: Moment) -> Lapse? {
@@ -74,5 +89,7 @@ pub fn Presented.lapse(self, now: Moment) -> Lapse? {
   if @coupon.uses_left() == 0 { return :spent }
   if @supply?.is_withdrawn == true { return :withdrawn }
   if @coupon.expires is some(end) and now >= end { return :expired }
-  if @supply?.places_left == 0 { :sold_out } else { none }
+  supply = @supply else return none
+  if supply.places_left == 0 { return :sold_out }
+  if supply.has_room_for(@coupon) { none } else { :held }
 }

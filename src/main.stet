@@ -19,8 +19,9 @@ claim before State.announce(_, _, _) inside talk.handle_connection { talk.sign_i
 claim before State.withdraw(_, _) inside talk.handle_connection { talk.sign_in returned :host }
 claim before State.publish(_, _) inside talk.handle_connection { talk.sign_in returned :host }
 
-// These are the only ways to an order or a refund, so their claims cover them all.
+// These are the only ways to an order, a place or a refund, so their claims cover them all.
 claim never uses State.place_order except [Session.commit]
+claim never uses State.keep_places except [Session.quote]
 claim never uses State.refund except [Session.refund]
 
 data Options is cli.Cli {

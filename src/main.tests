@@ -940,6 +940,7 @@ test "any shopper can use a show code until it's sold out, and a return gives no
     send_all("o1", ["APPLY LIVE"])
     expect send("o1", "QUOTE")
       == "item 1 lamp 10000 8000 1:2000\ndiscount 1 coupon LIVE 2000\ncompared 2\nOK 8000"
+    expect send("shop", "CODE LIVE") == "OK usable 0 1 1"
     expect send("o1", "COMMIT 8000") == "OK 8000"
     expect send("shop", "CODE LIVE") == "OK usable 1 0 1"
 
@@ -973,6 +974,115 @@ test "a show code that isn't available gets the first reason that's true" {
       expect send("shop", "COUPON bob X") == "OK {reason} 1"
       expect send("shop", "CODE X") == "OK {reason} 1 0 0"
     }
+  })
+}
+
+// Ann's cart, o1, keeps the only place of LAST. Bob's, o2, wants it too.
+fn with_last_place_kept(scene: fn()) {
+  with_promotions([], () => {
+    send_all("host", ["ANNOUNCE LAST 1000 limit=1"])
+    open_cart("ann", "o1", "lamp", ["LAST"])
+    open_cart("bob", "o2", "lamp", ["LAST"])
+    expect quoted_total("o1") == "OK 9000"
+    scene()
+  })
+}
+
+test "a held quote keeps its place until its cart changes or ends, or its hold runs out" {
+  with_last_place_kept(() => {
+    expect send("o2", "QUOTE") == lamp_without("LAST", "held")
+    expect send("shop", "CODE LAST") == "OK usable 0 1 0"
+    wait(30s)
+    expect quoted_total("o1") == "OK 9000"
+    expect send("o1", "ADD nothing 1") == "ERR missing nothing"
+    wait(58s)
+    expect quoted_total("o2") == "OK 10000"
+
+    ending = each("ADD cream 1", "REMOVE lamp", "UNAPPLY LAST", "ABORT", "BYE", "drop", "silence")
+    match ending {
+      "drop" => close("o1")
+      "silence" => wait(2s)
+      else => _ = send("o1", ending)
+    }
+
+    expect send("shop", "CODE LAST") == "OK usable 0 0 1"
+    expect quoted_total("o2") == "OK 9000"
+    if ending == "silence" { expect send("o1", "COMMIT 9000") == "ERR expired quote" }
+    expect send("o2", "COMMIT 9000") == "OK 9000"
+  })
+}
+
+test "a restart frees the places that were kept" {
+  with_last_place_kept(() => {
+    send_all("host", ["ISSUE ann LATER 1"])
+    restart()
+    expect send("shop", "CODE LAST") == "OK usable 0 0 1"
+  })
+}
+
+test "a show code that a quote leaves out keeps nothing" {
+  with_promotions([], () => {
+    send_all("host", ["ANNOUNCE SHOW 1500 group=g limit=1"])
+    send_all("host", ["ISSUE ann MINE 20% group=g", "ISSUE ann FIVE 500"])
+    open_cart("ann", "o1", "lamp", ["SHOW", "MINE", "FIVE"])
+    expect send("o1", "QUOTE").ends_with("skipped SHOW outdone 8000 FIVE SHOW\ncompared 6\nOK 7500")
+    expect send("shop", "CODE SHOW") == "OK usable 0 0 1"
+
+    send_all("o1", ["REMOVE lamp", "ADD serum 1"])
+    quote = send("o1", "QUOTE")
+    expect quote.starts_with("item 1 serum 4000 2000 1:500 2:1500\n")
+    expect quote.contains("skipped MINE outdone 2700 MINE FIVE\n")
+    expect send("shop", "CODE SHOW") == "OK usable 0 1 0"
+  })
+}
+
+test "a held quote keeps one of its shopper's uses" {
+  with_promotions([], () => {
+    send_all("host", ["ANNOUNCE TWO 500 limit=10 uses=2"])
+    for id in ["o1", "o2", "o3"] { open_cart("ann", id, "cream", ["TWO"]) }
+    for id in ["o1", "o2"] { expect quoted_total(id) == "OK 1500" }
+    expect send("o3", "QUOTE").ends_with("skipped TWO held\ncompared 1\nOK 2000")
+    expect send("shop", "CODE TWO") == "OK usable 0 2 8"
+    expect send("shop", "COUPON ann TWO") == "OK usable 2"
+
+    for id in ["o1", "o2"] { expect send(id, "COMMIT 1500") == "OK 1500" }
+    expect send("o3", "QUOTE").ends_with("skipped TWO spent\ncompared 1\nOK 2000")
+    expect send("shop", "CODE TWO") == "OK usable 2 0 8"
+  })
+}
+
+test "a withdrawal honors the quotes that are held, and is for good" {
+  with_promotions([], () => {
+    send_all("host", ["ANNOUNCE OOPS 90% limit=100"])
+    for (shopper, id) in [("ann", "o1"), ("bob", "o2")] {
+      open_cart(shopper, id, "lamp", ["OOPS"])
+      expect quoted_total(id) == "OK 1000"
+    }
+
+    send_all("host", ["WITHDRAW OOPS", "WITHDRAW OOPS"])
+    expect send("shop", "CODE OOPS") == "OK withdrawn 0 2 98"
+    expect send("o1", "COMMIT 1000") == "OK 1000"
+    expect send("o2", "QUOTE") == lamp_without("OOPS", "withdrawn")
+    expect send("shop", "CODE OOPS") == "OK withdrawn 1 0 99"
+
+    restart()
+    expect send("shop", "CODE OOPS") == "OK withdrawn 1 0 99"
+    expect send("host", "ANNOUNCE OOPS 90% limit=100") == "ERR exists OOPS"
+  })
+}
+
+test "a commit that's rejected keeps its place" {
+  with_promotions([], () => {
+    send_all("host", ["ANNOUNCE LAST 1000 limit=1", "ISSUE ann ONCE 500"])
+    open_cart("ann", "o1", "lamp", ["LAST", "ONCE"])
+    expect quoted_total("o1") == "OK 8500"
+    open_cart("ann", "o2", "lamp", ["ONCE"])
+    send_all("o2", ["QUOTE", "COMMIT 9500"])
+    expect send("o1", "COMMIT 8500") == "ERR spent ONCE"
+    expect send("shop", "CODE LAST") == "OK usable 0 1 0"
+
+    send_all("o1", ["QUOTE", "COMMIT 9000"])
+    expect send("shop", "CODE LAST") == "OK sold_out 1 0 0"
   })
 }
 

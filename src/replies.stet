@@ -1,6 +1,6 @@
 // Writes the replies that show something. Only the last line of a reply begins with OK.
 import ./bill { Bill }
-import ./coupons { Presented, ShowCode }
+import ./coupons { Kept, Presented, ShowCode }
 import ./offers { Offers }
 import ./orders { Order }
 import ./quotes { Quote, SkipReason }
@@ -67,10 +67,10 @@ pub fn show_coupon(it: Presented, now: Moment) -> Text {
   "{orders}OK {state_of(it, now)} {it.coupon.uses_left()}"
 }
 
-// A code's state is what it is to a shopper who hasn't used it.
-pub fn show_code(code: Name, show: ShowCode, now: Moment) -> Text {
-  unused = Presented { code, coupon: show.coupon(), supply: show.supply() }
-  "OK {state_of(unused, now)} {show.ordered} 0 {show.limit - show.ordered}"
+// A code's state is what it is to a shopper who hasn't used it, apart from held quotes.
+pub fn show_code(code: Name, show: ShowCode, held: Size, now: Moment) -> Text {
+  unused = Presented { code, coupon: show.coupon(), supply: show.supply(Kept {}) }
+  "OK {state_of(unused, now)} {show.ordered} {held} {show.limit - show.ordered - held}"
 }
 
 fn state_of(it: Presented, now: Moment) -> Text { it.lapse(now)?.name else "usable" }

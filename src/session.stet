@@ -1,24 +1,31 @@
 // Runs a connection's requests. A write gets its reply only once it's on disk.
 import cores
+import uuid
 import server/rules
 import server/saved_state
 import ./access { Role }
 import ./carts { Basis, Cart }
-import ./coupons { Coupon, ShowCode }
+import ./coupons { Coupon, Presented, ShowCode }
 import ./drafts { Draft }
 import ./orders { Return }
+import ./places { Holder }
 import ./protocol { Announce, CartCommand, DraftCommand, Issue, Request }
-import ./quotes
+import ./quotes { Quote }
 import ./rejection { reject }
 import ./replies { Reply }
-import ./state { State, database }
+import ./state { Overtaken, State, database }
 import ./units { Name }
 
 // What a connection has begun. Nothing of it is saved until it's finished, so a connection that
 // drops leaves nothing behind.
 pub type Session = idle | editing(Draft) | shopping(Cart) | returning(Return)
 
-pub fn Session.run(edit self, role: Role, request: Request) -> Reply {
+// A connection owns one of these, which frees its cart's places however the connection ends.
+pub unique type Visit { pub readonly holder: Holder } cleanup free_places(holder)
+
+pub fn Visit.new() -> Visit { Visit { holder: uuid.v4(Random.bytes(16)) } }
+
+pub fn Session.run(edit self, role: Role, holder: Holder, request: Request) -> Reply {
   if not role.may_send(request) { reject(:denied) }
   text: Text = match request {
     :issue(details) => issue(details)
@@ -34,14 +41,14 @@ pub fn Session.run(edit self, role: Role, request: Request) -> Reply {
     :publish => @publish()
     :begin_cart(shopper, order_id) => @begin_cart(shopper, order_id)
     :cart(command) => @edit_cart(command)
-    :quote => @quote()
-    :commit(total) => @commit(total)
+    :quote => @quote(holder)
+    :commit(total) => @commit(holder, total)
     :begin_return(details) => @begin_return(details)
     :return_item(position) => @return_item(position)
     :refund => @refund()
     :show_coupon(shopper, code) =>
       replies.show_coupon(database.state().present_one(shopper, code), Clock.now())
-    :show_code(code) => replies.show_code(code, database.state().show_code(code), Clock.now())
+    :show_code(code) => show_code(code)
     :show_order(shopper, order_id) => replies.show_order(database.state().order(shopper, order_id))
     :abort => {
       self = :idle
@@ -49,6 +56,7 @@ pub fn Session.run(edit self, role: Role, request: Request) -> Reply {
     }
   }
 
+  if not (self is :shopping(cart) and cart.has_quote()) { free_places(holder) }
   :text(text)
 }
 
@@ -86,6 +94,12 @@ fn withdraw(code: Name) -> Text {
   })
 
   "OK"
+}
+
+fn show_code(code: Name) -> Text {
+  state = database.state()
+  held = state.places.held(code, Clock.monotonic())
+  replies.show_code(code, state.show_code(code), held, Clock.now())
 }
 
 fn Session.edit_draft(edit self, command: DraftCommand) -> Text {
@@ -126,11 +140,11 @@ fn Session.edit_cart(edit self, command: CartCommand) -> Text {
   "OK"
 }
 
-fn Session.quote(edit self) -> Text {
+fn Session.quote(edit self, holder: Holder) -> Text {
   // The quote that's held is the one that was shown, and it's made with this shopper's coupons.
   claim before Cart.hold(cart, held, basis, _) {
     (any replies.show_quote(shown) returned _ { shown == held })
-      and any State.present(_, shopper, _) returned coupons {
+      and any State.present(_, shopper, _, _, _) returned coupons {
         shopper == cart.shopper and coupons == basis.coupons
       }
   }
@@ -145,18 +159,46 @@ fn Session.quote(edit self) -> Text {
   :shopping(cart) = edit self else reject(:no_session)
   cart.check_can_quote(Clock.monotonic())
 
-  coupons = database.state().present(cart.shopper, cart.codes)
-  now = Clock.now()
-  quote = cores.compute(() => quotes.quote(cart.offers, cart.goods, coupons, now))
-    else reject(:unavailable)
-  reply = replies.show_quote(quote)
-  cart.hold(quote, proof_only(Basis { coupons, now }), Clock.monotonic())
-  reply
+  // Places are taken after pricing, so that a code which the quote leaves out never keeps one. If
+  // another cart got there first, this one is priced again.
+  loop {
+    coupons = database.state().present(cart.shopper, cart.codes, holder, Clock.monotonic())
+    now = Clock.now()
+    quote = cores.compute(() => quotes.quote(cart.offers, cart.goods, coupons, now))
+      else reject(:unavailable)
+    reply = replies.show_quote(quote)
+    held_from = Clock.monotonic()
+    keep_places(cart.shopper, show_codes_on(quote, coupons), holder, held_from) catch Overtaken(_) {
+      continue
+    }
+
+    cart.hold(quote, proof_only(Basis { coupons, now }), held_from)
+    return reply
+  }
 }
 
-fn Session.commit(edit self, total: Int) -> Text {
+fn show_codes_on(quote: Quote, coupons: [Presented]) -> List<Name> {
+  coupons.filter(it => it.supply is not none and quote.bill.has_coupon(it.code)).map(it => it.code)
+}
+
+// A change waits for earlier ones to reach the disk, so a cart with no places doesn't make one.
+fn keep_places(shopper: Name, codes: [Name], holder: Holder, now: MonotonicTime) {
+  if codes.is_empty() and not database.state().places.has_any(holder) { return }
+  database.change(rules.no_caller(), (state, _) => state.keep_places(shopper, codes, holder, now))
+}
+
+// This fails only while the disk does. The connection's next request then tries again, and the
+// places run out anyway.
+fn free_places(holder: Holder) {
+  if not database.state().places.has_any(holder) { return }
+  database.change(rules.no_caller(), (state, _) => state.free_places(holder)) catch e {
+    Log.line("can't free a cart's places: {e}")
+  }
+}
+
+fn Session.commit(edit self, holder: Holder, total: Int) -> Text {
   // What's saved is the cart's own order, at the agreed total, and it's confirmed only once saved.
-  claim before State.place_order(_, shopper, order_id, order) {
+  claim before State.place_order(_, shopper, order_id, order, _) {
     old self is :shopping(cart)
       and shopper == cart.shopper
       and order_id == cart.order_id
@@ -171,7 +213,7 @@ fn Session.commit(edit self, total: Int) -> Text {
   :shopping(cart) = self else reject(:no_session)
   order = cart.to_order(total, Clock.monotonic())
   database.change(rules.no_caller(), (state, _) => {
-    state.place_order(cart.shopper, cart.order_id, order)
+    state.place_order(cart.shopper, cart.order_id, order, holder)
   })
 
   self = :idle

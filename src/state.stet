@@ -1,9 +1,11 @@
 // The stored data, and the rules that every change to it has to follow.
 import server/saved_state
 import server/store
-import ./coupons { Coupon, Presented, ShowCode }
+import ./carts
+import ./coupons { Coupon, Kept, Presented, ShowCode }
 import ./offers { Offers }
 import ./orders { Order, Return }
+import ./places { Holder, Places }
 import ./rejection { reject }
 import ./units { Name }
 
@@ -20,6 +22,7 @@ pub type State {
   published: store.Table<Text, Frozen<Offers>> = store.Table(),
   orders: store.Table<(Name, Name), Order> = store.Table(),  // by shopper and order id
   show_codes: store.Table<Name, ShowCode> = store.Table(),
+  pub readonly places: Places = Places(),
 
   // By shopper and code. A shopper's first order with a show code adds a row for that too.
   coupons: store.Table<(Name, Name), Coupon, store.InMemory, CouponIndexes> = store.Table(),
@@ -105,6 +108,17 @@ pub State is saved_state.Stored {
       })
 
     tx.guard_rule("a show code counts each order that it's on", counts_orders)
+
+    // So each cart that keeps a place can commit.
+    places_fit = after.places.all_added(
+      before.places,
+      ((code, shopper, _)) => after.has_room_for_places(shopper, code),
+    )
+      and after.coupons.all_changes(before.coupons, ((shopper, code), _, _) => {
+        after.has_room_for_places(shopper, code)
+      })
+
+    tx.guard_rule("orders and kept places fit in a show code's limit and uses", places_fit)
 
     bill_is_final = after.orders.all_changes(before.orders, (_, old_order, new_order) => {
       was = old_order else return true
@@ -221,12 +235,19 @@ pub fn State.coupon(self, shopper: Name, code: Name) -> Coupon {
   @coupons.get((shopper, code)) else @show_code(code).coupon()
 }
 
+// This ignores held quotes.
 pub fn State.present_one(self, shopper: Name, code: Name) -> Presented {
-  supply = @show_codes.get(code).map(show => show.supply())
+  supply = @show_codes.get(code).map(show => show.supply(Kept {}))
   Presented { code, coupon: @coupon(shopper, code), supply }
 }
 
-pub fn State.present(self, shopper: Name, codes: [Name]) -> List<Presented> {
+pub fn State.present(
+  self,
+  shopper: Name,
+  codes: [Name],
+  holder: Holder,
+  now: MonotonicTime,
+) -> List<Presented> {
   // They're this shopper's coupons and the show codes, as they're stored.
   claim succeeds == every code in codes {
     @coupons.row((shopper, code)) is not none or @show_codes.row(code) is not none
@@ -236,7 +257,11 @@ pub fn State.present(self, shopper: Name, codes: [Name]) -> List<Presented> {
     result.map(it => it.code) == codes and every it in result { @is_stored(shopper, it) }
   }
 
-  codes.map(code => @present_one(shopper, code))
+  codes.map(code => {
+    supply = @show_codes.get(code)
+      .map(show => show.supply(@places.kept_by_others((code, shopper, holder), now)))
+    Presented { code, coupon: @coupon(shopper, code), supply }
+  })
 }
 
 spec fn State.is_stored(self, shopper: Name, it: Presented) -> Bool {
@@ -248,14 +273,15 @@ spec fn State.is_stored(self, shopper: Name, it: Presented) -> Bool {
     and supply.places_left == show.limit - show.ordered
 }
 
-fn State.spend(edit self, shopper: Name, code: Name, order_id: Name) {
+fn State.spend(edit self, shopper: Name, code: Name, order_id: Name, holder: Holder) {
   var coupon = @coupon(shopper, code)
-  if coupon.uses_left() == 0 { reject(:spent, code) }
   if @show_codes.get(code) is some(show) {
-    if show.ordered == show.limit { reject(:spent, code) }
+    // The place is gone only if the hold ran out while the commit waited for its turn.
+    if not @places.redeem((code, shopper, holder)) { reject(:expired, "quote") }
     @show_codes.put(code, ShowCode { ..show, ordered: show.ordered + 1 })
   }
 
+  if coupon.uses_left() == 0 { reject(:spent, code) }
   coupon.spent_on.push(order_id)
   @coupons.put((shopper, code), coupon)
 }
@@ -277,6 +303,36 @@ pub fn State.withdraw(edit self, code: Name) {
   @show_codes.put(code, ShowCode { ..@show_code(code), is_withdrawn: true })
 }
 
+// A show code was withdrawn, or other carts took what was left of it, while a quote was being made.
+pub data Overtaken {}
+
+// Gives the holder a place of each of these show codes, instead of the places that it had. If this
+// fails, the store discards the whole change.
+pub fn State.keep_places(
+  edit self,
+  shopper: Name,
+  codes: [Name],
+  holder: Holder,
+  now: MonotonicTime,
+) {
+  @places.free(holder)
+  for code in codes {
+    @places.free_ended(code, now)
+    supply = @show_code(code).supply(@places.listed(code, shopper))
+    if supply.is_withdrawn or not supply.has_room_for(@coupon(shopper, code)) { fail Overtaken {} }
+    @places.keep((code, shopper, holder), now + carts.hold_time)
+  }
+}
+
+pub fn State.free_places(edit self, holder: Holder) { @places.free(holder) }
+
+fn State.has_room_for_places(self, shopper: Name, code: Name) -> Bool {
+  show = @show_codes.get(code) else return true
+  listed = @places.listed(code, shopper)
+  listed.places <= show.limit - show.ordered
+    and listed.uses <= (@coupons.get((shopper, code))?.uses_left() else show.uses)
+}
+
 // ## Orders
 
 pub fn State.order(self, shopper: Name, order_id: Name) -> Order {
@@ -289,7 +345,7 @@ pub fn State.check_order_is_new(self, shopper: Name, order_id: Name) {
 
 // If a coupon is used up, this fails partway, and the store discards the whole change. A coupon
 // that has expired or been withdrawn since the quote is honored, because the quote was held.
-pub fn State.place_order(edit self, shopper: Name, order_id: Name, order: Order) {
+pub fn State.place_order(edit self, shopper: Name, order_id: Name, order: Order, holder: Holder) {
   // The order is saved as it was given, under an id that had none.
   claim if succeeds {
     (old @orders).row((shopper, order_id)) is none and @orders.row((shopper, order_id)) == order
@@ -308,7 +364,7 @@ pub fn State.place_order(edit self, shopper: Name, order_id: Name, order: Order)
       }
     }
 
-    if discount.source is :coupon { @spend(shopper, discount.name, order_id) }
+    if discount.source is :coupon { @spend(shopper, discount.name, order_id, holder) }
   }
 
   @orders.insert((shopper, order_id), order)

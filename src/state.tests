@@ -1,10 +1,13 @@
 // These tests break each rule in `State.rules` on purpose, which the commands never do.
+import uuid
 import ./bill { Bill, Discount, Gift }
 import ./coupons { Terms }
 import ./offers { Product }
 
 const unspent = Coupon { terms: Terms { benefit: :amount_off(100) } }
 
+const till = uuid.v4([0; 16])
+const start = MonotonicTime.distant_past()
 const live = ShowCode { terms: unspent.terms, limit: 2 }
 
 fn order_with(code: Name) -> Order {
@@ -12,6 +15,11 @@ fn order_with(code: Name) -> Order {
   bill.add_item("soap", Product { category: "care", price: 300 })
   bill.deduct(Discount { source: :coupon, name: code, cents: 100 }, [true])
   Order(1, bill)
+}
+
+fn State.buy_with_live(edit self, shopper: Name) {
+  @places.keep(("LIVE", shopper, till), start + 60s)
+  @place_order(shopper, "second", order_with("LIVE"), till)
 }
 
 // Returns the first rule that this edit breaks, once Ann has spent coupon A on the order "first",
@@ -23,7 +31,7 @@ fn broken_rule(make_edit: fn(edit State) fails rejection.Rejection) -> Text? {
   before.issue("bo", "B", unspent)
   for code in ["LIVE", "OOPS"] { before.announce(code, live) }
   before.withdraw("OOPS")
-  before.place_order("ann", "first", order_with("A"))
+  before.place_order("ann", "first", order_with("A"), till)
 
   var after = copy before, tx = saved_state.fake_tx("", Moment.epoch())
   make_edit(edit after)
@@ -36,7 +44,7 @@ fn is_allowed(make_edit: fn(edit State) fails rejection.Rejection) -> Bool {
 }
 
 test "an order can't have a coupon that it didn't spend" {
-  expect is_allowed(state => state.place_order("ann", "second", order_with("B")))
+  expect is_allowed(state => state.place_order("ann", "second", order_with("B"), till))
   expect not is_allowed(state => state.orders.put(("ann", "second"), order_with(each("A", "B"))))
 }
 
@@ -68,7 +76,7 @@ test "a coupon can't be spent for nothing" {
     ("ann", "NEW", "second"),
   )
   rule = broken_rule(state => {
-    state.place_order("ann", "second", order_with("B"))
+    state.place_order("ann", "second", order_with("B"), till)
     state.coupons.put((shopper, code), Coupon { ..unspent, spent_on: [order_id] })
   })
 
@@ -80,7 +88,7 @@ test "an order can't take two of a coupon's uses" {
   bill.deduct(Discount { source: :coupon, name: "TWICE", cents: 100 }, [true])
   rule = broken_rule(state => {
     state.issue("ann", "TWICE", Coupon { ..unspent, uses: 2 })
-    state.place_order("ann", "second", Order(1, bill))
+    state.place_order("ann", "second", Order(1, bill), till)
   })
 
   expect rule == "an order takes only one of a coupon's uses"
@@ -107,10 +115,10 @@ test "a coupon's code can't become a show code" {
 
 test "an order can't have a show code without taking a place, or take one without it" {
   rule = "a show code counts each order that it's on"
-  expect is_allowed(state => state.place_order("ann", "second", order_with("LIVE")))
+  expect is_allowed(state => state.buy_with_live("ann"))
   expect broken_rule(state => state.show_codes.put("LIVE", ShowCode { ..live, ordered: 1 })) == rule
   expect rule == broken_rule(state => {
-    for shopper in ["ann", "bo"] { state.place_order(shopper, "second", order_with("LIVE")) }
+    for shopper in ["ann", "bo"] { state.buy_with_live(shopper) }
     state.show_codes.put("LIVE", ShowCode { ..live, ordered: each(0, 1) })
   })
 }
@@ -119,9 +127,52 @@ test "a shopper can't be given a show code, or more uses of it" {
   rule = "a shopper gets a show code only by using it, on its terms"
   expect broken_rule(state => state.coupons.put(("ann", "LIVE"), unspent)) == rule
   expect rule == broken_rule(state => {
-    state.place_order("ann", "second", order_with("LIVE"))
+    state.buy_with_live("ann")
     state.coupons.put(("ann", "LIVE"), Coupon { ..unspent, uses: 2, spent_on: ["second"] })
   })
+}
+
+fn holder(number: u8) -> Holder { uuid.v4([number; 16]) }
+
+test "no more places can be kept or ordered than a show code has, or than a shopper has uses" {
+  shoppers = each<List<Name>>(["ann", "bo", "cy"], ["ann", "ann"])
+  is_last_ordered = each(false, true)
+  rule = broken_rule(state => {
+    for i, shopper in shoppers {
+      if is_last_ordered and i == shoppers.size - 1 {
+        state.buy_with_live(shopper)
+      } else {
+        state.places.keep(("LIVE", shopper, holder(u8(i + 1))), start + 60s)
+      }
+    }
+  })
+
+  expect rule == "orders and kept places fit in a show code's limit and uses"
+}
+
+test "a place is kept for exactly 60 seconds, and can't be ordered once another cart has it" {
+  var state = State {}
+  state.announce("LIVE", ShowCode { ..live, limit: 1 })
+  state.keep_places("ann", ["LIVE"], holder(1), start)
+  expect state.places.held("LIVE", start + 60s - 1us) == 1
+  expect state.keep_places("bo", ["LIVE"], holder(2), start + 60s - 1us) fails Overtaken {}
+
+  expect state.places.held("LIVE", start + 60s) == 0
+  state.keep_places("bo", ["LIVE"], holder(2), start + 60s)
+  expect state.place_order(
+    "ann",
+    "first",
+    order_with("LIVE"),
+    holder(1),
+  ) fails rejection.Rejection { reason: :expired, .. }
+  state.place_order("bo", "first", order_with("LIVE"), holder(2))
+}
+
+test "a code that was withdrawn while a quote was being made gives it no place" {
+  var state = State {}
+  state.announce("LIVE", live)
+  state.withdraw("LIVE")
+  expect state.keep_places("ann", ["LIVE"], till, start) fails Overtaken {}
 }
 
 test "offers can't change under the same revision, or be removed" {
@@ -145,7 +196,7 @@ test "an order can't be replaced or removed" {
 test "a return can't be undone" {
   var before = State {}
   before.issue("ann", "A", unspent)
-  before.place_order("ann", "first", order_with("A"))
+  before.place_order("ann", "first", order_with("A"), till)
   expect before.refund(Return { shopper: "ann", order_id: "first", id: "r1", positions: [0] })
     == 200
 
@@ -160,7 +211,7 @@ test "no change can take back the goods and leave their gift" {
   product = Product { category: "care", price: 300 }
   bill.add_item("soap", product)
   bill.add_gift(Gift { name: "bonus", spend: 300, sku: "comb", product })
-  before.place_order("ann", "first", Order(1, bill))
+  before.place_order("ann", "first", Order(1, bill), till)
 
   var order = Order(1, bill), after = copy before, tx = saved_state.fake_tx("", Moment.epoch())
   expect order.take_back("r1", [0]) == 300

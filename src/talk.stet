@@ -5,10 +5,11 @@ import server/auth_throttle
 import server/config
 import server/listener
 import ./access { Role }
+import ./places { Holder }
 import ./protocol
 import ./rejection { Rejection, reject }
 import ./replies { Reply }
-import ./session { Session }
+import ./session { Session, Visit }
 
 const max_line_size = 4_096
 
@@ -31,12 +32,13 @@ pub fn handle_connection(edit connection: listener.Connection, tokens: config.To
   connection.send("OK {role.name}\n")
   connection.idle_timeout = 15m
 
+  visit = Visit()
   var session = Session.idle
   loop {
     connection.flush()      // The last reply mustn't wait for a request that has already arrived.
     connection.mark_idle()  // A shutdown doesn't wait for a connection that is between requests.
     line = connection.read_line(max_line_size)
-    reply = answer(edit connection, edit session, role, line) catch e {
+    reply = answer(edit connection, edit session, role, visit.holder, line) catch e {
       match e {
         listener.EndReason(reason) => fail reason
         Rejection(rejection) => {
@@ -60,6 +62,7 @@ fn answer(
   edit connection: listener.Connection,
   edit session: Session,
   role: Role,
+  holder: Holder,
   line: [u8],
 ) -> Reply {
   // A request that's refused, for want of memory or for any other reason, keeps its session.
@@ -70,7 +73,7 @@ fn answer(
     connection.reserve_memory(working_memory) catch :full { reject(:unavailable) }
   }
 
-  session.run(role, request)
+  session.run(role, holder, request)
 }
 
 // The first line has to be AUTH and a token.
