@@ -1086,6 +1086,114 @@ test "a commit that's rejected keeps its place" {
   })
 }
 
+test "in a rush, just as many carts as fit are shown the price, and all of them can pay" {
+  with_promotions([], () => {
+    (options, is_one_shopper, code) =
+      each(("limit=2", false, "OK sold_out 2 0 0"), ("limit=9 uses=2", true, "OK usable 2 0 7"))
+    send_all("host", ["ANNOUNCE RUSH 1000 {options}"])
+    carts = ["a", "b", "c", "d"]
+    for cart in carts {
+      open_cart(if is_one_shopper { "ann" } else { cart }, cart, "lamp", ["RUSH"])
+    }
+
+    quotes = simulate(only: [], () => tasks.map(carts, cart => {
+      quote = send(cart, "QUOTE")
+      total = if quote.ends_with("OK 9000") { 9_000 } else { 10_000 }
+      expect send(cart, "COMMIT {total}") == "OK {total}"
+      quote
+    }))
+
+    expect quotes.count(quote => quote.ends_with("OK 9000")) == 2
+    expect send("shop", "CODE RUSH") == code
+  })
+}
+
+test "a code that one quote leaves out is never in the way of another that's made at once" {
+  with_promotions([], () => {
+    send_all("host", ["ANNOUNCE LAST 1000 limit=1", "ISSUE ann MINE 2000 solo"])
+    open_cart("ann", "o1", "lamp", ["LAST", "MINE"])
+    open_cart("bob", "o2", "lamp", ["LAST"])
+    totals = simulate(only: [], () => tasks.map(["o1", "o2"], cart => quoted_total(cart)))
+    expect totals == ["OK 8000", "OK 9000"]
+  })
+}
+
+test "a place isn't given away while its order is being saved, though the hold runs out" {
+  with_last_place_kept(() => {
+    wait(58s)
+    set_disk_fault(:slow(5s))
+    expect write_bytes("o1", "COMMIT 9000\n", 3s).bytes().is_empty()
+    if each(false, true) { close("o1") }
+    expect send("o2", "QUOTE") == lamp_without("LAST", "sold_out")
+    expect send("shop", "CODE LAST") == "OK sold_out 1 0 0"
+  })
+}
+
+test "a connection that drops before its quote is sent frees the place" {
+  with_last_place_kept(() => {
+    send_all("o1", ["ABORT"])
+    set_disk_fault(:slow(2s))
+    expect write_bytes("host", "ISSUE ann SLOW 1\n", 200ms).bytes().is_empty()
+    expect write_bytes("o2", "QUOTE\n", 200ms).bytes().is_empty()
+    close("o2")
+    wait(3s)
+    expect send("shop", "CODE LAST") == "OK usable 0 0 1"
+  })
+}
+
+test "places are kept and freed while the disk is full, and a commit that it refuses keeps one" {
+  with_last_place_kept(() => {
+    set_disk_fault(:full)
+    expect send("o1", "COMMIT 9000") == "ERR unavailable"
+    expect quoted_total("o2") == "OK 10000"
+    send_all("o1", ["ABORT"])
+    expect quoted_total("o2") == "OK 9000"
+  })
+}
+
+test "a cart can change while the disk is failing, and its next request frees the place" {
+  with_last_place_kept(() => {
+    set_disk_fault(:error)
+    expect send("host", "ISSUE ann LOST 1") == "ERR unsure"
+    expect send("o1", "ADD cream 1") == "OK"
+    expect send("shop", "CODE LAST") == "OK usable 0 1 0"
+
+    set_disk_fault(:ok)
+    wait(5s)
+    send_all("o1", ["ADD cream 1"])
+    expect quoted_total("o2") == "OK 9000"
+  })
+}
+
+test "whatever fails, the last place goes to one order, and a confirmed one keeps it" {
+  with_last_place_kept(() => {
+    replies = simulate(() => tasks.map(["o1", "o2"], cart => {
+      if cart == "o2" { _ = send(cart, "QUOTE") }
+      send(cart, "COMMIT 9000")
+    }))
+
+    for reply in replies { wait_if_unanswered(reply) }
+    restart()
+    is_saved = ["ann o1", "bob o2"].map(it => send("shop", "ORDER {it}").ends_with("OK 9000 0"))
+    for i, reply in replies { expect is_saved[i] or reply != "OK 9000" }
+
+    // Bob can get the place only if a failure has ended Ann's connection, with nothing saved.
+    expect not is_saved[1] or (not is_saved[0] and replies[0] is "" | "ERR unsure")
+    expect send("shop", "CODE LAST")
+      == if is_saved.has(true) { "OK sold_out 1 0 0" } else { "OK usable 0 0 1" }
+    expect send("shop", "COUPON ann LAST")
+      == if is_saved[0] { "order o1\nOK spent 0" } else { "OK usable 1" }
+  })
+}
+
+test "whatever fails, a withdrawal that was confirmed is kept" {
+  with_last_place_kept(() => {
+    reply = simulate(() => send("host", "WITHDRAW LAST"))
+    restart()
+    expect reply != "OK" or send("shop", "CODE LAST") == "OK withdrawn 0 0 1"
+  })
+}
+
 // A server wrote these files before there were show codes. Don't make them again.
 const old_coupons: [(Str, [u8])] = embed "../test/old_coupons/"
 
