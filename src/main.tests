@@ -1217,16 +1217,20 @@ test "a code means one thing, even if it was issued before there were show codes
 
 // ## The whole shop, against src/shop_model.tests
 
-// Returns each request's command, followed by the last line of its reply.
+// Returns each request's command, followed by the last line of its reply and then the whole of it.
 //
 // The model's clock moves only by the waits, which are multiples of 40 s. The requests take less
 // than 20 s in all, so the two clocks agree on what has run out.
-fn run_drawn_show(seed: u64) -> List<Text> {
+fn run_drawn_show(seed: u64, has_show_codes: Bool) -> List<Text> {
   clients: List<Text> = ["a", "b", "c"]
   var rng = random.new(seed), shop = Shop {}, endings = List<Text>()
   with_server(() => {
     for client in clients { sign_in(client) }
     send_all("host", (shop.publish(edit rng) + shop.issue_coupons(edit rng)).map(it => it[..]))
+    if has_show_codes {
+      send_all("host", shop.announce_codes(edit rng).map(it => it[..]))
+    }
+
     while endings.size < 120 {
       match rng.below(60) {
         0 | 1 => send_all("host", shop.publish(edit rng).map(it => it[..]))
@@ -1237,12 +1241,15 @@ fn run_drawn_show(seed: u64) -> List<Text> {
           wait(span)
           shop.now += span
         }
+        9 | 10 if has_show_codes => endings += check_replies(shop.watch_codes())
+        11 if has_show_codes and endings.size > 60 => send_all("host", [shop.withdraw(edit rng)])
         else => endings += check_replies([shop.shop(model.pick(edit rng, clients), edit rng)])
       }
     }
 
     power_loss()
     start([])
+    shop.baskets.clear()
     sign_in("after")
     for it in shop.audit() { expect send("after", it.request) == it.reply }
   })
@@ -1252,15 +1259,21 @@ fn run_drawn_show(seed: u64) -> List<Text> {
 
 fn check_replies(exchanges: [Exchange]) -> List<Text> {
   for it in exchanges { expect send(it.connection, it.request) == it.reply }
-  exchanges.map(it => "{it.request.cut(' ').0} {it.reply.cut_last('\n').1 else it.reply}")
+  exchanges.map(
+    it => "{it.request.cut(' ').0} {it.reply.cut_last('\n').1 else it.reply}\n{it.reply}"
+  )
 }
 
 test "carts that overlap get the model's replies, and leave its orders and coupons" (seed: u64) {
-  _ = run_drawn_show(seed)
+  _ = run_drawn_show(seed, false)
+}
+
+test "carts that share show codes get the model's replies, and leave its places" (seed: u64) {
+  _ = run_drawn_show(seed, true)
 }
 
 test "the drawn shows reach each way for a commit or a return to end" {
-  endings = List.filled_by(20, seed => run_drawn_show(u64(seed))).flat_map(it => it)
+  endings = List.filled_by(20, seed => run_drawn_show(u64(seed), false)).flat_map(it => it)
   wanted = [
     "COMMIT OK",
     "COMMIT ERR spent",
@@ -1273,4 +1286,10 @@ test "the drawn shows reach each way for a commit or a return to end" {
     "ITEM ERR returned",
   ]
   expect wanted.filter(ending => endings.count(it => it.starts_with(ending)) < 3) == []
+}
+
+test "the drawn shows reach each reason why a show code isn't available" {
+  endings = List.filled_by(20, seed => run_drawn_show(u64(seed), true)).flat_map(it => it)
+  reasons = ["X spent", "X withdrawn", "X expired", "X sold_out", "X held"]
+  expect reasons.filter(reason => endings.count(it => it.contains("skipped {reason}")) < 3) == []
 }

@@ -1,7 +1,7 @@
 // A slow, plain model of how a cart is priced, written from README.md and NOTES.md. It shares the
 // code's types but calls none of its functions, so that one slip can't be in both.
 import random
-import ./coupons { Benefit, Coupon, Presented, Terms }
+import ./coupons { Benefit, Coupon, Kept, Presented, Supply, Terms }
 import ./offers { Offers, Product, Promotion }
 import ./units { Name }
 
@@ -209,16 +209,29 @@ fn reason(it: Presented, before: Receipt, options: [Option]) -> Text {
   "outdone {option.receipt.total()} {option.codes.join(" ")}"
 }
 
+// Every reason why a coupon isn't available, in README.md's order.
+pub fn obstacles(it: Presented, now: Moment) -> List<Text> {
+  uses_left = it.coupon.uses - it.coupon.spent_on.size
+  show = it.supply
+  reasons: List<(Text, Bool)> = [
+    ("spent", uses_left == 0),
+    ("withdrawn", show?.is_withdrawn == true),
+    ("expired", it.coupon.expires is some(end) and end <= now),
+    ("sold_out", show?.places_left == 0),
+    ("held", show is some(left) and left.kept.places >= left.places_left),
+    ("held", show is some(left) and left.kept.uses >= uses_left),
+  ]
+  reasons.filter(reason => reason.1).map(reason => reason.0)
+}
+
 // `codes` are the coupons that won, and `reply` is the whole reply to QUOTE.
 pub data Priced { receipt: Receipt, codes: List<Name>, reply: Text }
 
 pub fn price(show: Show, goods: [Name], coupons: [Presented], now: Moment) -> Priced {
   var usable = List<Presented>(), skipped = ""
   for it in coupons {
-    if it.coupon.spent_on.size == it.coupon.uses {
-      skipped.add("skipped {it.code} spent\n")
-    } else if it.coupon.expires is some(end) and end <= now {
-      skipped.add("skipped {it.code} expired\n")
+    if obstacles(it, now).first() is some(obstacle) {
+      skipped.add("skipped {it.code} {obstacle}\n")
     } else {
       usable.push(it)
     }
@@ -299,7 +312,14 @@ pub fn draw_terms(edit rng: random.Rng) -> Terms {
   terms
 }
 
-// A few of them are spent, or expire at about `now`.
+fn draw_supply(edit rng: random.Rng) -> Supply {
+  places_left = rng.below(5)
+  places = rng.below(places_left + 1)
+  kept = Kept { places, uses: rng.below(places + 1) }
+  Supply { is_withdrawn: rng.below(6) == 0, places_left, kept }
+}
+
+// A few of them are spent, or expire at about `now`, and some are show codes.
 pub fn draw_coupons(edit rng: random.Rng, count: Size, now: Moment) -> List<Presented> {
   var codes = List.filled_by(count, i => Name("C{i + 7}"))
   rng.shuffle(edit codes)
@@ -307,7 +327,7 @@ pub fn draw_coupons(edit rng: random.Rng, count: Size, now: Moment) -> List<Pres
     var coupon = Coupon { terms: draw_terms(edit rng), uses: 1 + rng.below(2) }
     if rng.below(8) == 0 { coupon.spent_on.push("earlier") }
     if rng.below(8) == 0 { coupon.expires = now + 1ms * (rng.below(3) - 1) }
-    Presented { code, coupon }
+    Presented { code, coupon, supply: if rng.below(4) == 0 { draw_supply(edit rng) } else { none } }
   })
 }
 

@@ -78,6 +78,7 @@ test "the drawn carts reach every kind of discount and every reason" {
   seen = List.filled_by(100, _ => checked_reply(edit rng, max_coupons))
   for word in [
     "bundle", "threshold", "coupon", "gift", "spent", "expired", "no_goods", "short", "outdone",
+    "withdrawn", "sold_out", "held",
   ] {
     expect seen.count(reply => reply.contains(" {word}")) >= 10
   }

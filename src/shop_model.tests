@@ -1,12 +1,13 @@
 // A plain model of the whole shop, on top of src/model.tests. It draws requests for several
 // connections at once, and says what README.md has the server reply to each.
 import random
-import ./coupons { Coupon, Presented, Terms }
+import ./coupons { Coupon, Kept, Presented, Supply, Terms }
 import ./model { Priced, Receipt, Show, pick }
 import ./units { Name }
 
 const shoppers: List<Name> = ["ann", "ann", "ann", "bo"]
 const codes: List<Name> = ["A", "B", "C"]
+const show_codes: List<Name> = ["X", "Y"]
 
 pub data Exchange { connection: Text, request: Text, reply: Text }
 
@@ -26,11 +27,14 @@ data Basket {
 // `returned` has the id of each returned item's return.
 data Sale { receipt: Receipt, revision: Int, returned: Map<Int, Text> = Map() }
 
+data Announced { limit: Int, is_withdrawn: Bool = false }
+
 pub data Shop {
   now: Moment = Moment.epoch(),
   show: Show = Show { products: Map(), promotions: [] },
   revision: Int = 0,
-  coupons: Map<(Name, Name), Coupon> = Map(),
+  coupons: Map<(Name, Name), Coupon> = Map(),  // Every shopper has one for each show code too.
+  announced: Map<Name, Announced> = Map(),
   sales: Map<(Name, Name), Sale> = Map(),
   baskets: Map<Text, Basket> = Map(),  // by connection
 }
@@ -69,6 +73,34 @@ pub fn Shop.issue_coupons(edit self, edit rng: random.Rng) -> List<Text> {
   requests
 }
 
+pub fn Shop.announce_codes(edit self, edit rng: random.Rng) -> List<Text> {
+  var requests = List<Text>()
+  for code in show_codes {
+    // Every cart can use X, so that it runs out.
+    var terms = model.draw_terms(edit rng)
+    if code == "X" {
+      terms = Terms { benefit: :percent_off(50, none), group: terms.group }
+    }
+
+    limit = pick(edit rng, [1, 2, 3])
+    (uses, seconds) = (pick(edit rng, [1, 2]), pick(edit rng, [120, 9_000, 9_000]))
+    @announced[code] = Announced { limit }
+    for shopper in shoppers {
+      @coupons[(shopper, code)] = Coupon { terms, uses, expires: @now + 1s * seconds }
+    }
+
+    requests.push("ANNOUNCE {code} {spell(terms)} limit={limit} uses={uses} for={seconds}")
+  }
+
+  requests
+}
+
+pub fn Shop.withdraw(edit self, edit rng: random.Rng) -> Text {
+  code = pick(edit rng, show_codes)
+  @announced[code].is_withdrawn = true
+  "WITHDRAW {code}"
+}
+
 fn spell(terms: Terms) -> Text {
   var text: Text = match terms.benefit {
     :amount_off(cents) => "{cents}"
@@ -96,7 +128,7 @@ pub fn Shop.shop(edit self, client: Text, edit rng: random.Rng) -> Exchange {
     some(_) => match rng.below(12) {
       0 => @commit(client)
       1..=3 => ("QUOTE", @quote(client))
-      else => @baskets[client].change(edit rng)
+      else => @baskets[client].change(@codes_to_draw(), edit rng)
     }
   }
 
@@ -119,6 +151,11 @@ pub fn Shop.rush(edit self) -> List<Exchange> {
   exchanges
 }
 
+// Show codes come up most, so that carts compete for their places.
+fn Shop.codes_to_draw(self) -> List<Name> {
+  if @announced.is_empty() { codes } else { codes[..1] + show_codes + show_codes }
+}
+
 fn Shop.begin(edit self, client: Text, shopper: Name, id: Name) -> (Text, Text) {
   request = "CART {shopper} {id}"
   if @sales.has((shopper, id)) { return (request, "ERR exists {id}") }
@@ -126,9 +163,9 @@ fn Shop.begin(edit self, client: Text, shopper: Name, id: Name) -> (Text, Text) 
   (request, "OK {@revision}")
 }
 
-fn Basket.change(edit self, edit rng: random.Rng) -> (Text, Text) {
+fn Basket.change(edit self, known_codes: [Name], edit rng: random.Rng) -> (Text, Text) {
   @held = none
-  code = pick(edit rng, codes)
+  code = pick(edit rng, known_codes)
   if not @codes.has(code) and not @goods.is_empty() {
     @codes.push(code)
     return ("APPLY {code}", "OK")
@@ -150,13 +187,39 @@ fn Basket.change(edit self, edit rng: random.Rng) -> (Text, Text) {
   ("ADD {sku} {quantity}", "OK")
 }
 
+// The baskets whose quotes keep a place of this code, by connection.
+fn Shop.keepers(self, code: Name) -> List<Text> {
+  @baskets.keys().filter(client => {
+    @baskets[client].held is some(held) and @now < held.until and held.priced.codes.has(code)
+  })
+}
+
+fn Shop.ordered(self, code: Name) -> Int {
+  Set.of(shoppers).keys().sum(shopper => @coupons[(shopper, code)].spent_on.size)
+}
+
+// A coupon as it is to a cart, while the baskets of `others` keep places.
+fn Shop.present(self, shopper: Name, code: Name, others: [Text]) -> Presented {
+  uses = others.count(client => @baskets[client].shopper == shopper)
+  supply = @announced.get(code).map(it => Supply {
+    is_withdrawn: it.is_withdrawn,
+    places_left: it.limit - @ordered(code),
+    kept: Kept { places: others.size, uses },
+  })
+
+  Presented { code, coupon: @coupons[(shopper, code)], supply }
+}
+
 fn Shop.quote(edit self, client: Text) -> Text {
-  edit basket = @baskets[client]
+  basket = copy @baskets[client]
   if @now >= basket.until { return "ERR expired offers" }
   if basket.goods.is_empty() { return "ERR empty" }
-  coupons = basket.codes.map(code => Presented { code, coupon: @coupons[(basket.shopper, code)] })
+  coupons = basket.codes.map(code => {
+    @present(basket.shopper, code, @keepers(code).filter(other => other != client))
+  })
+
   priced = model.price(basket.show, basket.goods, coupons, @now)
-  basket.held = Held { priced, until: @now + 60s }
+  @baskets[client].held = Held { priced, until: @now + 60s }
   priced.reply
 }
 
@@ -220,10 +283,22 @@ fn Sale.owes_gift(self) -> Bool {
   lacking > 0 and not @returned.has(@receipt.lines.size - 1)
 }
 
-// Asks for every order and coupon.
+pub fn Shop.watch_codes(self) -> List<Exchange> {
+  @announced.map((code, it) => {
+    reasons = model.obstacles(@present("ann", code, []), @now)
+    state = reasons.first_where(reason => reason is not "spent" | "held") else "usable"
+    (ordered, held) = (@ordered(code), @keepers(code).size)
+    ask("CODE {code}", "OK {state} {ordered} {held} {it.limit - ordered - held}")
+  })
+}
+
+// Asks for every order, coupon and show code.
 pub fn Shop.audit(self) -> List<Exchange> {
   @sales.map(((shopper, id), sale) => ask("ORDER {shopper} {id}", sale.record()))
-    + @coupons.map(((shopper, code), it) => ask("COUPON {shopper} {code}", @coupon_record(it)))
+    + @coupons.map(
+      ((shopper, code), _) => ask("COUPON {shopper} {code}", @coupon_record(shopper, code))
+    )
+    + @watch_codes()
 }
 
 fn Sale.record(self) -> Text {
@@ -236,9 +311,10 @@ fn Sale.record(self) -> Text {
   "{text}offers {@revision}\nOK {@receipt.total()} {refunded}"
 }
 
-fn Shop.coupon_record(self, coupon: Coupon) -> Text {
+fn Shop.coupon_record(self, shopper: Name, code: Name) -> Text {
+  coupon = @coupons[(shopper, code)]
   left = coupon.uses - coupon.spent_on.size
-  has_expired = coupon.expires is some(end) and end <= @now
-  status = if left == 0 { "spent" } else if has_expired { "expired" } else { "usable" }
+  reasons = model.obstacles(@present(shopper, code, []), @now)
+  status = reasons.first() else "usable"
   coupon.spent_on.map(id => "order {id}\n").join("") + "OK {status} {left}"
 }
