@@ -1,0 +1,84 @@
+#!/usr/bin/env python3
+"""Runs show codes on the built server: a rush, a kill, and a code with 100,000 orders."""
+import statistics
+import time
+
+from harness import Client, start_server
+
+
+def try_together(clients, requests):
+    """Every client sends its request before any of them reads."""
+    for client, request in zip(clients, requests):
+        client.send(request)
+    return [client.read_reply() for client in clients]
+
+
+def fill_cart(shopper, code):
+    return [f"CART {shopper} {code}", "ADD lamp 1", f"APPLY {code}"]
+
+
+def rush(host):
+    host.ok("ANNOUNCE RUSH 1000 limit=50")
+    clients = [Client() for _ in range(200)]
+    for number, client in enumerate(clients):
+        for request in fill_cart(f"viewer-{number}", "RUSH"):
+            client.ok(request)
+
+    quotes = try_together(clients, ["QUOTE"] * 200)
+    totals = [quote[-1] for quote in quotes]
+    assert totals.count(["OK", "9000"]) == 50, totals
+    turned_away = [["skipped", "RUSH", "held"], ["compared", "1"], ["OK", "10000"]]
+    assert sum(quote[1:] == turned_away for quote in quotes) == 150
+    assert host.ok("CODE RUSH") == [["OK", "usable", "0", "50", "0"]]
+
+    replies = try_together(clients, [f"COMMIT {total}" for _, total in totals])
+    assert replies == [[total] for total in totals]
+    assert host.ok("CODE RUSH") == [["OK", "sold_out", "50", "0", "0"]]
+
+
+def order_many(clients, numbers):
+    """Places an order with BIG for each number, and returns the median time of a batch."""
+    times = []
+    for first in numbers[::len(clients)]:
+        began = time.monotonic()
+        for offset, client in enumerate(clients):
+            requests = fill_cart(f"viewer-{first + offset}", "BIG") + ["QUOTE", "COMMIT 9000"]
+            client.send("\n".join(requests))
+        for client in clients:
+            replies = [client.read_reply()[-1] for _ in range(5)]
+            assert replies[3:] == [["OK", "9000"]] * 2, replies
+        times.append(time.monotonic() - began)
+    return statistics.median(times)
+
+
+def grow_to_100_000_orders(host):
+    host.ok("ANNOUNCE BIG 1000 limit=1000000")
+    clients = [Client() for _ in range(200)]
+    early = order_many(clients, range(10_000))
+    order_many(clients, range(10_000, 90_000))
+    late = order_many(clients, range(90_000, 100_000))
+    print(f"200 orders: {early * 1000:.0f} ms at first, and {late * 1000:.0f} ms at 100,000")
+
+    # Work that grew with the orders would take about 19 times as long. The rest is for noise.
+    assert late < 5 * early
+
+
+server = start_server()
+try:
+    host = Client()
+    for request in ("EDIT", "PRODUCT lamp home 10000", "PUBLISH"):
+        host.ok(request)
+    rush(host)
+    grow_to_100_000_orders(host)
+
+    server.kill()
+    server.wait()
+    server = start_server()
+    host = Client()
+    assert host.ok("CODE RUSH") == [["OK", "sold_out", "50", "0", "0"]]
+    assert host.timed("CODE BIG") == [["OK", "usable", "100000", "0", "900000"]]
+    assert host.timed("COUPON viewer-99999 BIG") == [["order", "BIG"], ["OK", "spent", "0"]]
+    host.timed("ANNOUNCE NEXT 500 limit=1")
+    host.timed("WITHDRAW BIG")
+finally:
+    server.kill()
