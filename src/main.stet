@@ -9,6 +9,7 @@ import server/config
 import server/listener
 import server/saved_state
 import ./access
+import ./places { Places }
 import ./session { Session }
 import ./state { State, database }
 import ./talk
@@ -22,6 +23,7 @@ claim before State.publish(_, _) inside talk.handle_connection { talk.sign_in re
 // These are the only ways to an order, a place or a refund, so their claims cover them all.
 claim never uses State.place_order except [Session.commit]
 claim never uses State.keep_places except [Session.quote]
+claim never uses Places.keep except [State.keep_places]
 claim never uses State.refund except [Session.refund]
 
 data Options is cli.Cli {

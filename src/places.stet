@@ -21,6 +21,7 @@ PlaceIndexes is store.Indexes<Place, MonotonicTime> {
   }
 }
 
+// A MonotonicTime can't be part of a key.
 fn to_key(time: MonotonicTime) -> Int { (time - MonotonicTime.distant_past()).micros() }
 
 // Has the end of each place's hold. A place that has run out stays listed until its holder frees
@@ -32,6 +33,14 @@ pub type Places {
 pub Places is store.Tables
 
 pub fn Places.new() -> Places { Places {} }
+
+pub spec fn Places.end_of(self, place: Place) -> MonotonicTime? { @until.row(place) }
+
+pub spec fn Places.count(self, code: Name) -> Int { @until.count_in(:under(code)) }
+
+pub spec fn Places.count_for(self, code: Name, shopper: Name) -> Int {
+  @until.count_in(:under((code, shopper)))
+}
 
 pub fn Places.has_any(self, holder: Holder) -> Bool { @until.count_by(it => it.holder, holder) > 0 }
 
@@ -68,11 +77,38 @@ pub fn Places.redeem(edit self, place: Place) -> Bool {
 }
 
 pub fn Places.free(edit self, holder: Holder) {
-  for place in @until.all_with_key(it => it.holder, holder).keys() { @until.remove(place) }
+  claim every place: Place {
+    @end_of(place) == if place.2 == holder { none } else { (old self).end_of(place) }
+  }
+
+  @remove_all(@until.all_with_key(it => it.holder, holder).keys())
 }
 
 pub fn Places.free_ended(edit self, code: Name, now: MonotonicTime) {
-  for place in @until.all_by(it => it.ending).under(code).through((code, to_key(now))).keys() {
-    @until.remove(place)
+  claim every place: Place {
+    was = (old self).end_of(place)
+    @end_of(place) == was
+      or (@end_of(place) is none and place.0 == code and was is some(until) and until <= now)
+  }
+
+  ended = @until.all_by(it => it.ending).under(code).through((code, to_key(now))).keys()
+  prove every place in ended {
+    place.0 == code and @end_of(place) is some(until) and to_key(until) <= to_key(now)
+  }
+
+  @remove_all(ended)
+}
+
+fn Places.remove_all(edit self, places: [Place]) {
+  claim every place: Place {
+    @end_of(place) == if places.has(place) { none } else { (old self).end_of(place) }
+  }
+
+  for done, removed in places {
+    invariant every place: Place {
+      @end_of(place) == if places[..done].has(place) { none } else { (old self).end_of(place) }
+    }
+
+    @until.remove(removed)
   }
 }

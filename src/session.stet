@@ -26,6 +26,11 @@ pub unique type Visit { pub readonly holder: Holder } cleanup free_places(holder
 pub fn Visit.new() -> Visit { Visit { holder: uuid.v4(Random.bytes(16)) } }
 
 pub fn Session.run(edit self, role: Role, holder: Holder, request: Request) -> Reply {
+  claim if fails { identical(self, old self) }
+
+  // A rejected request frees nothing.
+  claim if fails { free_places never called }
+
   if not role.may_send(request) { reject(:denied) }
   text: Text = match request {
     :issue(details) => issue(details)
@@ -149,6 +154,13 @@ fn Session.quote(edit self, holder: Holder) -> Text {
       }
   }
 
+  // It's held only once each show code on it has a place, which is kept from the same moment.
+  claim before Cart.hold(cart, held, basis, from) {
+    last keep_places(shopper, codes, keeper, kept_from) returned _
+      and (shopper, keeper, kept_from) == (cart.shopper, holder, from)
+      and codes == show_codes_on(held, basis.coupons)
+  }
+
   // Every quote that's shown is held, so an earlier one can't be committed in its place.
   claim if succeeds {
     any Cart.hold(_, held, _, _) returned _ {
@@ -178,11 +190,22 @@ fn Session.quote(edit self, holder: Holder) -> Text {
 }
 
 fn show_codes_on(quote: Quote, coupons: [Presented]) -> List<Name> {
+  claim every code: Name {
+    result.has(code)
+      == (quote.bill.has_coupon(code)
+        and any it in coupons { it.code == code and it.supply is not none })
+  }
+
   coupons.filter(it => it.supply is not none and quote.bill.has_coupon(it.code)).map(it => it.code)
 }
 
 // A change waits for earlier ones to reach the disk, so a cart with no places doesn't make one.
 fn keep_places(shopper: Name, codes: [Name], holder: Holder, now: MonotonicTime) {
+  claim if succeeds and not codes.is_empty() {
+    State.keep_places(_, shopper, codes, holder, now) returned _
+      and saved_state.Database.change returned _
+  }
+
   if codes.is_empty() and not database.state().places.has_any(holder) { return }
   database.change(rules.no_caller(), (state, _) => state.keep_places(shopper, codes, holder, now))
 }
@@ -198,8 +221,9 @@ fn free_places(holder: Holder) {
 
 fn Session.commit(edit self, holder: Holder, total: Int) -> Text {
   // What's saved is the cart's own order, at the agreed total, and it's confirmed only once saved.
-  claim before State.place_order(_, shopper, order_id, order, _) {
+  claim before State.place_order(_, shopper, order_id, order, keeper) {
     old self is :shopping(cart)
+      and keeper == holder
       and shopper == cart.shopper
       and order_id == cart.order_id
       and any Cart.to_order(quoted, agreed, _) returned made {

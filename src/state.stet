@@ -5,7 +5,7 @@ import ./carts
 import ./coupons { Coupon, Kept, Presented, ShowCode }
 import ./offers { Offers }
 import ./orders { Order, Return }
-import ./places { Holder, Places }
+import ./places { Holder, Place, Places }
 import ./rejection { reject }
 import ./units { Name }
 
@@ -110,15 +110,16 @@ pub State is saved_state.Stored {
     tx.guard_rule("a show code counts each order that it's on", counts_orders)
 
     // So each cart that keeps a place can commit.
-    places_fit = after.places.all_added(
-      before.places,
-      ((code, shopper, _)) => after.has_room_for_places(shopper, code),
-    )
-      and after.coupons.all_changes(before.coupons, ((shopper, code), _, _) => {
-        after.has_room_for_places(shopper, code)
-      })
+    new_places_fit = after.places.all_added(before.places, ((code, shopper, _)) => {
+      after.has_room_for_places(shopper, code)
+    })
 
-    tx.guard_rule("orders and kept places fit in a show code's limit and uses", places_fit)
+    new_uses_fit = after.coupons.all_changes(before.coupons, ((shopper, code), _, _) => {
+      after.has_room_for_places(shopper, code)
+    })
+
+    all_fit = new_places_fit and new_uses_fit
+    tx.guard_rule("orders and kept places fit in a show code's limit and uses", all_fit)
 
     bill_is_final = after.orders.all_changes(before.orders, (_, old_order, new_order) => {
       was = old_order else return true
@@ -179,10 +180,8 @@ fn is_use_of(coupon: Coupon, show: ShowCode) -> Bool {
 
 fn counts_new_orders(before: State, after: State, code: Name) -> Bool {
   show = after.show_codes.get(code) else return true
-  added = after.orders.total_change(before.orders, order => if order.bill.has_coupon(code) {
-    1
-  } else {
-    0
+  added = after.orders.total_change(before.orders, order => {
+    if order.bill.has_coupon(code) { 1 } else { 0 }
   })
 
   i128(show.ordered) == i128(before.show_codes.get(code)?.ordered else 0) + added
@@ -315,16 +314,59 @@ pub fn State.keep_places(
   holder: Holder,
   now: MonotonicTime,
 ) {
+  // **Kept.** No cart takes a place from another whose hold hasn't run out.
+  claim every place: Place {
+    if place.2 != holder and (old @places).end_of(place) is some(until) and now < until {
+      @places.end_of(place) == until
+    }
+  }
+
+  // The holder has just these places, for 60 seconds.
+  claim if succeeds {
+    every code: Name, other: Name {
+      @places.end_of((code, other, holder))
+        == if other == shopper and codes.has(code) { now + 60s } else { none }
+    }
+  }
+
   @places.free(holder)
-  for code in codes {
-    @places.free_ended(code, now)
-    supply = @show_code(code).supply(@places.listed(code, shopper))
-    if supply.is_withdrawn or not supply.has_room_for(@coupon(shopper, code)) { fail Overtaken {} }
-    @places.keep((code, shopper, holder), now + carts.hold_time)
+  for code in codes { @places.free_ended(code, now) }
+  for done, code in codes {
+    invariant every kept: Name, other: Name {
+      @places.end_of((kept, other, holder))
+        == if other == shopper and codes[..done].has(kept) { now + 60s } else { none }
+    }
+
+    @keep_place((code, shopper, holder), now + carts.hold_time)
   }
 }
 
-pub fn State.free_places(edit self, holder: Holder) { @places.free(holder) }
+fn State.keep_place(edit self, place: Place, until: MonotonicTime) {
+  // A place is given only if the code isn't withdrawn, and has room for it beside its orders and
+  // the other places.
+  claim if succeeds {
+    @show_codes.row(place.0) is some(show)
+      and not show.is_withdrawn
+      and show.ordered + @places.count(place.0) <= show.limit
+      and match @coupons.row((place.1, place.0)) {
+        some(own) => own.spent_on.size + @places.count_for(place.0, place.1) <= own.uses
+        none => @places.count_for(place.0, place.1) <= show.uses
+      }
+  }
+
+  (code, shopper, _) = place
+  supply = @show_code(code).supply(@places.listed(code, shopper))
+  if supply.is_withdrawn or not supply.has_room_for(@coupon(shopper, code)) { fail Overtaken {} }
+  @places.keep(place, until)
+}
+
+pub fn State.free_places(edit self, holder: Holder) {
+  claim every place: Place {
+    @places.end_of(place) == if place.2 == holder { none } else { (old @places).end_of(place) }
+  }
+
+  @places.free(holder)
+}
 
 fn State.has_room_for_places(self, shopper: Name, code: Name) -> Bool {
   show = @show_codes.get(code) else return true
@@ -351,8 +393,40 @@ pub fn State.place_order(edit self, shopper: Name, order_id: Name, order: Order,
     (old @orders).row((shopper, order_id)) is none and @orders.row((shopper, order_id)) == order
   }
 
+  // Each show code on it is counted, and takes the place that this cart kept and nobody else's.
+  claim if succeeds {
+    every code: Name {
+      if order.bill.has_coupon(code) and (old @show_codes).row(code) is some(was) {
+        @show_codes.row(code) is some(now)
+          and was.ordered < now.ordered <= was.limit
+          and (old @places).end_of((code, shopper, holder)) is not none
+      }
+    }
+  }
+
+  claim every place: Place {
+    if place.2 != holder { @places.end_of(place) == (old @places).end_of(place) }
+  }
+
   @check_order_is_new(shopper, order_id)
   for discount in order.bill.discounts {
+    invariant every place: Place {
+      @places.end_of(place) is none or @places.end_of(place) == (old @places).end_of(place)
+    }
+
+    invariant every code: Name {
+      keeps_show_code((old @show_codes).row(code), @show_codes.row(code))
+        and @show_codes.has(code) == (old @show_codes).has(code)
+    }
+
+    invariant every key: (Name, Name) {
+      if (old @coupons).row(key) is none
+          and @coupons.row(key) is some(coupon)
+          and @show_codes.row(key.1) is some(show) {
+        is_use_of(coupon, show)
+      }
+    }
+
     invariant every key: (Name, Name) {
       keeps_spent((old @coupons).row(key), @coupons.row(key))
         and keeps_terms((old @coupons).row(key), @coupons.row(key))
