@@ -104,11 +104,5 @@ fn Places.remove_all(edit self, places: [Place]) {
     @end_of(place) == if places.has(place) { none } else { (old self).end_of(place) }
   }
 
-  for done, removed in places {
-    invariant every place: Place {
-      @end_of(place) == if places[..done].has(place) { none } else { (old self).end_of(place) }
-    }
-
-    @until.remove(removed)
-  }
+  for removed in places { @until.remove(removed) }
 }
