@@ -1012,6 +1012,33 @@ test "a held quote keeps its place until its cart changes or ends, or its hold r
   })
 }
 
+test "a place can be freed when memory is short" {
+  with_last_place_kept(() => {
+    runtime.simulate_memory_shortage(true)
+    send_all("o1", ["ABORT"])
+    expect send("shop", "CODE LAST") == "OK usable 0 0 1"
+  })
+}
+
+test "a show code is one of a cart's 8 coupons, and adding another frees its place" {
+  with_last_place_kept(() => {
+    for i in 0..8 {
+      send_all("host", ["ISSUE ann C{i} 1"])
+      expect send("o1", "APPLY C{i}") == if i < 7 { "OK" } else { "ERR too_many" }
+      expect send("shop", "CODE LAST") == "OK usable 0 0 1"
+    }
+  })
+}
+
+test "a promotion that has a show code's name takes none of its places" {
+  with_promotions(["THRESHOLD LIVE 10000 100"], () => {
+    send_all("host", ["ANNOUNCE LIVE 500 min=20000 limit=1"])
+    open_cart("ann", "o1", "lamp", ["LIVE"])
+    send_all("o1", ["QUOTE", "COMMIT 9900"])
+    expect send("shop", "CODE LIVE") == "OK usable 0 0 1"
+  })
+}
+
 test "a restart frees the places that were kept" {
   with_last_place_kept(() => {
     send_all("host", ["ISSUE ann LATER 1"])
