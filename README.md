@@ -72,6 +72,18 @@ Each discount is spread over the items that it covers, in proportion to what the
 
 **Returns.** Each item refunds what the breakdown says was paid for it. A gift has to come back, in the same return or an earlier one, if the goods that are still kept would be below its spend. Those count at their list prices less their recorded bundle shares, and the spend is the one that the order was placed under. An order that was saved when gifts still took a share of the charge keeps its breakdown, and its gift is returned like any other item.
 
+## Show codes
+
+`ANNOUNCE LIVE 20% limit=500` makes a code that any shopper can APPLY, at once and even in an open cart. It's priced like any other coupon. It has 500 *places*, and each order takes one, along with one of that shopper's `uses`. A return gives back neither. A code that was ever announced can't be announced again or issued, and one that was ever issued can't be announced.
+
+A quote that uses the code keeps a place and a use for as long as it's held. They're freed when the hold runs out, the cart changes or is aborted, the connection drops or the server restarts. A cart that quotes again keeps them only if the new quote uses the code. A quote leaves out a code that isn't available, with the first of these reasons that's true:
+
+1. `spent`: this shopper's orders have taken all of their uses.
+2. `withdrawn`: the host has ended it. Quotes that were already held are honored.
+3. `expired`.
+4. `sold_out`: orders have taken every place.
+5. `held`: other carts keep all the remaining places, or all of this shopper's remaining uses. It may come free.
+
 ## Limits
 
 - **Only the one order of coupons is tried,** and another order can sometimes be cheaper. On 10,000, `90% cap=3000` and `20% cap=2000` cost 5,600, and would cost 5,000 the other way round.
@@ -81,6 +93,8 @@ Each discount is spread over the items that it covers, in proportion to what the
 - **A return reprices nothing.** The goods that are kept keep their shares of a bundle, a threshold or a coupon that they wouldn't get alone, and no coupon is given back.
 - **Orders are kept forever,** and in memory, at about 1 KB for a small one. When that's full, COMMIT gets `ERR unavailable` until the server has more.
 - **It's the shop's job to ABORT an abandoned cart.** A cart keeps the offers that it pinned in memory, which is up to 2.5 MB for each revision.
+- **Keeping or freeing a place waits for earlier writes to reach the disk,** though it writes nothing itself. On a slow disk, that wait comes out of the quote's 60 seconds. While the disk is failing or memory is full, a QUOTE that needs a place gets `ERR unavailable`.
+- **A place can be freed late** if its cart changes or ends while the disk is failing, or if the server resets its connection in the middle of a QUOTE. It's then freed by that connection's next accepted request, or when its 60 seconds are over.
 - **Drafts need memory too.** A draft copies the offers at its first change, and publishing the largest catalog takes 12 MB more, so give that a limit of 64 MB at least. A change or a PUBLISH that there's no memory for gets `ERR unavailable`, and the draft stays as it was.
 
 ## The protocol
@@ -98,6 +112,8 @@ The first line is `AUTH token`. A connection then has one session at a time, beg
 | `END name` | Removes one of up to 200 bundles, thresholds and gifts |
 | `PUBLISH` | Makes the draft current. `OK revision` |
 | `ISSUE shopper code benefit option…` | Gives a coupon for `500` or `15%` off. The options are `on=category`, `min=cents`, `cap=cents` (for a percentage), `group=name`, `solo`, `uses=n` (1 by default, up to 1,000) and `for=seconds` (up to 10 years) |
+| `ANNOUNCE code benefit limit=n option…` | Makes a show code with up to 1,000,000 places. It takes ISSUE's options, and `uses` is for each shopper |
+| `WITHDRAW code` | Ends a show code for good. It may be repeated |
 
 | The host or the shop | |
 |-|-|
@@ -110,10 +126,11 @@ The first line is `AUTH token`. A connection then has one session at a time, beg
 | `ITEM number` | Adds an item of the order's breakdown. `OK refund-so-far` |
 | `REFUND` | Records the return. `OK refund`, or `ERR gift number` if the gift has to come back too |
 | `OFFERS` | The products and promotions. `OK revision` |
-| `COUPON shopper code` | An `order id` line for each use. `OK usable\|spent\|expired uses-left` |
+| `COUPON shopper code` | An `order id` line for each of that shopper's uses. `OK state uses-left`, where the state is `usable` or one of reasons 1 to 4 above. It ignores held quotes |
+| `CODE code` | A show code's places. `OK state ordered held free`, where the state is `usable` or one of reasons 2 to 4 |
 | `ORDER shopper order-id` | The breakdown, `returned item return-id` lines and `offers revision`. `OK charged refunded` |
 
-A breakdown has the lines `item number sku list-price paid discount:share…` and `discount number kind name cents`. A quote adds `compared n`, the number of permitted combinations, and `skipped code reason` for each coupon that it left out. The reason is `spent`, `expired`, `no_goods`, `short cents` (of its minimum spend), or `outdone total code…`, which is the cheapest combination that has that coupon.
+A breakdown has the lines `item number sku list-price paid discount:share…` and `discount number kind name cents`. A quote adds `compared n`, the number of permitted combinations, and `skipped code reason` for each coupon that it left out. The reason is `spent`, `withdrawn`, `expired`, `sold_out`, `held`, `no_goods`, `short cents` (of its minimum spend), or `outdone total code…`, which is the cheapest combination that has that coupon.
 
 **Errors** are `ERR reason [subject]`, and src/rejection.stet explains the reasons. A rejected request changes nothing, and its session stays open. After `ERR spent code`, another cart got that coupon first, so ask for a new quote. The connection closes after a failed AUTH (which is `ERR unavailable` if the server is full, or for a wrong token from a public address that's out of tries), `ERR unknown`, `ERR too_long` and `ERR unsure`.
 
@@ -124,7 +141,7 @@ A breakdown has the lines `item number sku list-price paid discount:share…` an
 **Quotes**
 - No permitted combination of a cart's usable coupons is cheaper than the quote, or as cheap with fewer coupons, and the quote is the price of one that's permitted. What's permitted, and the order in which coupons apply, are as step 3 above says.
 - A coupon's minimum is judged on its goods' list prices less their bundle shares, and taking off any other discount, such as a threshold, leaves that as it was.
-- The coupons on the bill are just the winning ones, and the cart would cost more without any one of them. None was spent or expired when the cart was quoted.
+- The coupons on the bill are just the winning ones, and the cart would cost more without any one of them. None was spent, withdrawn, expired or sold out when the cart was quoted, or kept by other carts as those were counted.
 - Each coupon takes off what its terms give on what its goods still cost, and takes it only from those goods.
 - A bill has the cart's goods at the offers' list prices, and at most one item besides. That's the gift, which costs nothing, and is recorded with the spend that the cart's offers ask for it.
 - For a given spend, the threshold that's picked is the reached one with the largest amount off, and the gift is the one with the highest spend, with ties going by name. A bundle's discount goes only to items that the bundle names and that aren't marked as being in another.
@@ -134,7 +151,7 @@ A breakdown has the lines `item number sku list-price paid discount:share…` an
 - The shares recorded under a discount's number add up to that discount. Each is within a cent of its exact proportion, and an item that the discount doesn't cover gets none.
 
 **Orders**
-- An order is its cart's held quote, at the total that was sent with COMMIT, and is made only within the 60 seconds of the hold. Each quote that's shown is held, in place of any earlier one. It's for the goods and the shopper's coupons that are in the cart now, at the offers that the cart pinned, and the order has their revision. It's saved just so, under an id that had no order.
+- An order is its cart's held quote, at the total that was sent with COMMIT, and is made only within the 60 seconds of the hold. Each quote that's shown is held, in place of any earlier one. It's for the goods, the shopper's coupons and the show codes that are in the cart now, at the offers that the cart pinned, and the order has their revision. It's saved just so, under an id that had no order.
 - No command changes or removes an order's bill or revision, and offers never change without getting the next revision.
 - Each coupon on an order is on it once, and is spent by that order. A coupon is spent only by a new order of its shopper's whose bill has it.
 - No coupon is spent on more orders than it has uses or gets a use back, and its terms and expiry never change.
@@ -142,19 +159,29 @@ A breakdown has the lines `item number sku list-price paid discount:share…` an
 - A gift that's recorded with a spend refunds nothing. No return leaves it with the shopper unless the goods that are kept reach that spend, at their list prices less their bundle shares.
 - COMMIT and REFUND reply `OK`, with the amount that was recorded, only after the store has accepted the change.
 
+**Show codes**
+- An order is saved with a show code only if its own cart has a place of it. That raises the code's count of orders, which stays within the limit.
+- No shopper has more orders with a code than its uses, and each gets it on the terms that were announced.
+- A quote is held only once the store has given it a place of each show code on its bill, for the same 60 seconds. A place is given only if the code isn't withdrawn, and its orders and kept places then fit in its limit and in that shopper's uses.
+- No quote removes or shortens another cart's place before its hold has run out, and no commit, change to a cart or dropped connection touches another cart's place at all.
+- A code's terms, expiry and limit never change, its count of orders never falls, and a withdrawal is never undone. A code that anyone was issued is never announced, and one that was announced is never issued.
+- A code that isn't available gets the first reason that's true, given the number of places and uses that other carts keep. Counting those is only tested.
+
 **Connections**
 - A connection signs in only if the library's check of a token says that it's right, and gets the role that the check names.
 - A request that's refused, for want of memory or for any other reason, leaves its cart, draft or return as it was. That the connection then goes on with it is only tested.
-- Only a connection that signed in as the host reaches the code that issues a coupon or publishes offers.
+- Only a connection that signed in as the host reaches the code that issues a coupon, announces or withdraws a show code, or publishes offers.
 
 **Where the proofs stop.** They're about calls that return, so they don't rule out a panic, which would end that connection. They take the store's library at its word, and they don't show that a valid request gets through to the store and back.
 
-**Checked at run time:** the rules about saved offers, orders and coupons in src/state.stet are checked on every write, as well as proved. One of them is only checked: that an order takes no more than one of a coupon's uses. A saved bill's sums are checked when it's read from the disk.
+**Checked at run time:** the rules about offers, orders, coupons and show codes in src/state.stet are checked on every write, as well as proved. Three of them are only checked: that an order takes no more than one of a coupon's uses, that a show code's count is exactly its number of orders, and that its orders and kept places still fit after any change. A saved bill's sums are checked when it's read from the disk.
 
 **Only tested**
 - Which bundles are made and what they save, that the threshold and the gift are judged on the spend after bundles and then put on the bill, and a quote's explanations. src/model.tests is a plain model of pricing, and whole replies are compared with it, with promotions, ties and up to 8 coupons.
 - That renaming a cart's coupons never changes its total, on drawn carts. That orders which were saved before gifts cost nothing still open and refund as they did, on the files in test/old_data.
 - That a cart pins the current offers and for how long, what ADD and the other changes put in it, what ITEM puts in a return, that the right time is used for each expiry, and that valid requests are accepted, including a return that may keep its gift. src/shop_model.tests is a model of the shop, which the server is compared with over drawn shows with overlapping carts.
+- When a place is freed, that a rejected request frees none, that a cart with a place can always commit, and the numbers that CODE shows. The model of the shop has show codes too, and test/show_codes.py runs a rush of 200 shoppers on the built server, and checks that quotes and commits don't slow down over 100,000 orders of one code.
+- That coupons which were saved before there were show codes still open and keep their codes, on the files in test/old_coupons.
 - Parsing and writing the protocol, which role a token has, refusing to start with a short token, turning away an address that's out of tries, closing a silent connection, and that a reply doesn't wait for later requests.
 - That confirmed writes survive races, crashes and a failing disk.
 - The largest sizes, which test/run.py runs on the built server. The largest quote takes 30 to 50 ms.
