@@ -160,10 +160,10 @@ A breakdown has the lines `item number sku list-price paid discount:share…` an
 - COMMIT and REFUND reply `OK`, with the amount that was recorded, only after the store has accepted the change.
 
 **Show codes**
-- An order is saved with a show code only if its own cart has a place of it. That raises the code's count of orders, which stays within the limit.
+- An order is saved with a show code only if its own cart has a place of it. That raises the code's count of orders. That the count stays within the limit is checked on every write.
 - No shopper has more orders with a code than its uses, and each gets it on the terms that were announced.
 - A quote is held only once the store has given it a place of each show code on its bill, for the same 60 seconds. A place is given only if the code isn't withdrawn, and its orders and kept places then fit in its limit and in that shopper's uses.
-- No quote removes or shortens another cart's place before its hold has run out, and no commit, change to a cart or dropped connection touches another cart's place at all.
+- No quote removes or shortens another cart's place before its hold has run out, and a commit or the freeing of one connection's places touches no other's. That each connection frees under an id of its own is only tested.
 - A code's terms, expiry and limit never change, its count of orders never falls, and a withdrawal is never undone. A code that anyone was issued is never announced, and one that was announced is never issued.
 - A code that isn't available gets the first reason that's true, given the number of places and uses that other carts keep. Counting those is only tested.
 
