@@ -1,7 +1,7 @@
 # Notes
 
 ## Open questions
-None.
+- **What should LIMIT do with a number below the places that are ordered or held?** The ticket lets a limit be lower, but doesn't say. Taking it would break rule 12, or else take a place from a held quote (rules 5 and 13), and CODE's numbers couldn't add up to it. So it gets `ERR in_use code` and changes nothing. The host can read CODE and send a number that fits, or WITHDRAW the code. In a rush, that number may have risen by the time it's sent.
 
 ## Rules that must always hold
 1. No permitted combination of my coupons is cheaper than my quote.
@@ -10,15 +10,16 @@ None.
 4. A single-use coupon is spent once, even when two carts hold it, and none is spent for nothing.
 5. I'm charged what I was quoted, at the offers that my cart pinned, and only once for an order.
 6. An order or a refund that was confirmed is never lost, and none is ever half saved.
-7. Only the host changes the offers, issues coupons, or announces or withdraws show codes.
+7. Only the host changes the offers, issues coupons, announces or withdraws show codes, or changes their limits.
 8. My coupon's terms and expiry never change once it's issued, and an order takes one of its uses at most.
 9. A new order's gift never refunds money, and I keep it only while the goods that I keep reach its spend.
 10. Renaming my coupons never changes my total.
 11. A threshold never puts my coupon below its minimum.
 12. A show code is never on more orders than its limit, or on more of one shopper's orders than its uses, even in a rush or after a crash.
-13. While my quote is held, no other cart can take its place.
+13. While my quote is held, no other cart can take its place, and nor can a lower limit.
 14. A code means one thing: a show code is never also a coupon that was issued, and is never announced again.
-15. A show code's terms, expiry and limit never change, it never gets a place back from an order, and a withdrawal is for good.
+15. A show code's terms, expiry and uses for each shopper never change, it never gets a place back from an order, and a withdrawal is for good.
+16. A new limit that was confirmed survives a crash.
 
 ## Other rules
 - The shop's own backend connects, and is trusted to name the shopper.
@@ -27,6 +28,9 @@ None.
 - A held quote keeps a place and one of the shopper's uses of each show code on its bill, and of no other. They're freed when the hold runs out, the cart changes or is aborted, the connection drops or the server restarts, and never by a rejected request.
 - Each new quote begins the 60 seconds again, so a cart can keep a place for as long as its pin lets it be quoted.
 - A place that comes free goes to the next cart that's quoted. There's no waiting line.
+- A limit can be lowered to exactly the places that are ordered or held, even if the code is withdrawn or expired. A hold that has run out doesn't count.
+- Of two LIMITs for one code, the one that's saved last stands.
+- WITHDRAW and LIMIT work even when memory is short.
 - A bundle always applies, and its price is what counts toward every minimum: a coupon's, a threshold's and a gift's.
 - Bundles are chosen one at a time, and aren't packed in the cheapest way.
 - A return reprices nothing, even if it breaks up a bundle or takes the order below a threshold, and it gives back no coupon, and no place or use of a show code.
