@@ -20,6 +20,10 @@ claim before State.announce(_, _, _) inside talk.handle_connection { talk.sign_i
 claim before State.withdraw(_, _) inside talk.handle_connection { talk.sign_in returned :host }
 claim before State.publish(_, _) inside talk.handle_connection { talk.sign_in returned :host }
 
+claim before State.set_limit(_, _, _, _) inside talk.handle_connection {
+  talk.sign_in returned :host
+}
+
 // These are the only ways to an order, a place or a refund, so their claims cover them all.
 claim never uses State.place_order except [Session.commit]
 claim never uses State.keep_places except [Session.quote]

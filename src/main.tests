@@ -1242,6 +1242,153 @@ test "a code means one thing, even if it was issued before there were show codes
   })
 }
 
+// ## Changing a limit
+
+fn buy_lamp(shopper: Str, order_id: Str, code: Str, total: Int) {
+  open_cart(shopper, order_id, "lamp", [code])
+  expect quoted_total(order_id) == "OK {total}"
+  expect send(order_id, "COMMIT {total}") == "OK {total}"
+}
+
+test "a sold-out code that gets more places is usable again, but not by those who spent it" {
+  with_promotions([], () => {
+    send_all("host", ["ANNOUNCE LIVE 20% limit=1"])
+    buy_lamp("ann", "o1", "LIVE", 8_000)
+    open_cart("bob", "o2", "lamp", ["LIVE"])
+    expect send("o2", "QUOTE") == lamp_without("LIVE", "sold_out")
+
+    for _ in 0..2 { expect send("host", "LIMIT LIVE 3") == "OK" }
+    expect send("shop", "CODE LIVE") == "OK usable 1 0 2"
+    expect quoted_total("o2") == "OK 8000"
+    expect send("o2", "COMMIT 8000") == "OK 8000"
+    expect send("shop", "CODE LIVE") == "OK usable 2 0 1"
+    open_cart("ann", "o3", "lamp", ["LIVE"])
+    expect send("o3", "QUOTE") == lamp_without("LIVE", "spent")
+  })
+}
+
+test "a lower limit is kept through a restart, and the code sells out at it" {
+  with_promotions([], () => {
+    send_all("host", ["ANNOUNCE LIVE 20% limit=500"])
+    buy_lamp("ann", "o1", "LIVE", 8_000)
+    expect send("host", "LIMIT LIVE 2") == "OK"
+
+    restart()
+    expect send("shop", "CODE LIVE") == "OK usable 1 0 1"
+    buy_lamp("bob", "o2", "LIVE", 8_000)
+    expect send("shop", "CODE LIVE") == "OK sold_out 2 0 0"
+    open_cart("cat", "o3", "lamp", ["LIVE"])
+    expect send("o3", "QUOTE") == lamp_without("LIVE", "sold_out")
+  })
+}
+
+test "a cart gets a new place at its next quote, and not before" {
+  with_last_place_kept(() => {
+    expect send("o2", "QUOTE") == lamp_without("LAST", "held")
+    expect send("host", "LIMIT LAST 2") == "OK"
+    expect send("shop", "CODE LAST") == "OK usable 0 1 1"
+    expect send("o2", "COMMIT 9000") == "ERR mismatch"
+    expect quoted_total("o2") == "OK 9000"
+    for cart in ["o1", "o2"] { expect send(cart, "COMMIT 9000") == "OK 9000" }
+    expect send("shop", "CODE LAST") == "OK sold_out 2 0 0"
+  })
+}
+
+test "a withdrawn or expired code stays so when its limit changes" {
+  with_promotions([], () => {
+    send_all("host", ["ANNOUNCE OOPS 90% limit=100", "WITHDRAW OOPS", "LIMIT OOPS 200"])
+    expect send("shop", "CODE OOPS") == "OK withdrawn 0 0 200"
+    open_cart("ann", "o1", "lamp", ["OOPS"])
+    expect send("o1", "QUOTE") == lamp_without("OOPS", "withdrawn")
+
+    send_all("host", ["ANNOUNCE SOON 500 limit=5 for=1"])
+    wait(2s)
+    expect send("host", "LIMIT SOON 9") == "OK"
+    expect send("shop", "CODE SOON") == "OK expired 0 0 9"
+  })
+}
+
+test "only the host sets a limit, in any session, and only a show code's" {
+  with_order(() => {
+    send_all("host", ["ANNOUNCE LIVE 500 limit=5", "ISSUE ann MINE 500"])
+    for code in ["MINE", "VIP", "duo", "NOTHING"] {
+      expect send("host", "LIMIT {code} 5") == "ERR missing {code}"
+    }
+
+    for request in ["LIMIT LIVE", "LIMIT LIVE 0", "LIMIT LIVE 1000001"] {
+      expect send("host", request) == "ERR syntax"
+    }
+
+    expect send("shop", "LIMIT LIVE 9") == "ERR denied"
+    expect send("shop", "CODE LIVE") == "OK usable 0 0 5"
+
+    offers = send("shop", "OFFERS")
+    send_all("host", [each("EDIT", "CART ann order-2", "RETURN ann order-1 r1")])
+    expect send("host", "LIMIT LIVE 1000000") == "OK"
+    expect send("host", "EDIT") == "ERR in_session"
+    expect send("host", "ABORT") == "OK"
+    expect send("shop", "CODE LIVE") == "OK usable 0 0 1000000"
+    expect send("shop", "OFFERS") == offers
+  })
+}
+
+// Of LIVE's five places, Ann and Bob have ordered two, and Cat's cart, o3, keeps one.
+fn with_three_places_taken(scene: fn()) {
+  with_promotions([], () => {
+    send_all("host", ["ANNOUNCE LIVE 20% limit=5"])
+    buy_lamp("ann", "o1", "LIVE", 8_000)
+    buy_lamp("bob", "o2", "LIVE", 8_000)
+    open_cart("cat", "o3", "lamp", ["LIVE"])
+    expect quoted_total("o3") == "OK 8000"
+    scene()
+  })
+}
+
+test "a limit goes down to the places that are ordered or held, and no further" {
+  with_three_places_taken(() => {
+    state = each("usable", "withdrawn")
+    if state == "withdrawn" { send_all("host", ["WITHDRAW LIVE"]) }
+    for limit in [1, 2] {
+      expect send("host", "LIMIT LIVE {limit}") == "ERR in_use LIVE"
+    }
+
+    expect send("shop", "CODE LIVE") == "OK {state} 2 1 2"
+
+    expect send("host", "LIMIT LIVE 3") == "OK"
+    expect send("shop", "CODE LIVE") == "OK {state} 2 1 0"
+    expect send("o3", "COMMIT 8000") == "OK 8000"
+    expect send("host", "LIMIT LIVE 3") == "OK"
+  })
+}
+
+test "a cart keeps its place under a lower limit when it's quoted again, and others get none" {
+  with_three_places_taken(() => {
+    send_all("host", ["LIMIT LIVE 3"])
+    open_cart("dan", "o4", "lamp", ["LIVE"])
+    expect quoted_total("o3") == "OK 8000"
+    expect send("o4", "QUOTE") == lamp_without("LIVE", "held")
+  })
+}
+
+test "a hold that has run out doesn't stand in the way of a lower limit" {
+  with_three_places_taken(() => {
+    wait(60s)
+    expect send("host", "LIMIT LIVE 2") == "OK"
+    expect send("shop", "CODE LIVE") == "OK sold_out 2 0 0"
+    expect send("o3", "COMMIT 8000") == "ERR expired quote"
+    expect send("o3", "QUOTE") == lamp_without("LIVE", "sold_out")
+  })
+}
+
+test "a limit can be changed when memory is short" {
+  with_three_places_taken(() => {
+    runtime.simulate_memory_shortage(true)
+    limit = each(3, 1_000_000)
+    expect send("host", "LIMIT LIVE {limit}") == "OK"
+    expect send("shop", "CODE LIVE") == "OK usable 2 1 {limit - 3}"
+  })
+}
+
 // ## The whole shop, against src/shop_model.tests
 
 // Returns each request's command, followed by the last line of its reply and then the whole of it.

@@ -25,7 +25,7 @@ PlaceIndexes is store.Indexes<Place, MonotonicTime> {
 fn to_key(time: MonotonicTime) -> Int { (time - MonotonicTime.distant_past()).micros() }
 
 // Has the end of each place's hold. A place that has run out stays listed until its holder frees
-// it, or another cart asks for that code.
+// it, another cart asks for that code, or the code's limit is set.
 pub type Places {
   until: store.Table<Place, MonotonicTime, store.Unsaved, PlaceIndexes> = store.Table(),
 }
@@ -58,8 +58,10 @@ pub fn Places.kept_by_others(self, place: Place, now: MonotonicTime) -> Kept {
 }
 
 // This counts those that have run out too, since a commit that began in time may still use one.
+pub fn Places.total_listed(self, code: Name) -> Size { @until.count_under(code) }
+
 pub fn Places.listed(self, code: Name, shopper: Name) -> Kept {
-  Kept { places: @until.count_under(code), uses: @until.count_under((code, shopper)) }
+  Kept { places: @total_listed(code), uses: @until.count_under((code, shopper)) }
 }
 
 // Whether the rule is true of each place that was listed or renewed since `before`.

@@ -27,6 +27,7 @@ pub type Request =
   | issue(Issue)
   | announce(Announce)
   | withdraw(code: Name)
+  | set_limit(code: Name, limit: Limit)
   | list_offers
   | begin_edit
   | draft(DraftCommand)
@@ -49,6 +50,7 @@ pub fn parse(line: [u8]) -> Request {
     ["ISSUE", shopper, code, benefit, ..] => :issue(parse_issue(shopper, code, benefit, words[4..]))
     ["ANNOUNCE", code, benefit, ..] => :announce(parse_announce(code, benefit, words[3..]))
     ["WITHDRAW", code] => :withdraw(parse_name(code))
+    ["LIMIT", code, count] => :set_limit(parse_name(code), parse_limit(count))
     ["OFFERS"] => :list_offers
     ["EDIT"] => :begin_edit
     ["PRODUCT", sku, category, price] => {
@@ -93,6 +95,7 @@ fn is_command(word: Str) -> Bool {
   word is "ISSUE" | "OFFERS" | "EDIT" | "PRODUCT" | "DELIST" | "BUNDLE" | "THRESHOLD" | "GIFT"
     | "END" | "PUBLISH" | "CART" | "ADD" | "REMOVE" | "APPLY" | "UNAPPLY" | "QUOTE" | "COMMIT"
     | "RETURN" | "ITEM" | "REFUND" | "COUPON" | "ORDER" | "ABORT" | "ANNOUNCE" | "WITHDRAW" | "CODE"
+    | "LIMIT"
 }
 
 fn set_promotion(name: Str, promotion: Promotion) -> Request {
@@ -106,7 +109,7 @@ fn parse_issue(shopper: Str, code: Str, benefit: Str, options: [Str]) -> Issue {
 
 fn parse_announce(code: Str, benefit: Str, options: [Str]) -> Announce {
   [count] = options.filter_map(option => option.strip_prefix("limit=")) else reject(:syntax)
-  limit = Limit.of(parse_number(count)) else reject(:syntax)
+  limit = parse_limit(count)
   others = options.filter(option => not option.starts_with("limit="))
   (terms, uses, lifetime) = parse_coupon(benefit, others)
   Announce { code: parse_name(code), terms, uses, lifetime, limit }
@@ -149,5 +152,7 @@ fn parse_lifetime(word: Str) -> Duration {
 fn parse_number(word: Str) -> Int { word.parse_digits(10) else reject(:syntax) }
 
 fn parse_amount(word: Str) -> Amount { Amount.of(parse_number(word)) else reject(:syntax) }
+
+fn parse_limit(word: Str) -> Limit { Limit.of(parse_number(word)) else reject(:syntax) }
 
 fn parse_name(word: Str) -> Name { Name.of(word) else reject(:syntax) }

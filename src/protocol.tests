@@ -58,6 +58,12 @@ test "a show code needs one limit, from 1 to 1,000,000, and a coupon takes none"
     "ANNOUNCE X limit=5 500",
     "ANNOUNCE",
     "WITHDRAW",
+    "LIMIT",
+    "LIMIT X -1",
+    "LIMIT X limit=5",
+    "LIMIT X 5 5",
+    "LIMIT X 99999999999999999999",
+    "LIMIT a/b 5",
     "CODE X Y",
     "ISSUE bob X 500 limit=5",
   )

@@ -8,7 +8,7 @@ pub type Reason =
   | exists       // That name has been used already.
   | missing      // Nothing has that name.
   | too_many     // It would go over a limit on a number of things.
-  | in_use       // A promotion names the product.
+  | in_use       // A promotion names the product, or more places are taken than the new limit has.
   | stale        // Other offers have been published since the draft was begun.
   | empty        // The session has no items.
   | expired      // The pinned offers or the held quote have run out.

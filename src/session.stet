@@ -5,7 +5,7 @@ import server/rules
 import server/saved_state
 import ./access { Role }
 import ./carts { Basis, Cart }
-import ./coupons { Coupon, Presented, ShowCode }
+import ./coupons { Coupon, Limit, Presented, ShowCode }
 import ./drafts { Draft }
 import ./orders { Return }
 import ./places { Holder }
@@ -36,6 +36,7 @@ pub fn Session.run(edit self, role: Role, holder: Holder, request: Request) -> R
     :issue(details) => issue(details)
     :announce(details) => announce(details)
     :withdraw(code) => withdraw(code)
+    :set_limit(code, limit) => set_limit(code, limit)
     :list_offers => return :offers(database.state().offers())
     :begin_edit => {
       offers = database.state().offers()
@@ -96,6 +97,16 @@ fn withdraw(code: Name) -> Text {
   database.change(rules.no_caller(), (state, tx) => {
     tx.allow_when_full()  // The host has to be able to stop a mistake.
     state.withdraw(code)
+  })
+
+  "OK"
+}
+
+fn set_limit(code: Name, limit: Limit) -> Text {
+  now = Clock.monotonic()
+  database.change(rules.no_caller(), (state, tx) => {
+    tx.allow_when_full()  // It adds no row, and the host has to be able to cut a code's cost.
+    state.set_limit(code, limit, now)
   })
 
   "OK"

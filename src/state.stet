@@ -2,7 +2,7 @@
 import server/saved_state
 import server/store
 import ./carts
-import ./coupons { Coupon, Kept, Presented, ShowCode }
+import ./coupons { Coupon, Kept, Limit, Presented, ShowCode }
 import ./offers { Offers }
 import ./orders { Order, Return }
 import ./places { Holder, Place, Places }
@@ -80,6 +80,17 @@ pub State is saved_state.Stored {
       tx.keeps_rule("a show code keeps its terms, its orders and its withdrawal", code_is_final)
     proved require kept_code_is_final
 
+    // So an order can't make room for itself.
+    limit_moves_alone = after.show_codes.all_changes(before.show_codes, (_, old_show, new_show) => {
+      was = old_show else return true
+      now = new_show else return true
+      now.limit == was.limit or (now.ordered, now.is_withdrawn) == (was.ordered, was.is_withdrawn)
+    })
+
+    kept_limit_moves_alone =
+      tx.keeps_rule("an order or a withdrawal never changes a limit", limit_moves_alone)
+    proved require kept_limit_moves_alone
+
     code_is_new = after.show_codes.all_changes(before.show_codes, (code, was, _) => {
       was is not none or not after.has_coupon_with(code)
     })
@@ -118,7 +129,12 @@ pub State is saved_state.Stored {
       after.has_room_for_places(shopper, code)
     })
 
-    all_fit = new_places_fit and new_uses_fit
+    new_limits_fit = after.show_codes.all_changes(before.show_codes, (code, _, now) => {
+      show = now else return true
+      after.places.total_listed(code) <= show.limit - show.ordered
+    })
+
+    all_fit = new_places_fit and new_uses_fit and new_limits_fit
     tx.guard_rule("orders and kept places fit in a show code's limit and uses", all_fit)
 
     bill_is_final = after.orders.all_changes(before.orders, (_, old_order, new_order) => {
@@ -168,7 +184,7 @@ fn keeps_terms(old_coupon: Coupon?, new_coupon: Coupon?) -> Bool {
 fn keeps_show_code(old_show: ShowCode?, new_show: ShowCode?) -> Bool {
   was = old_show else return true
   now = new_show else return false
-  (now.terms, now.uses, now.expires, now.limit) == (was.terms, was.uses, was.expires, was.limit)
+  (now.terms, now.uses, now.expires) == (was.terms, was.uses, was.expires)
     and now.ordered >= was.ordered
     and (now.is_withdrawn or not was.is_withdrawn)
 }
@@ -302,7 +318,17 @@ pub fn State.withdraw(edit self, code: Name) {
   @show_codes.put(code, ShowCode { ..@show_code(code), is_withdrawn: true })
 }
 
-// A show code was withdrawn, or other carts took what was left of it, while a quote was being made.
+// The limit has to leave room for the code's orders and for the places that held quotes keep. If it
+// doesn't, the store discards the whole change.
+pub fn State.set_limit(edit self, code: Name, limit: Limit, now: MonotonicTime) {
+  show = @show_code(code)
+  @places.free_ended(code, now)
+  if limit < show.ordered + @places.total_listed(code) { reject(:in_use, code) }
+  @show_codes.put(code, ShowCode { ..show, limit })
+}
+
+// While a quote was being made, a show code was withdrawn, or other carts or a lower limit took
+// what was left of it.
 pub data Overtaken {}
 
 // Gives the holder a place of each of these show codes, instead of the places that it had. If this

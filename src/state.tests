@@ -99,13 +99,22 @@ test "a show code can't be rewritten, removed or brought back" {
     ShowCode { ..live, terms: Terms { benefit: :amount_off(101) } },
     ShowCode { ..live, uses: 2 },
     ShowCode { ..live, expires: Moment.epoch() },
-    ShowCode { ..live, limit: 3 },
   )
   rule = "a show code keeps its terms, its orders and its withdrawal"
   expect is_allowed(state => state.announce("NEW", rewritten))
   expect broken_rule(state => state.show_codes.put("LIVE", rewritten)) == rule
   expect broken_rule(state => state.show_codes.remove("LIVE")) == rule
   expect broken_rule(state => state.show_codes.put("OOPS", live)) == rule
+}
+
+test "a limit can't change along with an order or a withdrawal" {
+  expect is_allowed(state => state.set_limit("LIVE", 3, start))
+  rule = broken_rule(state => {
+    if each(true, false) { state.buy_with_live("ann") } else { state.withdraw("LIVE") }
+    state.set_limit("LIVE", 3, start)
+  })
+
+  expect rule == "an order or a withdrawal never changes a limit"
 }
 
 test "a coupon's code can't become a show code" {
@@ -165,6 +174,33 @@ test "a place is kept for exactly 60 seconds, and can't be ordered once another 
     order_with("LIVE"),
     holder(1),
   ) fails rejection.Rejection { reason: :expired, .. }
+  state.place_order("bo", "first", order_with("LIVE"), holder(2))
+}
+
+test "no change can lower a limit below the places that are kept" {
+  var before = State {}
+  before.announce("LIVE", live)
+  before.keep_places("ann", ["LIVE"], holder(1), start)
+  before.keep_places("bo", ["LIVE"], holder(2), start)
+
+  var after = copy before, tx = saved_state.fake_tx("", Moment.epoch())
+  after.show_codes.put("LIVE", ShowCode { ..live, limit: 1 })
+  saved_state.run_rules(before, after, edit tx)
+  expect tx.broken_rule.map(rule => "{rule}")
+    == "orders and kept places fit in a show code's limit and uses"
+}
+
+test "a place stands in the way of a lower limit for exactly 60 seconds" {
+  var state = State {}
+  state.announce("LIVE", live)
+  state.keep_places("ann", ["LIVE"], holder(1), start)
+  state.keep_places("bo", ["LIVE"], holder(2), start + 1s)
+  expect state.set_limit("LIVE", 1, start + 60s - 1us) fails rejection.Rejection {
+    reason: :in_use,
+    ..,
+  }
+
+  state.set_limit("LIVE", 1, start + 60s)
   state.place_order("bo", "first", order_with("LIVE"), holder(2))
 }
 
