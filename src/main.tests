@@ -1389,6 +1389,112 @@ test "a limit can be changed when memory is short" {
   })
 }
 
+test "a limit that's lowered in a rush is refused or kept to, and every quote can be paid" {
+  with_promotions([], () => {
+    send_all("host", ["ANNOUNCE RUSH 1000 limit=3"])
+    carts = ["a", "b", "c"]
+    for cart in carts { open_cart(cart, cart, "lamp", ["RUSH"]) }
+    replies = simulate(only: [], () => tasks.map(["a", "b", "host", "c"], client => {
+      if client == "host" { return send(client, "LIMIT RUSH 1") }
+      total = quoted_total(client)
+      expect send(client, "COMMIT {total.trim_prefix("OK ")}") == total
+      total
+    }))
+
+    expect replies[2] is "OK" | "ERR in_use RUSH"
+    limit = if replies[2] == "OK" { 1 } else { 3 }
+    expect replies.count(reply => reply == "OK 9000") == limit
+    expect send("shop", "CODE RUSH") == "OK sold_out {limit} 0 0"
+  })
+}
+
+// Sends a request, and doesn't wait for the slow disk to let it finish.
+fn send_behind(connection: Str, request: Str) {
+  expect write_bytes(connection, "{request}\n", 200ms).bytes().is_empty()
+}
+
+test "a quote that's made while a lower limit is being saved gets no place beyond it" {
+  with_last_place_kept(() => {
+    send_all("host", ["LIMIT LAST 2"])
+    set_disk_fault(:slow(2s))
+    send_behind("host", "LIMIT LAST 1")
+    expect send("o2", "QUOTE") == lamp_without("LAST", "held")
+    expect send("shop", "CODE LAST") == "OK usable 0 1 0"
+  })
+}
+
+test "a lower limit leaves room for an order that's being saved, though its hold runs out" {
+  with_three_places_taken(() => {
+    // The store syncs files of its own after a minute, so the hold is moved past that.
+    wait(20s)
+    expect quoted_total("o3") == "OK 8000"
+    wait(58s)
+    set_disk_fault(:slow(5s))
+    send_behind("o3", "COMMIT 8000")
+    wait(3s)
+    expect send("shop", "CODE LIVE") == "OK usable 2 0 3"
+    expect send("host", "LIMIT LIVE 2") == "ERR in_use LIVE"
+    expect send("shop", "CODE LIVE") == "OK usable 3 0 2"
+  })
+}
+
+test "of a withdrawal, a commit and two limits at once, none undoes another's work" {
+  with_three_places_taken(() => {
+    for host in ["second", "third"] { sign_in(host, "host") }
+    requests = [
+      ("host", "LIMIT LIVE 4"),
+      ("second", "WITHDRAW LIVE"),
+      ("o3", "COMMIT 8000"),
+      ("third", "LIMIT LIVE 9"),
+    ]
+    replies =
+      simulate(only: [], () => tasks.map(requests, ((name, request)) => send(name, request)))
+    expect replies == ["OK", "OK", "OK 8000", "OK"]
+    expect send("shop", "CODE LIVE") is "OK withdrawn 3 0 1" | "OK withdrawn 3 0 6"
+  })
+}
+
+test "whatever fails, a limit that was confirmed is kept, and one that was refused isn't" {
+  with_three_places_taken(() => {
+    limit = each(3, 9)
+    reply = simulate(() => send("host", "LIMIT LIVE {limit}"))
+    wait_if_unanswered(reply)
+
+    restart()
+    (changed, unchanged) = ("OK usable 2 0 {limit - 2}", "OK usable 2 0 3")
+    code = send("shop", "CODE LIVE")
+    match reply {
+      "OK" => expect code == changed
+      "ERR unavailable" => expect code == unchanged
+      else => expect reply is "" | "ERR unsure" and [changed, unchanged].has(code)
+    }
+
+    expect send("host", "LIMIT LIVE {limit}") == "OK"
+    expect send("shop", "CODE LIVE") == changed
+  })
+}
+
+test "whatever fails, an order takes a new place only if the higher limit is saved too" {
+  with_last_place_kept(() => {
+    send_all("o1", ["COMMIT 9000"])
+    replies = simulate(() => tasks.map(["host", "o2"], client => {
+      if client == "host" { return send(client, "LIMIT LAST 2") }
+      _ = send(client, "QUOTE")
+      send(client, "COMMIT 9000")
+    }))
+
+    for reply in replies { wait_if_unanswered(reply) }
+    restart()
+    code = send("shop", "CODE LAST")
+    if send("shop", "ORDER bob o2").ends_with("OK 9000 0") {
+      expect code == "OK sold_out 2 0 0"
+    } else {
+      expect replies[1] != "OK 9000"
+      expect code == "OK usable 1 0 1" or (code == "OK sold_out 1 0 0" and replies[0] != "OK")
+    }
+  })
+}
+
 // ## The whole shop, against src/shop_model.tests
 
 // Returns each request's command, followed by the last line of its reply and then the whole of it.
