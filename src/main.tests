@@ -1523,6 +1523,7 @@ fn run_drawn_show(seed: u64, has_show_codes: Bool) -> List<Text> {
         }
         9 | 10 if has_show_codes => endings += check_replies(shop.watch_codes())
         11 if has_show_codes and endings.size > 60 => send_all("host", [shop.withdraw(edit rng)])
+        12..=14 if has_show_codes => endings += check_replies([shop.set_limit(edit rng)])
         else => endings += check_replies([shop.shop(model.pick(edit rng, clients), edit rng)])
       }
     }
@@ -1568,8 +1569,10 @@ test "the drawn shows reach each way for a commit or a return to end" {
   expect wanted.filter(ending => endings.count(it => it.starts_with(ending)) < 3) == []
 }
 
-test "the drawn shows reach each reason why a show code isn't available" {
+test "the drawn shows reach each reason why a show code isn't available, and each reply to LIMIT" {
   endings = List.filled_by(20, seed => run_drawn_show(u64(seed), true)).flat_map(it => it)
   reasons = ["X spent", "X withdrawn", "X expired", "X sold_out", "X held"]
   expect reasons.filter(reason => endings.count(it => it.contains("skipped {reason}")) < 3) == []
+  wanted = ["LIMIT OK", "LIMIT ERR in_use"]
+  expect wanted.filter(ending => endings.count(it => it.starts_with(ending)) < 3) == []
 }

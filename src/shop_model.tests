@@ -240,7 +240,7 @@ fn Shop.commit(edit self, client: Text) -> (Text, Text) {
   (request, "OK {priced.receipt.total()}")
 }
 
-// ## Returns and records
+// ## Returns, limits and records
 // These use the host's connection, which has no cart.
 
 fn ask(request: Str, reply: Str) -> Exchange { Exchange { connection: "host", request, reply } }
@@ -281,6 +281,14 @@ fn Sale.owes_gift(self) -> Bool {
   }
 
   lacking > 0 and not @returned.has(@receipt.lines.size - 1)
+}
+
+pub fn Shop.set_limit(edit self, edit rng: random.Rng) -> Exchange {
+  (code, limit) = (pick(edit rng, ["X", "X", "Y"]), pick(edit rng, [1, 1, 2, 3]))
+  request = "LIMIT {code} {limit}"
+  if @ordered(code) + @keepers(code).size > limit { return ask(request, "ERR in_use {code}") }
+  @announced[code].limit = limit
+  ask(request, "OK")
 }
 
 pub fn Shop.watch_codes(self) -> List<Exchange> {
