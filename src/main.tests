@@ -1495,6 +1495,23 @@ test "whatever fails, an order takes a new place only if the higher limit is sav
   })
 }
 
+// A server wrote these files before a limit could change. Don't make them again.
+const old_show_codes: [(Str, [u8])] = embed "../test/old_show_codes/"
+
+test "a show code that was saved before limits could change gets a new one" {
+  scenarios.run(main, autostart: false, settings: [tokens], () => {
+    for (name, contents) in old_show_codes { scenarios.write_file("data/{name}", contents) }
+    start(["--listen", "127.0.0.1:8090"])
+    sign_in("host", "host")
+    expect send("host", "CODE LIVE") == "OK sold_out 1 0 0"
+    send_all("host", ["LIMIT LIVE 3", "LIMIT OOPS 1"])
+    buy_lamp("bob", "o2", "LIVE", 8_000)
+    expect send("host", "CODE LIVE") == "OK usable 2 0 1"
+    expect send("host", "CODE OOPS") == "OK withdrawn 0 0 1"
+    expect send("host", "COUPON ann LIVE") == "order o1\nOK spent 0"
+  })
+}
+
 // ## The whole shop, against src/shop_model.tests
 
 // Returns each request's command, followed by the last line of its reply and then the whole of it.

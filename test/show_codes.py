@@ -1,5 +1,5 @@
 #!/usr/bin/env python3
-"""Runs show codes on the built server: a rush, a kill, and a code with 100,000 orders."""
+"""Runs show codes on the built server: a rush, 100,000 orders, new limits and a kill."""
 import statistics
 import time
 
@@ -63,6 +63,12 @@ def grow_to_100_000_orders(host):
     assert late < 5 * early
 
 
+def change_limits(host):
+    host.timed("LIMIT RUSH 1000000")
+    assert host.ask("LIMIT BIG 99999") == [["ERR", "in_use", "BIG"]]
+    host.timed("LIMIT BIG 100000")
+
+
 server = start_server()
 try:
     host = Client()
@@ -79,6 +85,14 @@ try:
     assert host.timed("CODE BIG") == [["OK", "usable", "100000", "0", "900000"]]
     assert host.timed("COUPON viewer-99999 BIG") == [["order", "BIG"], ["OK", "spent", "0"]]
     host.timed("ANNOUNCE NEXT 500 limit=1")
+    change_limits(host)
+
+    server.kill()
+    server.wait()
+    server = start_server()
+    host = Client()
+    assert host.ok("CODE RUSH") == [["OK", "usable", "50", "0", "999950"]]
+    assert host.ok("CODE BIG") == [["OK", "sold_out", "100000", "0", "0"]]
     host.timed("WITHDRAW BIG")
 finally:
     server.kill()

@@ -1,0 +1,2 @@
+
+960354170 2813 9 2 2226
