@@ -103,6 +103,11 @@ fn withdraw(code: Name) -> Text {
 }
 
 fn set_limit(code: Name, limit: Limit) -> Text {
+  // The limit that was sent is confirmed only once it's saved.
+  claim if succeeds {
+    State.set_limit(_, code, limit, _) returned _ and saved_state.Database.change returned _
+  }
+
   now = Clock.monotonic()
   database.change(rules.no_caller(), (state, tx) => {
     tx.allow_when_full()  // It adds no row, and the host has to be able to cut a code's cost.

@@ -321,10 +321,35 @@ pub fn State.withdraw(edit self, code: Name) {
 // The limit has to leave room for the code's orders and for the places that held quotes keep. If it
 // doesn't, the store discards the whole change.
 pub fn State.set_limit(edit self, code: Name, limit: Limit, now: MonotonicTime) {
+  // The code gets just this limit, and nothing else about any code changes.
+  claim if succeeds {
+    (old @show_codes).row(code) is some(was) and @show_codes.row(code) == ShowCode { ..was, limit }
+  }
+
+  claim every other: Name {
+    if other != code { @show_codes.row(other) == (old @show_codes).row(other) }
+  }
+
+  // It's accepted just if the code's orders fit in it, beside the places that are still listed.
+  claim succeeds
+    == ((old @show_codes).row(code) is some(was) and was.ordered + @places.count(code) <= limit)
+
+  // No cart loses a place before its hold has run out.
+  claim every place: Place {
+    if (old @places).end_of(place) is some(until) and now < until { @places.end_of(place) == until }
+  }
+
   show = @show_code(code)
   @places.free_ended(code, now)
   if limit < show.ordered + @places.total_listed(code) { reject(:in_use, code) }
   @show_codes.put(code, ShowCode { ..show, limit })
+}
+
+// Each change that the shop can make claims this.
+spec fn State.has_limits_of(self, earlier: State) -> Bool {
+  every code: Name {
+    @show_codes.row(code)?.limit == earlier.show_codes.row(code)?.limit
+  }
 }
 
 // While a quote was being made, a show code was withdrawn, or other carts or a lower limit took
@@ -354,6 +379,8 @@ pub fn State.keep_places(
         == if other == shopper and codes.has(code) { now + 60s } else { none }
     }
   }
+
+  claim @has_limits_of(old self)
 
   @places.free(holder)
   for code in codes { @places.free_ended(code, now) }
@@ -390,6 +417,8 @@ pub fn State.free_places(edit self, holder: Holder) {
   claim every place: Place {
     @places.end_of(place) == if place.2 == holder { none } else { (old @places).end_of(place) }
   }
+
+  claim @has_limits_of(old self)
 
   @places.free(holder)
 }
@@ -434,8 +463,11 @@ pub fn State.place_order(edit self, shopper: Name, order_id: Name, order: Order,
     if place.2 != holder { @places.end_of(place) == (old @places).end_of(place) }
   }
 
+  claim @has_limits_of(old self)
+
   @check_order_is_new(shopper, order_id)
   for discount in order.bill.discounts {
+    invariant @has_limits_of(old self)
     invariant every place: Place {
       @places.end_of(place) is none or @places.end_of(place) == (old @places).end_of(place)
     }
@@ -487,6 +519,8 @@ pub fn State.refund(edit self, request: Return) -> Size {
       and (every at in request.positions { at < now.bill.items.size })
       and result == request.positions.sum(at => now.bill.items[at].paid)
   }
+
+  claim @has_limits_of(old self)
 
   var order = @order(request.shopper, request.order_id)
   cents = order.take_back(request.id, request.positions)
