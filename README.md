@@ -84,6 +84,8 @@ A quote that uses the code keeps a place and a use for as long as it's held. The
 4. `sold_out`: orders have taken every place.
 5. `held`: other carts keep all the remaining places, or all of this shopper's remaining uses. It may come free.
 
+`LIMIT LIVE 700` makes 700 the code's total of places, and changes nothing else about it. It works at once, and an open cart gets a new place at its next quote. A limit can go down as far as the places that are ordered or held, which are CODE's first two numbers. A lower one gets `ERR in_use LIVE` and changes nothing, since an order stands and a held quote is honored. To stop a code at once, WITHDRAW it.
+
 ## Limits
 
 - **Only the one order of coupons is tried,** and another order can sometimes be cheaper. On 10,000, `90% cap=3000` and `20% cap=2000` cost 5,600, and would cost 5,000 the other way round.
@@ -94,7 +96,7 @@ A quote that uses the code keeps a place and a use for as long as it's held. The
 - **Orders are kept forever,** and in memory, at about 1 KB for a small one. When that's full, COMMIT gets `ERR unavailable` until the server has more.
 - **It's the shop's job to ABORT an abandoned cart.** A cart keeps the offers that it pinned in memory, which is up to 2.5 MB for each revision.
 - **Keeping or freeing a place waits for earlier writes to reach the disk,** though it writes nothing itself. On a slow disk, that wait comes out of the quote's 60 seconds. While the disk is failing or memory is full, a QUOTE that needs a place gets `ERR unavailable`.
-- **A place can be freed late** if its cart changes or ends while the disk is failing, or if the server resets its connection in the middle of a QUOTE. It's then freed by that connection's next accepted request, or when its 60 seconds are over.
+- **A place can be freed late** if its cart changes or ends while the disk is failing, or if the server resets its connection in the middle of a QUOTE. It's then freed by that connection's next accepted request, or when its 60 seconds are over, and it counts against a lower limit until then.
 - **Drafts need memory too.** A draft copies the offers at its first change, and publishing the largest catalog takes 12 MB more, so give that a limit of 64 MB at least. A change or a PUBLISH that there's no memory for gets `ERR unavailable`, and the draft stays as it was.
 
 ## The protocol
@@ -113,6 +115,7 @@ The first line is `AUTH token`. A connection then has one session at a time, beg
 | `PUBLISH` | Makes the draft current. `OK revision` |
 | `ISSUE shopper code benefit option…` | Gives a coupon for `500` or `15%` off. The options are `on=category`, `min=cents`, `cap=cents` (for a percentage), `group=name`, `solo`, `uses=n` (1 by default, up to 1,000) and `for=seconds` (up to 10 years) |
 | `ANNOUNCE code benefit limit=n option…` | Makes a show code with up to 1,000,000 places. It takes ISSUE's options, and `uses` is for each shopper |
+| `LIMIT code n` | Sets a show code's total of places, from 1 to 1,000,000, even if it's withdrawn or expired. `ERR in_use code` if more than that are ordered or held |
 | `WITHDRAW code` | Ends a show code for good. It may be repeated |
 
 | The host or the shop | |
@@ -164,13 +167,15 @@ A breakdown has the lines `item number sku list-price paid discount:share…` an
 - No shopper has more orders with a code than its uses, and each gets it on the terms that were announced.
 - A quote is held only once the store has given it a place of each show code on its bill, for the same 60 seconds. A place is given only if the code isn't withdrawn, and its orders and kept places then fit in its limit and in that shopper's uses.
 - No quote removes or shortens another cart's place before its hold has run out, and a commit or the freeing of one connection's places touches no other's. That each connection frees under an id of its own is only tested.
-- A code's terms, expiry and limit never change, its count of orders never falls, and a withdrawal is never undone. A code that anyone was issued is never announced, and one that was announced is never issued.
+- A code's terms, expiry and uses never change, its count of orders never falls, and a withdrawal is never undone. A code that anyone was issued is never announced, and one that was announced is never issued.
+- LIMIT gives its code just the limit that was sent, changes nothing else about any code, and replies `OK` only after the store has accepted the change. It's accepted only if the code's orders and kept places fit in it, and takes no place whose hold hasn't run out. That a place which has run out doesn't count is only tested.
+- No order, withdrawal or refund changes a limit, and nor does keeping or freeing a place.
 - A code that isn't available gets the first reason that's true, given the number of places and uses that other carts keep. Counting those is only tested.
 
 **Connections**
 - A connection signs in only if the library's check of a token says that it's right, and gets the role that the check names.
 - A request that's refused, for want of memory or for any other reason, leaves its cart, draft or return as it was. That the connection then goes on with it is only tested.
-- Only a connection that signed in as the host reaches the code that issues a coupon, announces or withdraws a show code, or publishes offers.
+- Only a connection that signed in as the host reaches the code that issues a coupon, announces or withdraws a show code, sets its limit, or publishes offers.
 
 **Where the proofs stop.** They're about calls that return, so they don't rule out a panic, which would end that connection. They take the store's library at its word, and they don't show that a valid request gets through to the store and back.
 
@@ -180,10 +185,10 @@ A breakdown has the lines `item number sku list-price paid discount:share…` an
 - Which bundles are made and what they save, that the threshold and the gift are judged on the spend after bundles and then put on the bill, and a quote's explanations. src/model.tests is a plain model of pricing, and whole replies are compared with it, with promotions, ties and up to 8 coupons.
 - That renaming a cart's coupons never changes its total, on drawn carts. That orders which were saved before gifts cost nothing still open and refund as they did, on the files in test/old_data.
 - That a cart pins the current offers and for how long, what ADD and the other changes put in it, what ITEM puts in a return, that the right time is used for each expiry, and that valid requests are accepted, including a return that may keep its gift. src/shop_model.tests is a model of the shop, which the server is compared with over drawn shows with overlapping carts.
-- When a place is freed, that a rejected request frees none, that a cart with a place can always commit, and the numbers that CODE shows. The model of the shop has show codes too, and test/show_codes.py runs a rush of 200 shoppers on the built server, and checks that quotes and commits don't slow down over 100,000 orders of one code.
-- That coupons which were saved before there were show codes still open and keep their codes, on the files in test/old_coupons.
+- When a place is freed, that a rejected request frees none, that a cart with a place can always commit, and the numbers that CODE shows. The model of the shop has show codes and LIMIT too, and test/show_codes.py runs a rush of 200 shoppers on the built server, and checks that quotes and commits don't slow down over 100,000 orders of one code.
+- That coupons which were saved before there were show codes still open and keep their codes, on the files in test/old_coupons. That show codes which were saved before there was LIMIT still open, on those in test/old_show_codes.
 - Parsing and writing the protocol, which role a token has, refusing to start with a short token, turning away an address that's out of tries, closing a silent connection, and that a reply doesn't wait for later requests.
-- That confirmed writes survive races, crashes and a failing disk.
+- That confirmed writes, including a new limit, survive races, crashes and a failing disk.
 - The largest sizes, which test/run.py runs on the built server. The largest quote takes 30 to 50 ms.
 - That a full server turns the next client away, and can answer all of the others at once when each has the largest cart. That's tested with little saved data.
 - That a request gets `ERR unavailable` when memory is short, and that drafts get no connection reset, which test/memory.py runs on the built server. A draft's memory is an estimate from the largest catalog.
