@@ -315,6 +315,8 @@ pub fn State.show_code(self, code: Name) -> ShowCode {
 }
 
 pub fn State.withdraw(edit self, code: Name) {
+  claim @has_limits_of(old self)
+
   @show_codes.put(code, ShowCode { ..@show_code(code), is_withdrawn: true })
 }
 
@@ -345,7 +347,7 @@ pub fn State.set_limit(edit self, code: Name, limit: Limit, now: MonotonicTime) 
   @show_codes.put(code, ShowCode { ..show, limit })
 }
 
-// Each change that the shop can make claims this.
+// Each change that the shop can make claims this, and so does a withdrawal.
 spec fn State.has_limits_of(self, earlier: State) -> Bool {
   every code: Name {
     @show_codes.row(code)?.limit == earlier.show_codes.row(code)?.limit
