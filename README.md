@@ -141,50 +141,56 @@ A breakdown has the lines `item number sku list-price paid discount:share…` an
 
 ## What's proved
 
+The proofs begin once a request has been read. It's only tested that each request reaches the right code with the values that were sent and the right time, and that ISSUE, ANNOUNCE, WITHDRAW and PUBLISH save what the host asked for.
+
 **Quotes**
-- No permitted combination of a cart's usable coupons is cheaper than the quote, or as cheap with fewer coupons, and the quote is the price of one that's permitted. What's permitted, and the order in which coupons apply, are as step 3 above says.
-- A coupon's minimum is judged on its goods' list prices less their bundle shares, and taking off any other discount, such as a threshold, leaves that as it was.
-- The coupons on the bill are just the winning ones, and the cart would cost more without any one of them. None was spent, withdrawn, expired or sold out when the cart was quoted, or kept by other carts as those were counted.
+- The quote is the price of a permitted combination of the cart's usable coupons. No other is cheaper, or as cheap with fewer coupons. Step 3 above says what's permitted, and gives the one order in which coupons apply.
+- A coupon's minimum is judged on its goods' list prices less their bundle shares, and so is a kept gift's spend. It's proved that bundle shares lower that figure, and that no other discount does. That it starts from the list prices is only tested.
+- The coupons on the bill are just the winning ones, and the cart would cost more without any one of them. None was spent, withdrawn, expired, sold out or held by other carts when the cart was quoted.
 - Each coupon takes off what its terms give on what its goods still cost, and takes it only from those goods.
 - A bill has the cart's goods at the offers' list prices, and at most one item besides. That's the gift, which costs nothing, and is recorded with the spend that the cart's offers ask for it.
-- For a given spend, the threshold that's picked is the reached one with the largest amount off, and the gift is the one with the highest spend, with ties going by name. A bundle's discount goes only to items that the bundle names and that aren't marked as being in another.
+- For a given spend, the threshold that's picked is the reached one with the largest amount off, and the gift is the one with the highest spend, with ties going by name.
+- A bundle's discount goes only to items that the bundle names. That an item is in one bundle at most is only tested.
 
 **Bills**
 - A bill's total is its list prices less its discounts, and its items add up to exactly that. No item costs less than nothing or more than its list price.
-- The shares recorded under a discount's number add up to that discount. Each is within a cent of its exact proportion, and an item that the discount doesn't cover gets none.
+- The shares recorded under a discount's number add up to that discount. Among the items that it's spread over, each share is within a cent of its exact proportion, and other items get none. That it's spread over all of the items that it covers is only tested.
 
 **Orders**
-- An order is its cart's held quote, at the total that was sent with COMMIT, and is made only within the 60 seconds of the hold. Each quote that's shown is held, in place of any earlier one. It's for the goods, the shopper's coupons and the show codes that are in the cart now, at the offers that the cart pinned, and the order has their revision. It's saved just so, under an id that had no order.
+- An order is its cart's held quote, at the total that was sent with COMMIT, and is made only within the 60 seconds of the hold. It's saved unchanged, under an id that had no order.
+- Each quote that's shown is held, in place of any earlier one. It's for the goods, the shopper's coupons and the show codes that are in the cart now. It uses the offers that the cart pinned, and its order records their revision.
 - No command changes or removes an order's bill or revision, and offers never change without getting the next revision.
 - Each coupon on an order is on it once, and is spent by that order. A coupon is spent only by a new order of its shopper's whose bill has it.
 - No coupon is spent on more orders than it has uses or gets a use back, and its terms and expiry never change.
 - A refund is what the breakdown says was paid for its items. Just those items are saved as returned, under an id that the order hadn't used, and no item is returned twice. An order's refunds never exceed its charge, and equal it once everything is back.
-- A gift that's recorded with a spend refunds nothing. No return leaves it with the shopper unless the goods that are kept reach that spend, at their list prices less their bundle shares.
+- A gift that's recorded with a spend refunds nothing. No return leaves it with the shopper unless the goods that are kept still reach that spend, after bundles.
 - COMMIT and REFUND reply `OK`, with the amount that was recorded, only after the store has accepted the change.
 
 **Show codes**
 - An order is saved with a show code only if its own cart has a place of it. That raises the code's count of orders. That the count stays within the limit is checked on every write.
-- No shopper has more orders with a code than its uses, and each gets it on the terms that were announced.
-- A quote is held only once the store has given it a place of each show code on its bill, for the same 60 seconds. A place is given only if the code isn't withdrawn, and its orders and kept places then fit in its limit and in that shopper's uses.
-- No quote removes or shortens another cart's place before its hold has run out, and a commit or the freeing of one connection's places touches no other's. That each connection frees under an id of its own is only tested.
-- A code's terms, expiry and uses never change, its count of orders never falls, and a withdrawal is never undone. A code that anyone was issued is never announced, and one that was announced is never issued.
-- LIMIT gives its code just the limit that was sent, changes nothing else about any code, and replies `OK` only after the store has accepted the change. It's accepted only if the code's orders and kept places fit in it, and takes no place whose hold hasn't run out. That a place which has run out doesn't count is only tested.
+- No shopper has more orders with a code than its uses, and each gets it on the code's saved terms.
+- A quote is held only once the store has given it a place of each show code on its bill, for the same 60 seconds. A place is given only if the code isn't withdrawn, and there's room for it in the code's limit and in that shopper's uses.
+- No quote takes or shortens another connection's place before its hold has run out. Committing or freeing a place touches no other connection's. That connections are told apart is only tested.
+- A code's terms, expiry and uses never change, its count of orders never falls, and a withdrawal is never undone.
+- A code that was announced is never issued, and one that was issued is never announced. The second part relies on looking up issued coupons by their code, which is only tested.
+- LIMIT sets its code's limit, changes nothing else about any code, and replies `OK` only after the store has accepted the change.
+- A new limit is accepted only if the code's orders and kept places fit in it, and no held quote loses its place. That a place which has run out doesn't count is only tested.
 - No order, withdrawal or refund changes a limit, and nor does keeping or freeing a place.
-- A code that isn't available gets the first reason that's true, given the number of places and uses that other carts keep. Counting those is only tested.
+- The reason that's worked out for an unavailable code is the first that's true. Counting the places and uses that other carts hold is only tested.
 
 **Connections**
-- A connection signs in only if the library's check of a token says that it's right, and gets the role that the check names.
+- Signing in succeeds only if the library's check says that the token is right, and gives the role that the check names. That a connection which fails to sign in can't act as the shop is only tested.
 - A request that's refused, for want of memory or for any other reason, leaves its cart, draft or return as it was. That the connection then goes on with it is only tested.
 - Only a connection that signed in as the host reaches the code that issues a coupon, announces or withdraws a show code, sets its limit, or publishes offers.
 
 **Where the proofs stop.** They're about calls that return, so they don't rule out a panic, which would end that connection. They take the store's library at its word, and they don't show that a valid request gets through to the store and back.
 
-**Checked at run time:** the rules about offers, orders, coupons and show codes in src/state.stet are checked on every write, as well as proved. Three of them are only checked: that an order takes no more than one of a coupon's uses, that a show code's count is exactly its number of orders, and that its orders and kept places still fit after any change. A saved bill's sums are checked when it's read from the disk.
+**Checked at run time:** every write is checked against the rules in src/state.stet. Three of those aren't proved: that an order takes no more than one of a coupon's uses, that a show code's count is exactly its number of orders, and that its orders and kept places still fit after any change. A saved bill's sums are checked when it's read from the disk.
 
 **Only tested**
 - Which bundles are made and what they save, that the threshold and the gift are judged on the spend after bundles and then put on the bill, and a quote's explanations. src/model.tests is a plain model of pricing, and whole replies are compared with it, with promotions, ties and up to 8 coupons.
 - That renaming a cart's coupons never changes its total, on drawn carts. That orders which were saved before gifts cost nothing still open and refund as they did, on the files in test/old_data.
-- That a cart pins the current offers and for how long, what ADD and the other changes put in it, what ITEM puts in a return, that the right time is used for each expiry, and that valid requests are accepted, including a return that may keep its gift. src/shop_model.tests is a model of the shop, which the server is compared with over drawn shows with overlapping carts.
+- That a cart pins the current offers and for how long, what ADD and the other changes put in it, what ITEM puts in a return, and that valid requests are accepted, including a return that may keep its gift. src/shop_model.tests is a model of the shop, which the server is compared with over drawn shows with overlapping carts.
 - When a place is freed, that a rejected request frees none, that a cart with a place can always commit, and the numbers that CODE shows. The model of the shop has show codes and LIMIT too, and test/show_codes.py runs a rush of 200 shoppers on the built server, and checks that quotes and commits don't slow down over 100,000 orders of one code.
 - That coupons which were saved before there were show codes still open and keep their codes, on the files in test/old_coupons. That show codes which were saved before there was LIMIT still open, on those in test/old_show_codes.
 - Parsing and writing the protocol, which role a token has, refusing to start with a short token, turning away an address that's out of tries, closing a silent connection, and that a reply doesn't wait for later requests.
