@@ -23,3 +23,38 @@ Each of these follows from README.md or NOTES.md, so none is counted as a bug, b
 6. **A cart can keep a place for nearly 11 minutes without paying.** One that was quoted every 54 seconds kept a code's only place until it committed at 650 seconds, and another cart got `held` each time. Should quoting again renew a place without limit?
 7. **A limit can't always be lowered during a rush.** With an order and a hold on a code, `LIMIT code 1` gets `ERR in_use`, and the old limit goes on admitting carts. The only sure stop is WITHDRAW, which is for good. This is the open question in NOTES.md.
 8. **Full memory stops all sales, and the shop may wait to hear it.** With 64 MB, that took about 600 orders of 500 items, or 36,000 small ones beside the largest catalog. Even a QUOTE with no show code can then wait 30 seconds for `ERR unavailable`. Refunds still worked. Nothing removes old orders, so the only cure is more memory.
+
+## 2027-01-07, at 60fcb7e
+
+**One bug found.** This review looked where the last one didn't.
+
+### Bug: WITHDRAW and LIMIT can be reset and do nothing when memory is short
+**Input.** Start on an empty folder with `STET_MEMORY=64M`, and send all of this as the host, on one connection:
+1. Publish the largest catalog, as `publish_largest_offers` in test/harness.py does.
+2. Send `ANNOUNCE Wk 90% limit=5` for each k from 0 to 2,999.
+3. Place 280 orders, with the ids 0 to 279. Each is `CART cy id`, `ADD sku 500` of product 9000, QUOTE and COMMIT.
+4. For each k from 0, refund one item and withdraw one code: `RETURN cy (k mod 280) rk`, `ITEM (k / 280 + 1)`, `REFUND` and `WITHDRAW Wk`.
+
+**Right answer.** Each WITHDRAW gets `OK` and ends its code. NOTES.md says, "WITHDRAW and LIMIT work even when memory is short."
+
+**What it did.** `WITHDRAW W750` got no reply, and the connection was reset, in four runs out of four. `CODE W750` then gave `OK usable 0 0 5`. The next cart's QUOTE with that code was reset too, and the cart after it bought at 90% off. Four later WITHDRAWs were reset as well. When one was sent again at once, it was reset again, and the third try worked. With `LIMIT Wk 1` in place of WITHDRAW, the same five were reset, and their limits stayed at 5.
+
+It also happened with 128 MB and 708 orders. It didn't with 64 MB and 240 orders, or with 256 MB filled up. In other runs REFUND was reset too. README.md warns of a reset only in COMMIT. Nothing that was confirmed was found to be lost, but the host's way to stop a mistake fails while the shop is still selling.
+
+### What else was tried
+These were run on the built server, and gave right answers:
+- Syncs that failed, writes that found no room, and syncs that took 3, 25 and 70 seconds, during commits, quotes and LIMIT, and then a kill.
+- Data that was written by four earlier versions in turn, with a kill between each. All 1,500 orders read the same after each upgrade, and their refunds came to their charges. The versions from before show codes refuse today's data, with exit code 2.
+- 9,000 carts that quoted one show code at once, 2,000 carts of one shopper with one coupon and one code, and 300 of the largest carts with 8 scarce codes.
+- A code sold to its largest limit of 1,000,000 orders, at a steady pace, and then a restart, which took 2.5 seconds.
+- 3,000 connections that were reset just after QUOTE or COMMIT, a client that closed its sending side early, CR LF, a blank or overlong line among other requests, and a server with only 256 file descriptors.
+
+Real power cuts weren't tried.
+
+### For the owner to decide
+These go on from the last review's eight.
+
+9. **Full memory can stop refunds too.** This corrects item 8. With 64 MB filled by 288 orders of 500 items, each was returned whole under an id of 64 characters, and 88 got `ERR unavailable`. README.md's limits don't say so. Should a refund work when memory is short?
+10. **Abandoned carts can keep the host from changing a price.** With the largest catalog and one open cart on each revision, the host's next change got `ERR unavailable` at 9 carts with 64 MB, and at 57 with 256 MB. It worked once the shop had aborted them, which the host can't do. Should a cart let go of its offers when its pin runs out?
+11. **A quote can run out before it arrives.** With syncs of 70 seconds, a QUOTE with a show code got `OK 9000` after 140 seconds, and the COMMIT that was sent at once got `ERR expired quote`. Should such a QUOTE be refused?
+12. **A small memory limit slows checkout long before it's full.** 30 connections placed about 600 one-item orders a second with `STET_MEMORY=64M`, and about 5,700 with no limit set. README.md gives 64 MB as the least for the largest catalog, and doesn't mention this.
