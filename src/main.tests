@@ -1512,6 +1512,30 @@ test "a show code that was saved before limits could change gets a new one" {
   })
 }
 
+// ## Late quotes
+
+// Returns the last line of the reply, however long the disk makes it wait.
+fn send_patiently(connection: Str, request: Str) -> Text {
+  reply = write_bytes(connection, "{request}\n", 10m).bytes().utf8_lossy()
+  reply.lines().last() else panic("there was no reply")
+}
+
+test "a quote whose hold is over before it can be sent is refused, and keeps no place" {
+  with_promotions([], () => {
+    (sync, reply, places) = each((70s, "ERR unavailable", "0 5"), (25s, "OK 9000", "1 4"))
+    send_all("host", ["ANNOUNCE ONE 1000 limit=5"])
+    open_cart("ann", "o1", "lamp", ["ONE"])
+    set_disk_fault(:slow(sync))
+    send_behind("host", "ISSUE bob X 1")
+    expect send_patiently("o1", "QUOTE") == reply
+    expect send_patiently("shop", "CODE ONE") == "OK usable 0 {places}"
+
+    set_disk_fault(:ok)
+    expect send_patiently("o1", "QUOTE") == "OK 9000"
+    expect send("o1", "COMMIT 9000") == "OK 9000"
+  })
+}
+
 // ## The whole shop, against src/shop_model.tests
 
 // Returns each request's command, followed by the last line of its reply and then the whole of it.
