@@ -1516,8 +1516,14 @@ test "a show code that was saved before limits could change gets a new one" {
 
 // Returns the last line of the reply, however long the disk makes it wait.
 fn send_patiently(connection: Str, request: Str) -> Text {
-  reply = write_bytes(connection, "{request}\n", 10m).bytes().utf8_lossy()
-  reply.lines().last() else panic("there was no reply")
+  reply = write_bytes_until(connection, "{request}\n", 10m, so_far => {
+    so_far.bytes()
+      .utf8_lossy()
+      .lines()
+      .any(line => line.starts_with("OK") or line.starts_with("ERR"))
+  })
+
+  reply.bytes().utf8_lossy().lines().last() else panic("there was no reply")
 }
 
 test "a quote whose hold is over before it can be sent is refused, and keeps no place" {
@@ -1533,6 +1539,46 @@ test "a quote whose hold is over before it can be sent is refused, and keeps no 
     set_disk_fault(:ok)
     expect send_patiently("o1", "QUOTE") == "OK 9000"
     expect send("o1", "COMMIT 9000") == "OK 9000"
+  })
+}
+
+type Seconds = Int where 0 <= it <= 100
+
+// Each of these makes a quote wait for the disk.
+type PlaceChange = takes | renews | frees | is_overtaken
+
+test "however long the disk stalls, a quote that arrives can be bought" (
+  stall_before: Seconds,
+  stall_after: Seconds,
+  change: PlaceChange,
+) {
+  with_promotions([], () => {
+    send_all("host", ["ANNOUNCE ONE 1000 limit=5 for={if change is :frees { 130 } else { 999 }}"])
+    open_cart("ann", "o1", "lamp", ["ONE"])
+
+    // The store syncs files of its own after a minute, which would stop the scene's client too.
+    wait(2m)
+    if change is :renews | :frees { send_all("o1", ["QUOTE"]) }
+    wait(10s)
+
+    set_disk_fault(:slow(30s))
+    send_behind("host", if change is :is_overtaken { "WITHDRAW ONE" } else { "ISSUE bob X 1" })
+    wait(1s * stall_before)
+    asked = Clock.monotonic()
+    (reply, _) = tasks.all(
+      () => send_patiently("o1", "QUOTE"),
+      () => {
+        _ = tasks.sleep(1s * stall_after)
+        set_disk_fault(:ok)
+      },
+    )
+
+    if Clock.monotonic() - asked >= 60s and change is not :is_overtaken {
+      expect reply == "ERR unavailable" and send("shop", "CODE ONE").ends_with(" 0 0 5")
+    } else {
+      total = if change is :takes | :renews { 9_000 } else { 10_000 }
+      expect reply == "OK {total}" and send("o1", "COMMIT {total}") == reply
+    }
   })
 }
 
