@@ -20,6 +20,7 @@
 14. A code means one thing: a show code is never also a coupon that was issued, and is never announced again.
 15. A show code's terms, expiry and uses for each shopper never change, it never gets a place back from an order, and a withdrawal is for good.
 16. A new limit that was confirmed survives a crash.
+17. I'm never sent a quote whose hold is already over.
 
 ## Other rules
 - The shop's own backend connects, and is trusted to name the shopper.

@@ -95,7 +95,7 @@ A quote that uses the code keeps a place and a use for as long as it's held. The
 - **A return reprices nothing.** The goods that are kept keep their shares of a bundle, a threshold or a coupon that they wouldn't get alone, and no coupon is given back.
 - **Orders are kept forever,** and in memory, at about 1 KB for a small one. When that's full, COMMIT gets `ERR unavailable` until the server has more.
 - **It's the shop's job to ABORT an abandoned cart.** A cart keeps the offers that it pinned in memory, which is up to 2.5 MB for each revision.
-- **Keeping or freeing a place waits for earlier writes to reach the disk,** though it writes nothing itself. On a slow disk, that wait comes out of the quote's 60 seconds. While the disk is failing or memory is full, a QUOTE that needs a place gets `ERR unavailable`.
+- **Keeping or freeing a place waits for earlier writes to reach the disk,** though it writes nothing itself. On a slow disk, that wait comes out of the quote's 60 seconds. If it takes them all, the QUOTE gets `ERR unavailable` and keeps no place, and the cart stays open. While the disk is failing or memory is full, a QUOTE that needs a place gets `ERR unavailable`.
 - **A place can be freed late** if its cart changes or ends while the disk is failing, or if the server resets its connection in the middle of a QUOTE. It's then freed by that connection's next accepted request, or when its 60 seconds are over, and it counts against a lower limit until then.
 - **Drafts need memory too.** A draft copies the offers at its first change, and publishing the largest catalog takes 12 MB more, so give that a limit of 64 MB at least. A change or a PUBLISH that there's no memory for gets `ERR unavailable`, and the draft stays as it was.
 

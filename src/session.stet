@@ -200,6 +200,8 @@ fn Session.quote(edit self, holder: Holder) -> Text {
       continue
     }
 
+    // If the disk took up the whole hold, these places and any earlier quote have run out too.
+    if Clock.monotonic() >= held_from + carts.hold_time { reject(:unavailable) }
     cart.hold(quote, proof_only(Basis { coupons, now }), held_from)
     return reply
   }
