@@ -1582,6 +1582,22 @@ test "however long the disk stalls, a quote that arrives can be bought" (
   })
 }
 
+// ## Abandoned carts
+
+test "a cart can't change once its pin and its hold have both run out" {
+  with_promotions([], () => {
+    for cart in ["o1", "o2"] { open_cart("ann", cart, "lamp", []) }
+    wait(9m + 50s)
+    for cart in ["o1", "o2"] { expect quoted_total(cart) == "OK 10000" }
+    wait(40s)
+    expect send("o1", "COMMIT 10000") == "OK 10000"
+
+    wait(30s)
+    expect send("o2", "REMOVE lamp") == "ERR expired offers"
+    expect send("o2", "COMMIT 10000") == "ERR expired quote"
+  })
+}
+
 // ## The whole shop, against src/shop_model.tests
 
 // Returns each request's command, followed by the last line of its reply and then the whole of it.
