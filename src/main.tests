@@ -1598,6 +1598,44 @@ test "a cart can't change once its pin and its hold have both run out" {
   })
 }
 
+type CartSeconds = Int where 500 <= it <= 700
+
+test "a cart is refused just when it can't buy anything, and then only ABORT ends it" (
+  quoted_at: CartSeconds?,
+  asked_at: CartSeconds,
+) {
+  with_promotions([], () => {
+    send_all("host", ["ISSUE ann IN 1", "ISSUE ann OUT 1"])
+    open_cart("ann", "o1", "lamp", ["IN"])
+    var now = 0, ends = 600, commit_reply = "ERR no_quote"
+    if quoted_at is some(at) and at < min(asked_at, 600) {
+      wait(1s * at)
+      send_all("o1", ["QUOTE"])
+      (now, ends, commit_reply) = (at, max(600, at + 60), "ERR expired quote")
+    }
+
+    wait(1s * (asked_at - now))
+    change = each("ADD cream 1", "REMOVE lamp", "APPLY OUT", "UNAPPLY IN")
+    if asked_at < ends { return send_all("o1", [change]) }
+    for request in [change, "QUOTE", "ADD rug 1", "APPLY NONE"] {
+      expect send("o1", request) == "ERR expired offers"
+    }
+
+    expect send("o1", "COMMIT 9999") == commit_reply
+    expect send("o1", "CART ann o2") == "ERR in_session"
+    send_all("o1", ["ABORT", "CART ann o1", "ADD lamp 1", "QUOTE", "COMMIT 10000"])
+  })
+}
+
+test "a cart that runs out in silence doesn't change when its connection is closed" {
+  with_promotions([], () => {
+    open_cart("ann", "o1", "lamp", [])
+    wait(14m + 58s)
+    expect not is_closed_within("o1", 1s)
+    expect is_closed_within("o1", 2s)
+  })
+}
+
 // ## The whole shop, against src/shop_model.tests
 
 // Returns each request's command, followed by the last line of its reply and then the whole of it.
@@ -1665,6 +1703,7 @@ test "the drawn shows reach each way for a commit or a return to end" {
     "COMMIT ERR no_quote",
     "COMMIT ERR expired",
     "QUOTE ERR expired",
+    "ADD ERR expired",
     "REFUND OK",
     "REFUND ERR gift",
     "ITEM ERR returned",

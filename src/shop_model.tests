@@ -128,7 +128,7 @@ pub fn Shop.shop(edit self, client: Text, edit rng: random.Rng) -> Exchange {
     some(_) => match rng.below(12) {
       0 => @commit(client)
       1..=3 => ("QUOTE", @quote(client))
-      else => @baskets[client].change(@codes_to_draw(), edit rng)
+      else => @change(client, edit rng)
     }
   }
 
@@ -161,6 +161,15 @@ fn Shop.begin(edit self, client: Text, shopper: Name, id: Name) -> (Text, Text) 
   if @sales.has((shopper, id)) { return (request, "ERR exists {id}") }
   @baskets[client] = Basket { shopper, id, show: @show, revision: @revision, until: @now + 10m }
   (request, "OK {@revision}")
+}
+
+fn Shop.change(edit self, client: Text, edit rng: random.Rng) -> (Text, Text) {
+  var basket = copy @baskets[client]
+  is_over = @now >= basket.until and not (basket.held is some(held) and @now < held.until)
+  (request, reply) = basket.change(@codes_to_draw(), edit rng)
+  if is_over { return (request, "ERR expired offers") }
+  @baskets[client] = basket
+  (request, reply)
 }
 
 fn Basket.change(edit self, known_codes: [Name], edit rng: random.Rng) -> (Text, Text) {
