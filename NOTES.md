@@ -21,6 +21,7 @@
 15. A show code's terms, expiry and uses for each shopper never change, it never gets a place back from an order, and a withdrawal is for good.
 16. A new limit that was confirmed survives a crash.
 17. I'm never sent a quote whose hold is already over.
+18. A cart that can't buy anything doesn't keep the host from changing a price.
 
 ## Other rules
 - The shop's own backend connects, and is trusted to name the shopper.
@@ -36,9 +37,9 @@
 - Bundles are chosen one at a time, and aren't packed in the cheapest way.
 - A return reprices nothing, even if it breaks up a bundle or takes the order below a threshold, and it gives back no coupon, and no place or use of a show code.
 - Orders are kept forever, in memory.
-- It's the shop's job to abort an abandoned cart. One stays open, even after its pin has run out, for as long as its connection sends anything.
+- A cart whose pin has run out can still be changed during its hold. That drops the quote, so it's the last change.
 - A held quote is honored even if one of its coupons expires or is withdrawn, or its pin runs out, during the hold.
-- Once a cart's pin has run out it can't be quoted, and the shop has to begin a new cart.
+- Once a cart's pin has run out it can't be quoted, and the shop has to abort it and begin a new cart.
 - An issued coupon's code and an order id belong to one shopper, and can't be used again for that shopper. A return id belongs to one order.
 - A coupon that's spent or expired, or a show code that isn't available, can still be added to a cart. The quote says why it was left out.
 - Ties between bundles, thresholds or gifts go to the name that sorts first. Thresholds are compared by their full amounts, even if the goods cost less. A bundle that saves nothing is ignored.

@@ -94,7 +94,7 @@ A quote that uses the code keeps a place and a use for as long as it's held. The
 - **Bundles are chosen one at a time.** A bundle of b and c that saves 3,000 shuts out one of a and b and one of c and d, which save 2,000 each.
 - **A return reprices nothing.** The goods that are kept keep their shares of a bundle, a threshold or a coupon that they wouldn't get alone, and no coupon is given back.
 - **Orders are kept forever,** and in memory, at about 1 KB for a small one. When that's full, COMMIT gets `ERR unavailable` until the server has more.
-- **It's the shop's job to ABORT an abandoned cart.** A cart keeps the offers that it pinned in memory, which is up to 2.5 MB for each revision.
+- **An open cart keeps the offers that it pinned in memory,** which is up to 2.5 MB for each revision, so carts on many revisions can hold up a PUBLISH for 11 minutes. A cart lets go of them when its pin and its hold have both run out, or if its connection is in the middle of a request then, once that's been answered.
 - **Keeping or freeing a place waits for earlier writes to reach the disk,** though it writes nothing itself. On a slow disk, that wait comes out of the quote's 60 seconds. If it takes them all, the QUOTE gets `ERR unavailable` and keeps no place, and the cart stays open. While the disk is failing or memory is full, a QUOTE that needs a place gets `ERR unavailable`.
 - **A place can be freed late** if its cart changes or ends while the disk is failing, or if the server resets its connection in the middle of a QUOTE. It's then freed by that connection's next accepted request, or when its 60 seconds are over, and it counts against a lower limit until then.
 - **Drafts need memory too.** A draft copies the offers at its first change, and publishing the largest catalog takes 12 MB more, so give that a limit of 64 MB at least. A change or a PUBLISH that there's no memory for gets `ERR unavailable`, and the draft stays as it was.
@@ -134,6 +134,8 @@ The first line is `AUTH token`. A connection then has one session at a time, beg
 | `ORDER shopper order-id` | The breakdown, `returned item return-id` lines and `offers revision`. `OK charged refunded` |
 
 A breakdown has the lines `item number sku list-price paid discount:share…` and `discount number kind name cents`. A quote adds `compared n`, the number of permitted combinations, and `skipped code reason` for each coupon that it left out. The reason is `spent`, `withdrawn`, `expired`, `sold_out`, `held`, `no_goods`, `short cents` (of its minimum spend), or `outdone total code…`, which is the cheapest combination that has that coupon.
+
+Once a cart's pin and its hold have both run out, ADD, REMOVE, APPLY, UNAPPLY and QUOTE get `ERR expired offers`. COMMIT gets `ERR expired quote` or `ERR no_quote`, and ABORT ends the cart.
 
 **Errors** are `ERR reason [subject]`, and src/rejection.stet explains the reasons. A rejected request changes nothing, and its session stays open. After `ERR spent code`, another cart got that coupon first, so ask for a new quote. The connection closes after a failed AUTH (which is `ERR unavailable` if the server is full, or for a wrong token from a public address that's out of tries), `ERR unknown`, `ERR too_long` and `ERR unsure`.
 

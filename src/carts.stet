@@ -87,6 +87,13 @@ pub fn Cart.unapply(edit self, code: Name) {
 // A quote counts until the cart changes, even if its hold has run out.
 pub fn Cart.has_quote(self) -> Bool { @held is not none }
 
+// When its pin and its hold have both run out.
+pub fn Cart.end(self) -> MonotonicTime {
+  claim result >= @pinned_until and if @held is some(held) { result >= held.until }
+
+  max(@pinned_until, @held?.until else @pinned_until)
+}
+
 pub fn Cart.check_can_quote(self, now: MonotonicTime) {
   if now >= @pinned_until { reject(:expired, "offers") }
   if @goods.is_empty() { reject(:empty) }

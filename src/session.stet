@@ -18,7 +18,12 @@ import ./units { Name }
 
 // What a connection has begun. Nothing of it is saved until it's finished, so a connection that
 // drops leaves nothing behind.
-pub type Session = idle | editing(Draft) | shopping(Cart) | returning(Return)
+pub type Session =
+  | idle
+  | editing(Draft)
+  | shopping(Cart)
+  | expired(had_quote: Bool)  // all that's left of a cart that can't buy anything
+  | returning(Return)
 
 // A connection owns one of these, which frees its cart's places however the connection ends.
 pub unique type Visit { pub readonly holder: Holder } cleanup free_places(holder)
@@ -146,7 +151,19 @@ fn Session.begin_cart(edit self, shopper: Name, order_id: Name) -> Text {
   "OK {offers.revision}"
 }
 
+// Drops a cart whose pin and hold have both run out, so that its offers take no memory.
+pub fn Session.expire_cart(edit self, now: MonotonicTime) {
+  claim match old self {
+    :shopping(cart) if now >= cart.end() =>
+      self is :expired(had_quote) and had_quote == cart.has_quote()
+    else => identical(self, old self)
+  }
+
+  if self is :shopping(cart) and now >= cart.end() { self = :expired(cart.has_quote()) }
+}
+
 fn Session.edit_cart(edit self, command: CartCommand) -> Text {
+  if self is :expired(_) { reject(:expired, "offers") }
   :shopping(cart) = edit self else reject(:no_session)
   match command {
     :add(sku, quantity) => cart.add(sku, quantity)
@@ -184,6 +201,7 @@ fn Session.quote(edit self, holder: Holder) -> Text {
     }
   }
 
+  if self is :expired(_) { reject(:expired, "offers") }
   :shopping(cart) = edit self else reject(:no_session)
   cart.check_can_quote(Clock.monotonic())
 
@@ -251,6 +269,10 @@ fn Session.commit(edit self, holder: Holder, total: Int) -> Text {
 
   claim if succeeds { State.place_order returned _ and result == "OK {total}" }
   claim if succeeds { saved_state.Database.change returned _ }
+
+  if self is :expired(had_quote) {
+    if had_quote { reject(:expired, "quote") } else { reject(:no_quote) }
+  }
 
   :shopping(cart) = self else reject(:no_session)
   order = cart.to_order(total, Clock.monotonic())

@@ -1,6 +1,7 @@
 // Handles one connection: it reads each line, runs it, and sends the reply.
 import error
 import net
+import tasks
 import server/auth_throttle
 import server/config
 import server/listener
@@ -12,6 +13,8 @@ import ./replies { Reply }
 import ./session { Session, Visit }
 
 const max_line_size = 4_096
+const max_silence = 15m
+const never_woken = tasks.Notify.new()
 
 // Enough to price the largest cart, or to save its order.
 const working_memory = 1_536 << 10
@@ -30,14 +33,13 @@ pub fn handle_connection(edit connection: listener.Connection, tokens: config.To
   }
 
   connection.send("OK {role.name}\n")
-  connection.idle_timeout = 15m
 
   visit = Visit()
   var session = Session.idle
   loop {
     connection.flush()      // The last reply mustn't wait for a request that has already arrived.
     connection.mark_idle()  // A shutdown doesn't wait for a connection that is between requests.
-    line = connection.read_line(max_line_size)
+    line = read_request(edit connection, edit session)
     reply = answer(edit connection, edit session, role, visit.holder, line) catch e {
       match e {
         listener.EndReason(reason) => fail reason
@@ -56,6 +58,21 @@ pub fn handle_connection(edit connection: listener.Connection, tokens: config.To
 
     reply.send(piece => connection.send(piece))
   }
+}
+
+// A cart expires on time, whether or not its client sends anything.
+fn read_request(edit connection: listener.Connection, edit session: Session) -> List<u8> {
+  silence_end = Clock.monotonic() + max_silence
+  while session is :shopping(cart) {
+    time_left = cart.end() - Clock.monotonic()
+    if connection.wait_for_input_or(never_woken, time_left, () => false) is :input { break }
+    session.expire_cart(Clock.monotonic())
+  }
+
+  connection.idle_timeout = silence_end - Clock.monotonic()
+  line = connection.read_line(max_line_size)
+  session.expire_cart(Clock.monotonic())
+  line
 }
 
 fn answer(
