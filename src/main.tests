@@ -922,11 +922,15 @@ test "of an ISSUE and two ANNOUNCEs of one code at once, only one succeeds" {
   })
 }
 
+fn open_cart_on(connection: Str, shopper: Str, order_id: Str, sku: Str, codes: [Str]) {
+  sign_in(connection)
+  requests = ["CART {shopper} {order_id}", "ADD {sku} 1"] + codes.map(code => "APPLY {code}")
+  send_all(connection, requests.map(it => it[..]))
+}
+
 // Begins a cart on a connection of its own, which is named after the order.
 fn open_cart(shopper: Str, order_id: Str, sku: Str, codes: [Str]) {
-  sign_in(order_id)
-  requests = ["CART {shopper} {order_id}", "ADD {sku} 1"] + codes.map(code => "APPLY {code}")
-  send_all(order_id, requests.map(it => it[..]))
+  open_cart_on(order_id, shopper, order_id, sku, codes)
 }
 
 fn lamp_without(code: Str, reason: Str) -> Text {
@@ -1509,6 +1513,83 @@ test "a show code that was saved before limits could change gets a new one" {
     expect send("host", "CODE LIVE") == "OK usable 2 0 1"
     expect send("host", "CODE OOPS") == "OK withdrawn 0 0 1"
     expect send("host", "COUPON ann LIVE") == "order o1\nOK spent 0"
+  })
+}
+
+// ## Retries
+
+// The carts "first" and "retry" are both for Ann's order o1, and the first has been quoted with
+// ONE.
+fn with_retry(options: Str, scene: fn()) {
+  with_promotions([], () => {
+    send_all("host", ["ANNOUNCE ONE 1000 {options}"])
+    for cart in ["first", "retry"] { open_cart_on(cart, "ann", "o1", "lamp", ["ONE"]) }
+    expect quoted_total("first") == "OK 9000"
+    scene()
+  })
+}
+
+test "a retry gets the show code that its first try holds" {
+  with_retry("limit=5", () => {
+    expect quoted_total("retry") == "OK 9000"
+    expect send("shop", "CODE ONE") == "OK usable 0 1 4"
+  })
+}
+
+test "two carts of one purchase share a place, and the first to commit takes it" {
+  with_retry("limit=1", () => {
+    expect quoted_total("retry") == "OK 9000"
+    expect send("shop", "CODE ONE") == "OK usable 0 1 0"
+    expect send("host", "LIMIT ONE 1") == "OK"
+    for (shopper, id) in [("bob", "o1"), ("ann", "o2")] {
+      open_cart(shopper, id, "lamp", ["ONE"])
+      expect send(id, "QUOTE") == lamp_without("ONE", "held")
+    }
+
+    expect send("retry", "COMMIT 9000") == "OK 9000"
+    expect send("shop", "CODE ONE") == "OK sold_out 1 0 0"
+    expect send("first", "COMMIT 9000") == "ERR exists o1"
+  })
+}
+
+test "a shared place is kept until both carts have let go of it" {
+  with_retry("limit=1", () => {
+    expect quoted_total("retry") == "OK 9000"
+    (leaving, staying) = each(("first", "retry"), ("retry", "first"))
+    ending = each("ABORT", "UNAPPLY ONE", "drop")
+    if ending == "drop" { close(leaving) } else { send_all(leaving, [ending]) }
+    expect send("shop", "CODE ONE") == "OK usable 0 1 0"
+    open_cart("bob", "o2", "lamp", ["ONE"])
+    expect send("o2", "QUOTE") == lamp_without("ONE", "held")
+
+    (request, reply, code) =
+      each(("COMMIT 9000", "OK 9000", "OK sold_out 1 0 0"), ("ABORT", "OK", "OK usable 0 0 1"))
+    expect send(staying, request) == reply
+    expect send("shop", "CODE ONE") == code
+  })
+}
+
+test "each cart of a purchase has its own hold" {
+  with_retry("limit=1", () => {
+    wait(40s)
+    expect quoted_total("retry") == "OK 9000"
+    wait(30s)
+    expect send("shop", "CODE ONE") == "OK usable 0 1 0"
+    expect send("first", "COMMIT 9000") == "ERR expired quote"
+    (request, reply, code) =
+      each(("COMMIT 9000", "OK 9000", "OK sold_out 1 0 0"), ("ABORT", "OK", "OK usable 0 0 1"))
+    expect send("retry", request) == reply
+    expect send("shop", "CODE ONE") == code
+  })
+}
+
+test "a retry leaves out a code that was withdrawn or has expired, and the first try keeps it" {
+  with_retry("limit=1 for=30", () => {
+    reason = each("withdrawn", "expired")
+    if reason == "withdrawn" { send_all("host", ["WITHDRAW ONE"]) } else { wait(30s) }
+    expect send("retry", "QUOTE") == lamp_without("ONE", reason)
+    expect send("shop", "CODE ONE") == "OK {reason} 0 1 0"
+    expect send("first", "COMMIT 9000") == "OK 9000"
   })
 }
 
