@@ -1593,6 +1593,32 @@ test "a retry leaves out a code that was withdrawn or has expired, and the first
   })
 }
 
+test "a retry that's quoted after its order has taken the place keeps no second one" {
+  with_retry("limit=5 uses=2", () => {
+    set_disk_fault(:slow(2s))
+    send_behind("first", "COMMIT 9000")
+    if each(true, false) { wait(5s) }
+    expect quoted_total("retry") == "OK 9000"
+    expect send("shop", "CODE ONE") == "OK usable 1 0 4"
+    expect send("retry", "COMMIT 9000") == "ERR exists o1"
+  })
+}
+
+test "in a rush of retries, no purchase loses a code to itself or takes two places" {
+  with_promotions([], () => {
+    (options, code) = each(("limit=1", "OK sold_out 1 0 0"), ("limit=2 uses=2", "OK usable 1 0 1"))
+    send_all("host", ["ANNOUNCE ONE 1000 {options}"])
+    carts = ["a", "b", "c"]
+    for cart in carts { open_cart_on(cart, "ann", "o1", "lamp", ["ONE"]) }
+    replies = simulate(only: [], () => tasks.map(carts, cart => {
+      send(cart, "COMMIT {quoted_total(cart).trim_prefix("OK ")}")
+    }))
+
+    expect replies.sorted() == ["ERR exists o1", "ERR exists o1", "OK 9000"]
+    expect send("shop", "CODE ONE") == code
+  })
+}
+
 // ## Late quotes
 
 // Returns the last line of the reply, however long the disk makes it wait.

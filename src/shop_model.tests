@@ -119,6 +119,10 @@ fn spell(terms: Terms) -> Text {
 // One request in a client's cart, after beginning a cart if it has none.
 pub fn Shop.shop(edit self, client: Text, edit rng: random.Rng) -> Exchange {
   (request, reply) = match @baskets.get(client) {
+    none if not @baskets.is_empty() and rng.below(4) == 0 => {
+      (shopper, id) = @purchase(pick(edit rng, @baskets.keys()))
+      @begin(client, shopper, id)
+    }
     none => @begin(client, pick(edit rng, shoppers), "order-{rng.below(12)}")
     some(_) if rng.below(40) == 0 => {
       @baskets.swap_remove(client)
@@ -196,20 +200,29 @@ fn Basket.change(edit self, known_codes: [Name], edit rng: random.Rng) -> (Text,
   ("ADD {sku} {quantity}", "OK")
 }
 
-// The baskets whose quotes keep a place of this code, by connection.
-fn Shop.keepers(self, code: Name) -> List<Text> {
-  @baskets.keys().filter(client => {
+// A shopper and an order id.
+type Purchase = (Name, Name)
+
+fn Shop.purchase(self, client: Text) -> Purchase { (@baskets[client].shopper, @baskets[client].id) }
+
+// The purchases that keep a place of this code: a held quote uses it, and no order has taken it.
+fn Shop.keepers(self, code: Name) -> List<Purchase> {
+  clients = @baskets.keys().filter(client => {
     @baskets[client].held is some(held) and @now < held.until and held.priced.codes.has(code)
   })
+
+  Set.of(clients.map(client => @purchase(client)))
+    .keys()
+    .filter(((shopper, id)) => not @coupons[(shopper, code)].spent_on.has(id))
 }
 
 fn Shop.ordered(self, code: Name) -> Int {
   Set.of(shoppers).keys().sum(shopper => @coupons[(shopper, code)].spent_on.size)
 }
 
-// A coupon as it is to a cart, while the baskets of `others` keep places.
-fn Shop.present(self, shopper: Name, code: Name, others: [Text]) -> Presented {
-  uses = others.count(client => @baskets[client].shopper == shopper)
+// A coupon as it is to a cart, while the purchases of `others` keep places.
+fn Shop.present(self, shopper: Name, code: Name, others: [Purchase]) -> Presented {
+  uses = others.count(other => other.0 == shopper)
   supply = @announced.get(code).map(it => Supply {
     is_withdrawn: it.is_withdrawn,
     places_left: it.limit - @ordered(code),
@@ -224,7 +237,7 @@ fn Shop.quote(edit self, client: Text) -> Text {
   if @now >= basket.until { return "ERR expired offers" }
   if basket.goods.is_empty() { return "ERR empty" }
   coupons = basket.codes.map(code => {
-    @present(basket.shopper, code, @keepers(code).filter(other => other != client))
+    @present(basket.shopper, code, @keepers(code).filter(other => other != @purchase(client)))
   })
 
   priced = model.price(basket.show, basket.goods, coupons, @now)
