@@ -1,7 +1,7 @@
 # Notes
 
 ## Open questions
-- **What should LIMIT do with a number below the places that are ordered or held?** The ticket lets a limit be lower, but doesn't say. Taking it would break rule 12, or else take a place from a held quote (rules 5 and 13), and CODE's numbers couldn't add up to it. So it gets `ERR in_use code` and changes nothing. The host can read CODE and send a number that fits, or WITHDRAW the code. In a rush, that number may have risen by the time it's sent.
+- **What should a cart be quoted once its purchase has an order?** The ticket doesn't say. It's quoted as any cart is, so a code that the order used up is `skipped … spent`, but it keeps no second place of a code that the order has. Its COMMIT gets `ERR exists`, so nobody is charged that total.
 
 ## Rules that must always hold
 1. No permitted combination of my coupons is cheaper than my quote.
@@ -16,20 +16,23 @@
 10. Renaming my coupons never changes my total.
 11. A threshold never puts my coupon below its minimum.
 12. A show code is never on more orders than its limit, or on more of one shopper's orders than its uses, even in a rush or after a crash.
-13. While my quote is held, no other cart can take its place, and nor can a lower limit.
+13. While my quote is held, no other purchase can take its place, and nor can a lower limit.
 14. A code means one thing: a show code is never also a coupon that was issued, and is never announced again.
 15. A show code's terms, expiry and uses for each shopper never change, it never gets a place back from an order, and a withdrawal is for good.
 16. A new limit that was confirmed survives a crash.
 17. I'm never sent a quote whose hold is already over.
 18. A cart that can't buy anything doesn't keep the host from changing a price.
+19. My retry never loses a show code to my own first try.
 
 ## Other rules
 - The shop's own backend connects, and is trusted to name the shopper.
 - A quote compares only the coupons that were added to the cart, and not every coupon that the shopper has.
 - A held quote holds the price, and doesn't reserve the shopper's own coupons. Two carts can quote with one coupon, and the first to commit gets it.
-- A held quote keeps a place and one of the shopper's uses of each show code on its bill, and of no other. They're freed when the hold runs out, the cart changes or is aborted, the connection drops or the server restarts, and never by a rejected request.
+- A held quote keeps a place and one of the shopper's uses of each show code on its bill, and of no other. It lets go of them when the hold runs out, the cart changes or is aborted, the connection drops or the server restarts, and never by a rejected request.
+- If an order doesn't have a show code, another held quote of the same purchase still keeps that place, though it can't be committed.
 - Each new quote begins the 60 seconds again, so a cart can keep a place for as long as its pin lets it be quoted.
 - A place that comes free goes to the next cart that's quoted. There's no waiting line.
+- A LIMIT below the places that are ordered or held gets `ERR in_use` and changes nothing.
 - A limit can be lowered to exactly the places that are ordered or held, even if the code is withdrawn or expired. A hold that has run out doesn't count.
 - Of two LIMITs for one code, the one that's saved last stands.
 - WITHDRAW and LIMIT work even when memory is short.

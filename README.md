@@ -76,13 +76,17 @@ Each discount is spread over the items that it covers, in proportion to what the
 
 `ANNOUNCE LIVE 20% limit=500` makes a code that any shopper can APPLY, at once and even in an open cart. It's priced like any other coupon. It has 500 *places*, and each order takes one, along with one of that shopper's `uses`. A return gives back neither. A code that was ever announced can't be announced again or issued, and one that was ever issued can't be announced.
 
-A quote that uses the code keeps a place and a use for as long as it's held. They're freed when the hold runs out, the cart changes or is aborted, the connection drops or the server restarts. A cart that quotes again keeps them only if the new quote uses the code. A quote leaves out a code that isn't available, with the first of these reasons that's true:
+A quote that uses the code keeps a place and a use for as long as it's held. They're freed when the hold runs out, the cart changes or is aborted, the connection drops or the server restarts. A cart that quotes again keeps them only if the new quote uses the code.
+
+Carts with the same shopper and order id are one *purchase*, as a retry and its first try are. They share one place and one use, which CODE and LIMIT count once, and which are kept for as long as any of their held quotes uses the code. The first to commit gets the order, which takes that place if it has the code, and the others get `ERR exists`.
+
+A quote leaves out a code that isn't available, with the first of these reasons that's true:
 
 1. `spent`: this shopper's orders have taken all of their uses.
 2. `withdrawn`: the host has ended it. Quotes that were already held are honored.
 3. `expired`.
 4. `sold_out`: orders have taken every place.
-5. `held`: other carts keep all the remaining places, or all of this shopper's remaining uses. It may come free.
+5. `held`: other purchases keep all the remaining places, or all of this shopper's remaining uses. It may come free.
 
 `LIMIT LIVE 700` makes 700 the code's total of places, and changes nothing else about it. It works at once, and an open cart gets a new place at its next quote. A limit can go down as far as the places that are ordered or held, which are CODE's first two numbers. A lower one gets `ERR in_use LIVE` and changes nothing, since an order stands and a held quote is honored. To stop a code at once, WITHDRAW it.
 
@@ -148,7 +152,7 @@ The proofs begin once a request has been read. It's only tested that each reques
 **Quotes**
 - The quote is the price of a permitted combination of the cart's usable coupons. No other is cheaper, or as cheap with fewer coupons. Step 3 above says what's permitted, and gives the one order in which coupons apply.
 - A coupon's minimum is judged on its goods' list prices less their bundle shares, and so is a kept gift's spend. It's proved that bundle shares lower that figure, and that no other discount does. That it starts from the list prices is only tested.
-- The coupons on the bill are just the winning ones, and the cart would cost more without any one of them. None was spent, withdrawn, expired, sold out or held by other carts when the cart was quoted.
+- The coupons on the bill are just the winning ones, and the cart would cost more without any one of them. None was spent, withdrawn, expired, sold out or held by other purchases when the cart was quoted.
 - Each coupon takes off what its terms give on what its goods still cost, and takes it only from those goods.
 - A bill has the cart's goods at the offers' list prices, and at most one item besides. That's the gift, which costs nothing, and is recorded with the spend that the cart's offers ask for it.
 - For a given spend, the threshold that's picked is the reached one with the largest amount off, and the gift is the one with the highest spend, with ties going by name.
@@ -171,14 +175,14 @@ The proofs begin once a request has been read. It's only tested that each reques
 **Show codes**
 - An order is saved with a show code only if its own cart has a place of it. That raises the code's count of orders. That the count stays within the limit is checked on every write.
 - No shopper has more orders with a code than its uses, and each gets it on the code's saved terms.
-- A quote is held only once the store has given it a place of each show code on its bill, for the same 60 seconds. A place is given only if the code isn't withdrawn, and there's room for it in the code's limit and in that shopper's uses.
-- No quote takes or shortens another connection's place before its hold has run out. Committing or freeing a place touches no other connection's. That connections are told apart is only tested.
+- A quote is held only once the store has given it a place of each show code on its bill, for the same 60 seconds, unless its purchase's order has taken that place already. A place is given only if the code isn't withdrawn, and there's room for it in the code's limit and in that shopper's uses.
+- No quote ends or shortens another connection's hold before it has run out, and a place lasts at least as long as each cart's hold on it. A cart that lets go ends no other connection's hold, and an order ends no other purchase's. That connections are told apart is only tested.
 - A code's terms, expiry and uses never change, its count of orders never falls, and a withdrawal is never undone.
 - A code that was announced is never issued, and one that was issued is never announced. The second part relies on looking up issued coupons by their code, which is only tested.
 - LIMIT sets its code's limit, changes nothing else about any code, and replies `OK` only after the store has accepted the change.
 - A new limit is accepted only if the code's orders and kept places fit in it, and no held quote loses its place. That a place which has run out doesn't count is only tested.
 - No order, withdrawal or refund changes a limit, and nor does keeping or freeing a place.
-- The reason that's worked out for an unavailable code is the first that's true. Counting the places and uses that other carts hold is only tested.
+- The reason that's worked out for an unavailable code is the first that's true. Counting the places and uses that other purchases hold is only tested, and so is that a retry gets its first try's place.
 
 **Connections**
 - Signing in succeeds only if the library's check says that the token is right, and gives the role that the check names. That a connection which fails to sign in can't act as the shop is only tested.

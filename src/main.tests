@@ -1819,7 +1819,7 @@ test "the drawn shows reach each way for a commit or a return to end" {
 }
 
 test "the drawn shows reach each reason why a show code isn't available, and each reply to LIMIT" {
-  endings = List.filled_by(20, seed => run_drawn_show(u64(seed), true)).flat_map(it => it)
+  endings = List.filled_by(40, seed => run_drawn_show(u64(seed), true)).flat_map(it => it)
   reasons = ["X spent", "X withdrawn", "X expired", "X sold_out", "X held"]
   expect reasons.filter(reason => endings.count(it => it.contains("skipped {reason}")) < 3) == []
   wanted = ["LIMIT OK", "LIMIT ERR in_use"]

@@ -8,33 +8,52 @@ import ./units { Name }
 // Stands for a connection, which has one cart at a time.
 pub type Holder = Uuid
 
-// A code, a shopper, and the connection that has the shopper's cart.
-pub type Place = (Name, Name, Holder)
+// A code, a shopper and an order id. Carts with the same shopper and order id are one purchase, so
+// they share a place.
+pub type Place = (Name, Name, Name)
 
-data PlaceIndexes { holder: store.Index<Holder>, ending: store.Index<(Name, Int)> }
+// A place, and a connection whose cart's quote uses it.
+pub type Hold = (Name, Name, Name, Holder)
+
+pub fn place_of(hold: Hold) -> Place { (hold.0, hold.1, hold.2) }
+
+data HoldIndexes { holder: store.Index<Holder>, ending: store.Index<(Name, Int)> }
+
+HoldIndexes is store.Indexes<Hold, MonotonicTime> {
+  fn add_keys(edit self, hold: Hold, until: MonotonicTime) {
+    (code, _, _, holder) = hold
+    @holder.add(holder)
+    @ending.add((code, to_key(until)))
+  }
+}
+
+data PlaceIndexes { ending: store.Index<(Name, Int)> }
 
 PlaceIndexes is store.Indexes<Place, MonotonicTime> {
   fn add_keys(edit self, place: Place, until: MonotonicTime) {
-    (code, _, holder) = place
-    @holder.add(holder)
-    @ending.add((code, to_key(until)))
+    @ending.add((place.0, to_key(until)))
   }
 }
 
 // A MonotonicTime can't be part of a key.
 fn to_key(time: MonotonicTime) -> Int { (time - MonotonicTime.distant_past()).micros() }
 
-// Has the end of each place's hold. A place that has run out stays listed until its holder frees
-// it, another cart asks for that code, or the code's limit is set.
+// Has the end of each hold, and of each place's last hold. A hold that has run out stays listed
+// until its holder frees it, another cart asks for that code, or the code's limit is set.
 pub type Places {
+  holds: store.Table<Hold, MonotonicTime, store.Unsaved, HoldIndexes> = store.Table(),
   until: store.Table<Place, MonotonicTime, store.Unsaved, PlaceIndexes> = store.Table(),
 }
 
 pub Places is store.Tables
 
-pub fn Places.new() -> Places { Places {} }
+pub fn Places.new() -> Places {
+  claim result.covers_holds()
 
-pub spec fn Places.end_of(self, place: Place) -> MonotonicTime? { @until.row(place) }
+  Places {}
+}
+
+pub spec fn Places.end_of(self, hold: Hold) -> MonotonicTime? { @holds.row(hold) }
 
 pub spec fn Places.count(self, code: Name) -> Int { @until.count_in(:under(code)) }
 
@@ -42,7 +61,14 @@ pub spec fn Places.count_for(self, code: Name, shopper: Name) -> Int {
   @until.count_in(:under((code, shopper)))
 }
 
-pub fn Places.has_any(self, holder: Holder) -> Bool { @until.count_by(it => it.holder, holder) > 0 }
+// Whether each hold has its place, for at least as long.
+pub spec fn Places.covers_holds(self) -> Bool {
+  every hold: Hold {
+    if @end_of(hold) is some(until) { @until.row(place_of(hold)) is some(end) and until <= end }
+  }
+}
+
+pub fn Places.has_any(self, holder: Holder) -> Bool { @holds.count_by(it => it.holder, holder) > 0 }
 
 // How many of a code's places haven't run out.
 pub fn Places.held(self, code: Name, now: MonotonicTime) -> Size {
@@ -64,47 +90,67 @@ pub fn Places.listed(self, code: Name, shopper: Name) -> Kept {
   Kept { places: @total_listed(code), uses: @until.count_under((code, shopper)) }
 }
 
+pub fn Places.listed_besides(self, place: Place) -> Kept {
+  all = @listed(place.0, place.1)
+  if @until.has(place) { Kept { places: all.places - 1, uses: all.uses - 1 } } else { all }
+}
+
 // Whether the rule is true of each place that was listed or renewed since `before`.
 pub fn Places.all_added(self, before: Places, rule: fn(Place) -> Bool) -> Bool {
   @until.all_changes(before.until, (place, _, until) => until is none or rule(place))
 }
 
-pub fn Places.keep(edit self, place: Place, until: MonotonicTime) { @until.put(place, until) }
+pub fn Places.keep(edit self, hold: Hold, until: MonotonicTime) {
+  claim if (old self).covers_holds() { @covers_holds() }
 
-// Removes a place for its order. Returns false if it isn't listed.
-pub fn Places.redeem(edit self, place: Place) -> Bool {
-  if not @until.has(place) { return false }
-  @until.remove(place)
+  @holds.put(hold, until)
+  @until.put(place_of(hold), max(until, @until.get(place_of(hold)) else until))
+}
+
+// Removes a place for its order, with all of its holds. Returns false if this one isn't listed.
+pub fn Places.redeem(edit self, hold: Hold) -> Bool {
+  if not @holds.has(hold) { return false }
+  @remove_all(@holds.all().under(place_of(hold)).keys())
   true
 }
 
 pub fn Places.free(edit self, holder: Holder) {
-  claim every place: Place {
-    @end_of(place) == if place.2 == holder { none } else { (old self).end_of(place) }
+  claim every hold: Hold {
+    @end_of(hold) == if hold.3 == holder { none } else { (old self).end_of(hold) }
   }
 
-  @remove_all(@until.all_with_key(it => it.holder, holder).keys())
+  @remove_all(@holds.all_with_key(it => it.holder, holder).keys())
 }
 
 pub fn Places.free_ended(edit self, code: Name, now: MonotonicTime) {
-  claim every place: Place {
-    was = (old self).end_of(place)
-    @end_of(place) == was
-      or (@end_of(place) is none and place.0 == code and was is some(until) and until <= now)
+  claim every hold: Hold {
+    was = (old self).end_of(hold)
+    @end_of(hold) == was
+      or (@end_of(hold) is none and hold.0 == code and was is some(until) and until <= now)
   }
 
-  ended = @until.all_by(it => it.ending).under(code).through((code, to_key(now))).keys()
-  prove every place in ended {
-    place.0 == code and @end_of(place) is some(until) and to_key(until) <= to_key(now)
+  ended = @holds.all_by(it => it.ending).under(code).through((code, to_key(now))).keys()
+  prove every hold in ended {
+    hold.0 == code and @end_of(hold) is some(until) and to_key(until) <= to_key(now)
   }
 
   @remove_all(ended)
 }
 
-fn Places.remove_all(edit self, places: [Place]) {
-  claim every place: Place {
-    @end_of(place) == if places.has(place) { none } else { (old self).end_of(place) }
+fn Places.remove_all(edit self, holds: [Hold]) {
+  claim every hold: Hold {
+    @end_of(hold) == if holds.has(hold) { none } else { (old self).end_of(hold) }
   }
 
-  for removed in places { @until.remove(removed) }
+  claim if (old self).covers_holds() { @covers_holds() }
+
+  for removed in holds { @holds.remove(removed) }
+  for removed in holds { @end_with_last_hold(place_of(removed)) }
+}
+
+fn Places.end_with_last_hold(edit self, place: Place) {
+  match @holds.all().under(place).values().max() {
+    some(until) => @until.put(place, until)
+    none => @until.remove(place)
+  }
 }

@@ -189,8 +189,8 @@ fn Session.quote(edit self, holder: Holder) -> Text {
 
   // It's held only once each show code on it has a place, which is kept from the same moment.
   claim before Cart.hold(cart, held, basis, from) {
-    last keep_places(shopper, codes, keeper, kept_from) returned _
-      and (shopper, keeper, kept_from) == (cart.shopper, holder, from)
+    last keep_places(shopper, order_id, codes, keeper, kept_from) returned _
+      and (shopper, order_id, keeper, kept_from) == (cart.shopper, cart.order_id, holder, from)
       and codes == show_codes_on(held, basis.coupons)
   }
 
@@ -208,13 +208,14 @@ fn Session.quote(edit self, holder: Holder) -> Text {
   // Places are taken after pricing, so that a code which the quote leaves out never keeps one. If
   // another cart got there first, this one is priced again.
   loop {
-    coupons = database.state().present(cart.shopper, cart.codes, holder, Clock.monotonic())
+    coupons = database.state().present(cart.shopper, cart.order_id, cart.codes, Clock.monotonic())
     now = Clock.now()
     quote = cores.compute(() => quotes.quote(cart.offers, cart.goods, coupons, now))
       else reject(:unavailable)
     reply = replies.show_quote(quote)
     held_from = Clock.monotonic()
-    keep_places(cart.shopper, show_codes_on(quote, coupons), holder, held_from) catch Overtaken(_) {
+    codes = show_codes_on(quote, coupons)
+    keep_places(cart.shopper, cart.order_id, codes, holder, held_from) catch Overtaken(_) {
       continue
     }
 
@@ -236,14 +237,16 @@ fn show_codes_on(quote: Quote, coupons: [Presented]) -> List<Name> {
 }
 
 // A change waits for earlier ones to reach the disk, so a cart with no places doesn't make one.
-fn keep_places(shopper: Name, codes: [Name], holder: Holder, now: MonotonicTime) {
+fn keep_places(shopper: Name, order_id: Name, codes: [Name], holder: Holder, now: MonotonicTime) {
   claim if succeeds and not codes.is_empty() {
-    State.keep_places(_, shopper, codes, holder, now) returned _
+    State.keep_places(_, shopper, order_id, codes, holder, now) returned _
       and saved_state.Database.change returned _
   }
 
   if codes.is_empty() and not database.state().places.has_any(holder) { return }
-  database.change(rules.no_caller(), (state, _) => state.keep_places(shopper, codes, holder, now))
+  database.change(rules.no_caller(), (state, _) => {
+    state.keep_places(shopper, order_id, codes, holder, now)
+  })
 }
 
 // This fails only while the disk does. The connection's next request then tries again, and the

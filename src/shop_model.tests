@@ -119,7 +119,8 @@ fn spell(terms: Terms) -> Text {
 // One request in a client's cart, after beginning a cart if it has none.
 pub fn Shop.shop(edit self, client: Text, edit rng: random.Rng) -> Exchange {
   (request, reply) = match @baskets.get(client) {
-    none if not @baskets.is_empty() and rng.below(4) == 0 => {
+    // A retry competes with its first try for show codes.
+    none if not @announced.is_empty() and not @baskets.is_empty() and rng.below(4) == 0 => {
       (shopper, id) = @purchase(pick(edit rng, @baskets.keys()))
       @begin(client, shopper, id)
     }

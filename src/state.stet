@@ -5,7 +5,7 @@ import ./carts
 import ./coupons { Coupon, Kept, Limit, Presented, ShowCode }
 import ./offers { Offers }
 import ./orders { Order, Return }
-import ./places { Holder, Place, Places }
+import ./places { Hold, Holder, Places, place_of }
 import ./rejection { reject }
 import ./units { Name }
 
@@ -137,6 +137,11 @@ pub State is saved_state.Stored {
     all_fit = new_places_fit and new_uses_fit and new_limits_fit
     tx.guard_rule("orders and kept places fit in a show code's limit and uses", all_fit)
 
+    // So a cart doesn't lose its place when another cart of its purchase lets go of it.
+    if not tx.skips_proof {
+      proved require if before.places.covers_holds() { after.places.covers_holds() }
+    }
+
     bill_is_final = after.orders.all_changes(before.orders, (_, old_order, new_order) => {
       was = old_order else return true
       new_order is some(now) and now.bill == was.bill and now.revision == was.revision
@@ -259,8 +264,8 @@ pub fn State.present_one(self, shopper: Name, code: Name) -> Presented {
 pub fn State.present(
   self,
   shopper: Name,
+  order_id: Name,
   codes: [Name],
-  holder: Holder,
   now: MonotonicTime,
 ) -> List<Presented> {
   // They're this shopper's coupons and the show codes, as they're stored.
@@ -274,7 +279,7 @@ pub fn State.present(
 
   codes.map(code => {
     supply = @show_codes.get(code)
-      .map(show => show.supply(@places.kept_by_others((code, shopper, holder), now)))
+      .map(show => show.supply(@places.kept_by_others((code, shopper, order_id), now)))
     Presented { code, coupon: @coupon(shopper, code), supply }
   })
 }
@@ -292,7 +297,7 @@ fn State.spend(edit self, shopper: Name, code: Name, order_id: Name, holder: Hol
   var coupon = @coupon(shopper, code)
   if @show_codes.get(code) is some(show) {
     // The place is gone only if the hold ran out while the commit waited for its turn.
-    if not @places.redeem((code, shopper, holder)) { reject(:expired, "quote") }
+    if not @places.redeem((code, shopper, order_id, holder)) { reject(:expired, "quote") }
     @show_codes.put(code, ShowCode { ..show, ordered: show.ordered + 1 })
   }
 
@@ -337,8 +342,8 @@ pub fn State.set_limit(edit self, code: Name, limit: Limit, now: MonotonicTime) 
     == ((old @show_codes).row(code) is some(was) and was.ordered + @places.count(code) <= limit)
 
   // No cart loses a place before its hold has run out.
-  claim every place: Place {
-    if (old @places).end_of(place) is some(until) and now < until { @places.end_of(place) == until }
+  claim every hold: Hold {
+    if (old @places).end_of(hold) is some(until) and now < until { @places.end_of(hold) == until }
   }
 
   show = @show_code(code)
@@ -358,27 +363,34 @@ spec fn State.has_limits_of(self, earlier: State) -> Bool {
 // what was left of it.
 pub data Overtaken {}
 
-// Gives the holder a place of each of these show codes, instead of the places that it had. If this
-// fails, the store discards the whole change.
+// Whether a purchase's order has taken its place of a show code, so that its carts keep no other.
+fn State.has_ordered(self, code: Name, shopper: Name, order_id: Name) -> Bool {
+  @coupons.get((shopper, code)) is some(coupon) and coupon.spent_on.has(order_id)
+}
+
+// Gives the holder its purchase's place of each of these show codes, instead of the places that it
+// had. If this fails, the store discards the whole change.
 pub fn State.keep_places(
   edit self,
   shopper: Name,
+  order_id: Name,
   codes: [Name],
   holder: Holder,
   now: MonotonicTime,
 ) {
   // **Kept.** No cart takes a place from another whose hold hasn't run out.
-  claim every place: Place {
-    if place.2 != holder and (old @places).end_of(place) is some(until) and now < until {
-      @places.end_of(place) == until
+  claim every hold: Hold {
+    if hold.3 != holder and (old @places).end_of(hold) is some(until) and now < until {
+      @places.end_of(hold) == until
     }
   }
 
   // The holder has just these places, for 60 seconds.
   claim if succeeds {
-    every code: Name, other: Name {
-      @places.end_of((code, other, holder))
-        == if other == shopper and codes.has(code) { now + 60s } else { none }
+    every code: Name, other: Name, id: Name {
+      is_wanted = (other, id) == (shopper, order_id) and codes.has(code)
+      @places.end_of((code, other, id, holder))
+        == if is_wanted and not @has_ordered(code, other, id) { now + 60s } else { none }
     }
   }
 
@@ -387,37 +399,40 @@ pub fn State.keep_places(
   @places.free(holder)
   for code in codes { @places.free_ended(code, now) }
   for done, code in codes {
-    invariant every kept: Name, other: Name {
-      @places.end_of((kept, other, holder))
-        == if other == shopper and codes[..done].has(kept) { now + 60s } else { none }
+    invariant every kept: Name, other: Name, id: Name {
+      is_wanted = (other, id) == (shopper, order_id) and codes[..done].has(kept)
+      @places.end_of((kept, other, id, holder))
+        == if is_wanted and not @has_ordered(kept, other, id) { now + 60s } else { none }
     }
 
-    @keep_place((code, shopper, holder), now + carts.hold_time)
+    if not @has_ordered(code, shopper, order_id) {
+      @keep_place((code, shopper, order_id, holder), now + carts.hold_time)
+    }
   }
 }
 
-fn State.keep_place(edit self, place: Place, until: MonotonicTime) {
+fn State.keep_place(edit self, hold: Hold, until: MonotonicTime) {
   // A place is given only if the code isn't withdrawn, and has room for it beside its orders and
   // the other places.
   claim if succeeds {
-    @show_codes.row(place.0) is some(show)
+    @show_codes.row(hold.0) is some(show)
       and not show.is_withdrawn
-      and show.ordered + @places.count(place.0) <= show.limit
-      and match @coupons.row((place.1, place.0)) {
-        some(own) => own.spent_on.size + @places.count_for(place.0, place.1) <= own.uses
-        none => @places.count_for(place.0, place.1) <= show.uses
+      and show.ordered + @places.count(hold.0) <= show.limit
+      and match @coupons.row((hold.1, hold.0)) {
+        some(own) => own.spent_on.size + @places.count_for(hold.0, hold.1) <= own.uses
+        none => @places.count_for(hold.0, hold.1) <= show.uses
       }
   }
 
-  (code, shopper, _) = place
-  supply = @show_code(code).supply(@places.listed(code, shopper))
+  (code, shopper, _, _) = hold
+  supply = @show_code(code).supply(@places.listed_besides(place_of(hold)))
   if supply.is_withdrawn or not supply.has_room_for(@coupon(shopper, code)) { fail Overtaken {} }
-  @places.keep(place, until)
+  @places.keep(hold, until)
 }
 
 pub fn State.free_places(edit self, holder: Holder) {
-  claim every place: Place {
-    @places.end_of(place) == if place.2 == holder { none } else { (old @places).end_of(place) }
+  claim every hold: Hold {
+    @places.end_of(hold) == if hold.3 == holder { none } else { (old @places).end_of(hold) }
   }
 
   claim @has_limits_of(old self)
@@ -450,19 +465,22 @@ pub fn State.place_order(edit self, shopper: Name, order_id: Name, order: Order,
     (old @orders).row((shopper, order_id)) is none and @orders.row((shopper, order_id)) == order
   }
 
-  // Each show code on it is counted, and takes the place that this cart kept and nobody else's.
+  // Each show code on it is counted, and takes the place that this cart kept and no other
+  // purchase's.
   claim if succeeds {
     every code: Name {
       if order.bill.has_coupon(code) and (old @show_codes).row(code) is some(was) {
         @show_codes.row(code) is some(now)
           and was.ordered < now.ordered <= was.limit
-          and (old @places).end_of((code, shopper, holder)) is not none
+          and (old @places).end_of((code, shopper, order_id, holder)) is not none
       }
     }
   }
 
-  claim every place: Place {
-    if place.2 != holder { @places.end_of(place) == (old @places).end_of(place) }
+  claim every hold: Hold {
+    if (hold.1, hold.2) != (shopper, order_id) {
+      @places.end_of(hold) == (old @places).end_of(hold)
+    }
   }
 
   claim @has_limits_of(old self)
@@ -470,8 +488,8 @@ pub fn State.place_order(edit self, shopper: Name, order_id: Name, order: Order,
   @check_order_is_new(shopper, order_id)
   for discount in order.bill.discounts {
     invariant @has_limits_of(old self)
-    invariant every place: Place {
-      @places.end_of(place) is none or @places.end_of(place) == (old @places).end_of(place)
+    invariant every hold: Hold {
+      @places.end_of(hold) is none or @places.end_of(hold) == (old @places).end_of(hold)
     }
 
     invariant every code: Name {

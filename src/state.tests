@@ -18,7 +18,7 @@ fn order_with(code: Name) -> Order {
 }
 
 fn State.buy_with_live(edit self, shopper: Name) {
-  @places.keep(("LIVE", shopper, till), start + 60s)
+  @places.keep(("LIVE", shopper, "second", till), start + 60s)
   @place_order(shopper, "second", order_with("LIVE"), till)
 }
 
@@ -151,7 +151,7 @@ test "no more places can be kept or ordered than a show code has, or than a shop
       if is_last_ordered and i == shoppers.size - 1 {
         state.buy_with_live(shopper)
       } else {
-        state.places.keep(("LIVE", shopper, holder(u8(i + 1))), start + 60s)
+        state.places.keep(("LIVE", shopper, "o{i}", holder(u8(i + 1))), start + 60s)
       }
     }
   })
@@ -162,12 +162,12 @@ test "no more places can be kept or ordered than a show code has, or than a shop
 test "a place is kept for exactly 60 seconds, and can't be ordered once another cart has it" {
   var state = State {}
   state.announce("LIVE", ShowCode { ..live, limit: 1 })
-  state.keep_places("ann", ["LIVE"], holder(1), start)
+  state.keep_places("ann", "first", ["LIVE"], holder(1), start)
   expect state.places.held("LIVE", start + 60s - 1us) == 1
-  expect state.keep_places("bo", ["LIVE"], holder(2), start + 60s - 1us) fails Overtaken {}
+  expect state.keep_places("bo", "first", ["LIVE"], holder(2), start + 60s - 1us) fails Overtaken {}
 
   expect state.places.held("LIVE", start + 60s) == 0
-  state.keep_places("bo", ["LIVE"], holder(2), start + 60s)
+  state.keep_places("bo", "first", ["LIVE"], holder(2), start + 60s)
   expect state.place_order(
     "ann",
     "first",
@@ -180,8 +180,8 @@ test "a place is kept for exactly 60 seconds, and can't be ordered once another 
 test "no change can lower a limit below the places that are kept" {
   var before = State {}
   before.announce("LIVE", live)
-  before.keep_places("ann", ["LIVE"], holder(1), start)
-  before.keep_places("bo", ["LIVE"], holder(2), start)
+  before.keep_places("ann", "first", ["LIVE"], holder(1), start)
+  before.keep_places("bo", "first", ["LIVE"], holder(2), start)
 
   var after = copy before, tx = saved_state.fake_tx("", Moment.epoch())
   after.show_codes.put("LIVE", ShowCode { ..live, limit: 1 })
@@ -193,8 +193,8 @@ test "no change can lower a limit below the places that are kept" {
 test "a place stands in the way of a lower limit for exactly 60 seconds" {
   var state = State {}
   state.announce("LIVE", live)
-  state.keep_places("ann", ["LIVE"], holder(1), start)
-  state.keep_places("bo", ["LIVE"], holder(2), start + 1s)
+  state.keep_places("ann", "first", ["LIVE"], holder(1), start)
+  state.keep_places("bo", "first", ["LIVE"], holder(2), start + 1s)
   expect state.set_limit("LIVE", 1, start + 60s - 1us) fails rejection.Rejection {
     reason: :in_use,
     ..,
@@ -208,7 +208,7 @@ test "a code that was withdrawn while a quote was being made gives it no place" 
   var state = State {}
   state.announce("LIVE", live)
   state.withdraw("LIVE")
-  expect state.keep_places("ann", ["LIVE"], till, start) fails Overtaken {}
+  expect state.keep_places("ann", "first", ["LIVE"], till, start) fails Overtaken {}
 }
 
 test "offers can't change under the same revision, or be removed" {
