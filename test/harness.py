@@ -1,5 +1,6 @@
 """What the scripts in this folder share. It has no #! line, so it isn't run as a test."""
 import os
+import shutil
 import socket
 import subprocess
 import time
@@ -7,6 +8,7 @@ import time
 PORT = int(os.environ["PORT"])
 TOKEN = "0123456789abcdef0123456789abcdef"
 MAX_AMOUNT = 10_000_000_000
+UNAVAILABLE = ["ERR", "unavailable"]
 
 
 def start_server(**settings):
@@ -17,6 +19,29 @@ def start_server(**settings):
     )
     assert server.stdout.readline().startswith(b"listening on"), "the server didn't start"
     return server
+
+
+class Server:
+    """Runs the server on no data, with a memory limit, until its `with` block ends."""
+
+    def __init__(self, memory):
+        shutil.rmtree("data", ignore_errors=True)
+        self.memory = memory
+        self.process = start_server(STET_MEMORY=memory)
+
+    def __enter__(self):
+        return self
+
+    def __exit__(self, *_):
+        self.kill()
+
+    def kill(self):
+        self.process.kill()
+        self.process.wait()
+
+    def restart(self, memory=None):
+        self.kill()
+        self.process = start_server(STET_MEMORY=memory or self.memory)
 
 
 class Client:
@@ -46,11 +71,44 @@ class Client:
         assert lines[-1][0] == "OK", (request, lines[-1])
         return lines
 
+    def all_ok(self, requests):
+        """Sends the requests together. Returns the last line of the last reply."""
+        self.send("\n".join(requests))
+        for request in requests:
+            reply = self.read_reply()[-1]
+            assert reply[0] == "OK", (request, reply)
+        return reply
+
     def timed(self, request):
         began = time.monotonic()
         lines = self.ok(request)
         print(f"{request.split()[0]}: {(time.monotonic() - began) * 1000:.0f} ms")
         return lines
+
+
+def is_accepted(reply):
+    assert reply[0] == "OK" or reply == UNAVAILABLE, reply
+    return reply != UNAVAILABLE
+
+
+def try_order(client, order_id, contents, shopper="cy"):
+    """Returns the order's total, or None if it's refused for want of memory."""
+    client.all_ok([f"CART {shopper} {order_id}", *contents])
+    quote = client.ask("QUOTE")[-1]
+    if is_accepted(quote) and is_accepted(client.ask(f"COMMIT {quote[1]}")[-1]):
+        return quote[1]
+    client.ok("ABORT")
+    return None
+
+
+def order_until_refused(client, contents, most=100_000):
+    """Returns the number of orders that were confirmed. Their ids count from 0."""
+    return next((n for n in range(most) if try_order(client, n, contents) is None), most)
+
+
+def refund(client, order_id, return_id, numbers, shopper="cy"):
+    items = [f"ITEM {number}" for number in numbers]
+    return client.all_ok([f"RETURN {shopper} {order_id} {return_id}", *items, "REFUND"])
 
 
 def long_name(word):

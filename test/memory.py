@@ -5,26 +5,15 @@ A connection that's reset or closed fails the test, in `read_reply`.
 """
 import random
 import select
-import shutil
 
-from harness import Client, ask_together, long_name, publish_largest_offers, start_server
-
-UNAVAILABLE = ["ERR", "unavailable"]
+from harness import (
+    UNAVAILABLE, Client, Server, ask_together, is_accepted, long_name, publish_largest_offers,
+)
 
 
 def run(scene, memory):
-    shutil.rmtree("data", ignore_errors=True)
-    server = start_server(STET_MEMORY=memory)
-    try:
+    with Server(memory):
         scene(Client())
-    finally:
-        server.kill()
-        server.wait()
-
-
-def is_accepted(reply):
-    assert reply[0] == "OK" or reply == UNAVAILABLE, reply
-    return reply != UNAVAILABLE
 
 
 def open_more_drafts_than_fit(host):
