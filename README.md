@@ -204,5 +204,4 @@ The proofs begin once a request has been read. It's only tested that each reques
 - The largest sizes, which test/run.py runs on the built server. The largest quote takes 30 to 50 ms.
 - That a full server turns the next client away, and can answer all of the others at once when each has the largest cart. That's tested with little saved data.
 - That a request gets `ERR unavailable` when memory is short, and that drafts get no connection reset, which test/memory.py runs on the built server. A draft's memory is an estimate from the largest catalog.
-
-**Not ruled out:** once saved data and carts fill about two thirds of the memory, the store may have no room to compact a large catalog, and can then reset a connection in its COMMIT. Retry as after `ERR unsure`.
+- That a write gets a reply, and WITHDRAW, LIMIT and REFUND work, when the store has no memory to compact its log. test/stopping_codes.py and test/overfull.py run that.

@@ -10,7 +10,7 @@ import server/listener
 import server/saved_state
 import ./access
 import ./places { Places }
-import ./session { Session }
+import ./session { Session, save }
 import ./state { State, database }
 import ./talk
 
@@ -29,6 +29,9 @@ claim never uses State.place_order except [Session.commit]
 claim never uses State.keep_places except [Session.quote]
 claim never uses Places.keep except [State.keep_places]
 claim never uses State.refund except [Session.refund]
+
+// So no change can take its connection down with it.
+claim never uses saved_state.Database.change except [save]
 
 data Options is cli.Cli {
   listen: net.Address,  // where clients connect

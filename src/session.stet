@@ -1,5 +1,6 @@
 // Runs a connection's requests. A write gets its reply only once it's on disk.
 import cores
+import tasks
 import uuid
 import server/rules
 import server/saved_state
@@ -15,6 +16,8 @@ import ./rejection { reject }
 import ./replies { Reply }
 import ./state { Overtaken, State, database }
 import ./units { Name }
+
+const max_memory_wait = 30s
 
 // What a connection has begun. Nothing of it is saved until it's finished, so a connection that
 // drops leaves nothing behind.
@@ -76,30 +79,45 @@ fn Session.begin(edit self, take next: Session) {
   self = next
 }
 
+// The runtime stops a change that there's no memory for, as when the store has to compact the
+// catalog first. So a change has a task of its own, which is stopped in place of the connection.
+// Another try may fit, since memory comes free and the store puts off a failed compaction.
+pub fn save<T: Copy + Owned, E: Copy + Owned>(make_change: saved_state.Edit<State, T, E>) -> T {
+  deadline = Clock.monotonic() + max_memory_wait
+  loop {
+    return tasks.isolated(
+      () => database.change(rules.no_caller(), make_change)
+    ) catch tasks.StopReport(stop) {
+      if stop.reason is :memory
+          and not stop.had_side_effect
+          and Clock.monotonic() < deadline
+          and tasks.sleep(50ms) is :woke {
+        continue
+      }
+
+      fail stop
+    }
+  }
+}
+
 // ## The host
 
 fn issue(details: Issue) -> Text {
   Issue { shopper, code, terms, uses, lifetime } = details
   expires = lifetime.map(span => Clock.now() + span)
-  database.change(rules.no_caller(), (state, _) => {
-    state.issue(shopper, code, Coupon { terms, uses, expires })
-  })
-
+  save((state, _) => state.issue(shopper, code, Coupon { terms, uses, expires }))
   "OK"
 }
 
 fn announce(details: Announce) -> Text {
   Announce { code, terms, uses, lifetime, limit } = details
   expires = lifetime.map(span => Clock.now() + span)
-  database.change(rules.no_caller(), (state, _) => {
-    state.announce(code, ShowCode { terms, uses, expires, limit })
-  })
-
+  save((state, _) => state.announce(code, ShowCode { terms, uses, expires, limit }))
   "OK"
 }
 
 fn withdraw(code: Name) -> Text {
-  database.change(rules.no_caller(), (state, tx) => {
+  save((state, tx) => {
     tx.allow_when_full()  // The host has to be able to stop a mistake.
     state.withdraw(code)
   })
@@ -114,7 +132,7 @@ fn set_limit(code: Name, limit: Limit) -> Text {
   }
 
   now = Clock.monotonic()
-  database.change(rules.no_caller(), (state, tx) => {
+  save((state, tx) => {
     tx.allow_when_full()  // It adds no row, and the host has to be able to cut a code's cost.
     state.set_limit(code, limit, now)
   })
@@ -137,7 +155,7 @@ fn Session.edit_draft(edit self, command: DraftCommand) -> Text {
 fn Session.publish(edit self) -> Text {
   :editing(draft) = self else reject(:no_session)
   offers = draft.to_publish()
-  revision = database.change(rules.no_caller(), (state, _) => state.publish(offers))
+  revision = save((state, _) => state.publish(offers))
   self = :idle
   "OK {revision}"
 }
@@ -244,16 +262,14 @@ fn keep_places(shopper: Name, order_id: Name, codes: [Name], holder: Holder, now
   }
 
   if codes.is_empty() and not database.state().places.has_any(holder) { return }
-  database.change(rules.no_caller(), (state, _) => {
-    state.keep_places(shopper, order_id, codes, holder, now)
-  })
+  save((state, _) => { state.keep_places(shopper, order_id, codes, holder, now) })
 }
 
 // This fails only while the disk does. The connection's next request then tries again, and the
 // places run out anyway.
 fn free_places(holder: Holder) {
   if not database.state().places.has_any(holder) { return }
-  database.change(rules.no_caller(), (state, _) => state.free_places(holder)) catch e {
+  save((state, _) => state.free_places(holder)) catch e {
     Log.line("can't free a cart's places: {e}")
   }
 }
@@ -279,7 +295,7 @@ fn Session.commit(edit self, holder: Holder, total: Int) -> Text {
 
   :shopping(cart) = self else reject(:no_session)
   order = cart.to_order(total, Clock.monotonic())
-  database.change(rules.no_caller(), (state, _) => {
+  save((state, _) => {
     state.place_order(cart.shopper, cart.order_id, order, holder)
   })
 
@@ -316,7 +332,7 @@ fn Session.refund(edit self) -> Text {
 
   :returning(request) = self else reject(:no_session)
   if request.positions.is_empty() { reject(:empty) }
-  cents = database.change(rules.no_caller(), (state, _) => state.refund(request))
+  cents = save((state, _) => state.refund(request))
   self = :idle
   "OK {cents}"
 }

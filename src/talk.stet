@@ -53,6 +53,11 @@ pub fn handle_connection(edit connection: listener.Connection, tokens: config.To
           if not failure.had_no_effect() { return connection.send("ERR unsure\n") }
           :text("ERR unavailable")
         }
+        tasks.StopReport(stop) => {
+          Log.line("can't save a change: {stop}")
+          if stop.had_side_effect { return connection.send("ERR unsure\n") }
+          :text("ERR unavailable")
+        }
       }
     }
 
