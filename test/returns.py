@@ -1,0 +1,35 @@
+#!/usr/bin/env python3
+"""Returns orders on the built server, once it has no memory for any more.
+
+A connection that's reset or closed fails the test, in `read_reply`.
+"""
+from harness import Client, Server, long_name, order_until_refused, refund
+
+
+def publish_lamp(host):
+    host.all_ok(["EDIT", "PRODUCT lamp home 10000", "PUBLISH"])
+
+
+def return_whole(server, orders):
+    client = Client()
+    for n in range(orders):
+        if n == orders // 2:
+            server.restart()
+            client = Client()
+        assert refund(client, n, long_name(n), range(1, 501)) == ["OK", "5000000"]
+    for n in range(orders):
+        assert client.ok(f"ORDER cy {n}")[-1] == ["OK", "5000000", "5000000"]
+
+
+def fill_and_return_whole(memory, at_least):
+    with Server(memory) as server:
+        host = Client()
+        publish_lamp(host)
+        orders = order_until_refused(host, ["ADD lamp 500"])
+        print(f"{memory}: {orders} orders of 500 lamps")
+        assert orders >= at_least
+        return_whole(server, orders)
+
+
+if __name__ == "__main__":
+    fill_and_return_whole("64M", at_least=250)
