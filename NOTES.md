@@ -23,6 +23,7 @@
 17. I'm never sent a quote whose hold is already over.
 18. A cart that can't buy anything doesn't keep the host from changing a price.
 19. My retry never loses a show code to my own first try.
+20. However many orders have been taken, the host can stop a code and I can return what I bought, and every request gets a reply.
 
 ## Other rules
 - The shop's own backend connects, and is trusted to name the shopper.
@@ -35,7 +36,8 @@
 - A LIMIT below the places that are ordered or held gets `ERR in_use` and changes nothing.
 - A limit can be lowered to exactly the places that are ordered or held, even if the code is withdrawn or expired. A hold that has run out doesn't count.
 - Of two LIMITs for one code, the one that's saved last stands.
-- WITHDRAW and LIMIT work even when memory is short.
+- When memory is full, a new order is refused at its QUOTE, so that a held quote can nearly always be committed. ISSUE, ANNOUNCE and COMMIT give their other errors, such as `ERR exists`, ahead of that refusal.
+- What an order's returns didn't use of the memory that was set aside for them is free for new orders after the next restart.
 - A bundle always applies, and its price is what counts toward every minimum: a coupon's, a threshold's and a gift's.
 - Bundles are chosen one at a time, and aren't packed in the cheapest way.
 - A return reprices nothing, even if it breaks up a bundle or takes the order below a threshold, and it gives back no coupon, and no place or use of a show code.
@@ -54,7 +56,7 @@
 - A bill lists its items by SKU, with the gift last, whatever order they were added in.
 - A promotion replaces any other of the same name, and a product can't be delisted while a promotion names it.
 - A draft can't be published if other offers were published since its EDIT. The host has to abort it and begin again.
-- EDIT takes no memory, and isn't refused for want of it. A draft is changed only while there's memory to publish it, and to publish each other draft that's been changed, so with 256 MB about 16 drafts of the largest catalog fit. A refusal comes at once, where QUOTE and COMMIT wait for memory first.
+- EDIT takes no memory, and isn't refused for want of it. A draft is changed only while there's memory to publish it, and to publish each other draft that's been changed, so with 256 MB about 16 drafts of the largest catalog fit. A refusal comes at once, where QUOTE and COMMIT may wait for memory first.
 - OFFERS shows the current offers, even in a cart that pinned earlier ones.
 - ITEM is never refused for a gift. REFUND gives `ERR exists` or `ERR returned` ahead of `ERR gift`.
 - There's no deadline for a return.

@@ -1,7 +1,7 @@
 // The host's draft of the offers. A copy of those can come to megabytes, which a connection isn't
 // given in advance, so a draft has to find its own memory.
 import runtime
-import serving
+import ./memory
 import ./offers { Offers }
 import ./protocol { DraftCommand }
 import ./rejection { reject }
@@ -52,16 +52,12 @@ pub fn Draft.to_publish(self) -> read Offers {
 
 // With the longest names, a product takes about 256 bytes and a bundle 2 KB. The store copies,
 // encodes and rereads what it saves, which comes to four times that.
-fn bytes_to_publish(offers: Offers) -> Int {
+fn bytes_to_publish(offers: Offers) -> Size {
   4 * (offers.products.size * 256 + offers.promotions.size * 2_048)
 }
 
-// The runtime resets a connection that takes more than `may_hold`. An eighth of the limit is left
-// for its own block, which `in_use` doesn't count, and for the other connections.
 fn check_memory_for(offers: Offers) {
-  limit = runtime.read(:memory_limit) else return
-  in_use = runtime.read(:memory) else runtime.read(:memory_long_lived) else return
-  if bytes_to_publish(offers) > serving.may_hold(in_use + limit / 8, limit) { reject(:unavailable) }
+  if not memory.has_room_for(bytes_to_publish(offers)) { reject(:unavailable) }
 }
 
 // Returns the reservations that a draft needs besides those that it holds. Each draft keeps the

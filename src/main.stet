@@ -9,6 +9,7 @@ import server/config
 import server/listener
 import server/saved_state
 import ./access
+import ./memory
 import ./places { Places }
 import ./session { Session, save }
 import ./state { State, database }
@@ -58,6 +59,8 @@ fn main() {
   tokens = access.read_tokens()
   data: Path = options.data?.path() else "data"
   with saved_state.Store = database.open_in(data) {
-    database.upkeep().run(() => serve(options.listen, tokens))
+    with memory.SetAside = memory.Total { sum: database.state().memory_for_returns() } {
+      database.upkeep().run(() => serve(options.listen, tokens))
+    }
   }
 }

@@ -1516,6 +1516,31 @@ test "a show code that was saved before limits could change gets a new one" {
   })
 }
 
+// ## Short memory
+
+test "when memory is short, nothing new is saved, and a refused cart can be bought later" {
+  with_last_place_kept(() => {
+    runtime.simulate_memory_shortage(true)
+    expect send("host", each("ISSUE ann NEW 1", "ANNOUNCE NEW 1 limit=1")) == "ERR unavailable"
+    expect send("o1", each("QUOTE", "COMMIT 9000")) == "ERR unavailable"
+    expect send("shop", "COUPON ann NEW") == "ERR missing NEW"
+    expect send("shop", "CODE LAST") == "OK usable 0 1 0"
+
+    runtime.simulate_memory_shortage(false)
+    expect send("o1", "COMMIT 9000") == "OK 9000"
+  })
+}
+
+test "when memory is short, a retry still learns that its first try went through" {
+  with_show(() => {
+    for client in ["shop", "host"] { send_all(client, sample_cart + ["QUOTE"]) }
+    send_all("shop", ["COMMIT 7600"])
+    runtime.simulate_memory_shortage(true)
+    expect send("host", "COMMIT 7600") == "ERR exists order-1"
+    expect send("host", "ISSUE ann VIP 1") == "ERR exists VIP"
+  })
+}
+
 // ## Retries
 
 // The carts "first" and "retry" are both for Ann's order o1, and the first has been quoted with

@@ -8,11 +8,12 @@ import ./access { Role }
 import ./carts { Basis, Cart }
 import ./coupons { Coupon, Limit, Presented, ShowCode }
 import ./drafts { Draft }
+import ./memory
 import ./orders { Return }
 import ./places { Holder }
 import ./protocol { Announce, CartCommand, DraftCommand, Issue, Request }
 import ./quotes { Quote }
-import ./rejection { reject }
+import ./rejection { Rejection, reject }
 import ./replies { Reply }
 import ./state { Overtaken, State, database }
 import ./units { Name }
@@ -100,19 +101,30 @@ pub fn save<T: Copy + Owned, E: Copy + Owned>(make_change: saved_state.Edit<Stat
   }
 }
 
+// Saves something new, if there's room for it. The change's own rejections come first, so that a
+// retry still learns that its first try went through.
+fn save_if(has_room: Bool, add: pure fn(edit State) fails Rejection) {
+  save((state, _) => {
+    add(edit state)
+    if not has_room { reject(:unavailable) }
+  })
+}
+
 // ## The host
 
 fn issue(details: Issue) -> Text {
   Issue { shopper, code, terms, uses, lifetime } = details
   expires = lifetime.map(span => Clock.now() + span)
-  save((state, _) => state.issue(shopper, code, Coupon { terms, uses, expires }))
+  coupon = Coupon { terms, uses, expires }
+  save_if(memory.has_room_for(0), state => state.issue(shopper, code, coupon))
   "OK"
 }
 
 fn announce(details: Announce) -> Text {
   Announce { code, terms, uses, lifetime, limit } = details
   expires = lifetime.map(span => Clock.now() + span)
-  save((state, _) => state.announce(code, ShowCode { terms, uses, expires, limit }))
+  show = ShowCode { terms, uses, expires, limit }
+  save_if(memory.has_room_for(0), state => state.announce(code, show))
   "OK"
 }
 
@@ -230,6 +242,7 @@ fn Session.quote(edit self, holder: Holder) -> Text {
     now = Clock.now()
     quote = cores.compute(() => quotes.quote(cart.offers, cart.goods, coupons, now))
       else reject(:unavailable)
+    if not memory.has_room_for(0) { reject(:unavailable) }
     reply = replies.show_quote(quote)
     held_from = Clock.monotonic()
     codes = show_codes_on(quote, coupons)
@@ -295,10 +308,11 @@ fn Session.commit(edit self, holder: Holder, total: Int) -> Text {
 
   :shopping(cart) = self else reject(:no_session)
   order = cart.to_order(total, Clock.monotonic())
-  save((state, _) => {
+  save_if(memory.has_room_for_order(), state => {
     state.place_order(cart.shopper, cart.order_id, order, holder)
   })
 
+  memory.SetAside.add(order.memory_for_returns())
   self = :idle
   "OK {order.bill.total}"
 }
@@ -332,7 +346,11 @@ fn Session.refund(edit self) -> Text {
 
   :returning(request) = self else reject(:no_session)
   if request.positions.is_empty() { reject(:empty) }
-  cents = save((state, _) => state.refund(request))
+  cents = save((state, tx) => {
+    tx.allow_when_full()  // Its memory was set aside with the order.
+    state.refund(request)
+  })
+
   self = :idle
   "OK {cents}"
 }

@@ -453,6 +453,12 @@ pub fn State.order(self, shopper: Name, order_id: Name) -> Order {
   @orders.get((shopper, order_id)) else reject(:missing, order_id)
 }
 
+pub fn State.memory_for_returns(self) -> Size {
+  var bytes: Size = 0
+  for row in @orders.all() { bytes += row.read(order => order.memory_for_returns()) }
+  bytes
+}
+
 pub fn State.check_order_is_new(self, shopper: Name, order_id: Name) {
   if @orders.has((shopper, order_id)) { reject(:exists, order_id) }
 }

@@ -6,6 +6,7 @@ import server/auth_throttle
 import server/config
 import server/listener
 import ./access { Role }
+import ./memory { working_memory }
 import ./places { Holder }
 import ./protocol
 import ./rejection { Rejection, reject }
@@ -15,9 +16,6 @@ import ./session { Session, Visit }
 const max_line_size = 4_096
 const max_silence = 15m
 const never_woken = tasks.Notify.new()
-
-// Enough to price the largest cart, or to save its order.
-const working_memory = 1_536 << 10
 
 pub const options: listener.Options = listener.Options {
   idle_timeout: 30s,  // until the client has signed in

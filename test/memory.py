@@ -4,10 +4,10 @@
 A connection that's reset or closed fails the test, in `read_reply`.
 """
 import random
-import select
 
 from harness import (
-    UNAVAILABLE, Client, Server, ask_together, is_accepted, long_name, publish_largest_offers,
+    UNAVAILABLE, Client, Server, ask_together, is_accepted, long_name, order_until_refused,
+    publish_largest_offers,
 )
 
 
@@ -87,47 +87,24 @@ def shop_among_drafts(host):
     edit_at_random()
 
 
-def commit_without_working_memory(host):
-    """This takes the 30 seconds that the server waits for memory."""
-    for request in ("EDIT", f"PRODUCT {long_name(0)} {long_name('goods')} 1", "PUBLISH"):
-        host.ok(request)
+def commit_without_working_memory():
+    """This takes the 30 seconds that the server waits for memory.
 
-    # These drafts are the memory that's freed at the end.
-    cohosts = [Client() for _ in range(4)]
-    ask_together(cohosts, "EDIT")
-    for i in range(5_000):
-        ask_together(cohosts, f"PRODUCT {long_name(i)} {long_name('goods')} 1")
+    A server stops taking orders before it's that short, so they're saved under a larger limit.
+    """
+    with Server("256M") as server:
+        host = Client()
+        host.all_ok(["EDIT", f"PRODUCT {long_name(0)} {long_name('goods')} 1", "PUBLISH"])
+        assert order_until_refused(host, [f"ADD {long_name(0)} 500"], most=380) == 380
 
-    browsers = [Client() for _ in range(40)]
-    ask_together(browsers, "CART bo browsing")
-
-    # Orders fill the memory until a request has to wait, and more carts then keep it full. Most of
-    # them come before the quote, so that its hold doesn't run out on a slow machine.
-    shopper, filler = Client(), Client()
-    for number in range(250):
-        assert is_ordered_within(60, filler, number)
-    for request in ("CART ann order-1", f"ADD {long_name(0)} 1", "QUOTE"):
-        shopper.ok(request)
-    assert not all(is_ordered_within(4, filler, number) for number in range(250, 1_000))
-    ask_together(browsers, f"ADD {long_name(0)} 500")
-    assert shopper.ask("COMMIT 1") == [UNAVAILABLE]
-
-    ask_together(cohosts + browsers, "ABORT")
-    assert shopper.ask("COMMIT 1") == [["OK", "1"]]
-
-
-def is_ordered_within(seconds, client, number):
-    client.ok(f"CART cy order-{number}")
-    client.ok(f"ADD {long_name(0)} 500")
-    for request in ("QUOTE", "COMMIT 500"):
-        client.send(request)
-        if not select.select([client.socket], [], [], seconds)[0]:
-            return False
-        assert client.read_reply()[-1] == ["OK", "500"]
-    return True
+        server.restart("64M")
+        shopper = Client()
+        shopper.all_ok(["CART ann order-1", f"ADD {long_name(0)} 1"])
+        assert shopper.ask("COMMIT 1") == [UNAVAILABLE]
+        shopper.ok(f"REMOVE {long_name(0)}")
 
 
 run(open_more_drafts_than_fit, "256M")
 run(grow_drafts_from_nothing, "64M")
 run(shop_among_drafts, "64M")
-run(commit_without_working_memory, "64M")
+commit_without_working_memory()
