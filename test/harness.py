@@ -41,7 +41,8 @@ class Server:
 
     def restart(self, memory=None):
         self.kill()
-        self.process = start_server(STET_MEMORY=memory or self.memory)
+        self.memory = memory or self.memory
+        self.process = start_server(STET_MEMORY=self.memory)
 
 
 class Client:

@@ -31,5 +31,16 @@ def fill_and_return_whole(memory, at_least):
         return_whole(server, orders)
 
 
+def return_what_an_earlier_version_took():
+    """That one took 597 of these orders with 64 MB, and set nothing aside for their returns."""
+    with Server("256M") as server:
+        host = Client()
+        publish_lamp(host)
+        assert order_until_refused(host, ["ADD lamp 500"], most=597) == 597
+        server.restart("64M")
+        return_whole(server, 597)
+
+
 if __name__ == "__main__":
     fill_and_return_whole("64M", at_least=250)
+    return_what_an_earlier_version_took()
