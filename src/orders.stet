@@ -3,31 +3,33 @@
 import server/store
 import ./bill { Bill }
 import ./rejection { reject }
+import ./returns { Returns }
 import ./units { Name }
 
 // The items that a shopper is sending back, by their positions on the order's bill.
 pub data Return { shopper: Name, order_id: Name, id: Name, positions: List<Size> = [] }
 
-pub type Order {
-  pub readonly revision: Int,
-  pub readonly bill: Bill,
-  pub readonly returned_in: List<Name?>,  // for each item, the id of the return that took it back
-}
-  claim @returned_in.size == @bill.items.size
+pub type Order { pub readonly revision: Int, pub readonly bill: Bill, returns: Returns }
+  claim @returns.list().size == @bill.items.size
 
-pub Order is store.Row
+pub Order is store.Row { returns as "returned_in" }
 
 pub fn Order.new(revision: Int, take bill: Bill) -> Order {
   claim result.paid_for_returned() == 0
 
-  returned_in = List<Name?>.filled(bill.items.size, none)
-  Order { revision, bill, returned_in }
+  returns = Returns(List<Name?>.filled(bill.items.size, none))
+  Order { revision, bill, returns }
 }
 
+// For each item, the id of the return that took it back.
+pub fn Order.returned_in(self) -> List<Name?> { @returns.list() }
+
 // What was paid for the items that have been returned, counting each of them once.
-pub spec fn Order.paid_for_returned(self) -> Int {
-  range_list(0, @bill.items.size)
-    .sum(i => if @returned_in[i] is none { 0 } else { @bill.items[i].paid })
+pub spec fn Order.paid_for_returned(self) -> Int { paid_for(@bill, @returned_in()) }
+
+spec fn paid_for(bill: Bill, returned_in: [Name?]) -> Int {
+  range_list(0, bill.items.size)
+    .sum(i => if returned_in[i] is none { 0 } else { bill.items[i].paid })
 }
 
 // The sum of all of the order's refunds.
@@ -36,13 +38,14 @@ pub fn Order.refunded(self) -> Size {
 
   // **Refunds.** They never exceed the charge, and they equal it once everything is back.
   claim result <= @bill.total
-  claim if not @returned_in.has(none) { result == @bill.total }
+  claim if not @returned_in().has(none) { result == @bill.total }
 
+  returned_in = @returned_in()
   var cents: Size = 0
   for at, item in @bill.items {
     invariant cents <= @bill.items[..at].sum(earlier => earlier.paid)
 
-    if @returned_in[at] is not none { cents += item.paid }
+    if returned_in[at] is not none { cents += item.paid }
   }
 
   cents
@@ -50,22 +53,24 @@ pub fn Order.refunded(self) -> Size {
 
 // Whether this is the earlier order, with just these items newly taken back by a new return.
 pub spec fn Order.adds_return(self, earlier: Order, return_id: Name, positions: [Size]) -> Bool {
-  not earlier.returned_in.has(return_id)
-    and @returned_in.size == earlier.returned_in.size
-    and every at in 0..@returned_in.size {
-      if positions.has(at) {
-        earlier.returned_in[at] is none and @returned_in[at] == return_id
-      } else {
-        @returned_in[at] == earlier.returned_in[at]
-      }
+  adds(@returned_in(), earlier.returned_in(), return_id, positions)
+}
+
+spec fn adds(now: [Name?], earlier: [Name?], return_id: Name, positions: [Size]) -> Bool {
+  not earlier.has(return_id) and now.size == earlier.size and every at in 0..now.size {
+    if positions.has(at) {
+      earlier[at] is none and now[at] == return_id
+    } else {
+      now[at] == earlier[at]
     }
+  }
 }
 
 // Whether any gift has come back, or else the goods that are kept reach its spend.
 pub spec fn Order.keeps_gift_terms(self) -> Bool {
-  if @bill.gift_spend is some(spend) and @returned_in[@bill.items.size - 1] is none {
+  if @bill.gift_spend is some(spend) and @returned_in()[@bill.items.size - 1] is none {
     spend <= range_list(0, @bill.items.size - 1)
-      .sum(i => if @returned_in[i] is none { @bill.after_bundles(i) } else { 0 })
+      .sum(i => if @returned_in()[i] is none { @bill.after_bundles(i) } else { 0 })
   }
 }
 
@@ -76,10 +81,11 @@ pub fn Order.unearned_gift(self) -> Size? {
 
   spend = @bill.gift_spend else return none
   gift = @bill.items.size - 1
-  if @returned_in[gift] is not none { return none }
+  returned_in = @returned_in()
+  if returned_in[gift] is not none { return none }
   var kept = 0
   for at in 0..gift {
-    if @returned_in[at] is none { kept += @bill.after_bundles(at) }
+    if returned_in[at] is none { kept += @bill.after_bundles(at) }
   }
 
   if kept < spend { gift } else { none }
@@ -88,7 +94,7 @@ pub fn Order.unearned_gift(self) -> Size? {
 // The most memory that returns can add to the order, which is when each item has one of its own
 // with the longest id. The store packs a row of up to 1 KB, so one that outgrows that takes more.
 pub fn Order.memory_for_returns(self) -> Size {
-  kept = @returned_in.count(id => id is none)
+  kept = @returned_in().count(id => id is none)
   if kept == 0 { return 0 }
   packed = @bill.items.sum(it => it.sku.size + it.category.size + 12 * it.shares.size + 96)
     + @bill.discounts.sum(it => it.name.size + 16)
@@ -96,11 +102,10 @@ pub fn Order.memory_for_returns(self) -> Size {
 }
 
 pub fn Order.check_return_is_new(self, return_id: Name) {
-  if @returned_in.has(return_id) { reject(:exists, return_id) }
+  if @returned_in().has(return_id) { reject(:exists, return_id) }
 }
 
-// Takes back the items at these positions, and returns the refund. If this fails, discard the
-// order, since the earlier items have been taken back.
+// Takes back the items at these positions, and returns the refund.
 pub fn Order.take_back(edit self, return_id: Name, positions: [Size]) -> Size {
   // The refund is what the breakdown says was paid for the items, and counts toward `refunded`.
   claim if succeeds {
@@ -112,25 +117,28 @@ pub fn Order.take_back(edit self, return_id: Name, positions: [Size]) -> Size {
   claim if succeeds { @adds_return(old self, return_id, positions) }
 
   @check_return_is_new(return_id)
-  var cents: Size = 0
+  var returned_in = @returned_in(), cents: Size = 0
   for count, at in positions {
-    invariant @adds_return(old self, return_id, positions[..count])
+    invariant adds(returned_in, @returned_in(), return_id, positions[..count])
 
-    cents += @take_back_item(return_id, at)
+    cents += take_back_item(@bill, edit returned_in, return_id, at)
   }
 
+  @returns = Returns(returned_in)
   cents
 }
 
-fn Order.take_back_item(edit self, return_id: Name, at: Size) -> Size {
+fn take_back_item(bill: Bill, edit returned_in: List<Name?>, return_id: Name, at: Size) -> Size {
+  require returned_in.size == bill.items.size
+
   // Any item can be returned, and only once.
-  claim succeeds == (at < @bill.items.size and (old @returned_in)[at] is none)
+  claim succeeds == (at < bill.items.size and (old returned_in)[at] is none)
   claim if succeeds {
-    @paid_for_returned() == (old self).paid_for_returned() + result
+    paid_for(bill, returned_in) == paid_for(bill, old returned_in) + result
   }
 
-  if at >= @bill.items.size { reject(:missing, "{at + 1}") }
-  if @returned_in[at] is not none { reject(:returned, "{at + 1}") }
-  @returned_in[at] = return_id
-  @bill.items[at].paid
+  if at >= bill.items.size { reject(:missing, "{at + 1}") }
+  if returned_in[at] is not none { reject(:returned, "{at + 1}") }
+  returned_in[at] = return_id
+  bill.items[at].paid
 }

@@ -55,7 +55,7 @@ pub fn show_quote(quote: Quote) -> Text {
 
 pub fn show_order(order: Order) -> Text {
   var text = breakdown(order.bill)
-  for at, returned_in in order.returned_in {
+  for at, returned_in in order.returned_in() {
     if returned_in is some(id) { text.add("returned {at + 1} {id}\n") }
   }
 

@@ -216,11 +216,9 @@ fn new_uses(old_coupon: Coupon?, new_coupon: Coupon?) -> List<Name> {
 }
 
 fn keeps_returned(old_order: Order?, new_order: Order?) -> Bool {
-  was = old_order else return true
-  now = new_order else return false
-  now.returned_in.size == was.returned_in.size and every i in 0..was.returned_in.size {
-    was.returned_in[i] is none or now.returned_in[i] == was.returned_in[i]
-  }
+  was = old_order?.returned_in() else return true
+  now = new_order?.returned_in() else return false
+  now.size == was.size and every i in 0..was.size { was[i] is none or now[i] == was[i] }
 }
 
 fn State.has_spent_coupons(self, key: (Name, Name), order: Order) -> Bool {

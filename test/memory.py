@@ -95,7 +95,7 @@ def commit_without_working_memory():
     with Server("256M") as server:
         host = Client()
         host.all_ok(["EDIT", f"PRODUCT {long_name(0)} {long_name('goods')} 1", "PUBLISH"])
-        assert order_until_refused(host, [f"ADD {long_name(0)} 500"], most=380) == 380
+        assert order_until_refused(host, [f"ADD {long_name(0)} 500"], most=405) == 405
 
         server.restart("64M")
         shopper = Client()
