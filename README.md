@@ -97,11 +97,25 @@ A quote leaves out a code that isn't available, with the first of these reasons 
 - **Rounding can outweigh a threshold of a few cents.** It shifts the fractions of a cent in later shares, so a cart with coupons has been seen to cost a cent more with one.
 - **Bundles are chosen one at a time.** A bundle of b and c that saves 3,000 shuts out one of a and b and one of c and d, which save 2,000 each.
 - **A return reprices nothing.** The goods that are kept keep their shares of a bundle, a threshold or a coupon that they wouldn't get alone, and no coupon is given back.
-- **Orders are kept forever,** and in memory, at about 1 KB for a small one. When that's full, COMMIT gets `ERR unavailable` until the server has more.
 - **An open cart keeps the offers that it pinned in memory,** which is up to 2.5 MB for each revision, so carts on many revisions can hold up a PUBLISH for 11 minutes. A cart lets go of them when its pin and its hold have both run out, or if its connection is in the middle of a request then, once that's been answered.
-- **Keeping or freeing a place waits for earlier writes to reach the disk,** though it writes nothing itself. On a slow disk, that wait comes out of the quote's 60 seconds. If it takes them all, the QUOTE gets `ERR unavailable` and keeps no place, and the cart stays open. While the disk is failing or memory is full, a QUOTE that needs a place gets `ERR unavailable`.
+- **Keeping or freeing a place waits for earlier writes to reach the disk,** though it writes nothing itself. On a slow disk, that wait comes out of the quote's 60 seconds. If it takes them all, the QUOTE gets `ERR unavailable` and keeps no place, and the cart stays open. While the disk is failing, a QUOTE that needs a place gets `ERR unavailable`.
 - **A place can be freed late** if its cart changes or ends while the disk is failing, or if the server resets its connection in the middle of a QUOTE. It's then freed by that connection's next accepted request, or when its 60 seconds are over, and it counts against a lower limit until then.
-- **Drafts need memory too.** A draft copies the offers at its first change, and publishing the largest catalog takes 12 MB more, so give that a limit of 64 MB at least. A change or a PUBLISH that there's no memory for gets `ERR unavailable`, and the draft stays as it was.
+
+## Memory
+
+Orders are kept forever, in memory, and each has room set aside to return every item by itself. As memory fills, whatever is new is refused first: QUOTE, COMMIT, ISSUE, ANNOUNCE, a draft's changes and PUBLISH get `ERR unavailable` until the server has more. WITHDRAW, LIMIT and the return of any order, whole or in parts, still work then, and after a restart. About this many orders fit:
+
+| `STET_MEMORY` | Of one item, with short names | Of 500 items, with short names | The largest, beside the largest catalog |
+|-|-|-|-|
+| 64 MB | 230,000 | 290 | 90 |
+| 256 MB | 1,000,000 | 1,200 | 590 |
+
+- **A refusal for want of memory can take 30 seconds,** since QUOTE and COMMIT wait that long for some to come free, and so does a write that runs out of it.
+- **A small limit slows checkout,** even when it's nearly empty. About 750 orders a second were measured with 64 MB, and 5,300 with 256 MB.
+- **Drafts need memory too.** A draft copies the offers at its first change, and publishing the largest catalog takes 12 MB more, so give that a limit of 64 MB at least. A draft whose change or PUBLISH is refused stays as it was.
+- **Data that's too large for its limit may have no room for all of its returns.** That's data which an earlier version filled, or which was saved under a larger limit. It opens, takes nothing new, and its codes can be stopped. But REFUND gets `ERR unavailable` once about three quarters of the limit is in use, until you raise it. Where an earlier version was filled with orders of 500 items, all could be returned whole, and with orders of one item, about 70,000 could with 64 MB.
+- **An earlier version can't open data that this one has saved,** so take a backup before you upgrade.
+- **The data folder can grow while memory is short.** The store takes 8 MB to compact the largest catalog, and puts that off if there's no room.
 
 ## The protocol
 
@@ -143,7 +157,7 @@ Once a cart's pin and its hold have both run out, ADD, REMOVE, APPLY, UNAPPLY an
 
 **Errors** are `ERR reason [subject]`, and src/rejection.stet explains the reasons. A rejected request changes nothing, and its session stays open. After `ERR spent code`, another cart got that coupon first, so ask for a new quote. The connection closes after a failed AUTH (which is `ERR unavailable` if the server is full, or for a wrong token from a public address that's out of tries), `ERR unknown`, `ERR too_long` and `ERR unsure`.
 
-**Retries.** After `ERR unsure` or no reply, a write may have been saved, or may still be on its way to the disk, where ORDER doesn't show it yet. Run the session again with the same order id or return id. `ERR exists` means that the first try went through, and ORDER shows what it did.
+**Retries.** After `ERR unsure` or no reply, a write may have been saved, or may still be on its way to the disk, where ORDER doesn't show it yet. Run the session again with the same order id or return id. It shares any show code's place that the first try still holds. `ERR exists` means that the first try went through, and ORDER shows what it did.
 
 ## What's proved
 
@@ -186,10 +200,11 @@ The proofs begin once a request has been read. It's only tested that each reques
 
 **Connections**
 - Signing in succeeds only if the library's check says that the token is right, and gives the role that the check names. That a connection which fails to sign in can't act as the shop is only tested.
+- A cart that's found past the end of its pin and its hold is dropped, offers and all, and no other session is. That it's looked at on time is only tested.
 - A request that's refused, for want of memory or for any other reason, leaves its cart, draft or return as it was. That the connection then goes on with it is only tested.
 - Only a connection that signed in as the host reaches the code that issues a coupon, announces or withdraws a show code, sets its limit, or publishes offers.
 
-**Where the proofs stop.** They're about calls that return, so they don't rule out a panic, which would end that connection. They take the store's library at its word, and they don't show that a valid request gets through to the store and back.
+**Where the proofs stop.** They're about calls that return, so they don't rule out a panic, which would fail that request or end its connection. They take the store's library at its word, and they don't show that a valid request gets through to the store and back.
 
 **Checked at run time:** every write is checked against the rules in src/state.stet. Three of those aren't proved: that an order takes no more than one of a coupon's uses, that a show code's count is exactly its number of orders, and that its orders and kept places still fit after any change. A saved bill's sums are checked when it's read from the disk.
 
@@ -200,8 +215,11 @@ The proofs begin once a request has been read. It's only tested that each reques
 - When a place is freed, that a rejected request frees none, that a cart with a place can always commit, and the numbers that CODE shows. The model of the shop has show codes and LIMIT too, and test/show_codes.py runs a rush of 200 shoppers on the built server, and checks that quotes and commits don't slow down over 100,000 orders of one code.
 - That coupons which were saved before there were show codes still open and keep their codes, on the files in test/old_coupons. That show codes which were saved before there was LIMIT still open, on those in test/old_show_codes.
 - Parsing and writing the protocol, which role a token has, refusing to start with a short token, turning away an address that's out of tries, closing a silent connection, and that a reply doesn't wait for later requests.
+- That a quote isn't sent once its hold is over, on drawn stalls of the disk.
+- That abandoned carts give their memory back, which slow/abandoned_carts.py waits for on the built server.
 - That confirmed writes, including a new limit, survive races, crashes and a failing disk.
 - The largest sizes, which test/run.py runs on the built server. The largest quote takes 30 to 50 ms.
 - That a full server turns the next client away, and can answer all of the others at once when each has the largest cart. That's tested with little saved data.
 - That a request gets `ERR unavailable` when memory is short, and that drafts get no connection reset, which test/memory.py runs on the built server. A draft's memory is an estimate from the largest catalog.
+- That every order can be returned once memory is full. The room that's set aside is an estimate, which test/returns.py, test/filling.py, test/crowd.py and slow/large_returns.py try on the built server.
 - That a write gets a reply, and WITHDRAW, LIMIT and REFUND work, when the store has no memory to compact its log. test/stopping_codes.py and test/overfull.py run that.
