@@ -109,6 +109,11 @@ pub fn Places.keep(edit self, hold: Hold, until: MonotonicTime) {
 
 // Removes a place for its order, with all of its holds. Returns false if this one isn't listed.
 pub fn Places.redeem(edit self, hold: Hold) -> Bool {
+  claim every other: Hold {
+    @end_of(other)
+      == if result and place_of(other) == place_of(hold) { none } else { (old self).end_of(other) }
+  }
+
   if not @holds.has(hold) { return false }
   @remove_all(@holds.all().under(place_of(hold)).keys())
   true

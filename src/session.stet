@@ -159,12 +159,16 @@ fn show_code(code: Name) -> Text {
 }
 
 fn Session.edit_draft(edit self, command: DraftCommand) -> Text {
+  claim if fails { identical(self, old self) }
+
   :editing(draft) = edit self else reject(:no_session)
   draft.change(command)
   "OK"
 }
 
 fn Session.publish(edit self) -> Text {
+  claim if fails { identical(self, old self) }
+
   :editing(draft) = self else reject(:no_session)
   offers = draft.to_publish()
   revision = save((state, _) => state.publish(offers))
@@ -193,6 +197,8 @@ pub fn Session.expire_cart(edit self, now: MonotonicTime) {
 }
 
 fn Session.edit_cart(edit self, command: CartCommand) -> Text {
+  claim if fails { identical(self, old self) }
+
   if self is :expired(_) { reject(:expired, "offers") }
   :shopping(cart) = edit self else reject(:no_session)
   match command {
@@ -209,6 +215,8 @@ fn Session.edit_cart(edit self, command: CartCommand) -> Text {
 }
 
 fn Session.quote(edit self, holder: Holder) -> Text {
+  claim if fails { identical(self, old self) }
+
   // The quote that's held is the one that was shown, and it's made with this shopper's coupons.
   claim before Cart.hold(cart, held, basis, _) {
     (any replies.show_quote(shown) returned _ { shown == held })
@@ -275,7 +283,7 @@ fn keep_places(shopper: Name, order_id: Name, codes: [Name], holder: Holder, now
   }
 
   if codes.is_empty() and not database.state().places.has_any(holder) { return }
-  save((state, _) => { state.keep_places(shopper, order_id, codes, holder, now) })
+  save((state, _) => state.keep_places(shopper, order_id, codes, holder, now))
 }
 
 // This fails only while the disk does. The connection's next request then tries again, and the
@@ -288,6 +296,8 @@ fn free_places(holder: Holder) {
 }
 
 fn Session.commit(edit self, holder: Holder, total: Int) -> Text {
+  claim if fails { identical(self, old self) }
+
   // What's saved is the cart's own order, at the agreed total, and it's confirmed only once saved.
   claim before State.place_order(_, shopper, order_id, order, keeper) {
     old self is :shopping(cart)
@@ -328,6 +338,8 @@ fn Session.begin_return(edit self, request: Return) -> Text {
 // Replies with what the refund would be, which it finds on a copy of the order. Only REFUND asks
 // for a gift back, since that may be the next item.
 fn Session.return_item(edit self, position: Size) -> Text {
+  claim if fails { identical(self, old self) }
+
   :returning(request) = edit self else reject(:no_session)
   var order = database.state().order(request.shopper, request.order_id)
   cents = order.take_back(request.id, request.positions + [position])
@@ -336,6 +348,8 @@ fn Session.return_item(edit self, position: Size) -> Text {
 }
 
 fn Session.refund(edit self) -> Text {
+  claim if fails { identical(self, old self) }
+
   // The refund is for this session's items, and its amount is confirmed only once saved.
   claim before State.refund(_, saved) { old self is :returning(request) and saved == request }
   claim if succeeds {

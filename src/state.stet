@@ -490,10 +490,23 @@ pub fn State.place_order(edit self, shopper: Name, order_id: Name, order: Order,
   claim @has_limits_of(old self)
 
   @check_order_is_new(shopper, order_id)
-  for discount in order.bill.discounts {
+  for done, discount in order.bill.discounts {
+    invariant every i in 0..done {
+      it = order.bill.discounts[i]
+      if it.source is :coupon and (old @show_codes).row(it.name) is some(was) {
+        @show_codes.row(it.name) is some(now)
+          and was.ordered < now.ordered
+          and (old @places).end_of((it.name, shopper, order_id, holder)) is not none
+      }
+    }
+
     invariant @has_limits_of(old self)
     invariant every hold: Hold {
       @places.end_of(hold) is none or @places.end_of(hold) == (old @places).end_of(hold)
+    }
+
+    invariant every hold: Hold {
+      (hold.1, hold.2) == (shopper, order_id) or @places.end_of(hold) == (old @places).end_of(hold)
     }
 
     invariant every code: Name {
