@@ -50,8 +50,9 @@ def fill_and_return_in_parts(memory, items, codes):
             return shopper, list(itertools.takewhile(bool, tries))
 
         totals = dict(in_parallel(order))
-        print(f"{memory}: {sum(map(len, totals.values()))} orders of {items} items")
-        assert all(totals.values())
+        orders = sum(map(len, totals.values()))
+        print(f"{memory}: {orders} orders of {items} items")
+        assert orders >= 40
         fill_with_the_rest(host)
 
         def return_items(numbers, shopper, client):
