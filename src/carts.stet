@@ -90,6 +90,7 @@ pub fn Cart.has_quote(self) -> Bool { @held is not none }
 // When its pin and its hold have both run out.
 pub fn Cart.end(self) -> MonotonicTime {
   claim result >= @pinned_until and if @held is some(held) { result >= held.until }
+  claim result == @pinned_until or result == @held?.until
 
   max(@pinned_until, @held?.until else @pinned_until)
 }

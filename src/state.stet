@@ -292,6 +292,10 @@ spec fn State.is_stored(self, shopper: Name, it: Presented) -> Bool {
 }
 
 fn State.spend(edit self, shopper: Name, code: Name, order_id: Name, holder: Holder) {
+  claim if succeeds and (old @show_codes).row(code) is not none {
+    (old @places).end_of((code, shopper, order_id, holder)) is not none
+  }
+
   var coupon = @coupon(shopper, code)
   if @show_codes.get(code) is some(show) {
     // The place is gone only if the hold ran out while the commit waited for its turn.
