@@ -42,6 +42,14 @@ fn send_all(connection: Str, requests: [Str]) {
   expect not reply.bytes().utf8_lossy().contains("ERR")
 }
 
+// The server has a lamp and a pouch as revision 1, and no promotions.
+fn with_lamp_and_pouch(scene: fn()) {
+  with_server(() => {
+    send_all("host", ["EDIT", "PRODUCT lamp home 10000", "PRODUCT pouch extras 500", "PUBLISH"])
+    scene()
+  })
+}
+
 // ## Connections
 
 test "nothing runs without a token" {
@@ -50,6 +58,16 @@ test "nothing runs without a token" {
     reply = write_bytes("stranger", "{first_line}\nISSUE ann TEN 10%\n", 1s)
     expect reply.bytes() == "ERR denied\n" and reply.is_closed()
     expect send("host", "ISSUE ann TEN 10%") == "OK"
+  })
+}
+
+test "a stranger can't see or return an order" {
+  with_lamp_and_pouch(() => {
+    send_all("shop", ["CART ann o1", "ADD lamp 1", "QUOTE", "COMMIT 10000"])
+    auth = each("AUTH wrong-0123456789abcdef\n", "")
+    reply = write_bytes("stranger", "{auth}ORDER ann o1\nRETURN ann o1 r1\nITEM 1\nREFUND\n", 1s)
+    expect reply.bytes() == "ERR denied\n" and reply.is_closed()
+    expect send("shop", "ORDER ann o1").ends_with("OK 10000 0")
   })
 }
 
@@ -140,6 +158,25 @@ test "a line that isn't a command closes the connection, and the lines after it 
   })
 }
 
+test "a line may end with CR LF, and the case of a name matters" {
+  with_lamp_and_pouch(() => {
+    send_all("host", ["ISSUE ann TEN 10%"])
+    exchanges = [
+      ("AUTH shop-0123456789abcdef", "OK shop"),
+      ("CART Ann o1", "OK 1"),
+      ("APPLY TEN", "ERR missing TEN"),
+      ("ABORT", "OK"),
+      ("CART ann o1", "OK 1"),
+      ("ADD Lamp 1", "ERR missing Lamp"),
+      ("APPLY ten", "ERR missing ten"),
+      ("ADD lamp 1", "OK"),
+      ("APPLY TEN", "OK"),
+    ]
+    for (request, reply) in exchanges { expect send("crlf", "{request}\r") == reply }
+    expect send("crlf", "QUOTE\r").ends_with("\nOK 9000")
+  })
+}
+
 test "a session's commands are rejected outside it, and a dropped connection ends it" {
   with_show(() => {
     send_all("shop", sample_cart + ["QUOTE"])
@@ -215,6 +252,18 @@ test "a draft is seen all at once when it's published, and is kept" {
 
     send_all("after", ["EDIT", "END pair", "END bonus", "DELIST comb", "PUBLISH"])
     expect send("after", "OFFERS") == "product soap care 300\nthreshold ten 1000 100\nOK 2"
+  })
+}
+
+test "a promotion replaces another of the same name, whose product can then be delisted" {
+  with_lamp_and_pouch(() => {
+    send_all("host", ["EDIT", "GIFT deal 10000 pouch"])
+    expect send("host", "DELIST pouch") == "ERR in_use deal"
+    send_all("host", ["THRESHOLD deal 10000 700", "DELIST pouch", "PUBLISH"])
+    expect send("shop", "OFFERS") == "product lamp home 10000\nthreshold deal 10000 700\nOK 2"
+    send_all("shop", ["CART ann o1", "ADD lamp 1"])
+    expect send("shop", "QUOTE")
+      == "item 1 lamp 10000 9300 1:700\ndiscount 1 threshold deal 700\ncompared 1\nOK 9300"
   })
 }
 
@@ -387,6 +436,15 @@ test "a cart keeps the offers that it pinned, for ten minutes" {
     expect quoted_total("shop") == "OK 5000"
     wait(10s)
     expect send("shop", "QUOTE") == "ERR expired offers"
+  })
+}
+
+test "OFFERS shows the current offers, even in a cart that pinned earlier ones" {
+  with_lamp_and_pouch(() => {
+    send_all("shop", ["CART ann o1", "ADD lamp 1"])
+    send_all("host", ["EDIT", "PRODUCT lamp home 12000", "PUBLISH"])
+    expect send("shop", "OFFERS") == "product lamp home 12000\nproduct pouch extras 500\nOK 2"
+    expect quoted_total("shop") == "OK 10000"
   })
 }
 
@@ -818,6 +876,21 @@ test "kept goods count toward a gift at their list prices less their bundle shar
     send_all("shop", ["CART ann order-1", "ADD cream 1", "ADD serum 1", "QUOTE", "COMMIT 5000"])
     send_all("shop", ["RETURN ann order-1 r1", "ITEM 1"])
     expect send("shop", "REFUND") == reply
+  })
+}
+
+test "a return is refused for its id or for a returned item before it's refused for a gift" {
+  with_lamp_and_pouch(() => {
+    send_all("host", ["EDIT", "GIFT thanks 20000 pouch", "PUBLISH"])
+    send_all("shop", ["CART ann o1", "ADD lamp 3", "QUOTE", "COMMIT 30000"])
+    for connection in ["a", "b", "c", "d"] { sign_in(connection) }
+    send_all("a", ["RETURN ann o1 r1", "ITEM 1"])
+    send_all("b", ["RETURN ann o1 r1", "ITEM 2"])
+    send_all("c", ["RETURN ann o1 r2", "ITEM 1", "ITEM 2"])
+    send_all("d", ["RETURN ann o1 r3", "ITEM 2"])
+    expect ["a", "b", "c", "d"].map(connection => send(connection, "REFUND"))
+      == ["OK 10000", "ERR exists r1", "ERR returned 1", "ERR gift 4"]
+    expect send("shop", "ORDER ann o1").ends_with("OK 30000 10000")
   })
 }
 
@@ -1629,6 +1702,31 @@ test "a retry that's quoted after its order has taken the place keeps no second 
   })
 }
 
+test "a cart that's quoted after its purchase's order leaves out a code that the order used up" {
+  with_retry("limit=5", () => {
+    expect send("first", "COMMIT 9000") == "OK 9000"
+    expect send("retry", "QUOTE") == lamp_without("ONE", "spent")
+    expect send("retry", "COMMIT 10000") == "ERR exists o1"
+    expect send("shop", "CODE ONE") == "OK usable 1 0 4"
+    expect send("shop", "ORDER ann o1").ends_with("OK 9000 0")
+  })
+}
+
+test "a first try keeps its place when a retry without the code gets the order" {
+  with_retry("limit=1", () => {
+    send_all("retry", ["UNAPPLY ONE"])
+    expect quoted_total("retry") == "OK 10000"
+    expect send("retry", "COMMIT 10000") == "OK 10000"
+    expect send("shop", "CODE ONE") == "OK usable 0 1 0"
+    expect send("first", "COMMIT 9000") == "ERR exists o1"
+    expect send("shop", "CODE ONE") == "OK usable 0 1 0"
+
+    send_all("first", ["ABORT"])
+    expect send("shop", "CODE ONE") == "OK usable 0 0 1"
+    expect send("shop", "COUPON ann ONE") == "OK usable 1"
+  })
+}
+
 test "in a rush of retries, no purchase loses a code to itself or takes two places" {
   with_promotions([], () => {
     (options, code) = each(("limit=1", "OK sold_out 1 0 0"), ("limit=2 uses=2", "OK usable 1 0 1"))
@@ -1727,6 +1825,21 @@ test "a cart can't change once its pin and its hold have both run out" {
     wait(30s)
     expect send("o2", "REMOVE lamp") == "ERR expired offers"
     expect send("o2", "COMMIT 10000") == "ERR expired quote"
+  })
+}
+
+test "a change during the hold is a cart's last, once its pin has run out" {
+  with_lamp_and_pouch(() => {
+    send_all("host", ["CART ann o1", "ADD lamp 1"])
+    wait(9m + 50s)
+    expect quoted_total("host") == "OK 10000"
+    wait(30s)
+    expect send("host", "ADD pouch 1") == "OK"
+    expect send("host", "REMOVE pouch") == "ERR expired offers"
+    expect send("host", "COMMIT 10000") == "ERR no_quote"
+    expect send("host", "ITEM 1") == "ERR no_session"
+    expect send("host", "EDIT") == "ERR in_session"
+    expect send("host", "ABORT") == "OK"
   })
 }
 
