@@ -39,8 +39,8 @@ pub fn Role.may_send(self, request: Request) -> Bool {
   match request {
     :issue(_) | :announce(_) | :withdraw(_) | :set_limit(_, _) => self is :host
     :begin_edit | :draft(_) | :publish => self is :host
-    :list_offers | :begin_cart(_, _) | :cart(_) | :quote | :commit(_) | :abort => true
+    :list_offers | :begin_cart(_) | :cart(_) | :quote | :commit(_) | :abort => true
     :begin_return(_) | :return_item(_) | :refund => true
-    :show_coupon(_, _) | :show_code(_) | :show_order(_, _) => true
+    :show_coupon(_, _) | :show_code(_) | :show_order(_) => true
   }
 }

@@ -3,6 +3,7 @@ import ./coupons { Presented }
 import ./offers { Offers }
 import ./orders { Order }
 import ./promotions
+import ./purchases { Purchase }
 import ./quotes { Quote }
 import ./rejection { reject }
 import ./units { Name }
@@ -20,8 +21,7 @@ pub data Basis { coupons: List<Presented>, now: Moment }
 data HeldQuote { quote: Quote, until: MonotonicTime, basis: ProofOnly<Basis> }
 
 pub type Cart {
-  pub readonly shopper: Name,
-  pub readonly order_id: Name,
+  pub readonly purchase: Purchase,
   pub readonly offers: Frozen<Offers>,
   pinned_until: MonotonicTime,
   pub readonly goods: List<Name> = [],  // a SKU for each unit
@@ -37,8 +37,7 @@ pub type Cart {
   claim every method {
     identical(@offers, old @offers)
       and @pinned_until == old @pinned_until
-      and @shopper == old @shopper
-      and @order_id == old @order_id
+      and @purchase == old @purchase
   }
 
 pub spec fn is_quote_of(
@@ -53,10 +52,10 @@ pub spec fn is_quote_of(
     and quotes.quote(offers, goods, basis.coupons, basis.now) == quote
 }
 
-pub fn Cart.new(shopper: Name, order_id: Name, offers: Frozen<Offers>, now: MonotonicTime) -> Cart {
+pub fn Cart.new(purchase: Purchase, offers: Frozen<Offers>, now: MonotonicTime) -> Cart {
   claim identical(result.offers, offers) and result.held is none
 
-  Cart { shopper, order_id, offers, pinned_until: now + pin_time }
+  Cart { purchase, offers, pinned_until: now + pin_time }
 }
 
 pub fn Cart.add(edit self, sku: Name, quantity: Quantity) {

@@ -2,12 +2,13 @@
 // been returned.
 import server/store
 import ./bill { Bill }
+import ./purchases { Purchase }
 import ./rejection { reject }
 import ./returns { Returns }
 import ./units { Name }
 
 // The items that a shopper is sending back, by their positions on the order's bill.
-pub data Return { shopper: Name, order_id: Name, id: Name, positions: List<Size> = [] }
+pub data Return { purchase: Purchase, id: Name, positions: List<Size> = [] }
 
 pub type Order { pub readonly revision: Int, pub readonly bill: Bill, returns: Returns }
   claim @returns.list().size == @bill.items.size

@@ -3,6 +3,7 @@ import ./carts { Quantity }
 import ./coupons { Benefit, Limit, Percent, Terms, Uses }
 import ./offers { BundleContents, Product, Promotion }
 import ./orders { Return }
+import ./purchases { Purchase }
 import ./rejection { reject }
 import ./units { Amount, Name }
 
@@ -32,7 +33,7 @@ pub type Request =
   | begin_edit
   | draft(DraftCommand)
   | publish
-  | begin_cart(shopper: Name, order_id: Name)
+  | begin_cart(Purchase)
   | cart(CartCommand)
   | quote
   | commit(total: Int)
@@ -41,7 +42,7 @@ pub type Request =
   | refund
   | show_coupon(shopper: Name, code: Name)
   | show_code(code: Name)
-  | show_order(shopper: Name, order_id: Name)
+  | show_order(Purchase)
   | abort
 
 pub fn parse(line: [u8]) -> Request {
@@ -67,7 +68,7 @@ pub fn parse(line: [u8]) -> Request {
     ["GIFT", name, spend, sku] => set_promotion(name, :gift(parse_amount(spend), parse_name(sku)))
     ["END", name] => :draft(:end_promotion(parse_name(name)))
     ["PUBLISH"] => :publish
-    ["CART", shopper, order_id] => :begin_cart(parse_name(shopper), parse_name(order_id))
+    ["CART", shopper, order_id] => :begin_cart(parse_purchase(shopper, order_id))
     ["ADD", sku, quantity] =>
       :cart(:add(parse_name(sku), Quantity.of(parse_number(quantity)) else reject(:syntax)))
     ["REMOVE", sku] => :cart(:remove(parse_name(sku)))
@@ -75,16 +76,13 @@ pub fn parse(line: [u8]) -> Request {
     ["UNAPPLY", code] => :cart(:unapply(parse_name(code)))
     ["QUOTE"] => :quote
     ["COMMIT", total] => :commit(parse_number(total))
-    ["RETURN", shopper, order_id, id] => :begin_return(Return {
-      shopper: parse_name(shopper),
-      order_id: parse_name(order_id),
-      id: parse_name(id),
-    })
+    ["RETURN", shopper, order_id, id] =>
+      :begin_return(Return { purchase: parse_purchase(shopper, order_id), id: parse_name(id) })
     ["ITEM", number] => :return_item(Size.of(parse_number(number) - 1) else reject(:syntax))
     ["REFUND"] => :refund
     ["COUPON", shopper, code] => :show_coupon(parse_name(shopper), parse_name(code))
     ["CODE", code] => :show_code(parse_name(code))
-    ["ORDER", shopper, order_id] => :show_order(parse_name(shopper), parse_name(order_id))
+    ["ORDER", shopper, order_id] => :show_order(parse_purchase(shopper, order_id))
     ["ABORT"] => :abort
     [word, ..] if is_command(word) => reject(:syntax)
     else => reject(:unknown)
@@ -100,6 +98,10 @@ fn is_command(word: Str) -> Bool {
 
 fn set_promotion(name: Str, promotion: Promotion) -> Request {
   :draft(:set_promotion(parse_name(name), promotion))
+}
+
+fn parse_purchase(shopper: Str, order_id: Str) -> Purchase {
+  Purchase { shopper: parse_name(shopper), order_id: parse_name(order_id) }
 }
 
 fn parse_issue(shopper: Str, code: Str, benefit: Str, options: [Str]) -> Issue {

@@ -12,6 +12,7 @@ import ./memory
 import ./orders { Return }
 import ./places { Holder }
 import ./protocol { Announce, CartCommand, DraftCommand, Issue, Request }
+import ./purchases { Purchase }
 import ./quotes { Quote }
 import ./rejection { Rejection, reject }
 import ./replies { Reply }
@@ -54,7 +55,7 @@ pub fn Session.run(edit self, role: Role, holder: Holder, request: Request) -> R
     }
     :draft(command) => @edit_draft(command)
     :publish => @publish()
-    :begin_cart(shopper, order_id) => @begin_cart(shopper, order_id)
+    :begin_cart(purchase) => @begin_cart(purchase)
     :cart(command) => @edit_cart(command)
     :quote => @quote(holder)
     :commit(total) => @commit(holder, total)
@@ -64,7 +65,7 @@ pub fn Session.run(edit self, role: Role, holder: Holder, request: Request) -> R
     :show_coupon(shopper, code) =>
       replies.show_coupon(database.state().present_one(shopper, code), Clock.now())
     :show_code(code) => show_code(code)
-    :show_order(shopper, order_id) => replies.show_order(database.state().order(shopper, order_id))
+    :show_order(purchase) => replies.show_order(database.state().order(purchase))
     :abort => {
       self = :idle
       "OK"
@@ -178,10 +179,10 @@ fn Session.publish(edit self) -> Text {
 
 // ## Carts
 
-fn Session.begin_cart(edit self, shopper: Name, order_id: Name) -> Text {
-  database.state().check_order_is_new(shopper, order_id)
+fn Session.begin_cart(edit self, purchase: Purchase) -> Text {
+  database.state().check_order_is_new(purchase)
   offers = database.state().offers()
-  @begin(:shopping(Cart(shopper, order_id, offers, Clock.monotonic())))
+  @begin(:shopping(Cart(purchase, offers, Clock.monotonic())))
   "OK {offers.revision}"
 }
 
@@ -205,7 +206,8 @@ fn Session.edit_cart(edit self, command: CartCommand) -> Text {
     :add(sku, quantity) => cart.add(sku, quantity)
     :remove(sku) => cart.remove(sku)
     :apply(code) => {
-      _ = database.state().coupon(cart.shopper, code)  // This fails unless the shopper has it.
+      // This fails unless the shopper has it.
+      _ = database.state().coupon(cart.purchase.shopper, code)
       cart.apply(code)
     }
     :unapply(code) => cart.unapply(code)
@@ -220,15 +222,15 @@ fn Session.quote(edit self, holder: Holder) -> Text {
   // The quote that's held is the one that was shown, and it's made with this shopper's coupons.
   claim before Cart.hold(cart, held, basis, _) {
     (any replies.show_quote(shown) returned _ { shown == held })
-      and any State.present(_, shopper, _, _, _) returned coupons {
-        shopper == cart.shopper and coupons == basis.coupons
+      and any State.present(_, purchase, _, _) returned coupons {
+        purchase == cart.purchase and coupons == basis.coupons
       }
   }
 
   // It's held only once each show code on it has a place, which is kept from the same moment.
   claim before Cart.hold(cart, held, basis, from) {
-    last keep_places(shopper, order_id, codes, keeper, kept_from) returned _
-      and (shopper, order_id, keeper, kept_from) == (cart.shopper, cart.order_id, holder, from)
+    last keep_places(purchase, codes, keeper, kept_from) returned _
+      and (purchase, keeper, kept_from) == (cart.purchase, holder, from)
       and codes == show_codes_on(held, basis.coupons)
   }
 
@@ -246,7 +248,7 @@ fn Session.quote(edit self, holder: Holder) -> Text {
   // Places are taken after pricing, so that a code which the quote leaves out never keeps one. If
   // another cart got there first, this one is priced again.
   loop {
-    coupons = database.state().present(cart.shopper, cart.order_id, cart.codes, Clock.monotonic())
+    coupons = database.state().present(cart.purchase, cart.codes, Clock.monotonic())
     now = Clock.now()
     quote = cores.compute(() => quotes.quote(cart.offers, cart.goods, coupons, now))
       else reject(:unavailable)
@@ -254,9 +256,7 @@ fn Session.quote(edit self, holder: Holder) -> Text {
     reply = replies.show_quote(quote)
     held_from = Clock.monotonic()
     codes = show_codes_on(quote, coupons)
-    keep_places(cart.shopper, cart.order_id, codes, holder, held_from) catch Overtaken(_) {
-      continue
-    }
+    keep_places(cart.purchase, codes, holder, held_from) catch Overtaken(_) { continue }
 
     // If the disk took up the whole hold, these places and any earlier quote have run out too.
     if Clock.monotonic() >= held_from + carts.hold_time { reject(:unavailable) }
@@ -276,14 +276,14 @@ fn show_codes_on(quote: Quote, coupons: [Presented]) -> List<Name> {
 }
 
 // A change waits for earlier ones to reach the disk, so a cart with no places doesn't make one.
-fn keep_places(shopper: Name, order_id: Name, codes: [Name], holder: Holder, now: MonotonicTime) {
+fn keep_places(purchase: Purchase, codes: [Name], holder: Holder, now: MonotonicTime) {
   claim if succeeds and not codes.is_empty() {
-    State.keep_places(_, shopper, order_id, codes, holder, now) returned _
+    State.keep_places(_, purchase, codes, holder, now) returned _
       and saved_state.Database.change returned _
   }
 
   if codes.is_empty() and not database.state().places.has_any(holder) { return }
-  save((state, _) => state.keep_places(shopper, order_id, codes, holder, now))
+  save((state, _) => state.keep_places(purchase, codes, holder, now))
 }
 
 // This fails only while the disk does. The connection's next request then tries again, and the
@@ -299,11 +299,10 @@ fn Session.commit(edit self, holder: Holder, total: Int) -> Text {
   claim if fails { identical(self, old self) }
 
   // What's saved is the cart's own order, at the agreed total, and it's confirmed only once saved.
-  claim before State.place_order(_, shopper, order_id, order, keeper) {
+  claim before State.place_order(_, purchase, order, keeper) {
     old self is :shopping(cart)
       and keeper == holder
-      and shopper == cart.shopper
-      and order_id == cart.order_id
+      and purchase == cart.purchase
       and any Cart.to_order(quoted, agreed, _) returned made {
         identical(quoted, cart) and agreed == total and made == order
       }
@@ -318,9 +317,7 @@ fn Session.commit(edit self, holder: Holder, total: Int) -> Text {
 
   :shopping(cart) = self else reject(:no_session)
   order = cart.to_order(total, Clock.monotonic())
-  save_if(memory.has_room_for_order(), state => {
-    state.place_order(cart.shopper, cart.order_id, order, holder)
-  })
+  save_if(memory.has_room_for_order(), state => { state.place_order(cart.purchase, order, holder) })
 
   memory.SetAside.add(order.memory_for_returns())
   self = :idle
@@ -330,7 +327,7 @@ fn Session.commit(edit self, holder: Holder, total: Int) -> Text {
 // ## Returns
 
 fn Session.begin_return(edit self, request: Return) -> Text {
-  database.state().order(request.shopper, request.order_id).check_return_is_new(request.id)
+  database.state().order(request.purchase).check_return_is_new(request.id)
   @begin(:returning(request))
   "OK"
 }
@@ -341,7 +338,7 @@ fn Session.return_item(edit self, position: Size) -> Text {
   claim if fails { identical(self, old self) }
 
   :returning(request) = edit self else reject(:no_session)
-  var order = database.state().order(request.shopper, request.order_id)
+  var order = database.state().order(request.purchase)
   cents = order.take_back(request.id, request.positions + [position])
   request.positions.push(position)
   "OK {cents}"

@@ -6,6 +6,7 @@ import ./coupons { Coupon, Kept, Limit, Presented, ShowCode }
 import ./offers { Offers }
 import ./orders { Order, Return }
 import ./places { Hold, Holder, Places, place_of }
+import ./purchases { Purchase, PurchaseKey }
 import ./rejection { reject }
 import ./units { Name }
 
@@ -20,7 +21,7 @@ CouponIndexes is store.Indexes<(Name, Name), Coupon> {
 
 pub type State {
   published: store.Table<Text, Frozen<Offers>> = store.Table(),
-  orders: store.Table<(Name, Name), Order> = store.Table(),  // by shopper and order id
+  orders: store.Table<PurchaseKey, Order> = store.Table(),
   show_codes: store.Table<Name, ShowCode> = store.Table(),
   pub readonly places: Places = Places(),
 
@@ -221,7 +222,7 @@ fn keeps_returned(old_order: Order?, new_order: Order?) -> Bool {
   now.size == was.size and every i in 0..was.size { was[i] is none or now[i] == was[i] }
 }
 
-fn State.has_spent_coupons(self, key: (Name, Name), order: Order) -> Bool {
+fn State.has_spent_coupons(self, key: PurchaseKey, order: Order) -> Bool {
   (shopper, order_id) = key
   order.bill.discounts.all(discount => {
     discount.source is not :coupon
@@ -261,20 +262,20 @@ pub fn State.present_one(self, shopper: Name, code: Name) -> Presented {
 
 pub fn State.present(
   self,
-  shopper: Name,
-  order_id: Name,
+  purchase: Purchase,
   codes: [Name],
   now: MonotonicTime,
 ) -> List<Presented> {
   // They're this shopper's coupons and the show codes, as they're stored.
   claim succeeds == every code in codes {
-    @coupons.row((shopper, code)) is not none or @show_codes.row(code) is not none
+    @coupons.row((purchase.shopper, code)) is not none or @show_codes.row(code) is not none
   }
 
   claim if succeeds {
-    result.map(it => it.code) == codes and every it in result { @is_stored(shopper, it) }
+    result.map(it => it.code) == codes and every it in result { @is_stored(purchase.shopper, it) }
   }
 
+  Purchase { shopper, order_id } = purchase
   codes.map(code => {
     supply = @show_codes.get(code)
       .map(show => show.supply(@places.kept_by_others((code, shopper, order_id), now)))
@@ -291,11 +292,12 @@ spec fn State.is_stored(self, shopper: Name, it: Presented) -> Bool {
     and supply.places_left == show.limit - show.ordered
 }
 
-fn State.spend(edit self, shopper: Name, code: Name, order_id: Name, holder: Holder) {
+fn State.spend(edit self, purchase: Purchase, code: Name, holder: Holder) {
   claim if succeeds and (old @show_codes).row(code) is not none {
-    (old @places).end_of((code, shopper, order_id, holder)) is not none
+    (old @places).end_of((code, purchase.shopper, purchase.order_id, holder)) is not none
   }
 
+  Purchase { shopper, order_id } = purchase
   var coupon = @coupon(shopper, code)
   if @show_codes.get(code) is some(show) {
     // The place is gone only if the hold ran out while the commit waited for its turn.
@@ -366,16 +368,15 @@ spec fn State.has_limits_of(self, earlier: State) -> Bool {
 pub data Overtaken {}
 
 // Whether a purchase's order has taken its place of a show code, so that its carts keep no other.
-fn State.has_ordered(self, code: Name, shopper: Name, order_id: Name) -> Bool {
-  @coupons.get((shopper, code)) is some(coupon) and coupon.spent_on.has(order_id)
+fn State.has_ordered(self, code: Name, purchase: Purchase) -> Bool {
+  @coupons.get((purchase.shopper, code)) is some(coupon) and coupon.spent_on.has(purchase.order_id)
 }
 
 // Gives the holder its purchase's place of each of these show codes, instead of the places that it
 // had. If this fails, the store discards the whole change.
 pub fn State.keep_places(
   edit self,
-  shopper: Name,
-  order_id: Name,
+  purchase: Purchase,
   codes: [Name],
   holder: Holder,
   now: MonotonicTime,
@@ -390,9 +391,9 @@ pub fn State.keep_places(
   // The holder has just these places, for 60 seconds.
   claim if succeeds {
     every code: Name, other: Name, id: Name {
-      is_wanted = (other, id) == (shopper, order_id) and codes.has(code)
+      is_wanted = (other, id) == purchase.key() and codes.has(code)
       @places.end_of((code, other, id, holder))
-        == if is_wanted and not @has_ordered(code, other, id) { now + 60s } else { none }
+        == if is_wanted and not @has_ordered(code, purchase) { now + 60s } else { none }
     }
   }
 
@@ -402,13 +403,13 @@ pub fn State.keep_places(
   for code in codes { @places.free_ended(code, now) }
   for done, code in codes {
     invariant every kept: Name, other: Name, id: Name {
-      is_wanted = (other, id) == (shopper, order_id) and codes[..done].has(kept)
+      is_wanted = (other, id) == purchase.key() and codes[..done].has(kept)
       @places.end_of((kept, other, id, holder))
-        == if is_wanted and not @has_ordered(kept, other, id) { now + 60s } else { none }
+        == if is_wanted and not @has_ordered(kept, purchase) { now + 60s } else { none }
     }
 
-    if not @has_ordered(code, shopper, order_id) {
-      @keep_place((code, shopper, order_id, holder), now + carts.hold_time)
+    if not @has_ordered(code, purchase) {
+      @keep_place((code, purchase.shopper, purchase.order_id, holder), now + carts.hold_time)
     }
   }
 }
@@ -451,8 +452,8 @@ fn State.has_room_for_places(self, shopper: Name, code: Name) -> Bool {
 
 // ## Orders
 
-pub fn State.order(self, shopper: Name, order_id: Name) -> Order {
-  @orders.get((shopper, order_id)) else reject(:missing, order_id)
+pub fn State.order(self, purchase: Purchase) -> Order {
+  @orders.get(purchase.key()) else reject(:missing, purchase.order_id)
 }
 
 pub fn State.memory_for_returns(self) -> Size {
@@ -461,16 +462,16 @@ pub fn State.memory_for_returns(self) -> Size {
   bytes
 }
 
-pub fn State.check_order_is_new(self, shopper: Name, order_id: Name) {
-  if @orders.has((shopper, order_id)) { reject(:exists, order_id) }
+pub fn State.check_order_is_new(self, purchase: Purchase) {
+  if @orders.has(purchase.key()) { reject(:exists, purchase.order_id) }
 }
 
 // If a coupon is used up, this fails partway, and the store discards the whole change. A coupon
 // that has expired or been withdrawn since the quote is honored, because the quote was held.
-pub fn State.place_order(edit self, shopper: Name, order_id: Name, order: Order, holder: Holder) {
+pub fn State.place_order(edit self, purchase: Purchase, order: Order, holder: Holder) {
   // The order is saved as it was given, under an id that had none.
   claim if succeeds {
-    (old @orders).row((shopper, order_id)) is none and @orders.row((shopper, order_id)) == order
+    (old @orders).row(purchase.key()) is none and @orders.row(purchase.key()) == order
   }
 
   // Each show code on it is counted, and takes the place that this cart kept and no other
@@ -480,27 +481,26 @@ pub fn State.place_order(edit self, shopper: Name, order_id: Name, order: Order,
       if order.bill.has_coupon(code) and (old @show_codes).row(code) is some(was) {
         @show_codes.row(code) is some(now)
           and was.ordered < now.ordered <= was.limit
-          and (old @places).end_of((code, shopper, order_id, holder)) is not none
+          and (old @places).end_of((code, purchase.shopper, purchase.order_id, holder)) is not none
       }
     }
   }
 
   claim every hold: Hold {
-    if (hold.1, hold.2) != (shopper, order_id) {
-      @places.end_of(hold) == (old @places).end_of(hold)
-    }
+    if (hold.1, hold.2) != purchase.key() { @places.end_of(hold) == (old @places).end_of(hold) }
   }
 
   claim @has_limits_of(old self)
 
-  @check_order_is_new(shopper, order_id)
+  @check_order_is_new(purchase)
   for done, discount in order.bill.discounts {
     invariant every i in 0..done {
       it = order.bill.discounts[i]
       if it.source is :coupon and (old @show_codes).row(it.name) is some(was) {
         @show_codes.row(it.name) is some(now)
           and was.ordered < now.ordered
-          and (old @places).end_of((it.name, shopper, order_id, holder)) is not none
+          and (old @places).end_of((it.name, purchase.shopper, purchase.order_id, holder))
+            is not none
       }
     }
 
@@ -510,7 +510,7 @@ pub fn State.place_order(edit self, shopper: Name, order_id: Name, order: Order,
     }
 
     invariant every hold: Hold {
-      (hold.1, hold.2) == (shopper, order_id) or @places.end_of(hold) == (old @places).end_of(hold)
+      (hold.1, hold.2) == purchase.key() or @places.end_of(hold) == (old @places).end_of(hold)
     }
 
     invariant every code: Name {
@@ -533,29 +533,29 @@ pub fn State.place_order(edit self, shopper: Name, order_id: Name, order: Order,
 
     invariant every key: (Name, Name) {
       every id in new_uses((old @coupons).row(key), @coupons.row(key)) {
-        id == order_id and key.0 == shopper and order.bill.has_coupon(key.1)
+        id == purchase.order_id and key.0 == purchase.shopper and order.bill.has_coupon(key.1)
       }
     }
 
-    if discount.source is :coupon { @spend(shopper, discount.name, order_id, holder) }
+    if discount.source is :coupon { @spend(purchase, discount.name, holder) }
   }
 
-  @orders.insert((shopper, order_id), order)
+  @orders.insert(purchase.key(), order)
 }
 
 // Returns the refund.
 pub fn State.refund(edit self, request: Return) -> Size {
   // Every refund is counted in the saved order, whose refunds can't exceed its charge.
   claim if succeeds {
-    (old @orders).row((request.shopper, request.order_id)) is some(was)
-      and @orders.row((request.shopper, request.order_id)) is some(now)
+    (old @orders).row(request.purchase.key()) is some(was)
+      and @orders.row(request.purchase.key()) is some(now)
       and now.paid_for_returned() == was.paid_for_returned() + result
   }
 
   // It's for just the items that were asked for, and they're saved under the return's id.
   claim if succeeds {
-    (old @orders).row((request.shopper, request.order_id)) is some(was)
-      and @orders.row((request.shopper, request.order_id)) is some(now)
+    (old @orders).row(request.purchase.key()) is some(was)
+      and @orders.row(request.purchase.key()) is some(now)
       and now.adds_return(was, request.id, request.positions)
       and (every at in request.positions { at < now.bill.items.size })
       and result == request.positions.sum(at => now.bill.items[at].paid)
@@ -563,9 +563,9 @@ pub fn State.refund(edit self, request: Return) -> Size {
 
   claim @has_limits_of(old self)
 
-  var order = @order(request.shopper, request.order_id)
+  var order = @order(request.purchase)
   cents = order.take_back(request.id, request.positions)
   if order.unearned_gift() is some(at) { reject(:gift, "{at + 1}") }
-  @orders.put((request.shopper, request.order_id), order)
+  @orders.put(request.purchase.key(), order)
   cents
 }

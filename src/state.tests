@@ -10,6 +10,8 @@ const till = uuid.v4([0; 16])
 const start = MonotonicTime.distant_past()
 const live = ShowCode { terms: unspent.terms, limit: 2 }
 
+fn purchase_of(shopper: Name, order_id: Name) -> Purchase { Purchase { shopper, order_id } }
+
 fn order_with(code: Name) -> Order {
   var bill = Bill()
   bill.add_item("soap", Product { category: "care", price: 300 })
@@ -19,7 +21,7 @@ fn order_with(code: Name) -> Order {
 
 fn State.buy_with_live(edit self, shopper: Name) {
   @places.keep(("LIVE", shopper, "second", till), start + 60s)
-  @place_order(shopper, "second", order_with("LIVE"), till)
+  @place_order(purchase_of(shopper, "second"), order_with("LIVE"), till)
 }
 
 // Returns the first rule that this edit breaks, once Ann has spent coupon A on the order "first",
@@ -31,7 +33,7 @@ fn broken_rule(make_edit: fn(edit State) fails rejection.Rejection) -> Text? {
   before.issue("bo", "B", unspent)
   for code in ["LIVE", "OOPS"] { before.announce(code, live) }
   before.withdraw("OOPS")
-  before.place_order("ann", "first", order_with("A"), till)
+  before.place_order(purchase_of("ann", "first"), order_with("A"), till)
 
   var after = copy before, tx = saved_state.fake_tx("", Moment.epoch())
   make_edit(edit after)
@@ -44,7 +46,7 @@ fn is_allowed(make_edit: fn(edit State) fails rejection.Rejection) -> Bool {
 }
 
 test "an order can't have a coupon that it didn't spend" {
-  expect is_allowed(state => state.place_order("ann", "second", order_with("B"), till))
+  expect is_allowed(state => state.place_order(purchase_of("ann", "second"), order_with("B"), till))
   expect not is_allowed(state => state.orders.put(("ann", "second"), order_with(each("A", "B"))))
 }
 
@@ -76,7 +78,7 @@ test "a coupon can't be spent for nothing" {
     ("ann", "NEW", "second"),
   )
   rule = broken_rule(state => {
-    state.place_order("ann", "second", order_with("B"), till)
+    state.place_order(purchase_of("ann", "second"), order_with("B"), till)
     state.coupons.put((shopper, code), Coupon { ..unspent, spent_on: [order_id] })
   })
 
@@ -88,7 +90,7 @@ test "an order can't take two of a coupon's uses" {
   bill.deduct(Discount { source: :coupon, name: "TWICE", cents: 100 }, [true])
   rule = broken_rule(state => {
     state.issue("ann", "TWICE", Coupon { ..unspent, uses: 2 })
-    state.place_order("ann", "second", Order(1, bill), till)
+    state.place_order(purchase_of("ann", "second"), Order(1, bill), till)
   })
 
   expect rule == "an order takes only one of a coupon's uses"
@@ -162,26 +164,30 @@ test "no more places can be kept or ordered than a show code has, or than a shop
 test "a place is kept for exactly 60 seconds, and can't be ordered once another cart has it" {
   var state = State {}
   state.announce("LIVE", ShowCode { ..live, limit: 1 })
-  state.keep_places("ann", "first", ["LIVE"], holder(1), start)
+  state.keep_places(purchase_of("ann", "first"), ["LIVE"], holder(1), start)
   expect state.places.held("LIVE", start + 60s - 1us) == 1
-  expect state.keep_places("bo", "first", ["LIVE"], holder(2), start + 60s - 1us) fails Overtaken {}
+  expect state.keep_places(
+    purchase_of("bo", "first"),
+    ["LIVE"],
+    holder(2),
+    start + 60s - 1us,
+  ) fails Overtaken {}
 
   expect state.places.held("LIVE", start + 60s) == 0
-  state.keep_places("bo", "first", ["LIVE"], holder(2), start + 60s)
+  state.keep_places(purchase_of("bo", "first"), ["LIVE"], holder(2), start + 60s)
   expect state.place_order(
-    "ann",
-    "first",
+    purchase_of("ann", "first"),
     order_with("LIVE"),
     holder(1),
   ) fails rejection.Rejection { reason: :expired, .. }
-  state.place_order("bo", "first", order_with("LIVE"), holder(2))
+  state.place_order(purchase_of("bo", "first"), order_with("LIVE"), holder(2))
 }
 
 test "no change can lower a limit below the places that are kept" {
   var before = State {}
   before.announce("LIVE", live)
-  before.keep_places("ann", "first", ["LIVE"], holder(1), start)
-  before.keep_places("bo", "first", ["LIVE"], holder(2), start)
+  before.keep_places(purchase_of("ann", "first"), ["LIVE"], holder(1), start)
+  before.keep_places(purchase_of("bo", "first"), ["LIVE"], holder(2), start)
 
   var after = copy before, tx = saved_state.fake_tx("", Moment.epoch())
   after.show_codes.put("LIVE", ShowCode { ..live, limit: 1 })
@@ -193,22 +199,22 @@ test "no change can lower a limit below the places that are kept" {
 test "a place stands in the way of a lower limit for exactly 60 seconds" {
   var state = State {}
   state.announce("LIVE", live)
-  state.keep_places("ann", "first", ["LIVE"], holder(1), start)
-  state.keep_places("bo", "first", ["LIVE"], holder(2), start + 1s)
+  state.keep_places(purchase_of("ann", "first"), ["LIVE"], holder(1), start)
+  state.keep_places(purchase_of("bo", "first"), ["LIVE"], holder(2), start + 1s)
   expect state.set_limit("LIVE", 1, start + 60s - 1us) fails rejection.Rejection {
     reason: :in_use,
     ..,
   }
 
   state.set_limit("LIVE", 1, start + 60s)
-  state.place_order("bo", "first", order_with("LIVE"), holder(2))
+  state.place_order(purchase_of("bo", "first"), order_with("LIVE"), holder(2))
 }
 
 test "a code that was withdrawn while a quote was being made gives it no place" {
   var state = State {}
   state.announce("LIVE", live)
   state.withdraw("LIVE")
-  expect state.keep_places("ann", "first", ["LIVE"], till, start) fails Overtaken {}
+  expect state.keep_places(purchase_of("ann", "first"), ["LIVE"], till, start) fails Overtaken {}
 }
 
 test "offers can't change under the same revision, or be removed" {
@@ -232,8 +238,8 @@ test "an order can't be replaced or removed" {
 test "a return can't be undone" {
   var before = State {}
   before.issue("ann", "A", unspent)
-  before.place_order("ann", "first", order_with("A"), till)
-  expect before.refund(Return { shopper: "ann", order_id: "first", id: "r1", positions: [0] })
+  before.place_order(purchase_of("ann", "first"), order_with("A"), till)
+  expect before.refund(Return { purchase: purchase_of("ann", "first"), id: "r1", positions: [0] })
     == 200
 
   var after = copy before, tx = saved_state.fake_tx("", Moment.epoch())
@@ -247,7 +253,7 @@ test "no change can take back the goods and leave their gift" {
   product = Product { category: "care", price: 300 }
   bill.add_item("soap", product)
   bill.add_gift(Gift { name: "bonus", spend: 300, sku: "comb", product })
-  before.place_order("ann", "first", Order(1, bill), till)
+  before.place_order(purchase_of("ann", "first"), Order(1, bill), till)
 
   var order = Order(1, bill), after = copy before, tx = saved_state.fake_tx("", Moment.epoch())
   expect order.take_back("r1", [0]) == 300
