@@ -29,10 +29,10 @@ pub data ShowCode {
   is_withdrawn: Bool = false,
 } where ordered <= limit
 
-// How many of a show code's places carts keep, and how many of those carts are one shopper's.
+// How many of a show code's places purchases keep, and how many of those are one shopper's.
 pub data Kept { places: Size = 0, uses: Size = 0 }
 
-// What orders have left of a show code, and what other carts keep of that.
+// What orders have left of a show code, and what other purchases keep of that.
 pub data Supply { is_withdrawn: Bool, places_left: Size, kept: Kept }
 
 // A coupon that's in a cart, as it was stored when the cart was quoted. Only a show code has a
@@ -48,7 +48,7 @@ pub fn ShowCode.supply(self, kept: Kept) -> Supply {
   Supply { is_withdrawn: @is_withdrawn, places_left: @limit - @ordered, kept }
 }
 
-// Whether other carts leave a place, and one of the uses that this shopper has left.
+// Whether other purchases leave a place, and one of the uses that this shopper has left.
 pub fn Supply.has_room_for(self, coupon: Coupon) -> Bool {
   @kept.places < @places_left and @kept.uses < coupon.uses_left()
 }

@@ -155,7 +155,7 @@ fn set_limit(code: Name, limit: Limit) -> Text {
 
 fn show_code(code: Name) -> Text {
   state = database.state()
-  held = state.places.held(code, Clock.monotonic())
+  held = state.places.count_unexpired(code, Clock.monotonic())
   replies.show_code(code, state.show_code(code), held, Clock.now())
 }
 
@@ -282,14 +282,14 @@ fn keep_places(purchase: Purchase, codes: [Name], holder: Holder, now: Monotonic
       and saved_state.Database.change returned _
   }
 
-  if codes.is_empty() and not database.state().places.has_any(holder) { return }
+  if codes.is_empty() and not database.state().places.has_lease_for(holder) { return }
   save((state, _) => state.keep_places(purchase, codes, holder, now))
 }
 
 // This fails only while the disk does. The connection's next request then tries again, and the
 // places run out anyway.
 fn free_places(holder: Holder) {
-  if not database.state().places.has_any(holder) { return }
+  if not database.state().places.has_lease_for(holder) { return }
   save((state, _) => state.free_places(holder)) catch e {
     Log.line("can't free a cart's places: {e}")
   }

@@ -5,7 +5,7 @@ import ./carts
 import ./coupons { Coupon, Kept, Limit, Presented, ShowCode }
 import ./offers { Offers }
 import ./orders { Order, Return }
-import ./places { Hold, Holder, Places, place_of }
+import ./places { Holder, Lease, Place, Places }
 import ./purchases { Purchase, PurchaseKey }
 import ./rejection { reject }
 import ./units { Name }
@@ -122,8 +122,8 @@ pub State is saved_state.Stored {
     tx.guard_rule("a show code counts each order that it's on", counts_orders)
 
     // So each cart that keeps a place can commit.
-    new_places_fit = after.places.all_added(before.places, ((code, shopper, _)) => {
-      after.has_room_for_places(shopper, code)
+    new_places_fit = after.places.all_added(before.places, place => {
+      after.has_room_for_places(place.purchase.shopper, place.code)
     })
 
     new_uses_fit = after.coupons.all_changes(before.coupons, ((shopper, code), _, _) => {
@@ -132,7 +132,7 @@ pub State is saved_state.Stored {
 
     new_limits_fit = after.show_codes.all_changes(before.show_codes, (code, _, now) => {
       show = now else return true
-      after.places.total_listed(code) <= show.limit - show.ordered
+      after.places.count_with_expired(code) <= show.limit - show.ordered
     })
 
     all_fit = new_places_fit and new_uses_fit and new_limits_fit
@@ -140,7 +140,7 @@ pub State is saved_state.Stored {
 
     // So a cart doesn't lose its place when another cart of its purchase lets go of it.
     if not tx.skips_proof {
-      proved require if before.places.covers_holds() { after.places.covers_holds() }
+      proved require if before.places.covers_leases() { after.places.covers_leases() }
     }
 
     bill_is_final = after.orders.all_changes(before.orders, (_, old_order, new_order) => {
@@ -275,11 +275,10 @@ pub fn State.present(
     result.map(it => it.code) == codes and every it in result { @is_stored(purchase.shopper, it) }
   }
 
-  Purchase { shopper, order_id } = purchase
   codes.map(code => {
     supply = @show_codes.get(code)
-      .map(show => show.supply(@places.kept_by_others((code, shopper, order_id), now)))
-    Presented { code, coupon: @coupon(shopper, code), supply }
+      .map(show => show.supply(@places.others_unexpired(Place { code, purchase }, now)))
+    Presented { code, coupon: @coupon(purchase.shopper, code), supply }
   })
 }
 
@@ -294,14 +293,14 @@ spec fn State.is_stored(self, shopper: Name, it: Presented) -> Bool {
 
 fn State.spend(edit self, purchase: Purchase, code: Name, holder: Holder) {
   claim if succeeds and (old @show_codes).row(code) is not none {
-    (old @places).end_of((code, purchase.shopper, purchase.order_id, holder)) is not none
+    (old @places).end_of(Lease { code, purchase, holder }) is not none
   }
 
   Purchase { shopper, order_id } = purchase
   var coupon = @coupon(shopper, code)
   if @show_codes.get(code) is some(show) {
-    // The place is gone only if the hold ran out while the commit waited for its turn.
-    if not @places.redeem((code, shopper, order_id, holder)) { reject(:expired, "quote") }
+    // The lease is gone only if the hold ran out while the commit waited for its turn.
+    if not @places.redeem(Lease { code, purchase, holder }) { reject(:expired, "quote") }
     @show_codes.put(code, ShowCode { ..show, ordered: show.ordered + 1 })
   }
 
@@ -341,18 +340,19 @@ pub fn State.set_limit(edit self, code: Name, limit: Limit, now: MonotonicTime) 
     if other != code { @show_codes.row(other) == (old @show_codes).row(other) }
   }
 
-  // It's accepted just if the code's orders fit in it, beside the places that are still listed.
+  // It's accepted just if the code's orders fit in it, beside the places that are left.
   claim succeeds
-    == ((old @show_codes).row(code) is some(was) and was.ordered + @places.count(code) <= limit)
+    == ((old @show_codes).row(code) is some(was)
+      and was.ordered + @places.spec_count_with_expired(code) <= limit)
 
   // No cart loses a place before its hold has run out.
-  claim every hold: Hold {
-    if (old @places).end_of(hold) is some(until) and now < until { @places.end_of(hold) == until }
+  claim every lease: Lease {
+    if (old @places).end_of(lease) is some(until) and now < until { @places.end_of(lease) == until }
   }
 
   show = @show_code(code)
-  @places.free_ended(code, now)
-  if limit < show.ordered + @places.total_listed(code) { reject(:in_use, code) }
+  @places.free_expired(code, now)
+  if limit < show.ordered + @places.count_with_expired(code) { reject(:in_use, code) }
   @show_codes.put(code, ShowCode { ..show, limit })
 }
 
@@ -363,7 +363,7 @@ spec fn State.has_limits_of(self, earlier: State) -> Bool {
   }
 }
 
-// While a quote was being made, a show code was withdrawn, or other carts or a lower limit took
+// While a quote was being made, a show code was withdrawn, or other purchases or a lower limit took
 // what was left of it.
 pub data Overtaken {}
 
@@ -372,8 +372,8 @@ fn State.has_ordered(self, code: Name, purchase: Purchase) -> Bool {
   @coupons.get((purchase.shopper, code)) is some(coupon) and coupon.spent_on.has(purchase.order_id)
 }
 
-// Gives the holder its purchase's place of each of these show codes, instead of the places that it
-// had. If this fails, the store discards the whole change.
+// Gives the holder a lease on its purchase's place of each of these show codes, instead of the
+// leases that it had. If this fails, the store discards the whole change.
 pub fn State.keep_places(
   edit self,
   purchase: Purchase,
@@ -382,17 +382,17 @@ pub fn State.keep_places(
   now: MonotonicTime,
 ) {
   // **Kept.** No cart takes a place from another whose hold hasn't run out.
-  claim every hold: Hold {
-    if hold.3 != holder and (old @places).end_of(hold) is some(until) and now < until {
-      @places.end_of(hold) == until
+  claim every lease: Lease {
+    if lease.holder != holder and (old @places).end_of(lease) is some(until) and now < until {
+      @places.end_of(lease) == until
     }
   }
 
-  // The holder has just these places, for 60 seconds.
+  // The holder has just these leases, for 60 seconds.
   claim if succeeds {
-    every code: Name, other: Name, id: Name {
-      is_wanted = (other, id) == purchase.key() and codes.has(code)
-      @places.end_of((code, other, id, holder))
+    every code: Name, other: Purchase {
+      is_wanted = other == purchase and codes.has(code)
+      @places.end_of(Lease { code, purchase: other, holder })
         == if is_wanted and not @has_ordered(code, purchase) { now + 60s } else { none }
     }
   }
@@ -400,42 +400,43 @@ pub fn State.keep_places(
   claim @has_limits_of(old self)
 
   @places.free(holder)
-  for code in codes { @places.free_ended(code, now) }
+  for code in codes { @places.free_expired(code, now) }
   for done, code in codes {
-    invariant every kept: Name, other: Name, id: Name {
-      is_wanted = (other, id) == purchase.key() and codes[..done].has(kept)
-      @places.end_of((kept, other, id, holder))
+    invariant every kept: Name, other: Purchase {
+      is_wanted = other == purchase and codes[..done].has(kept)
+      @places.end_of(Lease { code: kept, purchase: other, holder })
         == if is_wanted and not @has_ordered(kept, purchase) { now + 60s } else { none }
     }
 
     if not @has_ordered(code, purchase) {
-      @keep_place((code, purchase.shopper, purchase.order_id, holder), now + carts.hold_time)
+      @keep_place(Lease { code, purchase, holder }, now + carts.hold_time)
     }
   }
 }
 
-fn State.keep_place(edit self, hold: Hold, until: MonotonicTime) {
+fn State.keep_place(edit self, lease: Lease, until: MonotonicTime) {
   // A place is given only if the code isn't withdrawn, and has room for it beside its orders and
   // the other places.
   claim if succeeds {
-    @show_codes.row(hold.0) is some(show)
+    uses = @places.spec_uses_with_expired(lease.code, lease.purchase.shopper)
+    @show_codes.row(lease.code) is some(show)
       and not show.is_withdrawn
-      and show.ordered + @places.count(hold.0) <= show.limit
-      and match @coupons.row((hold.1, hold.0)) {
-        some(own) => own.spent_on.size + @places.count_for(hold.0, hold.1) <= own.uses
-        none => @places.count_for(hold.0, hold.1) <= show.uses
+      and show.ordered + @places.spec_count_with_expired(lease.code) <= show.limit
+      and match @coupons.row((lease.purchase.shopper, lease.code)) {
+        some(own) => own.spent_on.size + uses <= own.uses
+        none => uses <= show.uses
       }
   }
 
-  (code, shopper, _, _) = hold
-  supply = @show_code(code).supply(@places.listed_besides(place_of(hold)))
-  if supply.is_withdrawn or not supply.has_room_for(@coupon(shopper, code)) { fail Overtaken {} }
-  @places.keep(hold, until)
+  supply = @show_code(lease.code).supply(@places.others_with_expired(lease.place()))
+  coupon = @coupon(lease.purchase.shopper, lease.code)
+  if supply.is_withdrawn or not supply.has_room_for(coupon) { fail Overtaken {} }
+  @places.keep(lease, until)
 }
 
 pub fn State.free_places(edit self, holder: Holder) {
-  claim every hold: Hold {
-    @places.end_of(hold) == if hold.3 == holder { none } else { (old @places).end_of(hold) }
+  claim every lease: Lease {
+    @places.end_of(lease) == if lease.holder == holder { none } else { (old @places).end_of(lease) }
   }
 
   claim @has_limits_of(old self)
@@ -445,9 +446,9 @@ pub fn State.free_places(edit self, holder: Holder) {
 
 fn State.has_room_for_places(self, shopper: Name, code: Name) -> Bool {
   show = @show_codes.get(code) else return true
-  listed = @places.listed(code, shopper)
-  listed.places <= show.limit - show.ordered
-    and listed.uses <= (@coupons.get((shopper, code))?.uses_left() else show.uses)
+  uses_left = @coupons.get((shopper, code))?.uses_left() else show.uses
+  @places.count_with_expired(code) <= show.limit - show.ordered
+    and @places.uses_with_expired(code, shopper) <= uses_left
 }
 
 // ## Orders
@@ -481,13 +482,13 @@ pub fn State.place_order(edit self, purchase: Purchase, order: Order, holder: Ho
       if order.bill.has_coupon(code) and (old @show_codes).row(code) is some(was) {
         @show_codes.row(code) is some(now)
           and was.ordered < now.ordered <= was.limit
-          and (old @places).end_of((code, purchase.shopper, purchase.order_id, holder)) is not none
+          and (old @places).end_of(Lease { code, purchase, holder }) is not none
       }
     }
   }
 
-  claim every hold: Hold {
-    if (hold.1, hold.2) != purchase.key() { @places.end_of(hold) == (old @places).end_of(hold) }
+  claim every lease: Lease {
+    if lease.purchase != purchase { @places.end_of(lease) == (old @places).end_of(lease) }
   }
 
   claim @has_limits_of(old self)
@@ -499,18 +500,17 @@ pub fn State.place_order(edit self, purchase: Purchase, order: Order, holder: Ho
       if it.source is :coupon and (old @show_codes).row(it.name) is some(was) {
         @show_codes.row(it.name) is some(now)
           and was.ordered < now.ordered
-          and (old @places).end_of((it.name, purchase.shopper, purchase.order_id, holder))
-            is not none
+          and (old @places).end_of(Lease { code: it.name, purchase, holder }) is not none
       }
     }
 
     invariant @has_limits_of(old self)
-    invariant every hold: Hold {
-      @places.end_of(hold) is none or @places.end_of(hold) == (old @places).end_of(hold)
+    invariant every lease: Lease {
+      @places.end_of(lease) is none or @places.end_of(lease) == (old @places).end_of(lease)
     }
 
-    invariant every hold: Hold {
-      (hold.1, hold.2) == purchase.key() or @places.end_of(hold) == (old @places).end_of(hold)
+    invariant every lease: Lease {
+      lease.purchase == purchase or @places.end_of(lease) == (old @places).end_of(lease)
     }
 
     invariant every code: Name {

@@ -20,8 +20,9 @@ fn order_with(code: Name) -> Order {
 }
 
 fn State.buy_with_live(edit self, shopper: Name) {
-  @places.keep(("LIVE", shopper, "second", till), start + 60s)
-  @place_order(purchase_of(shopper, "second"), order_with("LIVE"), till)
+  purchase = purchase_of(shopper, "second")
+  @places.keep(Lease { code: "LIVE", purchase, holder: till }, start + 60s)
+  @place_order(purchase, order_with("LIVE"), till)
 }
 
 // Returns the first rule that this edit breaks, once Ann has spent coupon A on the order "first",
@@ -153,7 +154,8 @@ test "no more places can be kept or ordered than a show code has, or than a shop
       if is_last_ordered and i == shoppers.size - 1 {
         state.buy_with_live(shopper)
       } else {
-        state.places.keep(("LIVE", shopper, "o{i}", holder(u8(i + 1))), start + 60s)
+        purchase = purchase_of(shopper, "o{i}")
+        state.places.keep(Lease { code: "LIVE", purchase, holder: holder(u8(i + 1)) }, start + 60s)
       }
     }
   })
@@ -165,7 +167,7 @@ test "a place is kept for exactly 60 seconds, and can't be ordered once another 
   var state = State {}
   state.announce("LIVE", ShowCode { ..live, limit: 1 })
   state.keep_places(purchase_of("ann", "first"), ["LIVE"], holder(1), start)
-  expect state.places.held("LIVE", start + 60s - 1us) == 1
+  expect state.places.count_unexpired("LIVE", start + 60s - 1us) == 1
   expect state.keep_places(
     purchase_of("bo", "first"),
     ["LIVE"],
@@ -173,7 +175,7 @@ test "a place is kept for exactly 60 seconds, and can't be ordered once another 
     start + 60s - 1us,
   ) fails Overtaken {}
 
-  expect state.places.held("LIVE", start + 60s) == 0
+  expect state.places.count_unexpired("LIVE", start + 60s) == 0
   state.keep_places(purchase_of("bo", "first"), ["LIVE"], holder(2), start + 60s)
   expect state.place_order(
     purchase_of("ann", "first"),
