@@ -1,4 +1,7 @@
-// The stored data, and the rules that every change to it has to follow.
+// The stored data, and the changes that commands make to it. src/state_rules.stet has the rules
+// that every change has to follow.
+part state_rules
+
 import server/saved_state
 import server/store
 import ./carts
@@ -32,203 +35,6 @@ pub type State {
 pub State is store.Tables
 
 pub const database = saved_state.Database<State>.new()
-
-pub State is saved_state.Stored {
-  // These run after every change, and are proved for every command, including any that's added
-  // later. A Coupon can't list more orders than it has uses, so together they mean that a
-  // single-use coupon is on one order at most.
-  fn rules(before: State, after: State, edit tx: saved_state.Tx) {
-    stays_spent = after.coupons.all_changes(before.coupons, (_, was, now) => keeps_spent(was, now))
-    kept_stays_spent = tx.keeps_rule("a coupon never gets a use back", stays_spent)
-    proved require kept_stays_spent
-
-    terms_are_final =
-      after.coupons.all_changes(before.coupons, (_, was, now) => keeps_terms(was, now))
-    kept_terms_are_final =
-      tx.keeps_rule("a coupon's terms and expiry never change", terms_are_final)
-    proved require kept_terms_are_final
-
-    spent_on_orders = after.coupons.all_changes(before.coupons, (key, was, now) => {
-      (shopper, code) = key
-      new_uses(was, now).all(order_id => {
-        not before.orders.has((shopper, order_id))
-          and after.orders.get((shopper, order_id)) is some(order)
-          and order.bill.has_coupon(code)
-      })
-    })
-
-    kept_spent_on_orders =
-      tx.keeps_rule("a coupon is spent only by a new order whose bill has it", spent_on_orders)
-    proved require kept_spent_on_orders
-
-    spent_once = after.coupons.all_changes(before.coupons, (_, was, now) => {
-      order_ids = new_uses(was, now)
-      order_ids.all(id => order_ids.count(other => other == id) == 1)
-    })
-
-    tx.guard_rule("an order takes only one of a coupon's uses", spent_once)
-
-    pays_coupons = after.orders.all_changes(before.orders, (key, old_order, new_order) => {
-      old_order is not none or (new_order is some(order) and after.has_spent_coupons(key, order))
-    })
-
-    kept_pays_coupons = tx.keeps_rule("a new order spends each coupon on its bill", pays_coupons)
-    proved require kept_pays_coupons
-
-    code_is_final =
-      after.show_codes.all_changes(before.show_codes, (_, was, now) => keeps_show_code(was, now))
-    kept_code_is_final =
-      tx.keeps_rule("a show code keeps its terms, its orders and its withdrawal", code_is_final)
-    proved require kept_code_is_final
-
-    // So an order can't make room for itself.
-    limit_moves_alone = after.show_codes.all_changes(before.show_codes, (_, old_show, new_show) => {
-      was = old_show else return true
-      now = new_show else return true
-      now.limit == was.limit or (now.ordered, now.is_withdrawn) == (was.ordered, was.is_withdrawn)
-    })
-
-    kept_limit_moves_alone =
-      tx.keeps_rule("an order or a withdrawal never changes a limit", limit_moves_alone)
-    proved require kept_limit_moves_alone
-
-    code_is_new = after.show_codes.all_changes(before.show_codes, (code, was, _) => {
-      was is not none or not after.has_coupon_with(code)
-    })
-
-    kept_code_is_new = tx.keeps_rule("a new show code is nobody's coupon", code_is_new)
-    proved require kept_code_is_new
-
-    // So a shopper has no more orders with a show code than its uses.
-    same_for_all = after.coupons.all_changes(before.coupons, (key, was, now) => {
-      show = after.show_codes.get(key.1) else return true
-      was is not none or (now is some(coupon) and is_use_of(coupon, show))
-    })
-
-    kept_same_for_all =
-      tx.keeps_rule("a shopper gets a show code only by using it, on its terms", same_for_all)
-    proved require kept_same_for_all
-
-    // A ShowCode can't count more orders than its limit, so it's never on more than that.
-    counts_orders = after.show_codes.all_changes(
-      before.show_codes,
-      (code, _, _) => counts_new_orders(before, after, code),
-    )
-      and after.orders.all_changes(before.orders, (_, was, now) => {
-        order = now else return true
-        was is not none or order.bill.discounts.all(it => counts_new_orders(before, after, it.name))
-      })
-
-    tx.guard_rule("a show code counts each order that it's on", counts_orders)
-
-    // So each cart that keeps a place can commit.
-    new_places_fit = after.places.all_added(before.places, place => {
-      after.has_room_for_places(place.purchase.shopper, place.code)
-    })
-
-    new_uses_fit = after.coupons.all_changes(before.coupons, ((shopper, code), _, _) => {
-      after.has_room_for_places(shopper, code)
-    })
-
-    new_limits_fit = after.show_codes.all_changes(before.show_codes, (code, _, now) => {
-      show = now else return true
-      after.places.count_with_expired(code) <= show.limit - show.ordered
-    })
-
-    all_fit = new_places_fit and new_uses_fit and new_limits_fit
-    tx.guard_rule("orders and kept places fit in a show code's limit and uses", all_fit)
-
-    // So a cart doesn't lose its place when another cart of its purchase lets go of it.
-    if not tx.skips_proof {
-      proved require if before.places.covers_leases() { after.places.covers_leases() }
-    }
-
-    bill_is_final = after.orders.all_changes(before.orders, (_, old_order, new_order) => {
-      was = old_order else return true
-      new_order is some(now) and now.bill == was.bill and now.revision == was.revision
-    })
-
-    kept_bill_is_final = tx.keeps_rule("an order keeps its bill and its revision", bill_is_final)
-    proved require kept_bill_is_final
-
-    stays_returned =
-      after.orders.all_changes(before.orders, (_, was, now) => keeps_returned(was, now))
-    kept_stays_returned = tx.keeps_rule("a returned item stays in its return", stays_returned)
-    proved require kept_stays_returned
-
-    gift_is_earned = after.orders.all_changes(before.orders, (_, was, now) => {
-      was is none or now?.unearned_gift() is none
-    })
-
-    kept_gift_is_earned =
-      tx.keeps_rule("a return leaves a gift only with goods that reach its spend", gift_is_earned)
-    proved require kept_gift_is_earned
-
-    // So the revision on an order names the offers that it was priced at.
-    revision_rises = after.published.all_changes(before.published, (_, was, now) => {
-      now is some(offers) and offers.revision == (was?.revision else 0) + 1
-    })
-
-    kept_revision_rises = tx.keeps_rule("new offers get the next revision", revision_rises)
-    proved require kept_revision_rises
-  }
-}
-
-fn keeps_spent(old_coupon: Coupon?, new_coupon: Coupon?) -> Bool {
-  was = old_coupon else return true
-  now = new_coupon else return false
-  now.uses == was.uses
-    and now.spent_on.size >= was.spent_on.size
-    and every i in 0..was.spent_on.size { now.spent_on[i] == was.spent_on[i] }
-}
-
-fn keeps_terms(old_coupon: Coupon?, new_coupon: Coupon?) -> Bool {
-  was = old_coupon else return true
-  new_coupon is some(now) and now.terms == was.terms and now.expires == was.expires
-}
-
-fn keeps_show_code(old_show: ShowCode?, new_show: ShowCode?) -> Bool {
-  was = old_show else return true
-  now = new_show else return false
-  (now.terms, now.uses, now.expires) == (was.terms, was.uses, was.expires)
-    and now.ordered >= was.ordered
-    and (now.is_withdrawn or not was.is_withdrawn)
-}
-
-fn is_use_of(coupon: Coupon, show: ShowCode) -> Bool {
-  (coupon.terms, coupon.uses, coupon.expires) == (show.terms, show.uses, show.expires)
-    and not coupon.spent_on.is_empty()
-}
-
-fn counts_new_orders(before: State, after: State, code: Name) -> Bool {
-  show = after.show_codes.get(code) else return true
-  added = after.orders.total_change(before.orders, order => {
-    if order.bill.has_coupon(code) { 1 } else { 0 }
-  })
-
-  i128(show.ordered) == i128(before.show_codes.get(code)?.ordered else 0) + added
-}
-
-// The ids of the orders that a change has added to a coupon's uses.
-fn new_uses(old_coupon: Coupon?, new_coupon: Coupon?) -> List<Name> {
-  now = new_coupon else return []
-  earlier = old_coupon?.spent_on.size else 0
-  copy now.spent_on[min(earlier, now.spent_on.size)..]
-}
-
-fn keeps_returned(old_order: Order?, new_order: Order?) -> Bool {
-  was = old_order?.returned_in() else return true
-  now = new_order?.returned_in() else return false
-  now.size == was.size and every i in 0..was.size { was[i] is none or now[i] == was[i] }
-}
-
-fn State.has_spent_coupons(self, key: PurchaseKey, order: Order) -> Bool {
-  (shopper, order_id) = key
-  order.bill.discounts.all(discount => {
-    discount.source is not :coupon
-      or (@coupons.get((shopper, discount.name)) is some(coupon) and coupon.spent_on.has(order_id))
-  })
-}
 
 // ## Offers
 
@@ -442,13 +248,6 @@ pub fn State.free_places(edit self, holder: Holder) {
   claim @has_limits_of(old self)
 
   @places.free(holder)
-}
-
-fn State.has_room_for_places(self, shopper: Name, code: Name) -> Bool {
-  show = @show_codes.get(code) else return true
-  uses_left = @coupons.get((shopper, code))?.uses_left() else show.uses
-  @places.count_with_expired(code) <= show.limit - show.ordered
-    and @places.uses_with_expired(code, shopper) <= uses_left
 }
 
 // ## Orders
