@@ -4,6 +4,7 @@ part state_rules
 
 import server/saved_state
 import server/store
+import ./bill { Discount }
 import ./carts
 import ./coupons { Coupon, Kept, Limit, Presented, ShowCode }
 import ./offers { Offers }
@@ -294,47 +295,26 @@ pub fn State.place_order(edit self, purchase: Purchase, order: Order, holder: Ho
 
   @check_order_is_new(purchase)
   for done, discount in order.bill.discounts {
+    // For the claims above, that each show code is counted, takes this purchase's place and no
+    // other, and keeps its limit.
     invariant every i in 0..done {
-      it = order.bill.discounts[i]
-      if it.source is :coupon and (old @show_codes).row(it.name) is some(was) {
-        @show_codes.row(it.name) is some(now)
-          and was.ordered < now.ordered
-          and (old @places).end_of(Lease { code: it.name, purchase, holder }) is not none
-      }
+      @has_counted(old self, order.bill.discounts[i], purchase, holder)
     }
 
+    invariant @lost_only_leases_of(old self, purchase)
     invariant @has_limits_of(old self)
-    invariant every lease: Lease {
-      @places.end_of(lease) is none or @places.end_of(lease) == (old @places).end_of(lease)
-    }
 
-    invariant every lease: Lease {
-      lease.purchase == purchase or @places.end_of(lease) == (old @places).end_of(lease)
-    }
+    // For the rules `coupons_stay_spent`, `terms_are_final` and `orders_spend_coupons`.
+    invariant @keeps_coupons_of(old self)
 
-    invariant every code: Name {
-      keeps_show_code((old @show_codes).row(code), @show_codes.row(code))
-        and @show_codes.has(code) == (old @show_codes).has(code)
-    }
+    // For the rules `uses_have_orders` and `orders_spend_coupons`.
+    invariant @spent_only_on(old self, purchase, order)
 
-    invariant every key: (Name, Name) {
-      if (old @coupons).row(key) is none
-          and @coupons.row(key) is some(coupon)
-          and @show_codes.row(key.1) is some(show) {
-        is_use_of(coupon, show)
-      }
-    }
+    // For the rule `codes_are_final`.
+    invariant @keeps_show_codes_of(old self)
 
-    invariant every key: (Name, Name) {
-      keeps_spent((old @coupons).row(key), @coupons.row(key))
-        and keeps_terms((old @coupons).row(key), @coupons.row(key))
-    }
-
-    invariant every key: (Name, Name) {
-      every id in new_uses((old @coupons).row(key), @coupons.row(key)) {
-        id == purchase.order_id and key.0 == purchase.shopper and order.bill.has_coupon(key.1)
-      }
-    }
+    // For the rule `codes_are_same_for_all`.
+    invariant @gave_codes_on_their_terms(old self)
 
     if discount.source is :coupon { @spend(purchase, discount.name, holder) }
   }
@@ -367,4 +347,63 @@ pub fn State.refund(edit self, request: Return) -> Size {
   if order.unearned_gift() is some(at) { reject(:gift, "{at + 1}") }
   @orders.put(request.purchase.key(), order)
   cents
+}
+
+// ## What's true while an order spends its coupons
+// These are the invariants of `place_order`, and `earlier` is the state before the order.
+
+spec fn State.has_counted(
+  self,
+  earlier: State,
+  discount: Discount,
+  purchase: Purchase,
+  holder: Holder,
+) -> Bool {
+  if discount.source is :coupon and earlier.show_codes.row(discount.name) is some(was) {
+    @show_codes.row(discount.name) is some(now)
+      and was.ordered < now.ordered
+      and earlier.places.end_of(Lease { code: discount.name, purchase, holder }) is not none
+  }
+}
+
+spec fn State.lost_only_leases_of(self, earlier: State, purchase: Purchase) -> Bool {
+  every lease: Lease {
+    @places.end_of(lease) == earlier.places.end_of(lease)
+      or (@places.end_of(lease) is none and lease.purchase == purchase)
+  }
+}
+
+spec fn State.keeps_coupons_of(self, earlier: State) -> Bool {
+  every key: (Name, Name) {
+    keeps_spent(earlier.coupons.row(key), @coupons.row(key))
+      and keeps_terms(earlier.coupons.row(key), @coupons.row(key))
+  }
+}
+
+spec fn State.spent_only_on(self, earlier: State, purchase: Purchase, order: Order) -> Bool {
+  every shopper: Name, code: Name {
+    every order_id in new_uses(
+      earlier.coupons.row((shopper, code)),
+      @coupons.row((shopper, code)),
+    ) {
+      Purchase { shopper, order_id } == purchase and order.bill.has_coupon(code)
+    }
+  }
+}
+
+spec fn State.keeps_show_codes_of(self, earlier: State) -> Bool {
+  every code: Name {
+    keeps_show_code(earlier.show_codes.row(code), @show_codes.row(code))
+      and @show_codes.has(code) == earlier.show_codes.has(code)
+  }
+}
+
+spec fn State.gave_codes_on_their_terms(self, earlier: State) -> Bool {
+  every shopper: Name, code: Name {
+    if earlier.coupons.row((shopper, code)) is none
+        and @coupons.row((shopper, code)) is some(coupon)
+        and @show_codes.row(code) is some(show) {
+      is_use_of(coupon, show)
+    }
+  }
 }
