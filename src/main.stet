@@ -11,7 +11,7 @@ import server/saved_state
 import ./access
 import ./memory
 import ./places { Places }
-import ./session { Session, save }
+import ./session { Session }
 import ./state { State, database }
 import ./talk
 
@@ -32,7 +32,7 @@ claim never uses Places.keep except [State.keep_places]
 claim never uses State.refund except [Session.refund]
 
 // So no change can take its connection down with it.
-claim never uses saved_state.Database.change except [save]
+claim never uses saved_state.Database.change except [memory.save]
 
 data Options is cli.Cli {
   listen: net.Address,  // where clients connect
@@ -59,7 +59,7 @@ fn main() {
   tokens = access.read_tokens()
   data: Path = options.data?.path() else "data"
   with saved_state.Store = database.open_in(data) {
-    with memory.SetAside = memory.Total { sum: database.state().memory_for_returns() } {
+    with memory.SetAside = memory.needed_for_saved_orders() {
       database.upkeep().run(() => serve(options.listen, tokens))
     }
   }

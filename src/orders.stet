@@ -92,19 +92,6 @@ pub fn Order.unearned_gift(self) -> Size? {
   if kept < spend { gift } else { none }
 }
 
-// The most memory that returns can add to the order, which is when each item has one of its own.
-// The longest id takes up to 112 bytes with its place in a list.
-pub fn Order.memory_for_returns(self) -> Size {
-  kept = @returned_in().count(id => id is none)
-  if kept == 0 { return 0 }
-
-  // The store packs a row of up to 1 KB. One that outgrows that is allowed 400
-  // bytes more for each item, and 8 KB in all.
-  most_packed = @bill.items.sum(it => it.sku.size + it.category.size + 12 * it.shares.size + 96)
-    + @bill.discounts.sum(it => it.name.size + 16)
-  kept * 112 + if most_packed < 1_000 { 0 } else { min(@bill.items.size * 400, 8 << 10) }
-}
-
 pub fn Order.check_return_is_new(self, return_id: Name) {
   if @returned_in().has(return_id) { reject(:exists, return_id) }
 }

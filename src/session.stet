@@ -1,25 +1,21 @@
 // Runs a connection's requests. A write gets its reply only once it's on disk.
 import cores
-import tasks
 import uuid
-import server/rules
 import server/saved_state
 import ./access { Role }
 import ./carts { Basis, Cart }
 import ./coupons { Coupon, Limit, Presented, ShowCode }
 import ./drafts { Draft }
-import ./memory
+import ./memory { save, save_even_when_full, save_new }
 import ./orders { Return }
 import ./places { Holder }
 import ./protocol { Announce, CartCommand, DraftCommand, Issue, Request }
 import ./purchases { Purchase }
 import ./quotes { Quote }
-import ./rejection { Rejection, reject }
+import ./rejection { reject }
 import ./replies { Reply }
 import ./state { Overtaken, State, database }
 import ./units { Name }
-
-const max_memory_wait = 30s
 
 // What a connection has begun. Nothing of it is saved until it's finished, so a connection that
 // drops leaves nothing behind.
@@ -81,43 +77,13 @@ fn Session.begin(edit self, take next: Session) {
   self = next
 }
 
-// The runtime stops a change that there's no memory for, as when the store has to compact the
-// catalog first. So a change has a task of its own, which is stopped in place of the connection.
-// Another try may fit, since memory comes free and the store puts off a failed compaction.
-pub fn save<T: Copy + Owned, E: Copy + Owned>(make_change: saved_state.Edit<State, T, E>) -> T {
-  deadline = Clock.monotonic() + max_memory_wait
-  loop {
-    return tasks.isolated(
-      () => database.change(rules.no_caller(), make_change)
-    ) catch tasks.StopReport(stop) {
-      if stop.reason is :memory
-          and not stop.had_side_effect
-          and Clock.monotonic() < deadline
-          and tasks.sleep(50ms) is :woke {
-        continue
-      }
-
-      fail stop
-    }
-  }
-}
-
-// Saves something new, if there's room for it. The change's own rejections come first, so that a
-// retry still learns that its first try went through.
-fn save_if(has_room: Bool, add: pure fn(edit State) fails Rejection) {
-  save((state, _) => {
-    add(edit state)
-    if not has_room { reject(:unavailable) }
-  })
-}
-
 // ## The host
 
 fn issue(details: Issue) -> Text {
   Issue { shopper, code, terms, uses, lifetime } = details
   expires = lifetime.map(span => Clock.now() + span)
   coupon = Coupon { terms, uses, expires }
-  save_if(memory.has_room_for(0), state => state.issue(shopper, code, coupon))
+  save_new(:coupon, state => state.issue(shopper, code, coupon))
   "OK"
 }
 
@@ -125,16 +91,12 @@ fn announce(details: Announce) -> Text {
   Announce { code, terms, uses, lifetime, limit } = details
   expires = lifetime.map(span => Clock.now() + span)
   show = ShowCode { terms, uses, expires, limit }
-  save_if(memory.has_room_for(0), state => state.announce(code, show))
+  save_new(:show_code, state => state.announce(code, show))
   "OK"
 }
 
 fn withdraw(code: Name) -> Text {
-  save((state, tx) => {
-    tx.allow_when_full()  // The host has to be able to stop a mistake.
-    state.withdraw(code)
-  })
-
+  save_even_when_full(state => state.withdraw(code))
   "OK"
 }
 
@@ -145,11 +107,7 @@ fn set_limit(code: Name, limit: Limit) -> Text {
   }
 
   now = Clock.monotonic()
-  save((state, tx) => {
-    tx.allow_when_full()  // It adds no row, and the host has to be able to cut a code's cost.
-    state.set_limit(code, limit, now)
-  })
-
+  save_even_when_full(state => state.set_limit(code, limit, now))
   "OK"
 }
 
@@ -252,7 +210,7 @@ fn Session.quote(edit self, holder: Holder) -> Text {
     now = Clock.now()
     quote = cores.compute(() => quotes.quote(cart.offers, cart.goods, coupons, now))
       else reject(:unavailable)
-    if not memory.has_room_for(0) { reject(:unavailable) }
+    if not memory.has_room_for(:quote) { reject(:unavailable) }
     reply = replies.show_quote(quote)
     held_from = Clock.monotonic()
     codes = show_codes_on(quote, coupons)
@@ -317,9 +275,8 @@ fn Session.commit(edit self, holder: Holder, total: Int) -> Text {
 
   :shopping(cart) = self else reject(:no_session)
   order = cart.to_order(total, Clock.monotonic())
-  save_if(memory.has_room_for_order(), state => { state.place_order(cart.purchase, order, holder) })
-
-  memory.SetAside.add(order.memory_for_returns())
+  save_new(:order, state => state.place_order(cart.purchase, order, holder))
+  memory.set_aside_for(order)
   self = :idle
   "OK {order.bill.total}"
 }
@@ -357,11 +314,7 @@ fn Session.refund(edit self) -> Text {
 
   :returning(request) = self else reject(:no_session)
   if request.positions.is_empty() { reject(:empty) }
-  cents = save((state, tx) => {
-    tx.allow_when_full()  // Its memory was set aside with the order.
-    state.refund(request)
-  })
-
+  cents = save_even_when_full(state => state.refund(request))
   self = :idle
   "OK {cents}"
 }

@@ -257,10 +257,10 @@ pub fn State.order(self, purchase: Purchase) -> Order {
   @orders.get(purchase.key()) else reject(:missing, purchase.order_id)
 }
 
-pub fn State.memory_for_returns(self) -> Size {
-  var bytes: Size = 0
-  for row in @orders.all() { bytes += row.read(order => order.memory_for_returns()) }
-  bytes
+pub fn State.sum_over_orders(self, amount: fn(Order) -> Size) -> Size {
+  var sum: Size = 0
+  for row in @orders.all() { sum += row.read(order => amount(order)) }
+  sum
 }
 
 pub fn State.check_order_is_new(self, purchase: Purchase) {

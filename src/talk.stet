@@ -6,7 +6,7 @@ import server/auth_throttle
 import server/config
 import server/listener
 import ./access { Role }
-import ./memory { working_memory }
+import ./memory
 import ./places { Holder }
 import ./protocol
 import ./rejection { Rejection, reject }
@@ -22,7 +22,7 @@ pub const options: listener.Options = listener.Options {
   request_read_timeout: 30s,
   shutdown_timeout: 4s,
   files_per_connection: 0,
-  memory_per_connection: 512 << 10,  // for the largest cart, its held quote and a reply
+  memory_per_connection: memory.per_connection,
 }
 
 pub fn handle_connection(edit connection: listener.Connection, tokens: config.Tokens) {
@@ -89,10 +89,7 @@ fn answer(
   claim if fails { identical(session, old session) }
 
   request = protocol.parse(line)
-  if request is :quote | :commit(_) {
-    connection.reserve_memory(working_memory) catch :full { reject(:unavailable) }
-  }
-
+  memory.wait_for_room_to_run(edit connection, request)
   session.run(role, holder, request)
 }
 
