@@ -38,6 +38,7 @@ pub fn Session.run(edit self, role: Role, holder: Holder, request: Request) -> R
   claim if fails { free_places never called }
 
   if not role.may_send(request) { reject(:denied) }
+  if self is :expired(had_quote) { check_expired_cart_allows(request, had_quote) }
   text: Text = match request {
     :issue(details) => issue(details)
     :announce(details) => announce(details)
@@ -155,10 +156,19 @@ pub fn Session.expire_cart(edit self, now: MonotonicTime) {
   if self is :shopping(cart) and now >= cart.end() { self = :expired(cart.has_quote()) }
 }
 
+// An expired cart can't be changed, quoted or committed, but it's still open until ABORT.
+fn check_expired_cart_allows(request: Request, had_quote: Bool) {
+  match request {
+    :cart(_) | :quote => reject(:expired, "offers")
+    :commit(_) if had_quote => reject(:expired, "quote")
+    :commit(_) => reject(:no_quote)
+    else => {}
+  }
+}
+
 fn Session.edit_cart(edit self, command: CartCommand) -> Text {
   claim if fails { identical(self, old self) }
 
-  if self is :expired(_) { reject(:expired, "offers") }
   :shopping(cart) = edit self else reject(:no_session)
   match command {
     :add(sku, quantity) => cart.add(sku, quantity)
@@ -199,7 +209,6 @@ fn Session.quote(edit self, holder: Holder) -> Text {
     }
   }
 
-  if self is :expired(_) { reject(:expired, "offers") }
   :shopping(cart) = edit self else reject(:no_session)
   cart.check_can_quote(Clock.monotonic())
 
@@ -268,10 +277,6 @@ fn Session.commit(edit self, holder: Holder, total: Int) -> Text {
 
   claim if succeeds { State.place_order returned _ and result == "OK {total}" }
   claim if succeeds { saved_state.Database.change returned _ }
-
-  if self is :expired(had_quote) {
-    if had_quote { reject(:expired, "quote") } else { reject(:no_quote) }
-  }
 
   :shopping(cart) = self else reject(:no_session)
   order = cart.to_order(total, Clock.monotonic())

@@ -15,7 +15,6 @@ import ./session { Session, Visit }
 
 const max_line_size = 4_096
 const max_silence = 15m
-const never_woken = tasks.Notify.new()
 
 pub const options: listener.Options = listener.Options {
   idle_timeout: 30s,  // until the client has signed in
@@ -67,8 +66,7 @@ pub fn handle_connection(edit connection: listener.Connection, tokens: config.To
 fn read_request(edit connection: listener.Connection, edit session: Session) -> List<u8> {
   silence_end = Clock.monotonic() + max_silence
   while session is :shopping(cart) {
-    time_left = cart.end() - Clock.monotonic()
-    if connection.wait_for_input_or(never_woken, time_left, () => false) is :input { break }
+    if has_input_within(edit connection, cart.end() - Clock.monotonic()) { break }
     session.expire_cart(Clock.monotonic())
   }
 
@@ -77,6 +75,14 @@ fn read_request(edit connection: listener.Connection, edit session: Session) -> 
   session.expire_cart(Clock.monotonic())
   line
 }
+
+// A read that times out would end the connection, and this wait doesn't. The listener only offers
+// it together with a wait for something else, so that's given a condition which never comes true.
+fn has_input_within(edit connection: listener.Connection, timeout: Duration) -> Bool {
+  connection.wait_for_input_or(never_woken, timeout, () => false) is :input
+}
+
+const never_woken = tasks.Notify.new()
 
 fn answer(
   edit connection: listener.Connection,
