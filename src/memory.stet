@@ -9,6 +9,7 @@
 //    so a large job waits for its memory, and a change runs apart from its connection.
 //
 // The sizes here are estimates, which the scripts in test/ and slow/ try on the built server.
+import error
 import runtime
 import serving
 import tasks
@@ -157,10 +158,26 @@ pub fn wait_for_room_to_run(edit connection: listener.Connection, request: Reque
 
 const max_memory_wait = 30s
 
+// The store failed, or the change was stopped. Either may have happened after it was written.
+pub data SaveFailure { cause: LogLine, may_be_saved: Bool }
+
+pub SaveFailure is Shown {
+  fn text(self) -> LogLine { @cause }
+}
+
+// Every change to the store goes through here.
+pub fn save<T: Copy + Owned, E: Copy + Owned>(make_change: saved_state.Edit<State, T, E>) -> T {
+  save_in_own_task(make_change) catch error.Error(failure) {
+    fail SaveFailure { cause: "{failure}", may_be_saved: not failure.had_no_effect() }
+  }
+}
+
 // The runtime stops a change that there's no memory for, as when the store has to compact the
 // catalog first. So a change has a task of its own, which is stopped in place of the connection.
 // Another try may fit, since memory comes free and the store puts off a failed compaction.
-pub fn save<T: Copy + Owned, E: Copy + Owned>(make_change: saved_state.Edit<State, T, E>) -> T {
+fn save_in_own_task<T: Copy + Owned, E: Copy + Owned>(
+  make_change: saved_state.Edit<State, T, E>,
+) -> T {
   deadline = Clock.monotonic() + max_memory_wait
   loop {
     return tasks.isolated(
@@ -173,7 +190,7 @@ pub fn save<T: Copy + Owned, E: Copy + Owned>(make_change: saved_state.Edit<Stat
         continue
       }
 
-      fail stop
+      fail SaveFailure { cause: "{stop}", may_be_saved: stop.had_side_effect }
     }
   }
 }

@@ -1,5 +1,4 @@
 // Handles one connection: it reads each line, runs it, and sends the reply.
-import error
 import net
 import tasks
 import server/auth_throttle
@@ -45,14 +44,9 @@ pub fn handle_connection(edit connection: listener.Connection, tokens: config.To
           if rejection.reason is :unknown { return connection.send("{rejection.line()}\n") }
           :text(rejection.line())
         }
-        error.Error(failure) => {
+        memory.SaveFailure(failure) => {
           Log.line("can't save a change: {failure}")
-          if not failure.had_no_effect() { return connection.send("ERR unsure\n") }
-          :text("ERR unavailable")
-        }
-        tasks.StopReport(stop) => {
-          Log.line("can't save a change: {stop}")
-          if stop.had_side_effect { return connection.send("ERR unsure\n") }
+          if failure.may_be_saved { return connection.send("ERR unsure\n") }
           :text("ERR unavailable")
         }
       }
