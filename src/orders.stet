@@ -4,13 +4,13 @@ import server/store
 import ./bill { Bill }
 import ./purchases { Purchase }
 import ./rejection { reject }
-import ./returns { Returns }
+import ./return_ids { ReturnIds }
 import ./units { Name }
 
 // The items that a shopper is sending back, by their positions on the order's bill.
-pub data Return { purchase: Purchase, id: Name, positions: List<Size> = [] }
+pub data ReturnRequest { purchase: Purchase, id: Name, positions: List<Size> = [] }
 
-pub type Order { pub readonly revision: Int, pub readonly bill: Bill, returns: Returns }
+pub type Order { pub readonly revision: Int, pub readonly bill: Bill, returns: ReturnIds }
   claim @returns.list().size == @bill.items.size
 
 pub Order is store.Row { returns as "returned_in" }
@@ -18,7 +18,7 @@ pub Order is store.Row { returns as "returned_in" }
 pub fn Order.new(revision: Int, take bill: Bill) -> Order {
   claim result.paid_for_returned() == 0
 
-  returns = Returns(List<Name?>.filled(bill.items.size, none))
+  returns = ReturnIds(List<Name?>.filled(bill.items.size, none))
   Order { revision, bill, returns }
 }
 
@@ -115,7 +115,7 @@ pub fn Order.take_back(edit self, return_id: Name, positions: [Size]) -> Size {
     cents += take_back_item(@bill, edit returned_in, return_id, at)
   }
 
-  @returns = Returns(returned_in)
+  @returns = ReturnIds(returned_in)
   cents
 }
 

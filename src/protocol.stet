@@ -2,7 +2,7 @@
 import ./carts { Quantity }
 import ./coupons { Benefit, Limit, Percent, Terms, Uses }
 import ./offers { BundleContents, Product, Promotion }
-import ./orders { Return }
+import ./orders { ReturnRequest }
 import ./purchases { Purchase }
 import ./rejection { reject }
 import ./units { Amount, Name }
@@ -37,7 +37,7 @@ pub type Request =
   | cart(CartCommand)
   | quote
   | commit(total: Int)
-  | begin_return(Return)
+  | begin_return(ReturnRequest)
   | return_item(position: Size)
   | refund
   | show_coupon(shopper: Name, code: Name)
@@ -76,8 +76,10 @@ pub fn parse(line: [u8]) -> Request {
     ["UNAPPLY", code] => :cart(:unapply(parse_name(code)))
     ["QUOTE"] => :quote
     ["COMMIT", total] => :commit(parse_number(total))
-    ["RETURN", shopper, order_id, id] =>
-      :begin_return(Return { purchase: parse_purchase(shopper, order_id), id: parse_name(id) })
+    ["RETURN", shopper, order_id, id] => :begin_return(ReturnRequest {
+      purchase: parse_purchase(shopper, order_id),
+      id: parse_name(id),
+    })
     ["ITEM", number] => :return_item(Size.of(parse_number(number) - 1) else reject(:syntax))
     ["REFUND"] => :refund
     ["COUPON", shopper, code] => :show_coupon(parse_name(shopper), parse_name(code))

@@ -7,7 +7,7 @@ import ./carts { Basis, Cart }
 import ./coupons { Coupon, Limit, Presented, ShowCode }
 import ./drafts { Draft }
 import ./memory { save, save_even_when_full, save_new }
-import ./orders { Return }
+import ./orders { ReturnRequest }
 import ./places { Holder }
 import ./protocol { Announce, CartCommand, DraftCommand, Issue, Request }
 import ./purchases { Purchase }
@@ -24,7 +24,7 @@ pub type Session =
   | editing(Draft)
   | shopping(Cart)
   | expired(had_quote: Bool)  // all that's left of a cart that can't buy anything
-  | returning(Return)
+  | returning(ReturnRequest)
 
 // A connection owns one of these, which frees its cart's places however the connection ends.
 pub unique type Visit { pub readonly holder: Holder } cleanup free_places(holder)
@@ -288,7 +288,7 @@ fn Session.commit(edit self, holder: Holder, total: Int) -> Text {
 
 // ## Returns
 
-fn Session.begin_return(edit self, request: Return) -> Text {
+fn Session.begin_return(edit self, request: ReturnRequest) -> Text {
   database.state().order(request.purchase).check_return_is_new(request.id)
   @begin(:returning(request))
   "OK"

@@ -8,7 +8,7 @@ import ./bill { Discount }
 import ./carts
 import ./coupons { Coupon, Kept, Limit, Presented, ShowCode }
 import ./offers { Offers }
-import ./orders { Order, Return }
+import ./orders { Order, ReturnRequest }
 import ./places { Holder, Lease, Place, Places }
 import ./purchases { Purchase, PurchaseKey }
 import ./rejection { reject }
@@ -323,7 +323,7 @@ pub fn State.place_order(edit self, purchase: Purchase, order: Order, holder: Ho
 }
 
 // Returns the refund.
-pub fn State.refund(edit self, request: Return) -> Size {
+pub fn State.refund(edit self, request: ReturnRequest) -> Size {
   // Every refund is counted in the saved order, whose refunds can't exceed its charge.
   claim if succeeds {
     (old @orders).row(request.purchase.key()) is some(was)

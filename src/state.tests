@@ -241,8 +241,11 @@ test "a return can't be undone" {
   var before = State {}
   before.issue("ann", "A", unspent)
   before.place_order(purchase_of("ann", "first"), order_with("A"), till)
-  expect before.refund(Return { purchase: purchase_of("ann", "first"), id: "r1", positions: [0] })
-    == 200
+  expect before.refund(ReturnRequest {
+    purchase: purchase_of("ann", "first"),
+    id: "r1",
+    positions: [0],
+  }) == 200
 
   var after = copy before, tx = saved_state.fake_tx("", Moment.epoch())
   after.orders.put(("ann", "first"), order_with("A"))
