@@ -23,6 +23,17 @@ fn with_server(scene: fn()) {
   })
 }
 
+// The same, but the server's data folder begins with these files.
+fn with_saved_data(files: [(Str, [u8])], scene: fn()) {
+  scenarios.run(main, autostart: false, settings: [tokens], () => {
+    for (name, contents) in files { scenarios.write_file("data/{name}", contents) }
+    start(["--listen", "127.0.0.1:8090"])
+    sign_in("host", "host")
+    sign_in("shop")
+    scene()
+  })
+}
+
 // Sends a request on the named connection, which stays open. Returns the reply, which is empty if
 // there wasn't one.
 fn send(connection: Str, request: Str) -> Text {
@@ -238,10 +249,8 @@ test "a draft is seen all at once when it's published, and is kept" {
     expect send("shop", "OFFERS") == "OK 0"
     expect send("host", "PUBLISH") == "OK 1"
 
-    power_loss()
-    start([])
-    sign_in("after", "host")
-    expect send("after", "OFFERS") == """
+    restart()
+    expect send("host", "OFFERS") == """
       product soap care 300
       product comb care 100
       bundle pair 500 soap soap
@@ -250,8 +259,8 @@ test "a draft is seen all at once when it's published, and is kept" {
       OK 1
       """
 
-    send_all("after", ["EDIT", "END pair", "END bonus", "DELIST comb", "PUBLISH"])
-    expect send("after", "OFFERS") == "product soap care 300\nthreshold ten 1000 100\nOK 2"
+    send_all("host", ["EDIT", "END pair", "END bonus", "DELIST comb", "PUBLISH"])
+    expect send("host", "OFFERS") == "product soap care 300\nthreshold ten 1000 100\nOK 2"
   })
 }
 
@@ -347,11 +356,9 @@ test "only the host issues coupons" {
 test "a shopper is issued each code once, even after a power failure" {
   with_server(() => {
     expect send("host", "ISSUE ann TEN 10%") == "OK"
-    power_loss()
-    start([])
-    sign_in("after", "host")
-    expect send("after", "ISSUE ann TEN 500") == "ERR exists TEN"
-    expect send("after", "ISSUE bo TEN 500") == "OK"
+    restart()
+    expect send("host", "ISSUE ann TEN 500") == "ERR exists TEN"
+    expect send("host", "ISSUE bo TEN 500") == "OK"
   })
 }
 
@@ -682,7 +689,7 @@ test "a commit that's still being saved when its connection drops isn't charged 
   with_show(() => {
     send_all("shop", sample_cart + ["QUOTE"])
     set_disk_fault(:slow(2s))
-    expect write_bytes("shop", "COMMIT 7600\n", 200ms).bytes().is_empty()
+    send_behind("shop", "COMMIT 7600")
     close("shop")
 
     expect send("host", "ORDER ann order-1") == "ERR missing order-1"
@@ -766,15 +773,13 @@ test "returns refund the recorded prices, and all of them come to the charge" {
     expect send("shop", "ITEM 4") == "OK 3377"
     expect send("shop", "REFUND") == "OK 3377"
 
-    power_loss()
-    start([])
-    sign_in("after")
-    expect send("after", "ORDER ann order-1")
+    restart()
+    expect send("shop", "ORDER ann order-1")
       == "{sample_breakdown}\nreturned 1 r1\nreturned 3 r1\nreturned 4 r1\noffers 1\nOK 7600 3377"
-    send_all("after", ["RETURN ann order-1 r2", "ITEM 2"])
-    expect send("after", "REFUND") == "OK 4223"
-    expect send("after", "ORDER ann order-1").ends_with("OK 7600 7600")
-    expect send("after", "COUPON ann FIVE").ends_with("OK spent 0")
+    send_all("shop", ["RETURN ann order-1 r2", "ITEM 2"])
+    expect send("shop", "REFUND") == "OK 4223"
+    expect send("shop", "ORDER ann order-1").ends_with("OK 7600 7600")
+    expect send("shop", "COUPON ann FIVE").ends_with("OK spent 0")
   })
 }
 
@@ -858,15 +863,13 @@ test "a gift has to come back once the kept goods are below the spend that it wa
     expect send("shop", "REFUND") == "OK 4500"
 
     send_all("host", ["EDIT", each("END thanks", "GIFT thanks 0 pouch"), "PUBLISH"])
-    power_loss()
-    start([])
-    sign_in("after")
-    send_all("after", ["RETURN ann order-1 r2"])
-    expect send("after", "ITEM 2") == "OK 9000"
-    expect send("after", "REFUND") == "ERR gift 4"
-    expect send("after", "ITEM 4") == "OK 9000"
-    expect send("after", "REFUND") == "OK 9000"
-    expect send("after", "ORDER ann order-1").ends_with("OK 13500 13500")
+    restart()
+    send_all("shop", ["RETURN ann order-1 r2"])
+    expect send("shop", "ITEM 2") == "OK 9000"
+    expect send("shop", "REFUND") == "ERR gift 4"
+    expect send("shop", "ITEM 4") == "OK 9000"
+    expect send("shop", "REFUND") == "OK 9000"
+    expect send("shop", "ORDER ann order-1").ends_with("OK 13500 13500")
   })
 }
 
@@ -923,10 +926,7 @@ test "two returns that are refunded at once can't leave a gift without its goods
 const old_data: [(Str, [u8])] = embed "../test/old_data/"
 
 test "an order that was saved with a share on its gift keeps its breakdown and its refunds" {
-  scenarios.run(main, autostart: false, settings: [tokens], () => {
-    for (name, contents) in old_data { scenarios.write_file("data/{name}", contents) }
-    start(["--listen", "127.0.0.1:8090"])
-    sign_in("shop")
+  with_saved_data(old_data, () => {
     expect send("shop", "ORDER ann old") == """
       item 1 lamp 10000 6667 1:3333
       item 2 pouch 5000 3333 1:1667
@@ -943,6 +943,7 @@ test "an order that was saved with a share on its gift keeps its breakdown and i
 
 // ## Show codes
 
+// Cuts the power, starts the server again, and signs "host" and "shop" in afresh.
 fn restart() {
   power_loss()
   start([])
@@ -1237,8 +1238,8 @@ test "a connection that drops before its quote is sent frees the place" {
   with_last_place_kept(() => {
     send_all("o1", ["ABORT"])
     set_disk_fault(:slow(2s))
-    expect write_bytes("host", "ISSUE ann SLOW 1\n", 200ms).bytes().is_empty()
-    expect write_bytes("o2", "QUOTE\n", 200ms).bytes().is_empty()
+    send_behind("host", "ISSUE ann SLOW 1")
+    send_behind("o2", "QUOTE")
     close("o2")
     wait(3s)
     expect send("shop", "CODE LAST") == "OK usable 0 0 1"
@@ -1302,10 +1303,7 @@ test "whatever fails, a withdrawal that was confirmed is kept" {
 const old_coupons: [(Str, [u8])] = embed "../test/old_coupons/"
 
 test "a code means one thing, even if it was issued before there were show codes" {
-  scenarios.run(main, autostart: false, settings: [tokens], () => {
-    for (name, contents) in old_coupons { scenarios.write_file("data/{name}", contents) }
-    start(["--listen", "127.0.0.1:8090"])
-    sign_in("host", "host")
+  with_saved_data(old_coupons, () => {
     expect send("host", "COUPON bob USED") == "order o1\nOK spent 0"
     expect send("host", "ANNOUNCE USED 500 limit=5") == "ERR exists USED"
     expect send("host", "ANNOUNCE VIP 500 limit=5") == "ERR exists VIP"
@@ -1576,10 +1574,7 @@ test "whatever fails, an order takes a new place only if the higher limit is sav
 const old_show_codes: [(Str, [u8])] = embed "../test/old_show_codes/"
 
 test "a show code that was saved before limits could change gets a new one" {
-  scenarios.run(main, autostart: false, settings: [tokens], () => {
-    for (name, contents) in old_show_codes { scenarios.write_file("data/{name}", contents) }
-    start(["--listen", "127.0.0.1:8090"])
-    sign_in("host", "host")
+  with_saved_data(old_show_codes, () => {
     expect send("host", "CODE LIVE") == "OK sold_out 1 0 0"
     send_all("host", ["LIMIT LIVE 3", "LIMIT OOPS 1"])
     buy_lamp("bob", "o2", "LIVE", 8_000)
@@ -1872,7 +1867,7 @@ test "a cart is refused just when it can't buy anything, and then only ABORT end
   })
 }
 
-test "a cart that runs out in silence doesn't change when its connection is closed" {
+test "a silent connection is closed after 15 minutes, even if its cart runs out meanwhile" {
   with_promotions([], () => {
     open_cart("ann", "o1", "lamp", [])
     wait(14m + 58s)
@@ -1914,11 +1909,9 @@ fn run_drawn_show(seed: u64, has_show_codes: Bool) -> List<Text> {
       }
     }
 
-    power_loss()
-    start([])
+    restart()
     shop.baskets.clear()
-    sign_in("after")
-    for it in shop.audit() { expect send("after", it.request) == it.reply }
+    for it in shop.audit() { expect send("shop", it.request) == it.reply }
   })
 
   endings

@@ -10,6 +10,8 @@ const till = uuid.v4([0; 16])
 const start = MonotonicTime.distant_past()
 const live = ShowCode { terms: unspent.terms, limit: 2 }
 
+fn holder(number: u8) -> Holder { uuid.v4([number; 16]) }
+
 fn purchase_of(shopper: Name, order_id: Name) -> Purchase { Purchase { shopper, order_id } }
 
 fn order_with(code: Name) -> Order {
@@ -25,8 +27,16 @@ fn State.buy_with_live(edit self, shopper: Name) {
   @place_order(purchase, order_with("LIVE"), till)
 }
 
-// Returns the first rule that this edit breaks, once Ann has spent coupon A on the order "first",
-// and still has B and C. Bo has a B too. LIVE is a show code, and OOPS was one.
+// Returns the first rule that this edit of the state breaks.
+fn broken_rule_in(before: State, make_edit: fn(edit State) fails rejection.Rejection) -> Text? {
+  var after = copy before, tx = saved_state.fake_tx("", Moment.epoch())
+  make_edit(edit after)
+  saved_state.run_rules(before, after, edit tx)
+  tx.broken_rule.map(rule => "{rule}")
+}
+
+// The same, in a state where Ann has spent coupon A on the order "first", and still has B and C.
+// Bo has a B too. LIVE is a show code, and OOPS was one.
 fn broken_rule(make_edit: fn(edit State) fails rejection.Rejection) -> Text? {
   var before = State {}
   _ = before.publish(Offers())
@@ -35,11 +45,7 @@ fn broken_rule(make_edit: fn(edit State) fails rejection.Rejection) -> Text? {
   for code in ["LIVE", "OOPS"] { before.announce(code, live) }
   before.withdraw("OOPS")
   before.place_order(purchase_of("ann", "first"), order_with("A"), till)
-
-  var after = copy before, tx = saved_state.fake_tx("", Moment.epoch())
-  make_edit(edit after)
-  saved_state.run_rules(before, after, edit tx)
-  tx.broken_rule.map(rule => "{rule}")
+  broken_rule_in(before, make_edit)
 }
 
 fn is_allowed(make_edit: fn(edit State) fails rejection.Rejection) -> Bool {
@@ -144,8 +150,6 @@ test "a shopper can't be given a show code, or more uses of it" {
   })
 }
 
-fn holder(number: u8) -> Holder { uuid.v4([number; 16]) }
-
 test "no more places can be kept or ordered than a show code has, or than a shopper has uses" {
   shoppers = each<List<Name>>(["ann", "bo", "cy"], ["ann", "ann"])
   is_last_ordered = each(false, true)
@@ -191,10 +195,8 @@ test "no change can lower a limit below the places that are kept" {
   before.keep_places(purchase_of("ann", "first"), ["LIVE"], holder(1), start)
   before.keep_places(purchase_of("bo", "first"), ["LIVE"], holder(2), start)
 
-  var after = copy before, tx = saved_state.fake_tx("", Moment.epoch())
-  after.show_codes.put("LIVE", ShowCode { ..live, limit: 1 })
-  saved_state.run_rules(before, after, edit tx)
-  expect tx.broken_rule.map(rule => "{rule}")
+  lowered = ShowCode { ..live, limit: 1 }
+  expect broken_rule_in(before, state => state.show_codes.put("LIVE", lowered))
     == "orders and kept places fit in a show code's limit and uses"
 }
 
@@ -241,16 +243,10 @@ test "a return can't be undone" {
   var before = State {}
   before.issue("ann", "A", unspent)
   before.place_order(purchase_of("ann", "first"), order_with("A"), till)
-  expect before.refund(ReturnRequest {
-    purchase: purchase_of("ann", "first"),
-    id: "r1",
-    positions: [0],
-  }) == 200
-
-  var after = copy before, tx = saved_state.fake_tx("", Moment.epoch())
-  after.orders.put(("ann", "first"), order_with("A"))
-  saved_state.run_rules(before, after, edit tx)
-  expect tx.broken_rule is not none
+  request = ReturnRequest { purchase: purchase_of("ann", "first"), id: "r1", positions: [0] }
+  expect before.refund(request) == 200
+  expect broken_rule_in(before, state => state.orders.put(("ann", "first"), order_with("A")))
+    == "a returned item stays in its return"
 }
 
 test "no change can take back the goods and leave their gift" {
@@ -260,10 +256,8 @@ test "no change can take back the goods and leave their gift" {
   bill.add_gift(Gift { name: "bonus", spend: 300, sku: "comb", product })
   before.place_order(purchase_of("ann", "first"), Order(1, bill), till)
 
-  var order = Order(1, bill), after = copy before, tx = saved_state.fake_tx("", Moment.epoch())
+  var order = Order(1, bill)
   expect order.take_back("r1", [0]) == 300
-  after.orders.put(("ann", "first"), order)
-  saved_state.run_rules(before, after, edit tx)
-  expect tx.broken_rule.map(rule => "{rule}")
+  expect broken_rule_in(before, state => state.orders.put(("ann", "first"), order))
     == "a return leaves a gift only with goods that reach its spend"
 }
