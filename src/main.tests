@@ -4,10 +4,16 @@ import json
 import random
 import runtime
 import tasks
-import server/scenarios {
-  close, power_loss, run_command, set_disk_fault, start, write_bytes, wait, write_bytes_until,
-}
+import server/scenarios { close, run_command, set_disk_fault, start, wait, write_bytes }
 import ./model
+import ./scenes/client {
+  buy_lamp, is_closed_within, lamp_without, open_cart, open_cart_on, quoted_total, restart, send,
+  send_all, send_behind, send_patiently, sign_in, wait_if_unanswered,
+}
+import ./scenes/setups {
+  sample_breakdown, sample_cart, with_lamp_and_pouch, with_last_place_kept, with_order,
+  with_promotions, with_show, with_three_places_taken,
+}
 import ./shop_model { Exchange, Shop }
 
 with scenarios
@@ -15,7 +21,7 @@ with scenarios
 const tokens = "TOKENS=host:host-0123456789abcdef,shop:shop-0123456789abcdef"
 
 // Starts the server, with connections named "host" and "shop" that have signed in.
-fn with_server(scene: fn()) {
+pub fn with_server(scene: fn()) {
   scenarios.run(main, settings: [tokens, "--listen", "127.0.0.1:8090"], () => {
     sign_in("host", "host")
     sign_in("shop")
@@ -30,33 +36,6 @@ fn with_saved_data(files: [(Str, [u8])], scene: fn()) {
     start(["--listen", "127.0.0.1:8090"])
     sign_in("host", "host")
     sign_in("shop")
-    scene()
-  })
-}
-
-// Sends a request on the named connection, which stays open. Returns the reply, which is empty if
-// there wasn't one.
-fn send(connection: Str, request: Str) -> Text {
-  write_bytes(connection, "{request}\n", 10s).bytes().utf8_lossy().trim_end()
-}
-
-fn sign_in(connection: Str, role: Str = "shop") {
-  expect send(connection, "AUTH {role}-0123456789abcdef") == "OK {role}"
-}
-
-// Sends the requests together, and expects each of them to be accepted.
-fn send_all(connection: Str, requests: [Str]) {
-  reply = write_bytes_until(connection, requests.join("\n") + "\n", 10s, so_far => {
-    so_far.bytes().utf8_lossy().lines().count(line => line.starts_with("OK")) == requests.size
-  })
-
-  expect not reply.bytes().utf8_lossy().contains("ERR")
-}
-
-// The server has a lamp and a pouch as revision 1, and no promotions.
-fn with_lamp_and_pouch(scene: fn()) {
-  with_server(() => {
-    send_all("host", ["EDIT", "PRODUCT lamp home 10000", "PRODUCT pouch extras 500", "PUBLISH"])
     scene()
   })
 }
@@ -196,13 +175,6 @@ test "a session's commands are rejected outside it, and a dropped connection end
     expect send("shop", each("ADD lamp 1", "QUOTE", "COMMIT 7600", "REFUND")) == "ERR no_session"
     expect send("shop", "COUPON ann FIVE") == "OK usable 1"
   })
-}
-
-// Listens without sending anything, so it doesn't end the connection's silence.
-fn is_closed_within(connection: Str, span: Duration) -> Bool {
-  reply = write_bytes(connection, "", span)
-  expect reply.bytes().is_empty()
-  reply.is_closed()
 }
 
 test "a connection that hasn't signed in is closed after 30 seconds of silence" {
@@ -373,50 +345,6 @@ test "a write that the disk has no room for can be sent again" {
 
 // ## Carts
 
-// The server has the offers and coupons of README.md's example.
-fn with_show(scene: fn()) {
-  with_server(() => {
-    send_all("host", [
-      "EDIT",
-      "PRODUCT serum care 4000",
-      "PRODUCT cream care 2000",
-      "PRODUCT lamp home 5000",
-      "PRODUCT pouch extras 500",
-      "BUNDLE duo 5000 serum cream",
-      "THRESHOLD big 10000 1000",
-      "GIFT thanks 8000 pouch",
-      "PUBLISH",
-      "ISSUE ann CARE20 20% on=care",
-      "ISSUE ann FIVE 500 min=5000",
-      "ISSUE ann VIP 1200 solo",
-      "ISSUE ann HUGE 5000 min=20000",
-    ])
-    scene()
-  })
-}
-
-// Returns the last line of the reply to QUOTE.
-fn quoted_total(connection: Str) -> Text {
-  send(connection, "QUOTE").lines().last() else panic("there was no reply")
-}
-
-const sample_cart: List<Str> = [
-  "CART ann order-1", "ADD serum 1", "ADD cream 1", "ADD lamp 1", "APPLY VIP", "APPLY FIVE",
-  "APPLY CARE20", "APPLY HUGE",
-]
-
-const sample_breakdown = """
-  item 1 cream 2000 1127 1:333 2:166 3:300 4:74
-  item 2 lamp 5000 4223 2:500 4:277
-  item 3 serum 4000 2250 1:667 2:334 3:600 4:149
-  item 4 pouch 500 0 5:500
-  discount 1 bundle duo 1000
-  discount 2 threshold big 1000
-  discount 3 coupon CARE20 900
-  discount 4 coupon FIVE 500
-  discount 5 gift thanks 500
-  """
-
 test "a quote has the breakdown, and explains the winner" {
   with_show(() => {
     send_all("shop", sample_cart)
@@ -503,21 +431,6 @@ test "a cart has from 1 to 500 items, and up to 8 coupons" {
 }
 
 // ## Coupons and promotions together
-
-// The server has four products, and just these promotions.
-fn with_promotions(promotions: [Str], scene: fn()) {
-  with_server(() => {
-    send_all("host", [
-      "EDIT",
-      "PRODUCT lamp home 10000",
-      "PRODUCT serum care 4000",
-      "PRODUCT cream care 2000",
-      "PRODUCT pouch extras 5000",
-    ])
-    send_all("host", promotions + ["PUBLISH"])
-    scene()
-  })
-}
 
 // Quotes one of each SKU, with coupons that are written as they are for ISSUE.
 fn quote_with(skus: [Str], coupons: [Str]) -> Text {
@@ -679,12 +592,6 @@ test "an order that's committed twice at once is charged once" {
   })
 }
 
-// A write whose reply was lost may still be on its way to the disk, and could then be saved between
-// two of a test's reads. One that was answered has to be settled already.
-fn wait_if_unanswered(reply: Str) {
-  if reply.is_empty() { wait(10s) }
-}
-
 test "a commit that's still being saved when its connection drops isn't charged again by a retry" {
   with_show(() => {
     send_all("shop", sample_cart + ["QUOTE"])
@@ -756,13 +663,6 @@ test "whatever fails, a commit is only told that its order exists once that's sa
 }
 
 // ## Returns
-
-fn with_order(scene: fn()) {
-  with_show(() => {
-    send_all("shop", sample_cart + ["QUOTE", "COMMIT 7600"])
-    scene()
-  })
-}
 
 test "returns refund the recorded prices, and all of them come to the charge" {
   with_order(() => {
@@ -943,16 +843,6 @@ test "an order that was saved with a share on its gift keeps its breakdown and i
 
 // ## Show codes
 
-// Cuts the power, starts the server again, and signs "host" and "shop" in afresh.
-fn restart() {
-  power_loss()
-  start([])
-  for name in ["host", "shop"] {
-    close(name)
-    sign_in(name, name)
-  }
-}
-
 test "only the host announces or withdraws a code, and the shop can watch it" {
   with_server(() => {
     expect send("shop", "ANNOUNCE LIVE 500 limit=5") == "ERR denied"
@@ -996,21 +886,6 @@ test "of an ISSUE and two ANNOUNCEs of one code at once, only one succeeds" {
   })
 }
 
-fn open_cart_on(connection: Str, shopper: Str, order_id: Str, sku: Str, codes: [Str]) {
-  sign_in(connection)
-  requests = ["CART {shopper} {order_id}", "ADD {sku} 1"] + codes.map(code => "APPLY {code}")
-  send_all(connection, requests.map(it => it[..]))
-}
-
-// Begins a cart on a connection of its own, which is named after the order.
-fn open_cart(shopper: Str, order_id: Str, sku: Str, codes: [Str]) {
-  open_cart_on(order_id, shopper, order_id, sku, codes)
-}
-
-fn lamp_without(code: Str, reason: Str) -> Text {
-  "item 1 lamp 10000 10000\nskipped {code} {reason}\ncompared 1\nOK 10000"
-}
-
 test "any shopper can use a show code until it's sold out, and a return gives nothing back" {
   with_promotions([], () => {
     open_cart("ann", "o1", "lamp", [])
@@ -1052,17 +927,6 @@ test "a show code that isn't available gets the first reason that's true" {
       expect send("shop", "COUPON bob X") == "OK {reason} 1"
       expect send("shop", "CODE X") == "OK {reason} 1 0 0"
     }
-  })
-}
-
-// Ann's cart, o1, keeps the only place of LAST. Bob's, o2, wants it too.
-fn with_last_place_kept(scene: fn()) {
-  with_promotions([], () => {
-    send_all("host", ["ANNOUNCE LAST 1000 limit=1"])
-    open_cart("ann", "o1", "lamp", ["LAST"])
-    open_cart("bob", "o2", "lamp", ["LAST"])
-    expect quoted_total("o1") == "OK 9000"
-    scene()
   })
 }
 
@@ -1319,12 +1183,6 @@ test "a code means one thing, even if it was issued before there were show codes
 
 // ## Changing a limit
 
-fn buy_lamp(shopper: Str, order_id: Str, code: Str, total: Int) {
-  open_cart(shopper, order_id, "lamp", [code])
-  expect quoted_total(order_id) == "OK {total}"
-  expect send(order_id, "COMMIT {total}") == "OK {total}"
-}
-
 test "a sold-out code that gets more places is usable again, but not by those who spent it" {
   with_promotions([], () => {
     send_all("host", ["ANNOUNCE LIVE 20% limit=1"])
@@ -1407,18 +1265,6 @@ test "only the host sets a limit, in any session, and only a show code's" {
   })
 }
 
-// Of LIVE's five places, Ann and Bob have ordered two, and Cat's cart, o3, keeps one.
-fn with_three_places_taken(scene: fn()) {
-  with_promotions([], () => {
-    send_all("host", ["ANNOUNCE LIVE 20% limit=5"])
-    buy_lamp("ann", "o1", "LIVE", 8_000)
-    buy_lamp("bob", "o2", "LIVE", 8_000)
-    open_cart("cat", "o3", "lamp", ["LIVE"])
-    expect quoted_total("o3") == "OK 8000"
-    scene()
-  })
-}
-
 test "a limit goes down to the places that are ordered or held, and no further" {
   with_three_places_taken(() => {
     state = each("usable", "withdrawn")
@@ -1481,11 +1327,6 @@ test "a limit that's lowered in a rush is refused or kept to, and every quote ca
     expect replies.count(reply => reply == "OK 9000") == limit
     expect send("shop", "CODE RUSH") == "OK sold_out {limit} 0 0"
   })
-}
-
-// Sends a request, and doesn't wait for the slow disk to let it finish.
-fn send_behind(connection: Str, request: Str) {
-  expect write_bytes(connection, "{request}\n", 200ms).bytes().is_empty()
 }
 
 test "a quote that's made while a lower limit is being saved gets no place beyond it" {
@@ -1738,18 +1579,6 @@ test "in a rush of retries, no purchase loses a code to itself or takes two plac
 }
 
 // ## Late quotes
-
-// Returns the last line of the reply, however long the disk makes it wait.
-fn send_patiently(connection: Str, request: Str) -> Text {
-  reply = write_bytes_until(connection, "{request}\n", 10m, so_far => {
-    so_far.bytes()
-      .utf8_lossy()
-      .lines()
-      .any(line => line.starts_with("OK") or line.starts_with("ERR"))
-  })
-
-  reply.bytes().utf8_lossy().lines().last() else panic("there was no reply")
-}
 
 test "a quote whose hold is over before it can be sent is refused, and keeps no place" {
   with_promotions([], () => {
