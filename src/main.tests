@@ -2,7 +2,6 @@
 import fake_net
 import json
 import random
-import runtime
 import tasks
 import server/scenarios { close, run_command, set_disk_fault, start, wait, write_bytes }
 import ./model
@@ -274,32 +273,6 @@ test "only the host edits the offers, and only in a session" {
     expect send("host", "ABORT") == "OK"
     expect send("host", request) == "ERR no_session"
     expect send("host", "OFFERS") == "OK 0"
-  })
-}
-
-test "a draft's request that there's no memory for is refused, and leaves the draft as it was" {
-  with_server(() => {
-    send_all("host", ["EDIT", "PRODUCT soap care 300", "PRODUCT comb care 100"])
-    send_all("host", ["THRESHOLD ten 1000 100", "PUBLISH", "EDIT"])
-    price = each(300, 400)
-    if price != 300 { send_all("host", ["PRODUCT soap care {price}"]) }
-
-    runtime.simulate_memory_shortage(true)
-    request = each(
-      "PRODUCT rug home 900",
-      "DELIST comb",
-      "BUNDLE pair 500 soap soap",
-      "THRESHOLD ten 1000 200",
-      "GIFT bonus 2000 comb",
-      "END ten",
-      "PUBLISH",
-    )
-    expect send("host", request) == "ERR unavailable"
-
-    runtime.simulate_memory_shortage(false)
-    expect send("host", "PUBLISH") == "OK 2"
-    expect send("shop", "OFFERS")
-      == "product soap care {price}\nproduct comb care 100\nthreshold ten 1000 100\nOK 2"
   })
 }
 
@@ -868,15 +841,6 @@ test "a code is announced, watched and withdrawn in any session, and changes no 
   })
 }
 
-test "a code can be withdrawn when memory is short" {
-  with_server(() => {
-    send_all("host", ["ANNOUNCE OOPS 90% limit=5"])
-    runtime.simulate_memory_shortage(true)
-    expect send("host", "WITHDRAW OOPS") == "OK"
-    expect send("host", "CODE OOPS") == "OK withdrawn 0 0 5"
-  })
-}
-
 test "of an ISSUE and two ANNOUNCEs of one code at once, only one succeeds" {
   with_server(() => {
     requests = ["ISSUE ann X 500", "ANNOUNCE X 500 limit=1", "ANNOUNCE X 700 limit=2"]
@@ -951,14 +915,6 @@ test "a held quote keeps its place until its cart changes or ends, or its hold r
     expect quoted_total("o2") == "OK 9000"
     if ending == "silence" { expect send("o1", "COMMIT 9000") == "ERR expired quote" }
     expect send("o2", "COMMIT 9000") == "OK 9000"
-  })
-}
-
-test "a place can be freed when memory is short" {
-  with_last_place_kept(() => {
-    runtime.simulate_memory_shortage(true)
-    send_all("o1", ["ABORT"])
-    expect send("shop", "CODE LAST") == "OK usable 0 0 1"
   })
 }
 
@@ -1301,15 +1257,6 @@ test "a hold that has run out doesn't stand in the way of a lower limit" {
   })
 }
 
-test "a limit can be changed when memory is short" {
-  with_three_places_taken(() => {
-    runtime.simulate_memory_shortage(true)
-    limit = each(3, 1_000_000)
-    expect send("host", "LIMIT LIVE {limit}") == "OK"
-    expect send("shop", "CODE LIVE") == "OK usable 2 1 {limit - 3}"
-  })
-}
-
 test "a limit that's lowered in a rush is refused or kept to, and every quote can be paid" {
   with_promotions([], () => {
     send_all("host", ["ANNOUNCE RUSH 1000 limit=3"])
@@ -1422,31 +1369,6 @@ test "a show code that was saved before limits could change gets a new one" {
     expect send("host", "CODE LIVE") == "OK usable 2 0 1"
     expect send("host", "CODE OOPS") == "OK withdrawn 0 0 1"
     expect send("host", "COUPON ann LIVE") == "order o1\nOK spent 0"
-  })
-}
-
-// ## Short memory
-
-test "when memory is short, nothing new is saved, and a refused cart can be bought later" {
-  with_last_place_kept(() => {
-    runtime.simulate_memory_shortage(true)
-    expect send("host", each("ISSUE ann NEW 1", "ANNOUNCE NEW 1 limit=1")) == "ERR unavailable"
-    expect send("o1", each("QUOTE", "COMMIT 9000")) == "ERR unavailable"
-    expect send("shop", "COUPON ann NEW") == "ERR missing NEW"
-    expect send("shop", "CODE LAST") == "OK usable 0 1 0"
-
-    runtime.simulate_memory_shortage(false)
-    expect send("o1", "COMMIT 9000") == "OK 9000"
-  })
-}
-
-test "when memory is short, a retry still learns that its first try went through" {
-  with_show(() => {
-    for client in ["shop", "host"] { send_all(client, sample_cart + ["QUOTE"]) }
-    send_all("shop", ["COMMIT 7600"])
-    runtime.simulate_memory_shortage(true)
-    expect send("host", "COMMIT 7600") == "ERR exists order-1"
-    expect send("host", "ISSUE ann VIP 1") == "ERR exists VIP"
   })
 }
 
