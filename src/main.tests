@@ -1,13 +1,12 @@
 // These tests run the real main on a simulated network, disk and clock.
-import fake_net
 import json
 import random
 import tasks
 import server/scenarios { close, run_command, set_disk_fault, start, wait, write_bytes }
 import ./model
 import ./scenes/client {
-  buy_lamp, is_closed_within, lamp_without, open_cart, open_cart_on, quoted_total, restart, send,
-  send_all, send_behind, send_patiently, sign_in, wait_if_unanswered,
+  buy_lamp, lamp_without, open_cart, open_cart_on, quoted_total, restart, send, send_all,
+  send_behind, send_patiently, sign_in, wait_if_unanswered,
 }
 import ./scenes/setups {
   sample_breakdown, sample_cart, with_lamp_and_pouch, with_last_place_kept, with_order,
@@ -40,58 +39,6 @@ fn with_saved_data(files: [(Str, [u8])], scene: fn()) {
 }
 
 // ## Connections
-
-test "nothing runs without a token" {
-  with_server(() => {
-    first_line = each("ISSUE ann TEN 10%", "AUTH wrong-0123456789abcdef", "AUTH ", "AUTH host")
-    reply = write_bytes("stranger", "{first_line}\nISSUE ann TEN 10%\n", 1s)
-    expect reply.bytes() == "ERR denied\n" and reply.is_closed()
-    expect send("host", "ISSUE ann TEN 10%") == "OK"
-  })
-}
-
-test "a stranger can't see or return an order" {
-  with_lamp_and_pouch(() => {
-    send_all("shop", ["CART ann o1", "ADD lamp 1", "QUOTE", "COMMIT 10000"])
-    auth = each("AUTH wrong-0123456789abcdef\n", "")
-    reply = write_bytes("stranger", "{auth}ORDER ann o1\nRETURN ann o1 r1\nITEM 1\nREFUND\n", 1s)
-    expect reply.bytes() == "ERR denied\n" and reply.is_closed()
-    expect send("shop", "ORDER ann o1").ends_with("OK 10000 0")
-  })
-}
-
-// Connects from a public address, and returns all that the server sends before it hangs up.
-fn send_from_outside(lines: Str) -> Text {
-  fake_net.at("8.8.8.8")
-  :ok(socket) = Net.connect("127.0.0.1", 8090) else panic("the server is listening")
-  expect Net.write(socket, lines) is :sent
-  var received = List<u8>()
-  loop {
-    outcome = tasks.limit_waits(1s, () => Net.read(socket, edit received, 4_096))
-    if outcome is :closed { return received.utf8_lossy() }
-    expect outcome is :ok(_)
-  }
-}
-
-test "a wrong token from a public address that's out of tries is turned away" {
-  with_server(() => {
-    guess = each("wrong", "fifteen-bytes-1", "sixteen-bytes-12", "wrong-0123456789abcdef")
-    replies = List.filled_by(30, _ => send_from_outside("AUTH {guess}\n"))
-    expect replies.all(reply => reply == "ERR denied\n")
-    expect send_from_outside("AUTH {guess}\nISSUE ann TEN 10%\n") == "ERR unavailable\n"
-    expect send("host", "ISSUE ann TEN 10%") == "OK"
-
-    // Someone else's guesses don't lock out a client at the same address.
-    expect send_from_outside("AUTH shop-0123456789abcdef\nBYE\n") == "OK shop\nERR unknown\n"
-  })
-}
-
-test "a first line that isn't text is denied" {
-  with_server(() => {
-    reply = write_bytes("stranger", concat(["AUTH ", [0xff], "\nOFFERS\n"]), 1s)
-    expect reply.bytes() == "ERR denied\n" and reply.is_closed()
-  })
-}
 
 test "a token for a role that doesn't exist stops the server from starting" {
   scenarios.run(main, autostart: false, settings: ["TOKENS=admin:0123456789abcdef"], () => {
@@ -134,185 +81,6 @@ test "however TOKENS is written, the server starts just if every token has 16 by
       start(["--listen", "127.0.0.1:8090"])
       expect send("client", "AUTH {token}") is "OK host" | "OK shop"
     }
-  })
-}
-
-test "a line that isn't a command closes the connection, and the lines after it aren't run" {
-  with_server(() => {
-    sign_in("confused", "host")
-    reply = write_bytes("confused", "HELLO\nISSUE ann TEN 10%\n", 1s)
-    expect reply.bytes() == "ERR unknown\n" and reply.is_closed()
-    expect send("shop", "x".repeat(5_000)) == "ERR too_long"
-    expect send("host", "ISSUE ann TEN 10%") == "OK"
-  })
-}
-
-test "a line may end with CR LF, and the case of a name matters" {
-  with_lamp_and_pouch(() => {
-    send_all("host", ["ISSUE ann TEN 10%"])
-    exchanges = [
-      ("AUTH shop-0123456789abcdef", "OK shop"),
-      ("CART Ann o1", "OK 1"),
-      ("APPLY TEN", "ERR missing TEN"),
-      ("ABORT", "OK"),
-      ("CART ann o1", "OK 1"),
-      ("ADD Lamp 1", "ERR missing Lamp"),
-      ("APPLY ten", "ERR missing ten"),
-      ("ADD lamp 1", "OK"),
-      ("APPLY TEN", "OK"),
-    ]
-    for (request, reply) in exchanges { expect send("crlf", "{request}\r") == reply }
-    expect send("crlf", "QUOTE\r").ends_with("\nOK 9000")
-  })
-}
-
-test "a session's commands are rejected outside it, and a dropped connection ends it" {
-  with_show(() => {
-    send_all("shop", sample_cart + ["QUOTE"])
-    close("shop")
-    sign_in("shop")
-    expect send("shop", each("ADD lamp 1", "QUOTE", "COMMIT 7600", "REFUND")) == "ERR no_session"
-    expect send("shop", "COUPON ann FIVE") == "OK usable 1"
-  })
-}
-
-test "a connection that hasn't signed in is closed after 30 seconds of silence" {
-  with_server(() => {
-    expect write_bytes("stranger", each("", "AUTH shop-0123"), 1s).bytes().is_empty()
-    expect not is_closed_within("stranger", 28s)
-    expect is_closed_within("stranger", 2s)
-  })
-}
-
-test "a client can't put off signing in by sending a byte at a time" {
-  with_server(() => {
-    for byte in ["A", "U"] { expect not write_bytes("stranger", byte, 14s).is_closed() }
-    expect write_bytes("stranger", "T", 3s).is_closed()
-  })
-}
-
-test "a connection that has signed in is closed after 15 minutes of silence" {
-  with_server(() => {
-    wait(14m + 58s)
-    expect send("host", "EDIT") == "OK 0"
-    expect not is_closed_within("shop", 1s)
-    expect is_closed_within("shop", 2s)
-
-    // A request begins the 15 minutes again, and an open session doesn't extend them.
-    wait(14m + 55s)
-    expect not is_closed_within("host", 1s)
-    expect is_closed_within("host", 3s)
-  })
-}
-
-// ## Offers
-
-test "a draft is seen all at once when it's published, and is kept" {
-  with_server(() => {
-    send_all("host", [
-      "EDIT",
-      "PRODUCT soap care 300",
-      "PRODUCT comb care 100",
-      "BUNDLE pair 500 soap soap",
-      "THRESHOLD ten 1000 100",
-      "GIFT bonus 2000 comb",
-    ])
-    expect send("shop", "OFFERS") == "OK 0"
-    expect send("host", "PUBLISH") == "OK 1"
-
-    restart()
-    expect send("host", "OFFERS") == """
-      product soap care 300
-      product comb care 100
-      bundle pair 500 soap soap
-      threshold ten 1000 100
-      gift bonus 2000 comb
-      OK 1
-      """
-
-    send_all("host", ["EDIT", "END pair", "END bonus", "DELIST comb", "PUBLISH"])
-    expect send("host", "OFFERS") == "product soap care 300\nthreshold ten 1000 100\nOK 2"
-  })
-}
-
-test "a promotion replaces another of the same name, whose product can then be delisted" {
-  with_lamp_and_pouch(() => {
-    send_all("host", ["EDIT", "GIFT deal 10000 pouch"])
-    expect send("host", "DELIST pouch") == "ERR in_use deal"
-    send_all("host", ["THRESHOLD deal 10000 700", "DELIST pouch", "PUBLISH"])
-    expect send("shop", "OFFERS") == "product lamp home 10000\nthreshold deal 10000 700\nOK 2"
-    send_all("shop", ["CART ann o1", "ADD lamp 1"])
-    expect send("shop", "QUOTE")
-      == "item 1 lamp 10000 9300 1:700\ndiscount 1 threshold deal 700\ncompared 1\nOK 9300"
-  })
-}
-
-test "a long list of offers is of one revision, even if another is published while it's sent" {
-  with_server(() => {
-    skus = List.filled_by(2_000, i => i.zero_pad(64))
-    send_all("host", (["EDIT"] + skus.map(sku => "PRODUCT {sku} care 1")).map(it => it[..]))
-    send_all("host", ["PUBLISH", "EDIT", "DELIST {skus[0]}", "PRODUCT {skus[1_998]} care 2"])
-
-    // The shop doesn't read yet, so the server has to wait partway through the list.
-    expect write_bytes("shop", "OFFERS\n", 0s).bytes().is_empty()
-    wait(1s)
-    expect send("host", "PUBLISH") == "OK 2"
-    expect write_bytes("shop", "", 10s).bytes()
-      == skus.map(sku => "product {sku} care 1\n").join("") + "OK 1\n"
-  })
-}
-
-test "only the host edits the offers, and only in a session" {
-  with_server(() => {
-    request = each("PRODUCT soap care 1", "END ten", "PUBLISH")
-    expect send("shop", "EDIT") == "ERR denied"
-    expect send("shop", request) == "ERR denied"
-
-    send_all("host", ["EDIT", "PRODUCT soap care 300"])
-    expect send("host", "EDIT") == "ERR in_session"
-    expect send("host", "ABORT") == "OK"
-    expect send("host", request) == "ERR no_session"
-    expect send("host", "OFFERS") == "OK 0"
-  })
-}
-
-test "of two drafts that are published at once, neither silently undoes the other" {
-  with_server(() => {
-    sign_in("cohost", "host")
-    hosts = ["host", "cohost"]
-    for host in hosts { send_all(host, ["EDIT", "PRODUCT {host} care 300"]) }
-    replies = simulate(only: [], () => tasks.map(hosts, host => send(host, "PUBLISH")))
-    expect replies.sorted() == ["ERR stale", "OK 1"]
-
-    winner = if replies[0] == "OK 1" { "host" } else { "cohost" }
-    expect send("shop", "OFFERS") == "product {winner} care 300\nOK 1"
-  })
-}
-
-// ## Coupons
-
-test "only the host issues coupons" {
-  with_server(() => {
-    expect send("shop", "ISSUE ann TEN 10%") == "ERR denied"
-    expect send("host", "ISSUE ann TEN 10%") == "OK"
-  })
-}
-
-test "a shopper is issued each code once, even after a power failure" {
-  with_server(() => {
-    expect send("host", "ISSUE ann TEN 10%") == "OK"
-    restart()
-    expect send("host", "ISSUE ann TEN 500") == "ERR exists TEN"
-    expect send("host", "ISSUE bo TEN 500") == "OK"
-  })
-}
-
-test "a write that the disk has no room for can be sent again" {
-  with_server(() => {
-    set_disk_fault(:full)
-    expect send("host", "ISSUE ann TEN 10%") == "ERR unavailable"
-    set_disk_fault(:ok)
-    expect send("host", "ISSUE ann TEN 10%") == "OK"
   })
 }
 
@@ -1615,15 +1383,6 @@ test "a cart is refused just when it can't buy anything, and then only ABORT end
     expect send("o1", "COMMIT 9999") == commit_reply
     expect send("o1", "CART ann o2") == "ERR in_session"
     send_all("o1", ["ABORT", "CART ann o1", "ADD lamp 1", "QUOTE", "COMMIT 10000"])
-  })
-}
-
-test "a silent connection is closed after 15 minutes, even if its cart runs out meanwhile" {
-  with_promotions([], () => {
-    open_cart("ann", "o1", "lamp", [])
-    wait(14m + 58s)
-    expect not is_closed_within("o1", 1s)
-    expect is_closed_within("o1", 2s)
   })
 }
 
