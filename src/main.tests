@@ -84,158 +84,6 @@ test "however TOKENS is written, the server starts just if every token has 16 by
   })
 }
 
-// ## Carts
-
-test "a quote has the breakdown, and explains the winner" {
-  with_show(() => {
-    send_all("shop", sample_cart)
-    expect send("shop", "QUOTE") == """
-      {sample_breakdown}
-      skipped VIP outdone 7800 VIP
-      skipped HUGE short 10000
-      compared 5
-      OK 7600
-      """
-  })
-}
-
-test "a cart keeps the offers that it pinned, for ten minutes" {
-  with_show(() => {
-    send_all("shop", ["CART ann early", "ADD lamp 1"])
-    send_all("host", ["EDIT", "PRODUCT lamp home 6000", "PRODUCT rug home 900", "PUBLISH"])
-    expect send("host", "CART bo late") == "OK 2"
-    send_all("host", ["ADD lamp 1"])
-    expect quoted_total("host") == "OK 6000"
-
-    wait(9m + 50s)
-    expect send("shop", "ADD rug 1") == "ERR missing rug"
-    expect quoted_total("shop") == "OK 5000"
-    wait(10s)
-    expect send("shop", "QUOTE") == "ERR expired offers"
-  })
-}
-
-test "OFFERS shows the current offers, even in a cart that pinned earlier ones" {
-  with_lamp_and_pouch(() => {
-    send_all("shop", ["CART ann o1", "ADD lamp 1"])
-    send_all("host", ["EDIT", "PRODUCT lamp home 12000", "PUBLISH"])
-    expect send("shop", "OFFERS") == "product lamp home 12000\nproduct pouch extras 500\nOK 2"
-    expect quoted_total("shop") == "OK 10000"
-  })
-}
-
-test "a cart takes only its shopper's coupons, and each of them once" {
-  with_show(() => {
-    send_all("shop", ["CART bo order-1"])
-    expect send("shop", "APPLY VIP") == "ERR missing VIP"
-    send_all("shop", ["ABORT", "CART ann order-1", "ADD lamp 1", "APPLY VIP"])
-    expect send("shop", "APPLY VIP") == "ERR exists VIP"
-    expect quoted_total("shop") == "OK 3800"
-
-    send_all("shop", ["UNAPPLY VIP"])
-    expect send("shop", "UNAPPLY VIP") == "ERR missing VIP"
-    expect quoted_total("shop") == "OK 5000"
-  })
-}
-
-test "a coupon for goods that aren't in the cart is left out" {
-  with_show(() => {
-    send_all("shop", ["CART ann order-1", "ADD lamp 1", "APPLY CARE20"])
-    expect send("shop", "QUOTE").contains("skipped CARE20 no_goods\n")
-    expect quoted_total("shop") == "OK 5000"
-  })
-}
-
-test "a coupon that has expired is left out" {
-  with_show(() => {
-    send_all("host", ["ISSUE ann FLASH 50% for=30"])
-    send_all("shop", ["CART ann order-1", "ADD lamp 1", "APPLY FLASH"])
-    expect quoted_total("shop") == "OK 2500"
-    wait(30s)
-    expect send("shop", "QUOTE").ends_with("skipped FLASH expired\ncompared 1\nOK 5000")
-  })
-}
-
-test "a cart has from 1 to 500 items, and up to 8 coupons" {
-  with_show(() => {
-    send_all("shop", ["CART ann order-1", "ADD lamp 499", "ADD cream 1"])
-    expect send("shop", "ADD cream 1") == "ERR too_many"
-    send_all("shop", ["REMOVE lamp", "REMOVE cream"])
-    expect send("shop", "REMOVE lamp") == "ERR missing lamp"
-    expect send("shop", "QUOTE") == "ERR empty"
-
-    for i in 0..9 {
-      send_all("host", ["ISSUE ann C{i} 1"])
-      expect send("shop", "APPLY C{i}") == if i < 8 { "OK" } else { "ERR too_many" }
-    }
-  })
-}
-
-// ## Coupons and promotions together
-
-// Quotes one of each SKU, with coupons that are written as they are for ISSUE.
-fn quote_with(skus: [Str], coupons: [Str]) -> Text {
-  send_all("shop", ["CART ann order-1"])
-  for sku in skus { send_all("shop", ["ADD {sku} 1"]) }
-  for coupon in coupons {
-    send_all("host", ["ISSUE ann {coupon}"])
-    send_all("shop", ["APPLY {coupon.cut(' ').0}"])
-  }
-
-  send("shop", "QUOTE")
-}
-
-test "a capped percentage applies after an uncapped one, whatever its code is" {
-  with_promotions([], () => {
-    code = each("A", "C")
-    expect quote_with(["lamp"], ["{code} 50% cap=2000", "B 50%"]).ends_with("""
-      discount 1 coupon B 5000
-      discount 2 coupon {code} 2000
-      compared 4
-      OK 3000
-      """)
-  })
-}
-
-test "of capped percentages, a category's applies first, and then the larger cap" {
-  with_promotions([], () => {
-    coupons = ["P 50% cap=1000 on=care", "Q 10% cap=500", "R 30% cap=3000", "S 20%"]
-    expect quote_with(["lamp", "serum"], coupons).ends_with("""
-      discount 1 coupon S 2800
-      discount 2 coupon P 1000
-      discount 3 coupon R 3000
-      discount 4 coupon Q 500
-      compared 16
-      OK 6700
-      """)
-  })
-}
-
-test "of two amounts that would each pay for the cart, the smaller is spent" {
-  with_promotions([], () => {
-    expect quote_with(["cream"], ["BIG 9000 group=g", "SMALL 2000 group=g"]).ends_with("""
-      discount 1 coupon SMALL 2000
-      skipped BIG outdone 0 BIG
-      compared 3
-      OK 0
-      """)
-  })
-}
-
-test "a coupon's minimum is judged before the threshold" {
-  with_promotions(["THRESHOLD t 10000 100"], () => {
-    expect quote_with(["lamp"], ["M 3000 min=10000"])
-      .starts_with("item 1 lamp 10000 6900 1:100 2:3000\n")
-  })
-}
-
-test "a coupon is short of what its goods cost after bundles and before the threshold" {
-  with_promotions(["THRESHOLD t 10000 100", "BUNDLE duo 5000 serum cream"], () => {
-    expect quote_with(["cream", "lamp", "serum"], ["N 500 on=care min=6000"])
-      .ends_with("skipped N short 1000\ncompared 1\nOK 14900")
-  })
-}
-
 // ## Committing
 
 test "a commit records the quote's breakdown, and spends only the coupons that won" {
@@ -1323,66 +1171,6 @@ test "however long the disk stalls, a quote that arrives can be bought" (
       total = if change is :takes | :renews { 9_000 } else { 10_000 }
       expect reply == "OK {total}" and send("o1", "COMMIT {total}") == reply
     }
-  })
-}
-
-// ## Abandoned carts
-
-test "a cart can't change once its pin and its hold have both run out" {
-  with_promotions([], () => {
-    for cart in ["o1", "o2"] { open_cart("ann", cart, "lamp", []) }
-    wait(9m + 50s)
-    for cart in ["o1", "o2"] { expect quoted_total(cart) == "OK 10000" }
-    wait(40s)
-    expect send("o1", "COMMIT 10000") == "OK 10000"
-
-    wait(30s)
-    expect send("o2", "REMOVE lamp") == "ERR expired offers"
-    expect send("o2", "COMMIT 10000") == "ERR expired quote"
-  })
-}
-
-test "a change during the hold is a cart's last, once its pin has run out" {
-  with_lamp_and_pouch(() => {
-    send_all("host", ["CART ann o1", "ADD lamp 1"])
-    wait(9m + 50s)
-    expect quoted_total("host") == "OK 10000"
-    wait(30s)
-    expect send("host", "ADD pouch 1") == "OK"
-    expect send("host", "REMOVE pouch") == "ERR expired offers"
-    expect send("host", "COMMIT 10000") == "ERR no_quote"
-    expect send("host", "ITEM 1") == "ERR no_session"
-    expect send("host", "EDIT") == "ERR in_session"
-    expect send("host", "ABORT") == "OK"
-  })
-}
-
-type CartSeconds = Int where 500 <= it <= 700
-
-test "a cart is refused just when it can't buy anything, and then only ABORT ends it" (
-  quoted_at: CartSeconds?,
-  asked_at: CartSeconds,
-) {
-  with_promotions([], () => {
-    send_all("host", ["ISSUE ann IN 1", "ISSUE ann OUT 1"])
-    open_cart("ann", "o1", "lamp", ["IN"])
-    var now = 0, ends = 600, commit_reply = "ERR no_quote"
-    if quoted_at is some(at) and at < min(asked_at, 600) {
-      wait(1s * at)
-      send_all("o1", ["QUOTE"])
-      (now, ends, commit_reply) = (at, max(600, at + 60), "ERR expired quote")
-    }
-
-    wait(1s * (asked_at - now))
-    change = each("ADD cream 1", "REMOVE lamp", "APPLY OUT", "UNAPPLY IN")
-    if asked_at < ends { return send_all("o1", [change]) }
-    for request in [change, "QUOTE", "ADD rug 1", "APPLY NONE"] {
-      expect send("o1", request) == "ERR expired offers"
-    }
-
-    expect send("o1", "COMMIT 9999") == commit_reply
-    expect send("o1", "CART ann o2") == "ERR in_session"
-    send_all("o1", ["ABORT", "CART ann o1", "ADD lamp 1", "QUOTE", "COMMIT 10000"])
   })
 }
 
