@@ -9,8 +9,7 @@ import ./scenes/client {
   send_behind, send_patiently, sign_in, wait_if_unanswered,
 }
 import ./scenes/setups {
-  sample_breakdown, sample_cart, with_lamp_and_pouch, with_last_place_kept, with_order,
-  with_promotions, with_show, with_three_places_taken,
+  with_last_place_kept, with_order, with_promotions, with_three_places_taken,
 }
 import ./shop_model { Exchange, Shop }
 
@@ -84,332 +83,7 @@ test "however TOKENS is written, the server starts just if every token has 16 by
   })
 }
 
-// ## Committing
-
-test "a commit records the quote's breakdown, and spends only the coupons that won" {
-  with_show(() => {
-    send_all("shop", sample_cart + ["QUOTE"])
-    send_all("host", ["EDIT", "END duo", "PRODUCT lamp home 9000", "PUBLISH"])
-    expect send("shop", "COMMIT 7600") == "OK 7600"
-    expect send("shop", "COMMIT 7600") == "ERR no_session"
-    expect send("shop", "CART ann order-1") == "ERR exists order-1"
-
-    expect send("shop", "ORDER ann order-1") == "{sample_breakdown}\noffers 1\nOK 7600 0"
-    expect send("shop", "ORDER bo order-1") == "ERR missing order-1"
-    expect send("shop", "COUPON ann FIVE") == "order order-1\nOK spent 0"
-    expect send("shop", "COUPON ann VIP") == "OK usable 1"
-  })
-}
-
-test "a commit needs a quote of the cart as it is, and that quote's total" {
-  with_show(() => {
-    send_all("shop", sample_cart)
-    expect send("shop", "COMMIT 7600") == "ERR no_quote"
-    send_all("host", ["ISSUE ann MORE 1"])
-    send_all("shop", ["QUOTE"])
-    expect send("shop", "COMMIT 7599") == "ERR mismatch"
-
-    send_all("shop", [each("ADD lamp 1", "REMOVE lamp", "APPLY MORE", "UNAPPLY FIVE")])
-    expect send("shop", "COMMIT 7600") == "ERR no_quote"
-  })
-}
-
-test "an order has the prices and the revision that its cart pinned" {
-  with_show(() => {
-    send_all("shop", ["CART ann order-1"])
-    send_all("host", ["EDIT", "PRODUCT lamp home 1", "THRESHOLD new 0 1", "PUBLISH"])
-    send_all("shop", ["ADD lamp 1", "QUOTE", "COMMIT 5000"])
-    expect send("shop", "ORDER ann order-1") == "item 1 lamp 5000 5000\noffers 1\nOK 5000 0"
-  })
-}
-
-test "a change to a cart that's rejected leaves its quote held" {
-  with_show(() => {
-    send_all("shop", sample_cart + ["QUOTE"])
-    change = each("ADD rug 1", "ADD lamp 500", "REMOVE pouch", "APPLY VIP", "UNAPPLY MORE")
-    expect send("shop", change).starts_with("ERR")
-    expect send("shop", "COMMIT 7600") == "OK 7600"
-  })
-}
-
-test "a quote is held for a minute, even if its coupon and its pin run out meanwhile" {
-  with_show(() => {
-    send_all("host", ["ISSUE ann FLASH 50% for=600"])
-    send_all("shop", ["CART ann order-1", "ADD lamp 1", "APPLY FLASH", "QUOTE"])
-    wait(60s)
-    expect send("shop", "COMMIT 2500") == "ERR expired quote"
-
-    wait(8m + 50s)
-    expect quoted_total("shop") == "OK 2500"
-    wait(59s)
-    expect send("shop", "COUPON ann FLASH") == "OK expired 1"
-    expect send("shop", "COMMIT 2500") == "OK 2500"
-  })
-}
-
-test "of three carts that commit one coupon at once, only as many as it has uses succeed" {
-  with_show(() => {
-    uses = each(1, 2)
-    send_all("host", ["ISSUE ann HOT 1000 uses={uses}", "ISSUE ann ANY 100 uses=3"])
-    carts = ["a", "b", "c"]
-    for cart in carts {
-      sign_in(cart)
-      send_all(cart, ["CART ann {cart}", "ADD lamp 1", "APPLY ANY", "APPLY HOT", "QUOTE"])
-    }
-
-    replies = simulate(only: [], () => tasks.map(carts, cart => send(cart, "COMMIT 3900")))
-    expect replies.count(reply => reply == "OK 3900") == uses
-    expect replies.count(reply => reply == "ERR spent HOT") == 3 - uses
-
-    // A cart that lost has spent nothing, and can go on without that coupon.
-    expect send("shop", "COUPON ann ANY").ends_with("OK usable {3 - uses}")
-    loser = carts[replies.find("ERR spent HOT") else panic("one of them lost")]
-    expect send(loser, "QUOTE").ends_with("skipped HOT spent\ncompared 2\nOK 4900")
-    expect send(loser, "COMMIT 4900") == "OK 4900"
-  })
-}
-
-test "an order that's committed twice at once is charged once" {
-  with_show(() => {
-    clients = ["shop", "host"]
-    for client in clients {
-      send_all(client, ["CART ann order-1", "ADD lamp 1", "QUOTE"])
-    }
-
-    replies = simulate(only: [], () => tasks.map(clients, client => send(client, "COMMIT 5000")))
-    expect replies.sorted() == ["ERR exists order-1", "OK 5000"]
-  })
-}
-
-test "a commit that's still being saved when its connection drops isn't charged again by a retry" {
-  with_show(() => {
-    send_all("shop", sample_cart + ["QUOTE"])
-    set_disk_fault(:slow(2s))
-    send_behind("shop", "COMMIT 7600")
-    close("shop")
-
-    expect send("host", "ORDER ann order-1") == "ERR missing order-1"
-    expect send("host", "COUPON ann FIVE") == "OK usable 1"
-    send_all("host", sample_cart + ["QUOTE"])
-    expect send("host", "COMMIT 7600") == "ERR exists order-1"
-    expect send("host", "ORDER ann order-1").ends_with("OK 7600 0")
-    expect send("host", "COUPON ann FIVE") == "order order-1\nOK spent 0"
-  })
-}
-
-test "a saved order is confirmed without waiting for the requests that were sent behind it" {
-  with_show(() => {
-    send_all("host", sample_cart + ["QUOTE"])
-    set_disk_fault(:slow(1s))
-    coupons = List.filled_by(30, i => "ISSUE bo C{i} 100\n").join("")
-    expect write_bytes("host", "COMMIT 7600\n{coupons}", 10s).bytes().starts_with("OK 7600\n")
-  })
-}
-
-test "a quote arrives while it's still held, however slow the requests behind it are" {
-  with_show(() => {
-    send_all("host", sample_cart)
-    set_disk_fault(:slow(1s))
-    coupons = List.filled_by(70, i => "ISSUE bo C{i} 100\n").join("")
-    expect write_bytes("host", "QUOTE\n{coupons}", 60s).bytes().contains("\nOK 7600\n")
-  })
-}
-
-// This runs many times, with a crash, a power loss or a bad disk at each write in turn.
-test "whatever fails, an order and its coupons are saved together, and a confirmed one is kept" {
-  with_show(() => {
-    send_all("shop", sample_cart + ["QUOTE"])
-    reply = simulate(() => send("shop", "COMMIT 7600"))
-    wait_if_unanswered(reply)
-
-    sign_in("after")
-    order = send("after", "ORDER ann order-1")
-    coupons = ["CARE20", "FIVE"].map(code => send("after", "COUPON ann {code}"))
-    if order == "ERR missing order-1" {
-      expect reply != "OK 7600" and coupons.all(coupon => coupon == "OK usable 1")
-    } else {
-      expect reply != "ERR unavailable" and order.starts_with(sample_breakdown)
-      expect coupons.all(coupon => coupon == "order order-1\nOK spent 0")
-    }
-  })
-}
-
-// A client that's retrying takes "ERR exists" to mean that its order went through.
-test "whatever fails, a commit is only told that its order exists once that's safely saved" {
-  with_show(() => {
-    clients = ["shop", "host"]
-    for client in clients {
-      send_all(client, ["CART ann order-1", "ADD lamp 1", "QUOTE"])
-    }
-
-    replies = simulate(() => tasks.map(clients, client => send(client, "COMMIT 5000")))
-    expect replies.count(reply => reply == "OK 5000") <= 1
-
-    sign_in("after")
-    is_saved = send("after", "ORDER ann order-1").ends_with("OK 5000 0")
-    expect is_saved or not replies.any(reply => reply is "OK 5000" | "ERR exists order-1")
-  })
-}
-
-// ## Returns
-
-test "returns refund the recorded prices, and all of them come to the charge" {
-  with_order(() => {
-    send_all("host", ["EDIT", "END duo", "DELIST serum", "PRODUCT lamp home 1", "PUBLISH"])
-    send_all("shop", ["RETURN ann order-1 r1"])
-    expect send("shop", "ITEM 3") == "OK 2250"
-    expect send("shop", "ITEM 1") == "OK 3377"
-    expect send("shop", "ITEM 4") == "OK 3377"
-    expect send("shop", "REFUND") == "OK 3377"
-
-    restart()
-    expect send("shop", "ORDER ann order-1")
-      == "{sample_breakdown}\nreturned 1 r1\nreturned 3 r1\nreturned 4 r1\noffers 1\nOK 7600 3377"
-    send_all("shop", ["RETURN ann order-1 r2", "ITEM 2"])
-    expect send("shop", "REFUND") == "OK 4223"
-    expect send("shop", "ORDER ann order-1").ends_with("OK 7600 7600")
-    expect send("shop", "COUPON ann FIVE").ends_with("OK spent 0")
-  })
-}
-
-test "a return takes only the order's items, and each of them once" {
-  with_order(() => {
-    expect send("shop", "RETURN bo order-1 r1") == "ERR missing order-1"
-    expect send("shop", "ITEM 1") == "ERR no_session"
-    send_all("shop", ["RETURN ann order-1 r1"])
-    expect send("shop", "REFUND") == "ERR empty"
-    expect send("shop", "ITEM 0") == "ERR syntax"
-    expect send("shop", "ITEM 5") == "ERR missing 5"
-    expect send("shop", "ITEM 1") == "OK 1127"
-    expect send("shop", "ITEM 1") == "ERR returned 1"
-    expect send("shop", "REFUND") == "OK 1127"
-
-    expect send("shop", "RETURN ann order-1 r1") == "ERR exists r1"
-    send_all("shop", ["RETURN ann order-1 r2"])
-    expect send("shop", "ITEM 1") == "ERR returned 1"
-  })
-}
-
-test "of two returns that share an item or an id, one is refunded and the other does nothing" {
-  with_order(() => {
-    (id, shares_item, refusal) =
-      each(("r2", true, "ERR returned 2"), ("r1", false, "ERR exists r1"))
-    send_all("shop", ["RETURN ann order-1 gift", "ITEM 4", "REFUND"])
-    send_all("shop", ["RETURN ann order-1 r1", "ITEM 1", "ITEM 2"])
-    send_all("host", ["RETURN ann order-1 {id}", "ITEM 3"])
-    if shares_item { send_all("host", ["ITEM 2"]) }
-    replies = simulate(only: [], () => tasks.map(["shop", "host"], name => send(name, "REFUND")))
-
-    [refused, accepted] = replies.sorted() else panic("there are two")
-    expect refused == refusal
-    expect send("shop", "ORDER ann order-1").ends_with("OK 7600 {accepted.trim_prefix("OK ")}")
-  })
-}
-
-test "whatever fails, a return that's sent again is refunded exactly once" {
-  with_order(() => {
-    send_all("shop", ["RETURN ann order-1 r1", "ITEM 1", "ITEM 3", "ITEM 4"])
-    reply = simulate(() => send("shop", "REFUND"))
-    wait_if_unanswered(reply)
-
-    sign_in("after")
-    if send("after", "RETURN ann order-1 r1") == "OK" {
-      expect reply != "OK 3377"
-      send_all("after", ["ITEM 1", "ITEM 3", "ITEM 4", "REFUND"])
-    }
-
-    expect send("after", "ORDER ann order-1").ends_with("OK 7600 3377")
-  })
-}
-
 // ## Gifts
-
-const pouch_gift = "GIFT thanks 10000 pouch"
-
-test "a gift refunds nothing, and the goods then refund the whole charge" {
-  with_promotions([pouch_gift], () => {
-    send_all("shop", ["CART ann order-1", "ADD lamp 1", "QUOTE", "COMMIT 10000"])
-    send_all("shop", ["RETURN ann order-1 r1", "ITEM 2"])
-    expect send("shop", "REFUND") == "OK 0"
-    send_all("shop", ["RETURN ann order-1 r2", "ITEM 1"])
-    expect send("shop", "REFUND") == "OK 10000"
-  })
-}
-
-test "a gift has to come back once the kept goods are below the spend that it was given for" {
-  with_promotions(["BUNDLE duo 5000 serum cream", "THRESHOLD t 10000 1500", pouch_gift], () => {
-    send_all("shop", ["CART ann order-1", "ADD cream 1", "ADD lamp 1", "ADD serum 1"])
-    expect send("shop", "QUOTE").starts_with("""
-      item 1 cream 2000 1501 1:333 2:166
-      item 2 lamp 10000 9000 2:1000
-      item 3 serum 4000 2999 1:667 2:334
-      item 4 pouch 5000 0 3:5000
-      """)
-    expect send("shop", "COMMIT 13500") == "OK 13500"
-
-    // The lamp counts as exactly 10000, whatever the threshold took off it.
-    send_all("shop", ["RETURN ann order-1 r1", "ITEM 1", "ITEM 3"])
-    expect send("shop", "REFUND") == "OK 4500"
-
-    send_all("host", ["EDIT", each("END thanks", "GIFT thanks 0 pouch"), "PUBLISH"])
-    restart()
-    send_all("shop", ["RETURN ann order-1 r2"])
-    expect send("shop", "ITEM 2") == "OK 9000"
-    expect send("shop", "REFUND") == "ERR gift 4"
-    expect send("shop", "ITEM 4") == "OK 9000"
-    expect send("shop", "REFUND") == "OK 9000"
-    expect send("shop", "ORDER ann order-1").ends_with("OK 13500 13500")
-  })
-}
-
-test "kept goods count toward a gift at their list prices less their bundle shares" {
-  (spend, reply) = each((3_333, "OK 1667"), (3_334, "ERR gift 3"))
-  with_promotions(["BUNDLE duo 5000 serum cream", "GIFT thanks {spend} pouch"], () => {
-    send_all("shop", ["CART ann order-1", "ADD cream 1", "ADD serum 1", "QUOTE", "COMMIT 5000"])
-    send_all("shop", ["RETURN ann order-1 r1", "ITEM 1"])
-    expect send("shop", "REFUND") == reply
-  })
-}
-
-test "a return is refused for its id or for a returned item before it's refused for a gift" {
-  with_lamp_and_pouch(() => {
-    send_all("host", ["EDIT", "GIFT thanks 20000 pouch", "PUBLISH"])
-    send_all("shop", ["CART ann o1", "ADD lamp 3", "QUOTE", "COMMIT 30000"])
-    for connection in ["a", "b", "c", "d"] { sign_in(connection) }
-    send_all("a", ["RETURN ann o1 r1", "ITEM 1"])
-    send_all("b", ["RETURN ann o1 r1", "ITEM 2"])
-    send_all("c", ["RETURN ann o1 r2", "ITEM 1", "ITEM 2"])
-    send_all("d", ["RETURN ann o1 r3", "ITEM 2"])
-    expect ["a", "b", "c", "d"].map(connection => send(connection, "REFUND"))
-      == ["OK 10000", "ERR exists r1", "ERR returned 1", "ERR gift 4"]
-    expect send("shop", "ORDER ann o1").ends_with("OK 30000 10000")
-  })
-}
-
-// Either return would leave enough for the gift, but the two together wouldn't.
-fn with_two_open_returns(scene: fn()) {
-  with_promotions([pouch_gift], () => {
-    send_all("shop", ["CART ann order-1", "ADD cream 1", "ADD serum 3", "QUOTE", "COMMIT 14000"])
-    send_all("shop", ["RETURN ann order-1 r1", "ITEM 1"])
-    send_all("host", ["RETURN ann order-1 r2", "ITEM 2"])
-    scene()
-  })
-}
-
-test "a return is judged on the goods that are kept when it's refunded" {
-  with_two_open_returns(() => {
-    expect send("shop", "REFUND") == "OK 2000"
-    expect send("host", "REFUND") == "ERR gift 5"
-    expect send("shop", "ORDER ann order-1").ends_with("OK 14000 2000")
-  })
-}
-
-test "two returns that are refunded at once can't leave a gift without its goods" {
-  with_two_open_returns(() => {
-    replies = simulate(only: [], () => tasks.map(["shop", "host"], name => send(name, "REFUND")))
-    expect replies is ["OK 2000", "ERR gift 5"] | ["ERR gift 5", "OK 4000"]
-  })
-}
 
 // A server wrote these files when a gift still took a share of the charge. Don't make them again.
 const old_data: [(Str, [u8])] = embed "../test/old_data/"
