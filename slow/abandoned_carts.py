@@ -8,12 +8,12 @@ import sys
 import time
 
 sys.path.insert(0, os.path.join(os.path.dirname(__file__), "..", "test"))
-from harness import Client, long_name, publish_largest_offers, start_server
+from harness import UNAVAILABLE, Client, Server, long_name, publish_largest_offers
 
 
 def change_price(host, price):
     requests = ("EDIT", f"PRODUCT {long_name(0)} care {price}", "PUBLISH")
-    return all(host.ask(request)[-1] != ["ERR", "unavailable"] for request in requests)
+    return all(host.ask(request)[-1] != UNAVAILABLE for request in requests)
 
 
 def abandon_carts(host):
@@ -28,8 +28,7 @@ def abandon_carts(host):
     raise AssertionError("the memory never got full")
 
 
-server = start_server(STET_MEMORY="64M")
-try:
+with Server("64M"):
     host = Client()
     publish_largest_offers(host)
     carts = abandon_carts(host)
@@ -46,5 +45,3 @@ try:
     for cart in carts:
         assert cart.ask(f"ADD {long_name(0)} 1") == [["ERR", "expired", "offers"]]
         cart.ok("ABORT")
-finally:
-    server.kill()

@@ -1,19 +1,16 @@
 #!/usr/bin/env python3
-"""Has every client of a full built server buy, and then return, the largest orders at once.
-
-A connection that's reset or closed fails the test, in `read_reply`.
-"""
-import itertools
+"""Has every client of a full built server buy, and then return, the largest orders at once."""
 from concurrent.futures import ThreadPoolExecutor
 
-from harness import Client, Server, long_name, publish_largest_offers, refund, try_order
+from harness import (
+    Client, Server, largest_cart, long_name, order_until_refused, publish_largest_offers, refund,
+)
 
-LARGEST_CART = [f"ADD {long_name(i)} 1" for i in range(500)] + [f"APPLY C{i}" for i in range(8)]
+CODES = [f"C{i}" for i in range(8)]
 
 
 def buy(shopper, client):
-    tries = (try_order(client, n, LARGEST_CART, shopper) for n in itertools.count())
-    return list(itertools.takewhile(bool, tries))
+    return order_until_refused(client, largest_cart(CODES), shopper)
 
 
 def send_back(shopper, client, totals):
@@ -29,7 +26,9 @@ with Server("64M"), ThreadPoolExecutor(60) as pool:
     clients = [Client() for _ in range(60)]
     shoppers = [f"s{n}" for n in range(60)]
     publish_largest_offers(clients[0])
-    clients[0].all_ok([f"ANNOUNCE C{i} {i + 1}% limit=1000 uses=1000" for i in range(8)])
+    clients[0].all_ok(
+        [f"ANNOUNCE {code} {i + 1}% limit=1000 uses=1000" for i, code in enumerate(CODES)]
+    )
     totals = list(pool.map(buy, shoppers, clients))
     print(f"64M: {sum(map(len, totals))} of the largest orders")
     assert sum(map(len, totals)) >= 50

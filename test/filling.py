@@ -1,14 +1,15 @@
 #!/usr/bin/env python3
 """Fills the built server's memory in every way, and then makes the returns that take the most.
 
-Those give each item a return of its own, under the longest id. A connection that's reset or closed
-fails the test, in `read_reply`.
+Those give each item a return of its own, under the longest id.
 """
 import itertools
 import os
 from concurrent.futures import ThreadPoolExecutor
 
-from harness import Client, Server, is_accepted, long_name, refund, try_order
+from harness import (
+    Client, Server, is_accepted, long_name, order_until_refused, publish_lamp, refund,
+)
 
 CLIENTS = 8
 
@@ -40,14 +41,14 @@ def fill_with_the_rest(host):
 def fill_and_return_in_parts(memory, items, codes):
     with Server(memory) as server:
         host = Client()
-        host.all_ok(["EDIT", "PRODUCT lamp home 10000", "PUBLISH", "ANNOUNCE OOPS 90% limit=5"])
+        publish_lamp(host)
+        host.ok("ANNOUNCE OOPS 90% limit=5")
         for code in range(codes):
             host.ok(f"ANNOUNCE {code} 9% limit=1000000 uses=1000")
         contents = [f"ADD lamp {items}"] + [f"APPLY {code}" for code in range(codes)]
 
         def order(shopper, client):
-            tries = (try_order(client, n, contents, shopper) for n in itertools.count())
-            return shopper, list(itertools.takewhile(bool, tries))
+            return shopper, order_until_refused(client, contents, shopper)
 
         totals = dict(in_parallel(order))
         orders = sum(map(len, totals.values()))

@@ -1,4 +1,9 @@
-"""What the scripts in this folder share. It has no #! line, so it isn't run as a test."""
+"""What the scripts in test/ and slow/ share. It has no #! line, so it isn't run as a test.
+
+A script runs in an empty folder, with the built server's path in PROGRAM and a free port in PORT.
+A connection that's reset or closed fails it, in `read_reply`.
+"""
+import itertools
 import os
 import shutil
 import socket
@@ -11,23 +16,13 @@ MAX_AMOUNT = 10_000_000_000
 UNAVAILABLE = ["ERR", "unavailable"]
 
 
-def start_server(**settings):
-    server = subprocess.Popen(
-        [os.environ["PROGRAM"], "--listen", f"127.0.0.1:{PORT}", "--data", "data"],
-        env={**os.environ, "TOKENS": f"host:{TOKEN}", **settings},
-        stdout=subprocess.PIPE,
-    )
-    assert server.stdout.readline().startswith(b"listening on"), "the server didn't start"
-    return server
-
-
 class Server:
-    """Runs the server on no data, with a memory limit, until its `with` block ends."""
+    """Runs the server on no data, with any memory limit, until its `with` block ends."""
 
-    def __init__(self, memory):
+    def __init__(self, memory=None):
         shutil.rmtree("data", ignore_errors=True)
         self.memory = memory
-        self.process = start_server(STET_MEMORY=memory)
+        self.start()
 
     def __enter__(self):
         return self
@@ -35,14 +30,28 @@ class Server:
     def __exit__(self, *_):
         self.kill()
 
+    def start(self, memory=None):
+        """Starts on the data that's there, with the last limit unless it's given a new one."""
+        self.memory = memory or self.memory
+        limit = {"STET_MEMORY": self.memory} if self.memory else {}
+        self.process = subprocess.Popen(
+            [os.environ["PROGRAM"], "--listen", f"127.0.0.1:{PORT}", "--data", "data"],
+            env={**os.environ, "TOKENS": f"host:{TOKEN}", **limit},
+            stdout=subprocess.PIPE,
+        )
+        assert self.process.stdout.readline().startswith(b"listening on"), "the server didn't start"
+
+    def stop(self):
+        self.process.terminate()
+        assert self.process.wait(20) == 0, "the server didn't stop cleanly"
+
     def kill(self):
         self.process.kill()
         self.process.wait()
 
     def restart(self, memory=None):
         self.kill()
-        self.memory = memory or self.memory
-        self.process = start_server(STET_MEMORY=self.memory)
+        self.start(memory)
 
 
 class Client:
@@ -102,9 +111,10 @@ def try_order(client, order_id, contents, shopper="cy"):
     return None
 
 
-def order_until_refused(client, contents, most=100_000):
-    """Returns the number of orders that were confirmed. Their ids count from 0."""
-    return next((n for n in range(most) if try_order(client, n, contents) is None), most)
+def order_until_refused(client, contents, shopper="cy", most=None):
+    """Returns the totals of the orders that were confirmed. Their ids count from 0."""
+    tries = (try_order(client, n, contents, shopper) for n in itertools.count())
+    return list(itertools.islice(itertools.takewhile(bool, tries), most))
 
 
 def refund(client, order_id, return_id, numbers, shopper="cy"):
@@ -114,6 +124,10 @@ def refund(client, order_id, return_id, numbers, shopper="cy"):
 
 def long_name(word):
     return str(word).rjust(64, "x")
+
+
+def publish_lamp(host):
+    host.all_ok(["EDIT", "PRODUCT lamp home 10000", "PUBLISH"])
 
 
 def publish_largest_offers(host):
@@ -129,12 +143,29 @@ def publish_largest_offers(host):
     assert len(host.timed("OFFERS")) == 10_201
 
 
-def ask_together(clients, request):
-    """Every client sends the request before any of them reads, and all get the same reply."""
-    for client in clients:
+LONG_CODES = [long_name(i) for i in range(8)]
+
+
+def issue_long_codes(host, shopper, options):
+    for i, code in enumerate(LONG_CODES):
+        host.ok(f"ISSUE {shopper} {code} {i + 1}% {options}")
+
+
+def largest_cart(codes=LONG_CODES):
+    """The requests that fill a cart with 500 different goods of the largest offers, and 8 codes."""
+    return [f"ADD {long_name(i)} 1" for i in range(500)] + [f"APPLY {code}" for code in codes]
+
+
+def try_together(clients, requests):
+    """Every client sends its request before any of them reads. Returns their replies."""
+    for client, request in zip(clients, requests):
         client.send(request)
-    first = clients[0].read_reply()
+    return [client.read_reply() for client in clients]
+
+
+def ask_together(clients, request):
+    """The same with one request, to which all have to get the same OK. Returns that reply."""
+    first, *others = try_together(clients, itertools.repeat(request))
     assert first[-1][0] == "OK", (request, first[-1])
-    for client in clients[1:]:
-        assert client.read_reply() == first, request
+    assert all(reply == first for reply in others), request
     return first

@@ -1,13 +1,11 @@
 #!/usr/bin/env python3
-"""Runs the built server short of memory, which a scene can't do.
-
-A connection that's reset or closed fails the test, in `read_reply`.
-"""
+"""Runs the built server short of memory, which a scene can't do."""
 import random
+from itertools import repeat
 
 from harness import (
-    UNAVAILABLE, Client, Server, ask_together, is_accepted, long_name, order_until_refused,
-    publish_largest_offers,
+    UNAVAILABLE, Client, Server, ask_together, is_accepted, issue_long_codes, largest_cart,
+    long_name, order_until_refused, publish_largest_offers, try_together,
 )
 
 
@@ -40,25 +38,18 @@ def open_more_drafts_than_fit(host):
     assert host.ok("PUBLISH") == [["OK", "3"]]
 
 
-def try_together(clients, request):
-    """Every client sends the request before any reads. Returns the last line of each reply."""
-    for client in clients:
-        client.send(request)
-    return [client.read_reply()[-1] for client in clients]
-
-
 def grow_drafts_from_nothing(host):
     """Each draft is small when it's begun, and they only outgrow the memory later."""
     growing = [Client() for _ in range(30)]
-    assert all(is_accepted(reply) for reply in try_together(growing, "EDIT"))
+    assert all(is_accepted(reply[-1]) for reply in try_together(growing, repeat("EDIT")))
     for i in range(10_000):
-        replies = try_together(growing, f"PRODUCT {long_name(i)} {long_name('goods')} 1")
-        growing = [client for client, reply in zip(growing, replies) if is_accepted(reply)]
+        replies = try_together(growing, repeat(f"PRODUCT {long_name(i)} {long_name('goods')} 1"))
+        growing = [client for client, reply in zip(growing, replies) if is_accepted(reply[-1])]
     assert len(growing) < 30
 
 
 def shop_among_drafts(host):
-    """Whatever the hosts send, it's run or refused, and shoppers can still buy the largest carts."""
+    """Whatever the hosts send is run or refused, and shoppers can still buy the largest carts."""
     publish_largest_offers(host)
     cohosts = [Client() for _ in range(20)]
     shoppers = [Client() for _ in range(40)]
@@ -68,19 +59,16 @@ def shop_among_drafts(host):
         for _ in range(10):
             name = long_name(rng.randrange(1_000, 9_000))
             ending = rng.choice(["PUBLISH", "ABORT", f"DELIST {name}", "END spend"])
-            try_together(rng.sample(cohosts, 10), ending)
+            try_together(rng.sample(cohosts, 10), repeat(ending))
             for request in ("EDIT", f"PRODUCT {name} care 1", f"BUNDLE {long_name(0)} 1 {name}"):
-                try_together(cohosts, request)
+                try_together(cohosts, repeat(request))
 
-    for i in range(8):
-        host.ok(f"ISSUE cy {long_name(i)} {i + 1}% uses=1000")
+    issue_long_codes(host, "cy", "uses=1000")
     for number, shopper in enumerate(shoppers):
         shopper.ok(f"CART cy order-{number}")
     edit_at_random()
-    for i in range(500):
-        ask_together(shoppers, f"ADD {long_name(i)} 1")
-    for i in range(8):
-        ask_together(shoppers, f"APPLY {long_name(i)}")
+    for request in largest_cart():
+        ask_together(shoppers, request)
 
     total = ask_together(shoppers, "QUOTE")[-1][1]
     assert ask_together(shoppers, f"COMMIT {total}") == [["OK", total]]
@@ -95,7 +83,7 @@ def commit_without_working_memory():
     with Server("256M") as server:
         host = Client()
         host.all_ok(["EDIT", f"PRODUCT {long_name(0)} {long_name('goods')} 1", "PUBLISH"])
-        assert order_until_refused(host, [f"ADD {long_name(0)} 500"], most=405) == 405
+        assert len(order_until_refused(host, [f"ADD {long_name(0)} 500"], most=405)) == 405
 
         server.restart("64M")
         shopper = Client()

@@ -1,8 +1,7 @@
 #!/usr/bin/env python3
 """Sends every kind of write to a built server that has no room to compact its data.
 
-The data is saved with 256 MB, and then opened with 64 MB. A connection that's reset or closed fails
-the test, in `read_reply`.
+The data is saved with 256 MB, and then opened with 64 MB.
 """
 import random
 
@@ -59,7 +58,7 @@ with Server("256M") as server:
     publish_largest_offers(host)
     for k in range(ROUNDS):
         host.ok(f"ANNOUNCE W{k} 90% limit=5")
-    assert order_until_refused(host, [f"ADD {long_name(9_000)} 500"], most=ORDERS) == ORDERS
+    assert len(order_until_refused(host, [f"ADD {long_name(9_000)} 500"], most=ORDERS)) == ORDERS
 
     # A long log is compacted after a restart, and again whenever refunds have lengthened it.
     for k, write in enumerate(WRITES):

@@ -1,13 +1,6 @@
 #!/usr/bin/env python3
-"""Returns orders on the built server, once it has no memory for any more.
-
-A connection that's reset or closed fails the test, in `read_reply`.
-"""
-from harness import Client, Server, long_name, order_until_refused, refund
-
-
-def publish_lamp(host):
-    host.all_ok(["EDIT", "PRODUCT lamp home 10000", "PUBLISH"])
+"""Returns orders on the built server, once it has no memory for any more."""
+from harness import Client, Server, long_name, order_until_refused, publish_lamp, refund
 
 
 def return_whole(server, orders):
@@ -25,7 +18,7 @@ def fill_and_return_whole(memory, at_least):
     with Server(memory) as server:
         host = Client()
         publish_lamp(host)
-        orders = order_until_refused(host, ["ADD lamp 500"])
+        orders = len(order_until_refused(host, ["ADD lamp 500"]))
         print(f"{memory}: {orders} orders of 500 lamps")
         assert orders >= at_least
         return_whole(server, orders)
@@ -36,7 +29,7 @@ def return_what_an_earlier_version_took():
     with Server("256M") as server:
         host = Client()
         publish_lamp(host)
-        assert order_until_refused(host, ["ADD lamp 500"], most=597) == 597
+        assert len(order_until_refused(host, ["ADD lamp 500"], most=597)) == 597
         server.restart("64M")
         return_whole(server, 597)
 

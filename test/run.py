@@ -1,20 +1,18 @@
 #!/usr/bin/env python3
-"""Runs the built server on real sockets: the largest sizes, many clients, a kill and little memory.
-
-The test runner starts this in an empty folder, with PROGRAM and PORT set.
-"""
+"""Runs the largest catalog and cart on the built server, with a race, a kill and a full house."""
 from concurrent.futures import ThreadPoolExecutor
 
-from harness import TOKEN, Client, ask_together, long_name, publish_largest_offers, start_server
+from harness import (
+    TOKEN, Client, Server, ask_together, issue_long_codes, largest_cart, long_name,
+    publish_largest_offers,
+)
 
 
 def buy_and_return_largest_cart(client):
     client.timed("CART ann largest")
-    for i in range(500):
-        client.ok(f"ADD {long_name(i)} 1")
-    for i in range(8):
-        client.ok(f"ISSUE ann {long_name(i)} {i + 1}% on={long_name('goods')}")
-        client.ok(f"APPLY {long_name(i)}")
+    issue_long_codes(client, "ann", f"on={long_name('goods')}")
+    for request in largest_cart():
+        client.ok(request)
 
     quote = client.timed("QUOTE")
     total = quote[-1][1]
@@ -63,14 +61,11 @@ def crowd_with_largest_carts():
     assert len(clients) >= 60, len(clients)
     assert len(ask_together(clients, "OFFERS")) == 10_201
 
-    for i in range(8):
-        clients[0].ok(f"ISSUE cy {long_name(i)} {i + 1}% on={long_name('goods')} uses=1000")
+    issue_long_codes(clients[0], "cy", f"on={long_name('goods')} uses=1000")
     for number, client in enumerate(clients):
         client.ok(f"CART cy crowd-{number}")
-        for i in range(500):
-            client.ok(f"ADD {long_name(i)} 1")
-        for i in range(8):
-            client.ok(f"APPLY {long_name(i)}")
+        for request in largest_cart():
+            client.ok(request)
 
     # The second quote is made while the first is held.
     quote = ask_together(clients, "QUOTE")
@@ -86,24 +81,17 @@ def crowd_with_largest_carts():
     assert ask_together(clients, "REFUND") == refund
 
 
-server = start_server()
-try:
+with Server() as server:
     host = Client()
     publish_largest_offers(host)
     total = buy_and_return_largest_cart(host)
     winner = race_for_one_coupon(host)
 
-    server.kill()
-    server.wait()
-    server = start_server()
+    server.restart()
     client = Client()
     assert client.timed("ORDER ann largest")[-1] == ["OK", total, total]
     assert client.ok("COUPON bo ONCE") == [["order", winner], ["OK", "spent", "0"]]
 
-    server.terminate()
-    assert server.wait(20) == 0, "the server didn't stop cleanly"
-
-    server = start_server(STET_MEMORY="64M")
+    server.stop()
+    server.start("64M")
     crowd_with_largest_carts()
-finally:
-    server.kill()

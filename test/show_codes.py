@@ -3,14 +3,7 @@
 import statistics
 import time
 
-from harness import Client, start_server
-
-
-def try_together(clients, requests):
-    """Every client sends its request before any of them reads."""
-    for client, request in zip(clients, requests):
-        client.send(request)
-    return [client.read_reply() for client in clients]
+from harness import Client, Server, publish_lamp, try_together
 
 
 def fill_cart(shopper, code):
@@ -69,17 +62,13 @@ def change_limits(host):
     host.timed("LIMIT BIG 100000")
 
 
-server = start_server()
-try:
+with Server() as server:
     host = Client()
-    for request in ("EDIT", "PRODUCT lamp home 10000", "PUBLISH"):
-        host.ok(request)
+    publish_lamp(host)
     rush(host)
     grow_to_100_000_orders(host)
 
-    server.kill()
-    server.wait()
-    server = start_server()
+    server.restart()
     host = Client()
     assert host.ok("CODE RUSH") == [["OK", "sold_out", "50", "0", "0"]]
     assert host.timed("CODE BIG") == [["OK", "usable", "100000", "0", "900000"]]
@@ -87,12 +76,8 @@ try:
     host.timed("ANNOUNCE NEXT 500 limit=1")
     change_limits(host)
 
-    server.kill()
-    server.wait()
-    server = start_server()
+    server.restart()
     host = Client()
     assert host.ok("CODE RUSH") == [["OK", "usable", "50", "0", "999950"]]
     assert host.ok("CODE BIG") == [["OK", "sold_out", "100000", "0", "0"]]
     host.timed("WITHDRAW BIG")
-finally:
-    server.kill()

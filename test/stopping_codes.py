@@ -2,7 +2,6 @@
 """Stops show codes on the built server, while orders and the largest catalog fill its memory.
 
 A refund rewrites its order, so the refunds here make the store compact its log, catalog and all.
-A connection that's reset or closed fails the test, in `read_reply`.
 """
 from harness import Client, Server, long_name, order_until_refused, publish_largest_offers, refund
 
@@ -15,7 +14,7 @@ def stop_codes_between_refunds(stop, stopped):
         publish_largest_offers(host)
         for k in range(3_000):
             host.ok(f"ANNOUNCE W{k} 90% limit=5")
-        orders = order_until_refused(host, LARGE_CART, most=280)
+        orders = len(order_until_refused(host, LARGE_CART, most=280))
         assert orders >= 100, orders
         for k in range(3_000):
             refund(host, k % orders, f"r{k}", [k // orders + 1])
