@@ -216,10 +216,10 @@ The proofs begin once a request has been read. It's only tested that each reques
 - That coupons which were saved before there were show codes still open and keep their codes, on the files in test/old_coupons. That show codes which were saved before there was LIMIT still open, on those in test/old_show_codes.
 - Parsing and writing the protocol, which role a token has, refusing to start with a short token, turning away an address that's out of tries, closing a silent connection, and that a reply doesn't wait for later requests.
 - That a quote isn't sent once its hold is over, on drawn stalls of the disk.
-- That abandoned carts give their memory back, which slow/abandoned_carts.py waits for on the built server.
+- That abandoned carts give their memory back, which slow/memory_abandoned_carts.py waits for on the built server.
 - That confirmed writes, including a new limit, survive races, crashes and a failing disk.
-- The largest sizes, which test/run.py runs on the built server. The largest quote takes 30 to 50 ms.
+- The largest sizes, which test/largest_sizes.py runs on the built server. The largest quote takes 30 to 50 ms.
 - That a full server turns the next client away, and can answer all of the others at once when each has the largest cart. That's tested with little saved data.
-- That a request gets `ERR unavailable` when memory is short, and that drafts get no connection reset, which test/memory.py runs on the built server. A draft's memory is an estimate from the largest catalog.
-- That every order can be returned once memory is full. The room that's set aside is an estimate, which test/returns.py, test/filling.py, test/crowd.py and slow/large_returns.py try on the built server.
-- That a write gets a reply, and WITHDRAW, LIMIT and REFUND work, when the store has no memory to compact its log. test/stopping_codes.py and test/overfull.py run that.
+- That a request gets `ERR unavailable` when memory is short, and that drafts get no connection reset, which test/memory_drafts.py runs on the built server. A draft's memory is an estimate from the largest catalog.
+- That every order can be returned once memory is full. The room that's set aside is an estimate, which test/memory_whole_returns.py, test/memory_item_by_item_returns.py, test/memory_many_clients.py and slow/memory_large_returns.py try on the built server.
+- That a write gets a reply, and WITHDRAW, LIMIT and REFUND work, when the store has no memory to compact its log. test/memory_stopping_codes.py and test/memory_data_over_limit.py run that.

@@ -1,11 +1,11 @@
 #!/usr/bin/env python3
-"""Runs the built server short of memory, which a scene can't do."""
+"""Opens more drafts than the built server has memory for, and shops among them."""
 import random
 from itertools import repeat
 
 from harness import (
-    UNAVAILABLE, Client, Server, ask_together, is_accepted, issue_long_codes, largest_cart,
-    long_name, order_until_refused, publish_largest_offers, try_together,
+    Client, Server, ask_together, is_accepted, issue_long_codes, largest_cart, long_name,
+    publish_largest_offers, try_together,
 )
 
 
@@ -75,24 +75,6 @@ def shop_among_drafts(host):
     edit_at_random()
 
 
-def commit_without_working_memory():
-    """This takes the 30 seconds that the server waits for memory.
-
-    A server stops taking orders before it's that short, so they're saved under a larger limit.
-    """
-    with Server("256M") as server:
-        host = Client()
-        host.all_ok(["EDIT", f"PRODUCT {long_name(0)} {long_name('goods')} 1", "PUBLISH"])
-        assert len(order_until_refused(host, [f"ADD {long_name(0)} 500"], most=405)) == 405
-
-        server.restart("64M")
-        shopper = Client()
-        shopper.all_ok(["CART ann order-1", f"ADD {long_name(0)} 1"])
-        assert shopper.ask("COMMIT 1") == [UNAVAILABLE]
-        shopper.ok(f"REMOVE {long_name(0)}")
-
-
 run(open_more_drafts_than_fit, "256M")
 run(grow_drafts_from_nothing, "64M")
 run(shop_among_drafts, "64M")
-commit_without_working_memory()

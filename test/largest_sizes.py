@@ -1,5 +1,5 @@
 #!/usr/bin/env python3
-"""Runs the largest catalog and cart on the built server, with a race, a kill and a full house."""
+"""Runs the largest catalog and cart on the built server, alone and on every connection at once."""
 from concurrent.futures import ThreadPoolExecutor
 
 from harness import (

@@ -1,5 +1,5 @@
 #!/usr/bin/env python3
-"""Returns orders on the built server, once it has no memory for any more."""
+"""Returns each order whole, once the built server has no memory for any more."""
 from harness import Client, Server, long_name, order_until_refused, publish_lamp, refund
 
 
