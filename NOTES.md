@@ -56,6 +56,5 @@
 - EDIT takes no memory, and isn't refused for want of it. A draft is changed only while there's memory to publish it, and to publish each other draft that's been changed, so with 256 MB about 16 drafts of the largest catalog fit. A draft's refusal comes at once.
 
 ### Connections
-- The shop's own backend connects, and is trusted to name the shopper.
 - A public address gets 30 wrong tokens of any length, and then one more every 2 seconds. A right token always signs in.
 - A connection is closed after 15 minutes of silence, or 30 seconds if it hasn't signed in.

@@ -1,15 +1,23 @@
 # Live sale cart pricing
 
-A TCP server that prices the carts of a live shopping show. A cart pins the current offers, and gets a quote with the cheapest permitted mix of its coupons. Committing spends those coupons and records what each item cost, and returns are refunded from that record. The shop moves the money and counts the stock itself.
+This is a TCP server that prices the carts of a live shopping show, where bundle prices, spending thresholds and gifts change every few minutes. It finds the cheapest permitted mix of a cart's coupons, records what each item cost, and refunds returns from that record. It doesn't move money or count stock.
+
+It has two kinds of client. The *host* runs the show, and publishes the *offers*, which are the products and promotions. The host also gives out coupons, and *show codes*, which any shopper can use until they run out. The *shop* is the storefront's own backend, which is trusted to act for any shopper.
+
+A cart *pins* the current offers for 10 minutes, so its prices don't move while it's filled. Its quote is then *held* for 60 seconds, and committing it in that time places the order and spends the coupons.
+
+[What's proved](#whats-proved) and [what's only tested](#whats-only-tested) are listed near the end.
 
 ## Running it
+
+Build the server, and start it with a token for each kind of client and a folder for its data:
 
     stet build
     TOKENS=host:change-me-0123456789,shop:change-me-9876543210 tmp/main --listen 127.0.0.1:7700 --data data
 
 Use random tokens. One under 16 bytes stops the server from starting, with exit code 2. Keep the port on a private network, since there's no TLS. The server lets in 1,024 connections for each GB of its memory limit, which is `STET_MEMORY` or else the machine's.
 
-Connect with any line client, such as `nc 127.0.0.1 7700`. The lines that you send are marked `>` here. Where no reply is shown, it begins with `OK`.
+Connect with any line client, such as `nc 127.0.0.1 7700`, and sign in within 30 seconds. In this example the host publishes some offers, gives Ann four coupons, buys a cart for her and returns one item. Money is in cents. The lines that you send are marked `>` here. Where no reply is shown, it begins with `OK`.
 
     > AUTH change-me-0123456789
     > EDIT
@@ -61,6 +69,8 @@ Connect with any line client, such as `nc 127.0.0.1 7700`. The lines that you se
     > REFUND
     OK 2250
 
+Each `item` line has the list price, what's paid, and the item's share of each numbered discount. So the serum lists at 4,000, costs 2,250 and refunds 2,250. The `skipped` lines say why two coupons were left out. The first REFUND is refused because the goods that Ann would keep no longer earn the gift, so item 4 has to come back too.
+
 ## How a cart is priced
 
 1. **Bundles** are made as often as they fit, starting with the one that saves most. An item is in one bundle at most.
@@ -70,7 +80,9 @@ Connect with any line client, such as `nc 127.0.0.1 7700`. The lines that you se
 
 Each discount is spread over the items that it covers, in proportion to what they still cost.
 
-**Returns.** Each item refunds what the breakdown says was paid for it. A gift has to come back, in the same return or an earlier one, if the goods that are still kept would be below its spend. Those count at their list prices less their recorded bundle shares, and the spend is the one that the order was placed under. An order that was saved when gifts still took a share of the charge keeps its breakdown, and its gift is returned like any other item.
+## Returns
+
+Each item refunds what the breakdown says was paid for it. A gift has to come back, in the same return or an earlier one, if the goods that are still kept would be below its spend. Those count at their list prices less their recorded bundle shares, and the spend is the one that the order was placed under.
 
 ## Show codes
 
@@ -113,13 +125,12 @@ Orders are kept forever, in memory, and each has room set aside to return every 
 - **A refusal for want of memory can take 30 seconds,** since QUOTE and COMMIT wait that long for some to come free, and so does a write that runs out of it.
 - **A small limit slows checkout,** even when it's nearly empty. About 750 orders a second were measured with 64 MB, and 5,300 with 256 MB.
 - **Drafts need memory too.** A draft copies the offers at its first change, and publishing the largest catalog takes 12 MB more, so give that a limit of 64 MB at least. A draft whose change or PUBLISH is refused stays as it was.
-- **Data that's too large for its limit may have no room for all of its returns.** That's data which an earlier version filled, or which was saved under a larger limit. It opens, takes nothing new, and its codes can be stopped. But REFUND gets `ERR unavailable` once about three quarters of the limit is in use, until you raise it. Where an earlier version was filled with orders of 500 items, all could be returned whole, and with orders of one item, about 70,000 could with 64 MB.
-- **An earlier version can't open data that this one has saved,** so take a backup before you upgrade.
+- **Data that's too large for its limit may have no room for all of its returns.** That happens if you lower the limit. The data opens, the server takes nothing new, and codes can be stopped. But REFUND gets `ERR unavailable` once about three quarters of the limit is in use, until you raise it.
 - **The data folder can grow while memory is short.** The store takes 8 MB to compact the largest catalog, and puts that off if there's no room.
 
 ## The protocol
 
-A request is a line of words, of up to 4,096 bytes. A reply ends with a line that begins with `OK` or `ERR`, and may have other lines before it. Requests may be sent together, and each is answered before the next is run. Money is in whole cents, and a price or a coupon's amount is at most 10,000,000,000. A name has up to 64 letters, digits, `-`, `_` and `.`.
+A request is a line of words, of up to 4,096 bytes, which ends with LF or CR LF. A reply ends with a line that begins with `OK` or `ERR`, and may have other lines before it. Requests may be sent together, and each is answered before the next is run. Money is in whole cents, and a price or a coupon's amount is at most 10,000,000,000. A name has up to 64 letters, digits, `-`, `_` and `.`, and its case matters.
 
 The first line is `AUTH token`. A connection then has one session at a time, begun by EDIT, CART or RETURN. `ABORT` or a dropped connection ends it with nothing saved.
 
@@ -161,65 +172,64 @@ Once a cart's pin and its hold have both run out, ADD, REMOVE, APPLY, UNAPPLY an
 
 ## What's proved
 
-The proofs begin once a request has been read. It's only tested that each request reaches the right code with the values that were sent and the right time, and that ISSUE, ANNOUNCE, WITHDRAW and PUBLISH save what the host asked for.
+`stet prove` proves these for every input. The main promises are:
+
+1. **No permitted combination of a cart's usable coupons is cheaper than its quote,** or as cheap with fewer coupons. Step 3 of the pricing says what's permitted, and gives the one order in which coupons apply.
+2. **The items add up to exactly the total,** which is the list prices less the discounts. No item costs less than nothing or more than its list price.
+3. **An order is its cart's held quote,** at the total that was sent with COMMIT. It's made only during the hold, under an id that had no order, and its bill never changes.
+4. **An order's refunds never exceed its charge,** and they equal it once everything is back. Each item refunds what was paid for it, and none is returned twice.
+5. **A single-use coupon is spent once.** An order spends each coupon on its bill, and no coupon is spent on more orders than it has uses, or gets a use back.
+6. **Only a connection that signed in as the host** publishes offers, issues a coupon, announces or withdraws a show code, or sets its limit.
+
+These smaller rules are proved too.
 
 **Quotes**
-- The quote is the price of a permitted combination of the cart's usable coupons. No other is cheaper, or as cheap with fewer coupons. Step 3 above says what's permitted, and gives the one order in which coupons apply.
-- A coupon's minimum is judged on its goods' list prices less their bundle shares, and so is a kept gift's spend. It's proved that bundle shares lower that figure, and that no other discount does. That it starts from the list prices is only tested.
-- The coupons on the bill are just the winning ones, and the cart would cost more without any one of them. None was spent, withdrawn, expired, sold out or held by other purchases when the cart was quoted.
-- Each coupon takes off what its terms give on what its goods still cost, and takes it only from those goods.
-- A bill has the cart's goods at the offers' list prices, and at most one item besides. That's the gift, which costs nothing, and is recorded with the spend that the cart's offers ask for it.
-- For a given spend, the threshold that's picked is the reached one with the largest amount off, and the gift is the one with the highest spend, with ties going by name.
-- A bundle's discount goes only to items that the bundle names. That an item is in one bundle at most is only tested.
+- Each quote that's shown is held, in place of any earlier one. It's for the cart's present goods and coupons, at the offers that it pinned. Its order records their revision, and offers never change without getting the next one.
+- A bill has the cart's goods at their list prices, and at most a gift besides, which costs nothing and is recorded with its spend.
+- The coupons on a bill are just the winning ones, and the cart would cost more without any one of them. Each takes what its terms give, and only from its own goods.
+- Only bundles lower what counts toward a coupon's minimum or a kept gift's spend, and a bundle's discount goes only to items that it names.
+- Of the promotions that a given spend reaches, the threshold that's picked has the largest amount off, and the gift has the highest spend.
+- A discount's shares add up to it. Among the items that it's spread over, each share is within a cent of its exact proportion.
 
-**Bills**
-- A bill's total is its list prices less its discounts, and its items add up to exactly that. No item costs less than nothing or more than its list price.
-- The shares recorded under a discount's number add up to that discount. Among the items that it's spread over, each share is within a cent of its exact proportion, and other items get none. That it's spread over all of the items that it covers is only tested.
-
-**Orders**
-- An order is its cart's held quote, at the total that was sent with COMMIT, and is made only within the 60 seconds of the hold. It's saved unchanged, under an id that had no order.
-- Each quote that's shown is held, in place of any earlier one. It's for the goods, the shopper's coupons and the show codes that are in the cart now. It uses the offers that the cart pinned, and its order records their revision.
-- No command changes or removes an order's bill or revision, and offers never change without getting the next revision.
-- Each coupon on an order is on it once, and is spent by that order. A coupon is spent only by a new order of its shopper's whose bill has it.
-- No coupon is spent on more orders than it has uses or gets a use back, and its terms and expiry never change.
-- A refund is what the breakdown says was paid for its items. Just those items are saved as returned, under an id that the order hadn't used, and no item is returned twice. An order's refunds never exceed its charge, and equal it once everything is back.
-- A gift that's recorded with a spend refunds nothing. No return leaves it with the shopper unless the goods that are kept still reach that spend, after bundles.
-- COMMIT and REFUND reply `OK`, with the amount that was recorded, only after the store has accepted the change.
+**Orders and returns**
+- A coupon is spent only by a new order of its shopper's whose bill has it, and its terms and expiry never change.
+- A refund records just its own items, under an id that the order hadn't used. It leaves a gift that has a recorded spend only with goods that still reach it.
+- COMMIT, REFUND and LIMIT reply `OK` only after the store has accepted the change.
 
 **Show codes**
-- An order is saved with a show code only if its own cart has a place of it. That raises the code's count of orders. That the count stays within the limit is checked on every write.
-- No shopper has more orders with a code than its uses, and each gets it on the code's saved terms.
-- A quote is held only once the store has given it a place of each show code on its bill, for the same 60 seconds, unless its purchase's order has taken that place already. A place is given only if the code isn't withdrawn, and there's room for it in the code's limit and in that shopper's uses.
-- No quote ends or shortens another connection's hold before it has run out, and a place lasts at least as long as each cart's hold on it. A cart that lets go ends no other connection's hold, and an order ends no other purchase's. That connections are told apart is only tested.
-- A code's terms, expiry and uses never change, its count of orders never falls, and a withdrawal is never undone.
-- A code that was announced is never issued, and one that was issued is never announced. The second part relies on looking up issued coupons by their code, which is only tested.
-- LIMIT sets its code's limit, changes nothing else about any code, and replies `OK` only after the store has accepted the change.
-- A new limit is accepted only if the code's orders and kept places fit in it, and no held quote loses its place. That a place which has run out doesn't count is only tested.
-- No order, withdrawal or refund changes a limit, and nor does keeping or freeing a place.
-- The reason that's worked out for an unavailable code is the first that's true. Counting the places and uses that other purchases hold is only tested, and so is that a retry gets its first try's place.
+- A quote is held only once its purchase has a place of each show code on its bill, for the same 60 seconds or by its order. A place is given only if the code isn't withdrawn, and has room in its limit and in that shopper's uses.
+- An order with a show code needs its own cart's place, and raises the code's count of orders. No shopper has more orders with a code than its uses, and each gets it on the same terms.
+- A held quote doesn't lose its place to another connection's quote, to another cart that lets go, to another purchase's order or to a new limit.
+- LIMIT changes only its code's limit, and only if the code's orders and kept places fit. No order, refund, quote or withdrawal changes a limit.
+- A code's terms, expiry and uses never change, its count of orders never falls, and a withdrawal is never undone. It's never issued as a coupon once it's announced.
+- Given a code's counts, the reason that it's unavailable is the first that's true.
 
 **Connections**
-- Signing in succeeds only if the library's check says that the token is right, and gives the role that the check names. That a connection which fails to sign in can't act as the shop is only tested.
-- A cart that's found past the end of its pin and its hold is dropped, offers and all, and no other session is. That it's looked at on time is only tested.
-- A request that's refused, for want of memory or for any other reason, leaves its cart, draft or return as it was. That the connection then goes on with it is only tested.
-- Only a connection that signed in as the host reaches the code that issues a coupon, announces or withdraws a show code, sets its limit, or publishes offers.
+- Signing in succeeds only if the library's check accepts the token, and gives the role that the check names.
+- A request that's refused leaves its cart, draft or return as it was.
+- A cart that's found past its pin and its hold is dropped with its offers, and no other session is.
 
-**Where the proofs stop.** They're about calls that return, so they don't rule out a panic, which would fail that request or end its connection. They take the store's library at its word, and they don't show that a valid request gets through to the store and back.
+**Where the proofs stop.** They begin once a request has been read, and they take the store's library at its word. They don't show that a valid request is accepted, and they don't rule out a panic, which would fail that request or end its connection.
 
-**Checked at run time:** every write is checked against the rules in src/state.stet. Three of those aren't proved: that an order takes no more than one of a coupon's uses, that a show code's count is exactly its number of orders, and that its orders and kept places still fit after any change. A saved bill's sums are checked when it's read from the disk.
+## What's checked as it runs
 
-**Only tested**
-- Which bundles are made and what they save, that the threshold and the gift are judged on the spend after bundles and then put on the bill, and a quote's explanations. src/model.tests is a plain model of pricing, and whole replies are compared with it, with promotions, ties and up to 8 coupons.
-- That renaming a cart's coupons never changes its total, on drawn carts. That orders which were saved before gifts cost nothing still open and refund as they did, on the files in test/old_data.
-- That a cart pins the current offers and for how long, what ADD and the other changes put in it, what ITEM puts in a return, and that valid requests are accepted, including a return that may keep its gift. src/shop_model.tests is a model of the shop, which the server is compared with over drawn shows with overlapping carts.
-- When a place is freed, that a rejected request frees none, that a cart with a place can always commit, and the numbers that CODE shows. The model of the shop has show codes and LIMIT too, and test/show_codes.py runs a rush of 200 shoppers on the built server, and checks that quotes and commits don't slow down over 100,000 orders of one code.
-- That coupons which were saved before there were show codes still open and keep their codes, on the files in test/old_coupons. That show codes which were saved before there was LIMIT still open, on those in test/old_show_codes.
-- Parsing and writing the protocol, which role a token has, refusing to start with a short token, turning away an address that's out of tries, closing a silent connection, and that a reply doesn't wait for later requests.
-- That a quote isn't sent once its hold is over, on drawn stalls of the disk.
-- That abandoned carts give their memory back, which slow/memory_abandoned_carts.py waits for on the built server.
-- That confirmed writes, including a new limit, survive races, crashes and a failing disk.
-- The largest sizes, which test/largest_sizes.py runs on the built server. The largest quote takes 30 to 50 ms.
-- That a full server turns the next client away, and can answer all of the others at once when each has the largest cart. That's tested with little saved data.
-- That a request gets `ERR unavailable` when memory is short, and that drafts get no connection reset, which test/memory_drafts.py runs on the built server. A draft's memory is an estimate from the largest catalog.
-- That every order can be returned once memory is full. The room that's set aside is an estimate, which test/memory_whole_returns.py, test/memory_item_by_item_returns.py, test/memory_many_clients.py and slow/memory_large_returns.py try on the built server.
-- That a write gets a reply, and WITHDRAW, LIMIT and REFUND work, when the store has no memory to compact its log. test/memory_stopping_codes.py and test/memory_data_over_limit.py run that.
+Three rules aren't proved, but a write that would break one is refused: an order takes only one of a coupon's uses, a show code's count is exactly its number of orders, and its orders and kept places fit in its limit and uses. A saved bill's sums are checked when it's read from the disk.
+
+## What's only tested
+
+`stet test --thorough --scripts` runs the tests, apart from the two long scripts in slow/.
+
+- **The rest of pricing** is compared with a plain model in src/model.tests. That covers which bundles are made and what they save, that an item is in one bundle at most, that minimums start from the list prices, that the threshold and the gift are judged after bundles and put on the bill, that a discount is spread over all of its items, and a quote's explanations. It's also tested that renaming coupons never changes a total.
+- **What each command does** is compared with a model of the shop in src/shop_model.tests, or has tests of its own. That covers accepting valid requests, what goes into a cart or a return, the pin, and that ISSUE, ANNOUNCE, WITHDRAW and PUBLISH save what the host asked for. It's also tested that an issued code can't be announced.
+- **Counting and freeing places** is tested in the same ways. That covers the places and uses that other purchases hold, the numbers that CODE shows, and that a place which has run out doesn't count. It also covers telling connections apart, that a retry gets its first try's place, that a rejected request frees none, and that a cart with a place can commit.
+- **The protocol** is tested, including that each request reaches the right code with the right values and time, and that a session goes on after a refusal. So are tokens and their roles, that a connection which fails to sign in can't act as the shop, and the limit on wrong tries.
+- **Timing** is tested on a simulated clock. Silent connections are closed, abandoned carts are dropped on time, a reply doesn't wait for later requests, and a quote isn't sent once its hold is over.
+- **Confirmed writes survive** races, crashes and a failing disk in simulations, and data that earlier versions saved still opens.
+- **The largest sizes** are run on the built server, where the largest quote takes 30 to 50 ms. A full server turns the next client away, and with little saved data it can answer all of the others' largest carts at once. A show code is tried with a rush of 200 shoppers, and doesn't slow down over 100,000 orders.
+- **The handling of memory** rests on estimates, which the scripts whose names begin with `memory_` try on the built server. They check that every request gets a reply, that orders can be returned and codes stopped when memory is full, and that abandoned carts give their memory back.
+
+## Upgrading from an earlier version
+
+- **Take a backup first,** since an earlier version may be unable to open data that this one has saved.
+- **An order that was saved when gifts still took a share of the charge** keeps its breakdown, and its gift is returned like any other item.
+- **Data that filled the memory before room was set aside for returns** is too large for its limit, as "Memory" describes, until you raise the limit. Where it had orders of 500 items, all could still be returned whole. With orders of one item, about 70,000 could with 64 MB.
