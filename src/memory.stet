@@ -25,15 +25,14 @@ import ./state { State, database }
 
 // ## 1. What's new is refused first
 
-// A draft is measured by its size, further down. These are small, or fit in `working_memory`.
+// Each of these fits in `working_memory`. A draft may not, so it has its own checks below.
 pub type Addition = coupon | show_code | quote | order
 
 pub fn has_room_for(addition: Addition) -> Bool {
   match addition {
     :coupon | :show_code | :quote => fits(all_in_use())
 
-    // An order takes the place of its quote, which was given room, so other carts aren't in its
-    // way.
+    // An order replaces its quote, which was given room, so other carts aren't in its way.
     :order => fits(long_lived_in_use())
   }
 }
